@@ -1,0 +1,59 @@
+// Reads a connection's first line, which says who is calling and why, and hands the connection on.
+import net
+import tasks
+import server/auth_throttle
+import server/config
+import server/listener
+import ./office
+
+const max_greeting_size = 1_024
+const greeting_timeout = 10s
+
+pub const options: listener.Options = listener.Options {
+  shutdown_timeout: 4s,
+  limits: tasks.Limits { cpu: :per_slice(10s), memory: 16 << 20 },
+}
+
+// Who may connect.
+pub data Access { office: config.Tokens }
+
+type Greeting = log(token: Text, after: Int)
+
+fn parse_greeting(line: [u8]) -> Greeting? {
+  match (try line.utf8()).words().list() {
+    ["LOG", token] => :log(token, 0)
+    ["LOG", token, after] => :log(token, try after.parse_digits(10))
+    else => none
+  }
+}
+
+pub fn handle_connection(edit connection: listener.Connection, access: Access) {
+  connection.mark_idle()  // A shutdown doesn't wait for a caller that hasn't said anything.
+  line = tasks.limit_waits(greeting_timeout, () => connection.read_line(max_greeting_size))
+  greeting = parse_greeting(line) else return connection.send("ERR bad first line\n")
+  match greeting {
+    :log(token, after) => {
+      if sign_in(edit connection, token, access.office) is none { return }
+      office.send_log(edit connection, after)
+    }
+  }
+}
+
+// Returns the name of the token's owner, or none after telling the caller that it's refused.
+fn sign_in(edit connection: listener.Connection, token: Str, tokens: config.Tokens) -> Text? {
+  match auth_throttle.verify_token_text(connection.socket, token, tokens) {
+    :valid(name) => return name
+    :invalid => connection.send("ERR wrong token\n")
+    :try_later => connection.send("ERR try later\n")
+  }
+
+  none
+}
+
+pub fn send_goodbye(socket: net.Conn, reason: listener.EndReason) {
+  match reason {
+    :full | :draining => _ = Net.write(socket, "ERR try later\n")
+    :too_long => _ = Net.write(socket, "ERR bad first line\n")
+    :idle | :stopped(_) | :closed | :aborted => {}
+  }
+}
