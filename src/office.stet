@@ -34,7 +34,7 @@ fn event_line(number: Int, event: Event) -> Text {
     .put("number", number)
     .put("time", time.format(event.time))
     .put("ferry", event.ferry)
-    .put("event", event.kind.name)
+    .put("event", event.direction.name)
     .put("terminal", event.terminal)
     .finish()
 }

@@ -1,9 +1,9 @@
 // The stored data, and the rules that every change to it has to follow.
 import server/saved_state
 import server/store
+import ./visit { Direction }
 
-pub type EventKind = departure | arrival
-pub data Event { time: Moment, ferry: Text, kind: EventKind, terminal: Text }
+pub data Event { time: Moment, ferry: Text, direction: Direction, terminal: Text }
 
 pub type State {
   // Events are numbered from 1, in the order that they were confirmed.

@@ -1,0 +1,123 @@
+// Decides when one ferry has really crossed the edge of one terminal. Two things keep jitter out of
+// the log: a margin around the circle that the ferry has to clear before it has left, and a run of
+// fixes that have to agree before any crossing counts.
+import json { Json }
+import server/store
+
+// Where a fix puts a ferry: within the radius, in the margin just outside it, or beyond both.
+pub type Zone = inside | margin | beyond
+
+pub type Side = at_terminal | away
+pub type Direction = departure | arrival
+pub data Crossing { direction: Direction, time: Moment }
+
+type FixCount = Int where it >= 2, "must be 2 or more, so that one wild fix can't move a ferry"
+type Seconds = Int where it >= 0
+type GapSeconds = Int where it >= 1
+
+// What it takes to confirm a crossing. README.md explains each setting.
+pub data Confirmation is Json {
+  fixes: FixCount = 5,
+  seconds: Seconds = 10,
+  max_gap_seconds: GapSeconds = 60,
+}
+
+// Fixes that agree on a side which isn't confirmed yet.
+data Run { side: Side, first: Moment, last: Moment, fixes: Int }
+
+pub type Visit {
+  side: Side? = none,  // This is none until a first run confirms where the ferry is.
+  run: Run? = none,
+}
+
+pub Visit is store.Row
+
+// Takes the ferry's next fix, and returns the crossing that it confirms, if any.
+pub fn Visit.observe(edit self, zone: Zone, time: Moment, needed: Confirmation) -> Crossing? {
+  // **One arrival and one departure.** Each change of side is reported, and nothing else is, so
+  // arrivals and departures take turns.
+  claim (result?.direction == :arrival) == (old @side == :away and @side == :at_terminal)
+  claim (result?.direction == :departure) == (old @side == :at_terminal and @side == :away)
+  claim if old @side is not none { @side is not none }
+
+  // **Wobble.** A ferry leaves only from beyond the margin, and any fix short of that ends the run
+  // that would have confirmed it. A ferry arrives only from within the radius.
+  claim if result?.direction == :departure { zone is :beyond }
+  claim if zone is not :beyond { @run?.side != :away }
+  claim if result?.direction == :arrival { zone is :inside }
+
+  // **Confirmation.** The side changes exactly when a run is long enough.
+  claim (@side != old @side)
+    == (old @run is some(run) and old @side != run.side and completes(run, zone, time, needed))
+
+  // **Own time.** A crossing has the time of its run's first fix. A run begins with the fix in
+  // hand, and counts each fix that agrees with it once.
+  claim if result is some(crossing) { crossing.time == (old @run)?.first }
+  claim if @run is some(run) {
+    (zone is :margin and run == old @run)
+      or (shows(zone, run.side) and run.last == time and follows(run, old @run))
+  }
+
+  if @run is some(run) and time - run.last > Duration.from_seconds(needed.max_gap_seconds) {
+    @run = none
+  }
+
+  seen: Side = match zone {
+    :inside => :at_terminal
+    :beyond => :away
+    :margin => {
+      // An arrival's run carries on, or a ferry that berths right on the edge would never arrive.
+      if @run?.side == :away { @run = none }
+      return none
+    }
+  }
+
+  if @side == seen {
+    @run = none
+    return none
+  }
+
+  run = extended(@run, seen, time)
+  if run.fixes < needed.fixes or time - run.first < Duration.from_seconds(needed.seconds) {
+    @run = run
+    return none
+  }
+
+  // Nobody saw the ferry cross to the side that it's first found on.
+  was_known = @side is not none
+  @side = seen
+  @run = none
+  if not was_known { return none }
+  Crossing { direction: if seen is :at_terminal { :arrival } else { :departure }, time: run.first }
+}
+
+fn extended(earlier: Run?, side: Side, time: Moment) -> Run {
+  if earlier is some(run) and run.side == side {
+    Run { ..run, last: time, fixes: run.fixes + 1 }
+  } else {
+    Run { side, first: time, last: time, fixes: 1 }
+  }
+}
+
+// ## Terms for the claims
+
+spec fn shows(zone: Zone, side: Side) -> Bool {
+  (zone is :inside and side is :at_terminal) or (zone is :beyond and side is :away)
+}
+
+// Whether one more fix makes this run long enough.
+spec fn completes(run: Run, zone: Zone, time: Moment, needed: Confirmation) -> Bool {
+  shows(zone, run.side)
+    and run.fixes + 1 >= needed.fixes
+    and time - run.first >= Duration.from_seconds(needed.seconds)
+    and time - run.last <= Duration.from_seconds(needed.max_gap_seconds)
+}
+
+// Whether `run` is a new one, or else `earlier` with one more fix.
+spec fn follows(run: Run, earlier: Run?) -> Bool {
+  (run.fixes == 1 and run.first == run.last)
+    or (earlier is some(before)
+      and run.side == before.side
+      and run.first == before.first
+      and run.fixes == before.fixes + 1)
+}

@@ -1,0 +1,76 @@
+// A track has one character for each second: # is inside, ~ is in the margin, . is beyond it, and a
+// space is a second with no fix.
+fn crossings(track: Str, needed: Confirmation = Confirmation {}) -> Text {
+  var visit = Visit {}, found = List<Text>()
+  for second, mark in track.bytes {
+    zone: Zone = match mark {
+      '#' => :inside
+      '~' => :margin
+      '.' => :beyond
+      else => continue
+    }
+
+    if visit.observe(zone, Moment.from_seconds(second), needed) is some(crossing) {
+      found.push("{crossing.direction.name} {crossing.time.seconds()}")
+    }
+  }
+
+  found.join(", ")
+}
+
+// These are just long enough to confirm a side: eleven fixes span ten seconds.
+const at_sea = "..........."
+const berthed = "###########"
+
+test "a visit gives one arrival and one departure, each stamped where its run began" {
+  expect crossings("{at_sea}~~{berthed}~~{at_sea}") == "arrival 13, departure 26"
+  expect crossings("{at_sea}{berthed}{at_sea}{berthed}") == "arrival 11, departure 22, arrival 33"
+}
+
+test "a ferry that's first found at the terminal hasn't arrived, but can depart" {
+  expect crossings("{berthed}{at_sea}") == "departure 11"
+  expect crossings("..~{berthed}") == ""
+}
+
+test "a ferry that berths right on the edge arrives once and leaves once" {
+  expect crossings("{at_sea}{"#~".repeat(500)}{at_sea}") == "arrival 11, departure 1011"
+}
+
+test "a long stay in the margin is no crossing" {
+  expect crossings("{berthed}{"~".repeat(500)}{berthed}") == ""
+  expect crossings("{at_sea}{"~".repeat(500)}{at_sea}") == ""
+}
+
+test "wild fixes are no crossing, however many bursts there are" {
+  expect crossings("{berthed}{"..........#..........~".repeat(20)}") == ""
+  expect crossings("{at_sea}{"##########.".repeat(20)}") == ""
+}
+
+test "time without fixes confirms nothing" {
+  expect crossings("{berthed}..{" ".repeat(30)}..#") == ""
+  expect crossings("{berthed}..{" ".repeat(30)}...") == "departure 11"
+}
+
+test "a run starts again after more than a minute with no fix that agrees" {
+  expect crossings("{at_sea}####{" ".repeat(59)}#") == "arrival 11"
+  expect crossings("{at_sea}####{" ".repeat(60)}#") == ""
+  expect crossings("{at_sea}#{"~".repeat(100)}{berthed}") == "arrival 112"
+}
+
+test "the office can ask for less" {
+  expect crossings("..#.##", Confirmation { fixes: 2, seconds: 0 }) == "arrival 4"
+}
+
+type Jitter = dock | edge | wild
+
+test "no jitter during a stay adds an event" (stay: List<Jitter>) {
+  marks = stay.map(jitter => match jitter {
+    :dock => "#"
+    :edge => "~"
+    :wild => "..........~"
+  })
+
+  during = marks.join("")
+  expect crossings("{at_sea}{berthed}{during}{at_sea}")
+    == "arrival 11, departure {22 + during.size}"
+}
