@@ -1,0 +1,35 @@
+// The office's description of its terminals, which it supplies as a JSON file.
+import json { Json }
+import ./geo { Latitude, Longitude, Position }
+import ./visit { Confirmation, Zone }
+
+type Name = Text where not it.is_blank(), "can't be blank"
+type Meters = F64 where it > 0.0, "must be more than 0"
+
+pub data Terminal is Json {
+  name: Name,
+  latitude: Latitude,
+  longitude: Longitude,
+  radius_meters: Meters,
+  margin_meters: Meters = 50.0,
+}
+
+// A ferry's visits are kept under the terminals' names.
+type Terminals = List<Terminal> where has_distinct_names(it), "must each have a different name"
+
+pub data Harbor is Json { terminals: Terminals, confirmation: Confirmation = Confirmation {} }
+
+fn has_distinct_names(terminals: [Terminal]) -> Bool {
+  Set.of(terminals.map(terminal => terminal.name)).size == terminals.size
+}
+
+pub fn Terminal.zone_of(self, position: Position) -> Zone {
+  meters = geo.meters_between(Position { latitude: @latitude, longitude: @longitude }, position)
+  if meters <= @radius_meters {
+    :inside
+  } else if meters <= @radius_meters + @margin_meters {
+    :margin
+  } else {
+    :beyond
+  }
+}
