@@ -32,6 +32,8 @@ pub type Visit {
 
 pub Visit is store.Row
 
+pub fn Visit.new() -> Visit { Visit {} }
+
 // Takes the ferry's next fix, and returns the crossing that it confirms, if any.
 pub fn Visit.observe(edit self, zone: Zone, time: Moment, needed: Confirmation) -> Crossing? {
   // **One arrival and one departure.** Each change of side is reported, and nothing else is, so

@@ -1,0 +1,116 @@
+import json
+import ./helpers { harbor_json, Spot, track, track_time }
+import ./nmea
+
+fn record(edit state: State, name: Str, lines: [Text], terminals: Str = harbor_json) -> Size {
+  state.record(name, lines.map(line => nmea.parse(line)), json.decode<Harbor>(terminals))
+}
+
+fn log_of(state: State) -> List<Text> {
+  state.events_after(0, 10_000).map(((_, event)) => {
+    "{event.ferry} {event.direction.name} {event.terminal} {(event.time - track_time(0)).seconds()}"
+  })
+}
+
+test "each ferry is followed by itself" {
+  var state = State {}
+  _ = record(edit state, "tern", track([(:north, 20), (:sea, 20)]))
+  _ = record(edit state, "gull", track([(:sea, 15), (:north, 20)]))
+  _ = record(edit state, "tern", track([(:south, 20)], from: 40))
+  expect log_of(state)
+    == ["tern departure North 20", "gull arrival North 15", "tern arrival South 40"]
+  expect state.events_after(1, 1).map(it => it.0) == [2]
+}
+
+test "a ferry that reappears at another terminal leaves the old one first" {
+  var state = State {}
+  _ = record(edit state, "tern", track([(:south, 20)]) + track([(:north, 20)], from: 900))
+  expect log_of(state) == ["tern departure South 900", "tern arrival North 900"]
+}
+
+test "a resent fix doesn't help to confirm a crossing" {
+  var state = State {}
+  _ = record(edit state, "tern", track([(:north, 20), (:sea, 1)]))
+  expect record(edit state, "tern", track([(:sea, 1)], from: 40).repeat(9)) == 8
+  expect log_of(state).is_empty()
+}
+
+test "a terminal that's added around a ferry, or taken away from it, makes no event" {
+  var state = State {}
+  _ = record(edit state, "tern", track([(:north, 20)]))
+  renamed = harbor_json.replace("North", "New")
+  _ = record(edit state, "tern", track([(:north, 20), (:sea, 20)], from: 20), renamed)
+  expect log_of(state) == ["tern departure New 40"]
+}
+
+type Seconds = Int where 1 <= it <= 14
+type Stays = List<(Spot, Seconds)> where it.size <= 20
+
+// This is README.md's rule for a track with a fix each second, written without any state but the
+// side: look ahead from each fix for a run that confirms the other one.
+fn expected_at_north(spots: [Spot]) -> List<Text> {
+  var events = List<Text>(), is_there = false, at = 0
+  while at < spots.size {
+    run = if is_there { departing_run(spots[at..]) } else { arriving_run(spots[at..]) }
+    if run is some(size) {
+      events.push("tern {if is_there { "departure" } else { "arrival" }} North {at}")
+      is_there = not is_there
+    }
+
+    at += run else 1
+  }
+
+  events
+}
+
+fn departing_run(spots: [Spot]) -> Int? {
+  if spots.first_items(11).count(spot => spot is :sea | :south) == 11 { 11 } else { none }
+}
+
+fn arriving_run(spots: [Spot]) -> Int? {
+  var inside = List<Int>()
+  for second, spot in spots {
+    if spot is :sea | :south { return none }
+    if spot is :north | :north_inner { inside.push(second) }
+    if inside.first() != 0 or second - inside[inside.size - 1] >= 60 { return none }
+    if inside.size >= 5 and inside[inside.size - 1] >= 10 { return second + 1 }
+  }
+
+  none
+}
+
+test "the log matches a plain model, however much is resent" (stays: Stays, rewinds: List<u8>) {
+  var spots = List.filled(11, Spot.sea)
+  for (spot, seconds) in stays { spots.grow_by(seconds, spot) }
+  lines = track(spots.map(spot => (spot, 1)))
+
+  var state = State {}
+  for at in 0..lines.size by 7 {
+    rewind = Int(rewinds.get(at / 7) else 0)
+    _ = record(edit state, "tern", lines[..min(at + 7, lines.size)].last_items(7 + rewind))
+  }
+
+  expect log_of(state).filter(line => line.contains("North")) == expected_at_north(spots)
+}
+
+// Returns whether State.rules allows this edit, once a ferry has departed.
+fn is_allowed(make_edit: fn(edit State)) -> Bool {
+  var before = State {}
+  _ = record(edit before, "tern", track([(:north, 20), (:sea, 20)]))
+
+  var after = copy before, tx = saved_state.fake_tx("", Moment.epoch())
+  make_edit(edit after)
+  saved_state.run_rules(before, after, edit tx)
+  tx.broken_rule is none
+}
+
+test "an event can't be changed or removed" {
+  expect is_allowed(_ => {})
+  expect not is_allowed(state => state.events.remove(1))
+  expect not is_allowed(state => _ = state.events.update(1, event => { event.ferry = "gull" }))
+}
+
+test "a ferry can't forget its latest fix" {
+  expect not is_allowed(state => state.ferries.remove("tern"))
+  expect not is_allowed(state => state.ferries.put("tern", Ferry.new()))
+}
