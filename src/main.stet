@@ -1,29 +1,42 @@
-// ferrylog --listen HOST:PORT [--data DIR]
+// ferrylog --listen HOST:PORT --harbor FILE [--data DIR]
 //
 // Keeps a harbor office's log of ferry arrivals and departures. README.md describes the protocol.
 import cli
 import net
+import settings
 import system
 import tasks
 import server/config
 import server/listener
 import server/saved_state
 import server/saved_state_disk
+import ./harbor { Harbor }
 import ./state { database }
 import ./talk
 
 data Options is cli.Cli {
   listen: net.Address,  // where the ferries and the office connect
+  harbor: cli.File,     // the JSON file that lists the terminals
   data: cli.File?,      // the folder that holds the log (data by default)
 }
 
-fn run_listener(address: net.Address, access: talk.Access) {
+fn read_access() -> talk.Access {
+  ferries = config.tokens_from_env("FERRY_TOKENS")
+  office = config.tokens_from_env("OFFICE_TOKENS")
+  if ferries.overlaps(office) {
+    fail config.exit_error(2, "FERRY_TOKENS and OFFICE_TOKENS can't share a token")
+  }
+
+  talk.Access { ferries, office }
+}
+
+fn run_listener(address: net.Address, access: talk.Access, harbor: Harbor) {
   has_listened = listener.serve(
     address.host,
     address.port,
     talk.options,
     port => Console.line("listening on {address.line_with_port(port)}"),
-    connection => talk.handle_connection(edit connection, access),
+    connection => talk.handle_connection(edit connection, access, harbor),
     talk.send_goodbye,
   )
   if not has_listened { tasks.quit(1) }
@@ -34,9 +47,10 @@ fn run_listener(address: net.Address, access: talk.Access) {
 fn main() {
   system.private_file_modes()  // so that this machine's other users can't read what it saves
   options = cli.read<Options>("ferrylog")
-  access = talk.Access { office: config.tokens_from_env("OFFICE_TOKENS") }
+  harbor = settings.json_file<Harbor>(options.harbor.path())
+  access = read_access()
   data: Path = options.data?.path() else "data"
   with saved_state.Store = saved_state_disk.open_in(database, data) {
-    database.upkeep().run(() => run_listener(options.listen, access))
+    database.upkeep().run(() => run_listener(options.listen, access, harbor))
   }
 }

@@ -1,14 +1,27 @@
 // These tests run the real main on a simulated network, disk and clock.
-import server/scenarios { checkpoint, close, send_sigterm, wait, write_bytes }
+import json
+import time
+import server/scenarios { checkpoint, close, send_sigterm, start, wait, write_bytes }
+import ./helpers { harbor_json, sentence, Spot, track, track_time }
 
 with scenarios
 
 const office_token = "office-0123456789abcdef"
+const tern_token = "tern-0123456789abcdef"
+const gull_token = "gull-0123456789abcdef"
 
 fn with_server(scenario: fn()) {
   scenarios.run(
     main,
-    settings: ["--listen", "127.0.0.1:8090", "OFFICE_TOKENS=desk:{office_token}"],
+    settings: [
+      "--listen",
+      "127.0.0.1:8090",
+      "--harbor",
+      "harbor.json",
+      "OFFICE_TOKENS=desk:{office_token}",
+      "FERRY_TOKENS=tern:{tern_token},gull:{gull_token}",
+    ],
+    files: [("harbor.json", harbor_json)],
     scenario,
   )
 }
@@ -20,6 +33,36 @@ fn ask(text: Str) -> Text {
   close("caller")
   reply.bytes().utf8_lossy()
 }
+
+// Sends text on a ferry's connection, which has to stay open and silent.
+fn stream(connection: Str, text: Str) {
+  reply = write_bytes(connection, text, 1s)
+  expect reply.bytes().is_empty() and not reply.is_closed()
+}
+
+fn wire(lines: [Text]) -> Text { lines.map(line => "{line}\r\n").join("") }
+
+// Returns the events, with their times as seconds of the track.
+fn read_log() -> List<Text> {
+  reply = ask("LOG {office_token}\n")
+  lines = reply.strip_suffix("END\n") else panic("the listing was cut short: {reply}")
+  var events = List<Text>()
+  for index, line in lines.lines() {
+    event = json.parse(line)
+    expect event.at("number").int() == index + 1
+    at = time.parse(event.at("time").text()) else panic("an event has no time")
+    words = ["ferry", "event", "terminal"].map(name => "{event.at(name).text()}")
+    events.push("{words.join(" ")} {(at - track_time(0)).seconds()}")
+  }
+
+  events
+}
+
+fn trip() -> List<Text> { track([(:north, 12), (:sea, 12), (:south, 12)]) }
+
+const trip_events: List<Text> = ["tern departure North 12", "tern arrival South 24"]
+
+// ## Callers
 
 test "a new log is empty" {
   with_server(() => {
@@ -55,5 +98,75 @@ test "a shutdown doesn't wait for a silent caller" {
     send_sigterm()
     expect since.exit_codes() == [0]
     expect checkpoint().at - since.at < 1000
+  })
+}
+
+test "only a ferry's token moves a ferry, and only the office's reads the log" {
+  with_server(() => {
+    expect ask("FERRY {office_token}\n{wire(trip())}") == "ERR wrong token\n"
+    expect ask("FERRY tern\n{wire(trip())}") == "ERR wrong token\n"
+    expect ask(wire(trip())) == "ERR bad first line\n"
+    expect ask("LOG {tern_token}\n") == "ERR wrong token\n"
+    expect read_log().is_empty()
+  })
+}
+
+test "the server won't start if a ferry has the office's token" {
+  with_server(() => {
+    send_sigterm()
+    since = checkpoint()
+    start(["FERRY_TOKENS=tern:{office_token}"])
+    expect since.exit_codes() == [2]
+  })
+}
+
+// ## Sentences
+
+test "a trip is logged with its sentences' own times" {
+  with_server(() => {
+    lines = track([(:north, 59), (:sea, 12), (:south, 12)])
+    stream("tern", "FERRY {tern_token}\r\n{wire(lines)}")
+    departure = `{"number":1,"time":"1999-12-31T23:59:59.000Z","ferry":"tern","event":"departure","terminal":"North"}`
+    arrival = `{"number":2,"time":"2000-01-01T00:00:11.000Z","ferry":"tern","event":"arrival","terminal":"South"}`
+    expect ask("LOG {office_token}\n") == "{departure}\n{arrival}\nEND\n"
+    expect ask("LOG {office_token} 1\n") == "{arrival}\nEND\n"
+  })
+}
+
+test "wobbling across the edge gives one arrival and one departure" {
+  with_server(() => {
+    wobble = track([(Spot.north_inner, 1), (Spot.north_margin, 2)].repeat(20), from: 12)
+    lines = track([(:sea, 12)]) + wobble + track([(:sea, 12)], from: 72)
+    stream("tern", "FERRY {tern_token}\n{wire(lines)}")
+    expect read_log() == ["tern arrival North 12", "tern departure North 72"]
+  })
+}
+
+test "bad data doesn't move a ferry, or get in the way of the good data around it" {
+  with_server(() => {
+    stream("tern", "FERRY {tern_token}\n")
+    for second, line in trip() {
+      later = track_time(100 + second)
+      stream("tern", wire([
+        line,
+        sentence(:north, later, status: "V"),
+        sentence(:north, later).replace(",N,", ",S,"),
+        "$GPGGA,123519,4807.038,N,01131.000,E,1,08,0.9,545.4,M,46.9,M,,*47",
+        "{"x".repeat(1_025)}{sentence(:north, later)}",
+        "",
+      ]))
+    }
+
+    expect read_log() == trip_events
+  })
+}
+
+test "sentences count the same however they're split across reads" {
+  with_server(() => {
+    for piece in "FERRY {tern_token}\r\n{wire(trip())}".bytes.chunks(each(7, 61)) {
+      stream("tern", piece.utf8_lossy())
+    }
+
+    expect read_log() == trip_events
   })
 }

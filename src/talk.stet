@@ -4,6 +4,8 @@ import tasks
 import server/auth_throttle
 import server/config
 import server/listener
+import ./feed
+import ./harbor { Harbor }
 import ./office
 
 const max_greeting_size = 1_024
@@ -15,23 +17,28 @@ pub const options: listener.Options = listener.Options {
 }
 
 // Who may connect.
-pub data Access { office: config.Tokens }
+pub data Access { ferries: config.Tokens, office: config.Tokens }
 
-type Greeting = log(token: Text, after: Int)
+type Greeting = ferry(token: Text) | log(token: Text, after: Int)
 
 fn parse_greeting(line: [u8]) -> Greeting? {
   match (try line.utf8()).words().list() {
+    ["FERRY", token] => :ferry(token)
     ["LOG", token] => :log(token, 0)
     ["LOG", token, after] => :log(token, try after.parse_digits(10))
     else => none
   }
 }
 
-pub fn handle_connection(edit connection: listener.Connection, access: Access) {
+pub fn handle_connection(edit connection: listener.Connection, access: Access, harbor: Harbor) {
   connection.mark_idle()  // A shutdown doesn't wait for a caller that hasn't said anything.
   line = tasks.limit_waits(greeting_timeout, () => connection.read_line(max_greeting_size))
   greeting = parse_greeting(line) else return connection.send("ERR bad first line\n")
   match greeting {
+    :ferry(token) => {
+      ferry = sign_in(edit connection, token, access.ferries) else return
+      feed.receive(edit connection, ferry, harbor)
+    }
     :log(token, after) => {
       if sign_in(edit connection, token, access.office) is none { return }
       office.send_log(edit connection, after)

@@ -1,0 +1,66 @@
+// Takes in the stream of sentences on a ferry's connection. A ferry is sent nothing unless the
+// connection is ending, since its equipment may never read.
+import server/listener
+import server/rules
+import ./harbor { Harbor }
+import ./nmea { Fix }
+import ./state { database }
+
+const max_line_size = 1_024  // The standard allows 82 bytes, but precise receivers send more.
+const idle_timeout = 10m
+
+// Why a line that should have been a fix didn't count.
+table Discard  | reason: Str {
+  bad_checksum | "bad checksum"
+  void_fix     | "void fix"
+  malformed    | "malformed line"
+  not_newer    | "no later than the ferry's latest fix"
+}
+
+type Feed { ferry: Text, reported: Set<Discard> = Set() }
+
+pub fn receive(edit connection: listener.Connection, ferry: Str, harbor: Harbor) {
+  Log.line("{ferry} connected")
+  connection.idle_timeout = idle_timeout
+  var feed = Feed { ferry }
+  loop {
+    connection.mark_idle()  // A shutdown doesn't wait for the ferry's next sentence.
+    fix = feed.read_fix(edit connection) else continue
+    old_fixes = database.change(
+      rules.no_caller(),
+      (state, _) => state.record(ferry, [fix], harbor),
+    ) catch e {
+      // Closing is the only way to tell the equipment that it should send its backlog again.
+      Log.line("can't save the position of {ferry}: {e}")
+      return connection.send("ERR try later\n")
+    }
+
+    if old_fixes > 0 { feed.report(:not_newer) }
+  }
+}
+
+// Reads one whole line. If the connection ends partway through one, that part is never looked at.
+fn Feed.read_fix(edit self, edit connection: listener.Connection) -> Fix? {
+  line = connection.read_line(max_line_size) catch :too_long {
+    connection.skip_line()
+    @report(:malformed)
+    return none
+  }
+
+  if line.is_empty() { return none }
+  nmea.parse(line) catch refusal {
+    match refusal {
+      :other_sentence => {}
+      :bad_checksum => @report(:bad_checksum)
+      :void_fix => @report(:void_fix)
+      :malformed => @report(:malformed)
+    }
+
+    return none
+  }
+}
+
+// Reports only a connection's first of each kind, so that a broken receiver can't flood the log.
+fn Feed.report(edit self, discard: Discard) {
+  if @reported.add(discard) { Log.line("discarding input from {@ferry}: {discard.reason}") }
+}
