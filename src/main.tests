@@ -1,7 +1,10 @@
 // These tests run the real main on a simulated network, disk and clock.
 import json
+import tasks
 import time
-import server/scenarios { checkpoint, close, send_sigterm, start, wait, write_bytes }
+import server/scenarios {
+  checkpoint, close, kill, power_loss, send_sigterm, set_disk_fault, start, wait, write_bytes,
+}
 import ./helpers { harbor_json, sentence, Spot, track, track_time }
 
 with scenarios
@@ -167,6 +170,96 @@ test "sentences count the same however they're split across reads" {
       stream("tern", piece.utf8_lossy())
     }
 
+    expect read_log() == trip_events
+  })
+}
+
+// ## Dropped connections and failures
+
+test "a ferry can drop partway through every sentence, and carry on or start over" {
+  with_server(() => {
+    (lines, starts_over) = (trip(), each(false, true))
+    for at, line in lines {
+      whole = lines[if starts_over { 0 } else { at }..at + 1]
+      stream("tern", "FERRY {tern_token}\n{wire(whole)}{line[..at]}")
+      close("tern")
+    }
+
+    expect read_log() == trip_events
+  })
+}
+
+test "a sentence that a drop cut off is never finished by the next connection" {
+  with_server(() => {
+    lines = track([(:north, 12), (:sea, 11)])
+    confirming = lines[22]
+    cut = each(30, confirming.size)
+    stream("tern", "FERRY {tern_token}\n{wire(lines[..22])}{confirming[..cut]}")
+    close("tern")
+    stream("tern", "FERRY {tern_token}\n{confirming[cut..]}\r\n")
+    expect read_log().is_empty()
+
+    stream("tern", wire([confirming]))
+    expect read_log() == ["tern departure North 12"]
+  })
+}
+
+test "a restart keeps the log, the ferry's place and a crossing that's half confirmed" {
+  with_server(() => {
+    stream("before", "FERRY {tern_token}\n{wire(trip()[..30])}")
+    match each("stop", "kill", "power") {
+      "stop" => send_sigterm()
+      "kill" => kill()
+      else => power_loss()
+    }
+
+    start([])
+    expect read_log() == trip_events[..1]
+    stream("after", "FERRY {tern_token}\n{wire(trip()[30..])}{wire(trip())}")
+    expect read_log() == trip_events
+  })
+}
+
+test "connections that stream at once, even for the same ferry, log each event once" {
+  with_server(() => {
+    tokens: List<Text> = [tern_token, tern_token, gull_token]
+    simulate(only: [], () => {
+      _ = tasks.map_index(3, i => stream("boat-{i}", "FERRY {tokens[i]}\n{wire(trip())}"))
+    })
+
+    log = read_log()
+    expect log.size == 4
+    expect log.filter(event => event.starts_with("tern")) == trip_events
+    expect log.map(event => event.replace("gull", "tern")).sorted()
+      == trip_events.repeat(2).sorted()
+  })
+}
+
+test "a ferry whose fixes can't be saved is told, and can send them again" {
+  with_server(() => {
+    stream("tern", "FERRY {tern_token}\n{wire(trip()[..20])}")
+    set_disk_fault(:full)
+    expect ask("FERRY {tern_token}\n{wire(trip())}") == "ERR try later\n"
+    expect read_log().is_empty()
+
+    set_disk_fault(:ok)
+    stream("tern", wire(trip()))
+    expect read_log() == trip_events
+  })
+}
+
+// This runs many times, each with a different fault inside `simulate`: a crash, a power loss, a
+// full disk or a failed sync.
+test "whatever fails while a crossing is confirmed, it's logged exactly once" {
+  with_server(() => {
+    stream("before", "FERRY {tern_token}\n{wire(trip()[..21])}")
+    simulate(() => _ = write_bytes("during", "FERRY {tern_token}\n{wire(trip()[21..24])}", 1s))
+    seen = read_log()
+    expect seen.is_empty() or seen == trip_events[..1]
+
+    stream("after", "FERRY {tern_token}\n{wire(trip())}")
+    power_loss()
+    start([])
     expect read_log() == trip_events
   })
 }
