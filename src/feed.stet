@@ -9,11 +9,16 @@ import ./state { database }
 const max_line_size = 1_024  // The standard allows 82 bytes, but precise receivers send more.
 const idle_timeout = 10m
 
+// Only a later fix counts, so one with a wild date would silence its ferry until that date. This
+// leaves room for a server whose clock is a little slow.
+const max_time_ahead = 5m
+
 // Why a line that should have been a fix didn't count.
 table Discard  | reason: Str {
   bad_checksum | "bad checksum"
   void_fix     | "void fix"
   malformed    | "malformed line"
+  in_future    | "dated ahead of this server's clock"
   not_newer    | "no later than the ferry's latest fix"
 }
 
@@ -48,7 +53,7 @@ fn Feed.read_fix(edit self, edit connection: listener.Connection) -> Fix? {
   }
 
   if line.is_empty() { return none }
-  nmea.parse(line) catch refusal {
+  fix = nmea.parse(line) catch refusal {
     match refusal {
       :other_sentence => {}
       :bad_checksum => @report(:bad_checksum)
@@ -58,6 +63,13 @@ fn Feed.read_fix(edit self, edit connection: listener.Connection) -> Fix? {
 
     return none
   }
+
+  if fix.time > Clock.now() + max_time_ahead {
+    @report(:in_future)
+    return none
+  }
+
+  fix
 }
 
 // Reports only a connection's first of each kind, so that a broken receiver can't flood the log.

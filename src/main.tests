@@ -164,6 +164,22 @@ test "bad data doesn't move a ferry, or get in the way of the good data around i
   })
 }
 
+test "a fix from the future doesn't silence its ferry" {
+  with_server(() => {
+    wild = sentence(:sea, Clock.now() + each(6m, 50 * 365 * 24h))
+    stream("tern", "FERRY {tern_token}\n{wire([wild])}{wire(trip())}")
+    expect read_log() == trip_events
+  })
+}
+
+test "a ferry is followed when the server's clock is a few minutes slow" {
+  with_server(() => {
+    from = (Clock.now() + 4m - track_time(0)).seconds()
+    stream("tern", "FERRY {tern_token}\n{wire(track([(:sea, 12), (:north, 12)], from))}")
+    expect read_log() == ["tern arrival North {from + 12}"]
+  })
+}
+
 test "sentences count the same however they're split across reads" {
   with_server(() => {
     for piece in "FERRY {tern_token}\r\n{wire(trip())}".bytes.chunks(each(7, 61)) {
