@@ -7,6 +7,7 @@ import ./nmea { Fix }
 import ./state { database }
 
 const max_line_size = 1_024  // The standard allows 82 bytes, but precise receivers send more.
+const max_batch_size = 256
 const idle_timeout = 10m
 
 // Only a later fix counts, so one with a wild date would silence its ferry until that date. This
@@ -30,17 +31,29 @@ pub fn receive(edit connection: listener.Connection, ferry: Str, harbor: Harbor)
   var feed = Feed { ferry }
   loop {
     connection.mark_idle()  // A shutdown doesn't wait for the ferry's next sentence.
-    fix = feed.read_fix(edit connection) else continue
-    old_fixes = database.change(
-      rules.no_caller(),
-      (state, _) => state.record(ferry, [fix], harbor),
-    ) catch e {
+    fixes = feed.read_batch(edit connection)
+    if fixes.is_empty() { continue }
+    old_fixes = save(ferry, fixes, harbor) catch e {
       // Closing is the only way to tell the equipment that it should send its backlog again.
       Log.line("can't save the position of {ferry}: {e}")
       return connection.send("ERR try later\n")
     }
 
     if old_fixes > 0 { feed.report(:not_newer) }
+  }
+}
+
+fn save(ferry: Str, fixes: [Fix], harbor: Harbor) -> Size {
+  database.change(rules.no_caller(), (state, _) => state.record(ferry, fixes, harbor))
+}
+
+// Waits for one line, and takes the others that have already arrived, so that a backlog doesn't
+// wait for the disk at every sentence. It never holds a fix while it waits for more.
+fn Feed.read_batch(edit self, edit connection: listener.Connection) -> List<Fix> {
+  var fixes = List<Fix>()
+  loop {
+    if @read_fix(edit connection) is some(fix) { fixes.push(fix) }
+    if fixes.size == max_batch_size or not connection.buffered().has('\n') { return fixes }
   }
 }
 

@@ -220,6 +220,18 @@ test "a sentence that a drop cut off is never finished by the next connection" {
   })
 }
 
+test "a long backlog is taken in quickly, even by a slow disk, and is listed whole" {
+  with_server(() => {
+    set_disk_fault(:slow(200ms))
+    lines = track([(Spot.north, 11), (Spot.sea, 11)].repeat(101))
+    stream("tern", "FERRY {tern_token}\n{wire(lines)}")
+    wait(30s)
+    expect read_log() == List.filled_by(201, i => {
+      "tern {if i % 2 == 0 { "departure" } else { "arrival" }} North {11 * (i + 1)}"
+    })
+  })
+}
+
 test "a restart keeps the log, the ferry's place and a crossing that's half confirmed" {
   with_server(() => {
     stream("before", "FERRY {tern_token}\n{wire(trip()[..30])}")
