@@ -52,12 +52,25 @@ pub fn Visit.observe(edit self, zone: Zone, time: Moment, needed: Confirmation) 
   claim (@side != old @side)
     == (old @run is some(run) and old @side != run.side and completes(run, zone, time, needed))
 
-  // **Own time.** A crossing has the time of its run's first fix. A run begins with the fix in
-  // hand, and counts each fix that agrees with it once.
+  // **Own time.** A crossing has the time of its run's first fix.
   claim if result is some(crossing) { crossing.time == (old @run)?.first }
-  claim if @run is some(run) {
-    (zone is :margin and run == old @run)
-      or (shows(zone, run.side) and run.last == time and follows(run, old @run))
+
+  // **Runs.** Each fix that shows the other side begins a run or adds one to it, unless it confirms
+  // that side. The margin leaves an arrival's run alone, and no run outlasts a long gap.
+  spec live = if old @run is some(run) and is_recent(run, time, needed) { old @run } else { none }
+
+  claim if zone is :margin {
+    @run == if live?.side == :at_terminal { live } else { none }
+  }
+
+  claim every side: Side {
+    if shows(zone, side) {
+      if @side == side {
+        @run is none
+      } else {
+        @run is some(run) and follows(run, live, side, time)
+      }
+    }
   }
 
   if @run is some(run) and time - run.last > Duration.from_seconds(needed.max_gap_seconds) {
@@ -107,19 +120,24 @@ spec fn shows(zone: Zone, side: Side) -> Bool {
   (zone is :inside and side is :at_terminal) or (zone is :beyond and side is :away)
 }
 
+spec fn is_recent(run: Run, time: Moment, needed: Confirmation) -> Bool {
+  time - run.last <= Duration.from_seconds(needed.max_gap_seconds)
+}
+
 // Whether one more fix makes this run long enough.
 spec fn completes(run: Run, zone: Zone, time: Moment, needed: Confirmation) -> Bool {
   shows(zone, run.side)
+    and is_recent(run, time, needed)
     and run.fixes + 1 >= needed.fixes
     and time - run.first >= Duration.from_seconds(needed.seconds)
-    and time - run.last <= Duration.from_seconds(needed.max_gap_seconds)
 }
 
-// Whether `run` is a new one, or else `earlier` with one more fix.
-spec fn follows(run: Run, earlier: Run?) -> Bool {
-  (run.fixes == 1 and run.first == run.last)
-    or (earlier is some(before)
-      and run.side == before.side
-      and run.first == before.first
-      and run.fixes == before.fixes + 1)
+// Whether `run` is what a fix on `side` makes of `earlier`.
+spec fn follows(run: Run, earlier: Run?, side: Side, time: Moment) -> Bool {
+  if run.side != side or run.last != time { return false }
+  if earlier is some(before) and before.side == side {
+    run.first == before.first and run.fixes == before.fixes + 1
+  } else {
+    run.first == time and run.fixes == 1
+  }
 }
