@@ -12,3 +12,15 @@
 4. A sentence split across reads, a dropped connection, a resent sentence or a restart never invents or repeats an event.
 5. An event that the office has seen is never lost or changed.
 6. Only a ferry's own equipment can move that ferry, and only the office can read the log.
+
+## Other rules
+- A fix whose mode is estimated, manual, simulated or not valid is void, even if its status is A. The navigational status is ignored.
+- A two-digit year is from 1980 to 2079. Times are kept to the millisecond, and a leap second's sentence is discarded as malformed.
+- A sentence counts only once its line has ended, on the connection where it began. A line of over 1,024 bytes is discarded, and the connection carries on.
+- A caller has 10 seconds for its first line, and a ferry is disconnected after 10 minutes of silence. A disconnection is never an event.
+- A ferry may have several connections at once. A backlog that arrives after a later fix is ignored.
+- The side that a ferry is first found on takes a full run to confirm, and isn't an event. That also goes for a terminal that's new in the harbor file.
+- Each terminal is judged by itself, so a ferry can be at two whose circles overlap. If one fix confirms a departure and an arrival, the departure is logged first.
+- Ferries and terminals are known by their names, so a renamed one starts afresh. A terminal that's moved or resized keeps its visits, and may then log the ferries that its new edge has passed.
+- Events are numbered in the order that they were confirmed, which may not be the order of their times. They're kept forever.
+- The server won't start if a ferry and the office share a token, or two terminals share a name.
