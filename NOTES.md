@@ -21,6 +21,6 @@
 - A ferry may have several connections at once. A backlog that arrives after a later fix is ignored.
 - The side that a ferry is first found on takes a full run to confirm, and isn't an event. That also goes for a terminal that's new in the harbor file.
 - Each terminal is judged by itself, so a ferry can be at two whose circles overlap. If one fix confirms a departure and an arrival, the departure is logged first.
-- Ferries and terminals are known by their names, so a renamed one starts afresh. A terminal that's moved or resized keeps its visits, and may then log the ferries that its new edge has passed.
+- Ferries and terminals are known by their names, so a renamed one starts afresh. A terminal that's moved or resized keeps its visits, and may then log the ferries that its new edge has passed. So does one that's taken out of the file and later put back.
 - Events are numbered in the order that they were confirmed, which may not be the order of their times. They're kept forever.
 - The server won't start if a ferry and the office share a token, or two terminals share a name.

@@ -13,6 +13,16 @@ test "the margin is the 50 meters outside the radius" {
   expect zones == [:inside, :inside, :margin, :margin, :beyond]
 }
 
+test "a terminal can set its own margin, but can't do without one" {
+  terminal = read(pier.replace("}", `,"margin_meters":10}`)).terminals[0]
+  zones = [99.0, 101.0, 109.0, 111.0].map(meters => {
+    terminal.zone_of(Position { latitude: 47.6 + meters / 111_195.0, longitude: -122.3 })
+  })
+
+  expect zones == [:inside, :margin, :margin, :beyond]
+  expect read(pier.replace("}", `,"margin_meters":0}`)) fails json.Error { .. }
+}
+
 test "a terminal that makes no sense is refused" {
   (good, bad) = each(("Pier", " "), ("47.6", "90.1"), ("-122.3", "-180.1"), ("100", "0"))
   expect read(pier.replace(good, bad)) fails json.Error { .. }

@@ -4,8 +4,9 @@ import tasks
 import time
 import server/scenarios {
   checkpoint, close, kill, power_loss, send_sigterm, set_disk_fault, start, wait, write_bytes,
+  write_file,
 }
-import ./helpers { harbor_json, sentence, Spot, track, track_time }
+import ./helpers { harbor_json, sentence, Spot, track, track_time, with_checksum }
 
 with scenarios
 
@@ -91,6 +92,25 @@ test "a caller has ten seconds to finish its first line" {
     }
 
     expect write_bytes("slow", "", 2s).is_closed()
+  })
+}
+
+test "a ferry is disconnected after ten minutes of silence, which is no event" {
+  with_server(() => {
+    // It may fall silent between lines, partway through one, or in one that's being skipped.
+    unfinished = each("", "$GPRMC,", "x".repeat(2_000))
+    stream("tern", "FERRY {tern_token}\n{wire(trip()[..12])}")
+    wait(9m)
+    stream("tern", "{wire(trip()[12..20])}{unfinished}")
+    wait(9m + 55s)
+    stream("tern", "")
+
+    goodbye = write_bytes("tern", "", 5s)
+    expect goodbye.is_closed() and goodbye.bytes().is_empty()
+    expect read_log().is_empty()
+
+    stream("again", "FERRY {tern_token}\n{wire(trip()[20..])}")
+    expect read_log() == trip_events
   })
 }
 
@@ -187,6 +207,119 @@ test "sentences count the same however they're split across reads" {
     }
 
     expect read_log() == trip_events
+  })
+}
+
+test "a line of 1,024 bytes counts, and a longer one doesn't" {
+  with_server(() => {
+    (size, ending) = (each(1_024, 1_025), each("\n", "\r\n"))
+    lines = track([(:north, 12), (:sea, 11)])
+    body = lines[22][1..lines[22].size - 3]
+    padded = with_checksum(body + "0".repeat(size - lines[22].size))
+    expect padded.size == size
+
+    stream("tern", "FERRY {tern_token}\n{wire(lines[..22])}{padded}{ending}")
+    expect read_log() == trip_events[..if size == 1_024 { 1 } else { 0 }]
+  })
+}
+
+// ## The harbor file
+
+// A terminal on the tests' meridian, with the rest of its fields.
+fn terminal(name: Str, latitude: F64, rest: Str) -> Text {
+  "\{\"name\":\"{name}\",\"latitude\":{latitude},\"longitude\":-122.3,{rest}}"
+}
+
+fn restart_with(terminals: [Text], confirmation: Str = `{}`) {
+  write_file(
+    "harbor.json",
+    "\{\"terminals\":[{terminals.join(",")}],\"confirmation\":{confirmation}}",
+  )
+  start([])
+}
+
+fn sail(lines: [Text]) {
+  stream("tern", "FERRY {tern_token}\n{wire(lines)}")
+  close("tern")
+}
+
+test "each terminal has its own margin" {
+  with_server(() => {
+    restart_with([
+      terminal("Narrow", 47.6, `"radius_meters":100,"margin_meters":10`),
+      terminal("Usual", 47.6, `"radius_meters":100`),
+      terminal("Wide", 47.6, `"radius_meters":100,"margin_meters":6000`),
+    ])
+
+    sail(track([(:north, 12), (:north_margin, 12), (:sea, 12), (:south, 12)]))
+    expect read_log()
+      == ["tern departure Narrow 12", "tern departure Usual 24", "tern departure Wide 36"]
+  })
+}
+
+test "a run lasts through a gap of max_gap_seconds, and no longer" {
+  with_server(() => {
+    (max_gap, extra) = (each(3, 300), each(0, 1))
+    restart_with(
+      [terminal("North", 47.6, `"radius_meters":100`)],
+      "\{\"max_gap_seconds\":{max_gap}}",
+    )
+    sail(track([(:north, 12)]))
+    sail(List.filled_by(5, i => sentence(:sea, track_time(12 + i * (max_gap + extra)))))
+    expect read_log() == trip_events[..if extra == 0 { 1 } else { 0 }]
+  })
+}
+
+test "a ferry can be at two terminals whose circles overlap" {
+  with_server(() => {
+    // The roads reach from the berth out to sea, 5,560 meters to the south.
+    restart_with([
+      terminal("North", 47.6, `"radius_meters":100`),
+      terminal("Roads", 47.575, `"radius_meters":3000`),
+    ])
+
+    sail(track([(:south, 12), (:sea, 12), (:north, 12), (:sea, 12), (:north, 12), (:south, 12)]))
+    expect read_log() == [
+      "tern arrival Roads 12",
+      "tern arrival North 24",
+      "tern departure North 36",
+      "tern arrival North 48",
+      "tern departure North 60",
+      "tern departure Roads 60",
+    ]
+  })
+}
+
+test "a terminal that's moved or resized keeps its visits, and logs a ferry that its edge passes" {
+  with_server(() => {
+    var second = 0, expected = List<Text>()
+    for (latitude, radius, event) in [
+      (47.6, 100, ""),
+      (47.6001, 120, ""),
+      (47.6, 20, "departure"),
+      (47.6, 80, ""),  // The ferry is now in the margin, which isn't enough to arrive.
+      (47.6, 100, "arrival"),
+      (47.7, 100, "departure"),
+      (47.599, 100, "arrival"),
+    ] {
+      restart_with([terminal("North", latitude, "\"radius_meters\":{radius}")])
+      sail(track([(:north_inner, 12)], from: second))
+      if event != "" { expected.push("tern {event} North {second}") }
+      expect read_log() == expected
+      second += 12
+    }
+  })
+}
+
+test "a terminal that's taken out and put back keeps its visits" {
+  with_server(() => {
+    north = terminal("North", 47.6, `"radius_meters":100`)
+    sail(track([(:sea, 12), (:north, 12)]))
+    restart_with([])
+    sail(track([(:sea, 12)], from: 24))
+    restart_with([north])
+    sail(track([(:sea, 12)], from: 36))
+    expect read_log() == ["tern arrival North 12", "tern departure North 36"]
   })
 }
 
@@ -289,5 +422,18 @@ test "whatever fails while a crossing is confirmed, it's logged exactly once" {
     power_loss()
     start([])
     expect read_log() == trip_events
+  })
+}
+
+test "an event that the office has seen survives a power loss, however slow the disk is" {
+  with_server(() => {
+    sail(trip()[..20])
+    set_disk_fault(:slow(3s))
+    _ = write_bytes("before", "FERRY {tern_token}\n{wire(trip()[20..24])}", each(10ms, 2s, 10s))
+    seen = write_bytes("office", "LOG {office_token}\n", 500ms).bytes().utf8_lossy()
+    power_loss()
+    set_disk_fault(:ok)
+    start([])
+    expect ask("LOG {office_token}\n").starts_with(seen.trim_suffix("END\n"))
   })
 }
