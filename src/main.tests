@@ -7,6 +7,7 @@ import server/scenarios {
   write_file,
 }
 import ./helpers { harbor_json, sentence, Spot, track, track_time, with_checksum }
+import ./model
 
 with scenarios
 
@@ -48,6 +49,12 @@ fn wire(lines: [Text]) -> Text { lines.map(line => "{line}\r\n").join("") }
 
 // Returns the events, with their times as seconds of the track.
 fn read_log() -> List<Text> {
+  read_events((ferry, direction, terminal, at) => {
+    "{ferry} {direction} {terminal} {(at - track_time(0)).seconds()}"
+  })
+}
+
+fn read_events(describe: fn(Str, Str, Str, Moment) -> Text) -> List<Text> {
   reply = ask("LOG {office_token}\n")
   lines = reply.strip_suffix("END\n") else panic("the listing was cut short: {reply}")
   var events = List<Text>()
@@ -56,7 +63,7 @@ fn read_log() -> List<Text> {
     expect event.at("number").int() == index + 1
     at = time.parse(event.at("time").text()) else panic("an event has no time")
     words = ["ferry", "event", "terminal"].map(name => "{event.at(name).text()}")
-    events.push("{words.join(" ")} {(at - track_time(0)).seconds()}")
+    events.push(describe(words[0], words[1], words[2], at))
   }
 
   events
@@ -435,5 +442,47 @@ test "an event that the office has seen survives a power loss, however slow the 
     set_disk_fault(:ok)
     start([])
     expect ask("LOG {office_token}\n").starts_with(seen.trim_suffix("END\n"))
+  })
+}
+
+// ## The model
+
+type Mishap = nothing_happens | drop | crash
+
+test "the server's log matches the model, through drops and crashes" (
+  plan: model.Plan,
+  mishaps: List<Mishap>,
+) {
+  with_server(() => {
+    tokens: List<Text> = [tern_token, gull_token]
+    var is_connected = [false, false]
+    for turn, action in model.script(plan) {
+      mishap = mishaps.get(turn) else :nothing_happens
+      if mishap is not :nothing_happens or action is :use_harbor(_) {
+        for boat in model.Boat.all {
+          if is_connected[boat.index] { close(boat.name) }
+        }
+
+        is_connected = [false, false]
+      }
+
+      if mishap is :crash {
+        power_loss()
+        start([])
+      }
+
+      match action {
+        :use_harbor(file) => {
+          write_file("harbor.json", file)
+          start([])
+        }
+        :send(boat, lines, log) => {
+          if not is_connected[boat.index] { stream(boat.name, "FERRY {tokens[boat.index]}\n") }
+          is_connected[boat.index] = true
+          stream(boat.name, wire(lines))
+          expect read_events(model.event_text) == log
+        }
+      }
+    }
   })
 }

@@ -1,5 +1,6 @@
 import json
 import ./helpers { harbor_json, Spot, track, track_time }
+import ./model
 import ./nmea
 
 fn record(edit state: State, name: Str, lines: [Text], terminals: Str = harbor_json) -> Size {
@@ -91,6 +92,21 @@ test "the log matches a plain model, however much is resent" (stays: Stays, rewi
   }
 
   expect log_of(state).filter(line => line.contains("North")) == expected_at_north(spots)
+}
+
+test "a whole harbor's log matches the model, whatever its settings" (plan: model.Plan) {
+  var state = State {}, terminals = ""
+  for action in model.script(plan) {
+    match action {
+      :use_harbor(file) => terminals = file
+      :send(boat, lines, log) => {
+        _ = record(edit state, boat.name, lines, terminals)
+        expect state.events_after(0, 10_000).map(((_, event)) => {
+          model.event_text(event.ferry, event.direction.name, event.terminal, event.time)
+        }) == log
+      }
+    }
+  }
 }
 
 // Returns whether State.rules allows this edit, once a ferry has departed.

@@ -1,0 +1,204 @@
+// A plain model of README.md's rules for a whole harbor, and the scripts that it's compared on. It
+// shares no code with the server. It keeps every sighting, and looks back through them for a run.
+import time
+import ./helpers { track_time, with_checksum }
+
+// ## What's generated
+
+pub table Boat | index: Size {
+  tern         | 0
+  gull         | 1
+}
+
+// Everything is on one meridian, and is given in meters north of 47°. No edge is near a place, so
+// the model needn't round as the server does.
+table Place  | meters: Int {
+  west_berth | 1_000
+  west_edge  | 1_060
+  between    | 1_120
+  east_berth | 1_240
+  open_sea   | 3_000
+}
+
+table Circle | center: Int | radius: Int | margin: Int {
+  west       | 1_000       | 30          | 50
+  west_tight | 1_000       | 30          | 10
+  west_wide  | 1_000       | 150         | 120
+  east       | 1_240       | 130         | 20
+  east_small | 1_240       | 50          | 200
+}
+
+type Pier = first | second | third
+
+// The time from one fix to the next. Some are just at, and just over, each max_gap_seconds.
+table Pace | ms: Int {
+  second   | 1_000
+  quick    | 400
+  slow     | 3_000
+  slower   | 3_001
+  minute   | 60_000
+  late     | 60_001
+  rare     | 90_000
+  repeated | 0
+  backward | -1_500
+}
+
+table Settings | fixes: Int | seconds: Int | max_gap_seconds: Int {
+  least        | 2          | 0            | 60
+  hasty        | 3          | 2            | 3
+  usual        | 5          | 10           | 60
+  patient      | 2          | 100          | 90
+}
+
+type Count = Int where 1 <= it <= 12
+
+type Step =
+  | stay(Boat, Place, Count, Pace)
+  | cross(Boat, Place)  // A stay that confirms its side, so that most scripts have events.
+  | wobble(Boat, Place, Place, Count)
+  | resend(Boat, Count)
+  | redraw(Pier, Circle?)
+
+type Steps = List<Step> where it.size <= 24
+
+pub data Plan { settings: Settings, start: (Place, Place), steps: Steps }
+
+// ## The script that a plan makes
+
+// What a test does to the server. `log` is all of the events that there should then be.
+pub type Action = use_harbor(json: Text) | send(Boat, lines: List<Text>, log: List<Text>)
+
+pub fn script(plan: Plan) -> List<Action> {
+  var model = Model { settings: plan.settings }
+  var actions: List<Action> = [:use_harbor(model.harbor_json())]
+  opening: List<Step> = [:cross(:tern, plan.start.0), :cross(:gull, plan.start.1)]
+  for step in opening + plan.steps { actions.push(model.play(step)) }
+  actions
+}
+
+// An event as the model lists it.
+pub fn event_text(ferry: Str, direction: Str, terminal: Str, at: Moment) -> Text {
+  "{ferry} {direction} {terminal} {(at - track_time(0)).ms()}"
+}
+
+// ## The model
+
+data Report { ms: Int, place: Place }
+type Seen = within | near | far
+data Sighting { ms: Int, seen: Seen }
+
+// One boat's sightings at one pier, since its side there was last confirmed.
+data Record { is_there: Bool? = none, sightings: List<Sighting> = [] }
+
+type Model {
+  settings: Settings,
+  circles: [Circle?; 3] = [Circle.west, Circle.east, Circle.west_wide],
+  sent: [List<Report>; 2] = [[], []],
+  records: Map<(Boat, Pier), Record> = Map(),
+  log: List<Text> = [],
+}
+
+fn Model.play(edit self, step: Step) -> Action {
+  match step {
+    :stay(boat, place, count, pace) => @sail(boat, List.filled(count, place), pace.ms)
+    :cross(boat, place) => {
+      @sail(boat, List.filled(@settings.fixes + 1, place), @settings.max_gap_seconds * 1_000)
+    }
+    :wobble(boat, one, other, count) => @sail(boat, [one, other].repeat(count), 1_000)
+    :resend(boat, count) => @send(boat, copy @sent[boat.index].last_items(count * 3))
+    :redraw(pier, circle) => {
+      @circles[Int(pier)] = circle
+      :use_harbor(@harbor_json())
+    }
+  }
+}
+
+fn Model.sail(edit self, boat: Boat, places: [Place], pace_ms: Int) -> Action {
+  from = @sent[boat.index].last()?.ms else 0
+  @send(boat, List.filled_by(places.size, i => Report {
+    ms: from + (i + 1) * pace_ms,
+    place: places[i],
+  }))
+}
+
+fn Model.send(edit self, boat: Boat, take reports: List<Report>) -> Action {
+  for report in reports {
+    if @sent[boat.index].all(earlier => earlier.ms < report.ms) { @judge(boat, report) }
+    @sent[boat.index].push(report)
+  }
+
+  :send(boat, reports.map(report => sentence(report)), @log)
+}
+
+fn Model.judge(edit self, boat: Boat, report: Report) {
+  var departures = List<Text>(), arrivals = List<Text>()
+  for pier in Pier.all {
+    circle = @circles[Int(pier)] else continue
+    edit record = @records.get_or_insert((boat, pier), Record {})
+    seen = circle.sees(report.place)
+    record.sightings.push(Sighting { ms: report.ms, seen })
+    if seen is :near or record.is_there == (seen is :within) { continue }
+
+    began = @settings.confirmed_since(record.sightings) else continue
+    at = track_time(0) + Duration.from_ms(began)
+    if record.is_there == true {
+      departures.push(event_text(boat.name, "departure", pier.name, at))
+    }
+
+    if record.is_there == false {
+      arrivals.push(event_text(boat.name, "arrival", pier.name, at))
+    }
+
+    record = Record { is_there: seen is :within }
+  }
+
+  @log += departures + arrivals
+}
+
+fn Circle.sees(self, place: Place) -> Seen {
+  past_edge = (place.meters - @center).abs() - @radius
+  if past_edge <= 0 { :within } else if past_edge <= @margin { :near } else { :far }
+}
+
+// Returns when the run that ends with the last sighting began, if it's long enough.
+fn Settings.confirmed_since(self, sightings: [Sighting]) -> Int? {
+  latest = sightings[sightings.size - 1]
+  var began = latest.ms, fixes = 0
+  for sighting in reverse sightings {
+    if sighting.seen is :near and latest.seen is :within { continue }
+    if sighting.seen != latest.seen or began - sighting.ms > @max_gap_seconds * 1_000 { break }
+    began = sighting.ms
+    fixes += 1
+  }
+
+  if fixes >= @fixes and latest.ms - began >= @seconds * 1_000 { began } else { none }
+}
+
+// ## What the server is given
+
+const meters_per_degree = 111_195.0
+
+fn Model.harbor_json(self) -> Text {
+  terminals = Pier.all.filter_map(pier => {
+    circle = try @circles[Int(pier)]
+    latitude = 47.0 + F64(circle.center) / meters_per_degree
+    """
+      \{"name":"{pier.name}","latitude":{latitude},"longitude":-122.3,
+      "radius_meters":{circle.radius},"margin_meters":{circle.margin}}
+      """
+  })
+
+  """
+    \{"terminals":[{terminals.join(",")}],"confirmation":\{"fixes":{@settings.fixes},
+    "seconds":{@settings.seconds},"max_gap_seconds":{@settings.max_gap_seconds}}}
+    """
+}
+
+fn sentence(report: Report) -> Text {
+  at = track_time(0) + Duration.from_ms(report.ms)
+  (date, clock) = (time.date(at), time.time_of_day(at))
+  ddmmyy = (date.day * 10_000 + date.month * 100 + date.year % 100).zero_pad(6)
+  hhmmss = (clock.hour * 10_000 + clock.minute * 100 + clock.second).zero_pad(6)
+  minutes = (F64(report.place.meters) / meters_per_degree * 60.0).to_fixed(5)
+  with_checksum("GNRMC,{hhmmss}.{clock.ms.zero_pad(3)},A,470{minutes},N,12218.0,W,,,{ddmmyy},,,A")
+}
