@@ -4,6 +4,7 @@ import server/store
 import ./harbor { Harbor }
 import ./nmea { Fix }
 import ./visit { Crossing, Visit }
+import ./watch { Standing, Watch }
 
 pub type Ferry {
   pub readonly latest_fix: Moment? = none,
@@ -28,11 +29,36 @@ pub fn Ferry.follow(edit self, fix: Fix, harbor: Harbor) -> List<TerminalCrossin
   claim if is_old { result.is_empty() and identical(self, old self) }
   claim if not is_old { @latest_fix == fix.time }
 
+  // **Every terminal.** Each is judged by the crossing rule, and gives just the crossing that the
+  // rule confirms.
+  claim every name: Text { @watch(name) == (old self).watch(name).after(fix, harbor) }
+  claim every name: Text {
+    crossings_at(result, name) == (old self).watch(name).confirmed(fix, harbor)
+  }
+
+  // **Departures first.**
+  claim every j in 0..result.size {
+    every i in 0..j {
+      result[i].crossing.direction is :departure or result[j].crossing.direction is :arrival
+    }
+  }
+
   if @has_passed(fix.time) { return [] }
   @latest_fix = fix.time
 
   var found = List<TerminalCrossing>()
-  for terminal in harbor.terminals {
+  for at, terminal in harbor.terminals {
+    invariant @latest_fix == fix.time
+    invariant every name: Text {
+      if harbor.terminals.find_where(it => it.name == name) is some(i) and i < at {
+        @watch(name) == (old self).watch(name).after(fix, harbor)
+          and crossings_at(found, name) == (old self).watch(name).confirmed(fix, harbor)
+      } else {
+        @watch(name).standing == (old self).watch(name).standing
+          and crossings_at(found, name).is_empty()
+      }
+    }
+
     edit visit = @visits.get_or_insert(terminal.name, Visit.new())
     zone = terminal.zone_of(fix.position)
     if visit.observe(zone, fix.time, harbor.confirmation) is some(crossing) {
@@ -41,6 +67,29 @@ pub fn Ferry.follow(edit self, fix: Fix, harbor: Harbor) -> List<TerminalCrossin
   }
 
   // A ferry that reappears at another terminal has left the old one first.
+  spec unsorted = found
   found.sort_by(it => it.crossing.direction is :arrival)
+  prove every name: Text { crossings_at(found, name) == crossings_at(unsorted, name) } by {
+    order_is_moot(found, unsorted, name)
+  }
+
   found
+}
+
+// ## Terms for the claims
+
+pub spec fn Ferry.watch(self, terminal: Text) -> Watch {
+  standing = if @visits.get(terminal) is some(visit) { visit.standing() } else { Standing {} }
+  Watch { terminal, latest_fix: @latest_fix, standing }
+}
+
+pub spec fn crossings_at(found: [TerminalCrossing], terminal: Text) -> [Crossing] {
+  found.filter(it => it.terminal == terminal).map(it => it.crossing)
+}
+
+proof fn order_is_moot(sorted: [TerminalCrossing], found: [TerminalCrossing], terminal: Text) {
+  require is_permutation(sorted, found), crossings_at(found, terminal).size <= 1
+  claim crossings_at(sorted, terminal) == crossings_at(found, terminal)
+
+  permutation_filter(sorted, found, it => it.terminal == terminal)
 }

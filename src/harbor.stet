@@ -20,10 +20,23 @@ type Terminals = List<Terminal> where has_distinct_names(it), "must each have a 
 pub data Harbor is Json { terminals: Terminals, confirmation: Confirmation = Confirmation {} }
 
 fn has_distinct_names(terminals: [Terminal]) -> Bool {
+  claim if result { terminals.all_distinct(terminal => terminal.name) }
+
   Set.of(terminals.map(terminal => terminal.name)).size == terminals.size
 }
 
 pub fn Terminal.zone_of(self, position: Position) -> Zone {
+  // The zones are this terminal's own radius and margin. The distance itself is only tested.
+  spec center = Position { latitude: @latitude, longitude: @longitude }
+  spec distance = geo.meters_between(center, position)
+
+  claim (result is :inside) == (distance <= @radius_meters)
+  claim if result is not :inside {
+    (result is :margin) == (distance <= @radius_meters + @margin_meters)
+  }
+
+  claim never panics
+
   meters = geo.meters_between(Position { latitude: @latitude, longitude: @longitude }, position)
   if meters <= @radius_meters {
     :inside
@@ -32,4 +45,10 @@ pub fn Terminal.zone_of(self, position: Position) -> Zone {
   } else {
     :beyond
   }
+}
+
+// This is none if the harbor has no terminal of that name.
+pub spec fn Harbor.zone_at(self, name: Str, position: Position) -> Zone? {
+  at = @terminals.find_where(terminal => terminal.name == name) else return none
+  @terminals[at].zone_of(position)
 }

@@ -3,6 +3,7 @@
 // fixes that have to agree before any crossing counts.
 import json { Json }
 import server/store
+import ./watch { Standing, Streak }
 
 // Where a fix puts a ferry: within the radius, in the margin just outside it, or beyond both.
 pub type Zone = inside | margin | beyond
@@ -73,6 +74,10 @@ pub fn Visit.observe(edit self, zone: Zone, time: Moment, needed: Confirmation) 
     }
   }
 
+  // **The whole rule,** in the form that the log's claims use.
+  claim @standing() == (old self).standing().after(zone, time, needed)
+  claim result == (old self).standing().crossing(zone, time, needed)
+
   if @run is some(run) and time - run.last > Duration.from_seconds(needed.max_gap_seconds) {
     @run = none
   }
@@ -115,6 +120,14 @@ fn extended(earlier: Run?, side: Side, time: Moment) -> Run {
 }
 
 // ## Terms for the claims
+
+pub spec fn Visit.standing(self) -> Standing {
+  run = @run else return Standing { side: @side }
+  Standing {
+    side: @side,
+    streak: Streak { side: run.side, first: run.first, last: run.last, fixes: run.fixes },
+  }
+}
 
 spec fn shows(zone: Zone, side: Side) -> Bool {
   (zone is :inside and side is :at_terminal) or (zone is :beyond and side is :away)

@@ -1,0 +1,76 @@
+// README.md's crossing rule for one ferry at one terminal, from fixes to crossings. None of this
+// runs. The code claims that it follows this rule, and the lemmas say what the rule guarantees.
+import ./harbor { Harbor }
+import ./nmea { Fix }
+import ./visit { Confirmation, Crossing, Side, Zone }
+
+// Fixes that agree on a side which isn't confirmed yet.
+pub spec data Streak { side: Side, first: Moment, last: Moment, fixes: Int }
+
+// Where a ferry stands with one terminal.
+pub spec data Standing { side: Side? = none, streak: Streak? = none }
+
+// The streak once this fix is counted, even if that makes it long enough.
+spec fn Standing.streak_with(self, zone: Zone, time: Moment, needed: Confirmation) -> Streak? {
+  max_gap = Duration.from_seconds(needed.max_gap_seconds)
+  live = if @streak is some(streak) and time - streak.last <= max_gap { @streak } else { none }
+  if zone is :margin {
+    return if live?.side == :at_terminal { live } else { none }
+  }
+
+  side: Side = if zone is :inside { :at_terminal } else { :away }
+  if @side == side { return none }
+  if live is some(earlier) and earlier.side == side {
+    Streak { ..earlier, last: time, fixes: earlier.fixes + 1 }
+  } else {
+    Streak { side, first: time, last: time, fixes: 1 }
+  }
+}
+
+// The streak that this fix makes long enough, if any.
+spec fn Standing.completed(self, zone: Zone, time: Moment, needed: Confirmation) -> Streak? {
+  streak = @streak_with(zone, time, needed) else return none
+  is_long =
+    streak.fixes >= needed.fixes and time - streak.first >= Duration.from_seconds(needed.seconds)
+  if is_long and zone is not :margin { streak } else { none }
+}
+
+pub spec fn Standing.after(self, zone: Zone, time: Moment, needed: Confirmation) -> Standing {
+  if @completed(zone, time, needed) is some(streak) { return Standing { side: streak.side } }
+  Standing { side: @side, streak: @streak_with(zone, time, needed) }
+}
+
+pub spec fn Standing.crossing(self, zone: Zone, time: Moment, needed: Confirmation) -> Crossing? {
+  streak = @completed(zone, time, needed) else return none
+  if @side is none { return none }
+  Crossing {
+    direction: if streak.side is :at_terminal { :arrival } else { :departure },
+    time: streak.first,
+  }
+}
+
+// All that's known of one ferry at the terminal with this name.
+pub spec data Watch { terminal: Text, latest_fix: Moment? = none, standing: Standing = Standing {} }
+
+spec fn Watch.is_news(self, fix: Fix) -> Bool {
+  latest = @latest_fix else return true
+  fix.time > latest
+}
+
+pub spec fn Watch.after(self, fix: Fix, harbor: Harbor) -> Watch {
+  if not @is_news(fix) { return self }
+  zone = harbor.zone_at(@terminal, fix.position) else return Watch { ..self, latest_fix: fix.time }
+  Watch {
+    terminal: @terminal,
+    latest_fix: fix.time,
+    standing: @standing.after(zone, fix.time, harbor.confirmation),
+  }
+}
+
+// The crossing that this fix confirms, as a list of one or none.
+pub spec fn Watch.confirmed(self, fix: Fix, harbor: Harbor) -> [Crossing] {
+  if not @is_news(fix) { return [] }
+  zone = harbor.zone_at(@terminal, fix.position) else return []
+  crossing = @standing.crossing(zone, fix.time, harbor.confirmation) else return []
+  [crossing]
+}
