@@ -1,10 +1,11 @@
 // The stored data, and the rules that every change to it has to follow.
 import server/saved_state
 import server/store
-import ./ferry { Ferry, TerminalCrossing }
+import ./ferry { crossings_at, Ferry, TerminalCrossing }
 import ./harbor { Harbor }
 import ./nmea { Fix }
-import ./visit { Direction }
+import ./visit { Crossing, Direction }
+import ./watch { Watch }
 
 pub data Event { time: Moment, ferry: Text, direction: Direction, terminal: Text }
 
@@ -40,29 +41,177 @@ pub State is saved_state.Stored {
 // change, so a crash can't keep one without the other. Returns how many fixes were too old to
 // count.
 pub fn State.record(edit self, name: Str, fixes: [Fix], harbor: Harbor) -> Size {
-  var ferry = @ferries.get(name) else Ferry.new(), old_fixes: Size = 0
-  for fix in fixes {
-    if ferry.has_passed(fix.time) { old_fixes += 1 }
-    for TerminalCrossing { terminal, crossing } in ferry.follow(fix, harbor) {
-      @add_event(Event {
-        time: crossing.time,
-        ferry: name,
-        direction: crossing.direction,
-        terminal,
-      })
+  // **Each crossing once.** At every terminal, this ferry's log gains just the crossings that the
+  // rule confirms, and the ferry is saved as the rule leaves it.
+  claim every terminal: Text {
+    if old @is_numbered() {
+      @logged(name, terminal)
+        == (old self).logged(name, terminal)
+          + (old self).watch(name, terminal).all_confirmed(fixes, harbor)
     }
+  }
+
+  claim every terminal: Text {
+    @watch(name, terminal) == (old self).watch(name, terminal).after_all(fixes, harbor)
+  }
+
+  // **No other ferry** is moved or logged.
+  claim every other: Text {
+    if other != name { identical(@ferries.row(other), (old @ferries).row(other)) }
+  }
+
+  claim every other: Text, terminal: Text {
+    if old @is_numbered() and other != name {
+      @logged(other, terminal) == (old self).logged(other, terminal)
+    }
+  }
+
+  // **The log only grows.**
+  claim if old @is_numbered() { @is_numbered() }
+  claim @keeps_events_of(old self)
+
+  var ferry = @ferries.get(name) else Ferry.new(), old_fixes: Size = 0
+  for at, fix in fixes {
+    invariant identical(@ferries, old @ferries) and @keeps_events_of(old self)
+    invariant if old @is_numbered() { @is_numbered() }
+    invariant old_fixes <= at
+    invariant if old_fixes == at { identical(ferry, (old self).ferry(name)) }
+    invariant every terminal: Text {
+      ferry.watch(terminal) == (old self).watch(name, terminal).after_all(fixes[..at], harbor)
+    }
+
+    invariant every terminal: Text {
+      if old @is_numbered() {
+        @logged(name, terminal)
+          == (old self).logged(name, terminal)
+            + (old self).watch(name, terminal).all_confirmed(fixes[..at], harbor)
+      }
+    }
+
+    invariant every other: Text, terminal: Text {
+      if old @is_numbered() and other != name {
+        @logged(other, terminal) == (old self).logged(other, terminal)
+      }
+    }
+
+    if ferry.has_passed(fix.time) { old_fixes += 1 }
+    @add_events(name, ferry.follow(fix, harbor))
   }
 
   if old_fixes < fixes.size { @ferries.put(name, ferry) }
   old_fixes
 }
 
+fn State.add_events(edit self, ferry: Str, found: [TerminalCrossing]) {
+  claim identical(@ferries, old @ferries) and @keeps_events_of(old self)
+  claim if old @is_numbered() { @is_numbered() }
+  claim every name: Text, terminal: Text {
+    if old @is_numbered() {
+      @logged(name, terminal)
+        == (old self).logged(name, terminal)
+          + if name == ferry { crossings_at(found, terminal) } else { [] }
+    }
+  }
+
+  for at, TerminalCrossing { terminal, crossing } in found {
+    invariant identical(@ferries, old @ferries) and @keeps_events_of(old self)
+    invariant if old @is_numbered() { @is_numbered() }
+    invariant every name: Text, place: Text {
+      if old @is_numbered() {
+        @logged(name, place)
+          == (old self).logged(name, place)
+            + if name == ferry { crossings_at(found[..at], place) } else { [] }
+      }
+    }
+
+    @add_event(Event { time: crossing.time, ferry, direction: crossing.direction, terminal })
+  }
+}
+
 fn State.add_event(edit self, take event: Event) {
+  claim identical(@ferries, old @ferries) and @keeps_events_of(old self)
+  claim if old @is_numbered() { @is_numbered() }
+  claim every ferry: Text, terminal: Text {
+    if old @is_numbered() {
+      @logged(ferry, terminal)
+        == (old self).logged(ferry, terminal) + (old event).crossing_of(ferry, terminal)
+    }
+  }
+
   @event_count += 1
   @events.insert(@event_count, event)
+  prove every ferry: Text, terminal: Text {
+    if old @is_numbered() {
+      @logged_up_to(old @event_count, ferry, terminal) == (old self).logged(ferry, terminal)
+    }
+  } by {
+    same_rows_same_log(self, old self, old @event_count, ferry, terminal)
+  }
 }
 
 // Returns the first `limit` events whose numbers are above `number`, each with its own number.
 pub fn State.events_after(self, number: Int, limit: Size) -> List<(Int, Event)> {
   @events.all().after(number).limit(limit).to_list()
+}
+
+// ## Terms for the claims
+
+// The events are numbered from 1 to `event_count`, with no gaps.
+spec fn State.is_numbered(self) -> Bool {
+  @event_count >= 0 and every number: Int {
+    (@events.row(number) is not none) == (1 <= number <= @event_count)
+  }
+}
+
+spec fn State.keeps_events_of(self, earlier: State) -> Bool {
+  every number: Int {
+    earlier.events.row(number) is none or @events.row(number) == earlier.events.row(number)
+  }
+}
+
+spec fn State.ferry(self, name: Text) -> Ferry { @ferries.row(name) else Ferry.new() }
+
+spec fn State.watch(self, ferry: Text, terminal: Text) -> Watch { @ferry(ferry).watch(terminal) }
+
+// What the log says of one ferry at one terminal, in the order of the events' numbers.
+spec fn State.logged(self, ferry: Text, terminal: Text) -> [Crossing] {
+  @logged_up_to(@event_count, ferry, terminal)
+}
+
+spec fn State.logged_up_to(self, number: Int, ferry: Text, terminal: Text) -> [Crossing] {
+  decreases number
+
+  if not (1 <= number <= @event_count) { return [] }
+  earlier = @logged_up_to(number - 1, ferry, terminal)
+  if @events.row(number) is some(event) {
+    earlier + event.crossing_of(ferry, terminal)
+  } else {
+    earlier
+  }
+}
+
+// The event as a list of one crossing, or of none if it's another ferry's or terminal's.
+spec fn Event.crossing_of(self, ferry: Text, terminal: Text) -> [Crossing] {
+  if @ferry == ferry and @terminal == terminal {
+    [Crossing { direction: @direction, time: @time }]
+  } else {
+    []
+  }
+}
+
+proof fn same_rows_same_log(
+  later: State,
+  earlier: State,
+  number: Int,
+  ferry: Text,
+  terminal: Text,
+) {
+  require earlier.is_numbered(), later.keeps_events_of(earlier)
+  require 0 <= number <= earlier.event_count <= later.event_count
+  decreases number
+  claim later.logged_up_to(number, ferry, terminal) == earlier.logged_up_to(number, ferry, terminal)
+
+  if number > 0 {
+    same_rows_same_log(later, earlier, number - 1, ferry, terminal)
+  }
 }

@@ -74,3 +74,15 @@ pub spec fn Watch.confirmed(self, fix: Fix, harbor: Harbor) -> [Crossing] {
   crossing = @standing.crossing(zone, fix.time, harbor.confirmation) else return []
   [crossing]
 }
+
+pub spec fn Watch.after_all(self, fixes: [Fix], harbor: Harbor) -> Watch {
+  last = fixes.last() else return self
+  @after_all(fixes[..fixes.size - 1], harbor).after(last, harbor)
+}
+
+// The crossings that these fixes confirm, in order.
+pub spec fn Watch.all_confirmed(self, fixes: [Fix], harbor: Harbor) -> [Crossing] {
+  last = fixes.last() else return []
+  earlier = fixes[..fixes.size - 1]
+  @all_confirmed(earlier, harbor) + @after_all(earlier, harbor).confirmed(last, harbor)
+}
