@@ -5,7 +5,7 @@ import ./ferry { crossings_at, Ferry, TerminalCrossing }
 import ./harbor { Harbor }
 import ./nmea { Fix }
 import ./visit { Crossing, Direction }
-import ./watch { Watch }
+import ./watch { keeps_turns, take_turns, Watch }
 
 pub data Event { time: Moment, ferry: Text, direction: Direction, terminal: Text }
 
@@ -25,7 +25,8 @@ pub State is saved_state.Stored {
   // This runs after every change, and nothing is saved if a rule is broken.
   fn rules(before: State, after: State, edit tx: saved_state.Tx) {
     events_are_fixed = after.events.all_old_rows(before.events, _ => false)
-    tx.guard_rule("an event is never changed or removed", events_are_fixed)
+    kept_events = tx.keeps_rule("an event is never changed or removed", events_are_fixed)
+    proved require kept_events
 
     // A ferry that forgot its latest fix would take the same sentences again.
     fixes_are_remembered = after.ferries.all_changes(before.ferries, (_, earlier, later) => {
@@ -33,7 +34,13 @@ pub State is saved_state.Stored {
       later is some(ferry) and ferry.has_passed(latest)
     })
 
-    tx.guard_rule("a ferry's time never goes back", fixes_are_remembered)
+    kept_fixes = tx.keeps_rule("a ferry's time never goes back", fixes_are_remembered)
+    proved require kept_fixes
+
+    // **Turns.** This reads the whole log, so it's proved of every change and never run.
+    if not tx.skips_proof {
+      proved require if before.is_valid() { after.is_valid() }
+    }
   }
 }
 
@@ -70,11 +77,15 @@ pub fn State.record(edit self, name: Str, fixes: [Fix], harbor: Harbor) -> Size 
   claim if old @is_numbered() { @is_numbered() }
   claim @keeps_events_of(old self)
 
+  claim if old @is_valid() { @is_valid() }
+  claim if (old self).ferry(name).latest_fix is some(latest) { @ferry(name).has_passed(latest) }
+
   var ferry = @ferries.get(name) else Ferry.new(), old_fixes: Size = 0
   for at, fix in fixes {
     invariant identical(@ferries, old @ferries) and @keeps_events_of(old self)
     invariant if old @is_numbered() { @is_numbered() }
     invariant old_fixes <= at
+    invariant if (old self).ferry(name).latest_fix is some(latest) { ferry.has_passed(latest) }
     invariant if old_fixes == at { identical(ferry, (old self).ferry(name)) }
     invariant every terminal: Text {
       ferry.watch(terminal) == (old self).watch(name, terminal).after_all(fixes[..at], harbor)
@@ -99,6 +110,12 @@ pub fn State.record(edit self, name: Str, fixes: [Fix], harbor: Harbor) -> Size 
   }
 
   if old_fixes < fixes.size { @ferries.put(name, ferry) }
+  prove every terminal: Text {
+    if old @is_valid() { @watch(name, terminal).fits(@logged(name, terminal)) }
+  } by {
+    keeps_turns((old self).watch(name, terminal), (old self).logged(name, terminal), fixes, harbor)
+  }
+
   old_fixes
 }
 
@@ -155,6 +172,21 @@ pub fn State.events_after(self, number: Int, limit: Size) -> List<(Int, Event)> 
 }
 
 // ## Terms for the claims
+
+// A new store is valid, and `rules` has every change keep it so.
+spec fn State.is_valid(self) -> Bool {
+  @is_numbered()
+    and every ferry: Text, terminal: Text { @watch(ferry, terminal).fits(@logged(ferry, terminal)) }
+}
+
+pub proof fn new_state_is_valid() { claim State {}.is_valid() }
+
+// **Turns.** In the saved log, a ferry's arrivals and departures at a terminal alternate, and each
+// is later than the one before.
+pub proof fn valid_log_takes_turns(state: State, ferry: Text, terminal: Text) {
+  require state.is_valid()
+  claim take_turns(state.logged(ferry, terminal))
+}
 
 // The events are numbered from 1 to `event_count`, with no gaps.
 spec fn State.is_numbered(self) -> Bool {

@@ -86,3 +86,47 @@ pub spec fn Watch.all_confirmed(self, fixes: [Fix], harbor: Harbor) -> [Crossing
   earlier = fixes[..fixes.size - 1]
   @all_confirmed(earlier, harbor) + @after_all(earlier, harbor).confirmed(last, harbor)
 }
+
+// ## What the rule guarantees
+
+// Arrivals and departures alternate, and each is later than the one before.
+pub spec fn take_turns(log: [Crossing]) -> Bool {
+  every i in 1..log.size {
+    log[i - 1].direction != log[i].direction and log[i - 1].time < log[i].time
+  }
+}
+
+// Whether `log` could be what has been logged so far, so that the next crossing will be in turn.
+pub spec fn Watch.fits(self, log: [Crossing]) -> Bool {
+  Standing { side, streak } = @standing
+  latest = @latest_fix else return log.is_empty() and streak is none
+  if streak is some(run) and (run.first > latest or side == run.side) { return false }
+
+  last = log.last() else return true
+  take_turns(log)
+    and side == (if last.direction is :arrival { Side.at_terminal } else { Side.away })
+    and last.time <= latest
+    and (if streak is some(run) { last.time < run.first } else { true })
+}
+
+// **Turns.** No fixes can put a log out of turn, even if the harbor has been redrawn since.
+pub proof fn keeps_turns(watch: Watch, log: [Crossing], fixes: [Fix], harbor: Harbor) {
+  require watch.fits(log)
+  claim watch.after_all(fixes, harbor).fits(log + watch.all_confirmed(fixes, harbor))
+
+  if fixes.last() is some(last) {
+    earlier = fixes[..fixes.size - 1]
+    keeps_turns(watch, log, earlier, harbor)
+    one_fix_keeps_turns(
+      watch.after_all(earlier, harbor),
+      log + watch.all_confirmed(earlier, harbor),
+      last,
+      harbor,
+    )
+  }
+}
+
+proof fn one_fix_keeps_turns(watch: Watch, log: [Crossing], fix: Fix, harbor: Harbor) {
+  require watch.fits(log)
+  claim watch.after(fix, harbor).fits(log + watch.confirmed(fix, harbor))
+}
