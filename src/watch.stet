@@ -76,6 +76,8 @@ pub spec fn Watch.confirmed(self, fix: Fix, harbor: Harbor) -> [Crossing] {
 }
 
 pub spec fn Watch.after_all(self, fixes: [Fix], harbor: Harbor) -> Watch {
+  claim result.terminal == @terminal
+
   last = fixes.last() else return self
   @after_all(fixes[..fixes.size - 1], harbor).after(last, harbor)
 }
@@ -129,4 +131,90 @@ pub proof fn keeps_turns(watch: Watch, log: [Crossing], fixes: [Fix], harbor: Ha
 proof fn one_fix_keeps_turns(watch: Watch, log: [Crossing], fix: Fix, harbor: Harbor) {
   require watch.fits(log)
   claim watch.after(fix, harbor).fits(log + watch.confirmed(fix, harbor))
+}
+
+// **Splits.** Fixes give the same crossings however they're divided among batches and connections.
+pub proof fn splits_change_nothing(watch: Watch, fixes: [Fix], more: [Fix], harbor: Harbor) {
+  spec midway = watch.after_all(fixes, harbor)
+
+  claim watch.after_all(fixes + more, harbor) == midway.after_all(more, harbor)
+  claim watch.all_confirmed(fixes + more, harbor)
+    == watch.all_confirmed(fixes, harbor) + midway.all_confirmed(more, harbor)
+
+  if more.size > 0 {
+    splits_change_nothing(watch, fixes, more[..more.size - 1], harbor)
+  }
+}
+
+// **Resends.** Fixes that were sent before confirm nothing and change nothing, in any order.
+pub proof fn resends_change_nothing(watch: Watch, sent: [Fix], resent: [Fix], harbor: Harbor) {
+  spec caught_up = watch.after_all(sent, harbor)
+
+  require every fix in resent {
+    any earlier in sent { earlier.time == fix.time }
+  }
+
+  claim caught_up.after_all(resent, harbor) == caught_up
+  claim caught_up.all_confirmed(resent, harbor).is_empty()
+
+  sent_fixes_are_old(watch, sent, harbor)
+  if resent.size > 0 {
+    resends_change_nothing(watch, sent, resent[..resent.size - 1], harbor)
+  }
+}
+
+proof fn sent_fixes_are_old(watch: Watch, sent: [Fix], harbor: Harbor) {
+  claim every fix in sent { not watch.after_all(sent, harbor).is_news(fix) }
+
+  if sent.size > 0 { sent_fixes_are_old(watch, sent[..sent.size - 1], harbor) }
+}
+
+// **Wobble.** While a ferry stays within the radius and the margin, it never departs, and arrives
+// once at most.
+pub proof fn wobble_adds_nothing(watch: Watch, fixes: [Fix], harbor: Harbor) {
+  spec crossings = watch.all_confirmed(fixes, harbor)
+
+  require every fix in fixes { harbor.zone_at(watch.terminal, fix.position) != :beyond }
+
+  claim crossings.size <= if watch.standing.side == :away { 1 } else { 0 }
+  claim every crossing in crossings { crossing.direction is :arrival }
+  claim (watch.after_all(fixes, harbor).standing.side == :away)
+    == (watch.standing.side == :away and crossings.is_empty())
+
+  if fixes.size > 0 { wobble_adds_nothing(watch, fixes[..fixes.size - 1], harbor) }
+}
+
+// **Own time.** An arrival has the time of a fix within the radius, and a departure that of one
+// beyond the margin. So does a streak that's left to be completed later.
+pub proof fn times_come_from_fixes(watch: Watch, fixes: [Fix], harbor: Harbor) {
+  require watch.standing.streak is none
+  claim every crossing in watch.all_confirmed(fixes, harbor) {
+    was_seen(
+      fixes,
+      harbor,
+      watch.terminal,
+      if crossing.direction is :arrival { :inside } else { :beyond },
+      crossing.time,
+    )
+  }
+
+  claim if watch.after_all(fixes, harbor).standing.streak is some(streak) {
+    was_seen(
+      fixes,
+      harbor,
+      watch.terminal,
+      if streak.side is :at_terminal { :inside } else { :beyond },
+      streak.first,
+    )
+  }
+
+  if fixes.size > 0 {
+    times_come_from_fixes(watch, fixes[..fixes.size - 1], harbor)
+  }
+}
+
+spec fn was_seen(fixes: [Fix], harbor: Harbor, terminal: Text, zone: Zone, time: Moment) -> Bool {
+  any fix in fixes {
+    fix.time == time and harbor.zone_at(terminal, fix.position) == zone
+  }
 }
