@@ -7,12 +7,21 @@ import settings
 import system
 import tasks
 import server/config
+import server/http
 import server/listener
 import server/saved_state
 import server/saved_state_disk
 import ./harbor { Harbor }
 import ./state { database }
 import ./talk
+
+// Only a connection reaches the saved state, so the claims of `handle_connection` cover every way
+// in.
+claim never uses saved_state.Store except [
+  talk.handle_connection,
+  http.Upkeep.run,
+  saved_state.Database.attend,
+]
 
 data Options is cli.Cli {
   listen: net.Address,  // where the ferries and the office connect
@@ -21,6 +30,11 @@ data Options is cli.Cli {
 }
 
 fn read_access() -> talk.Access {
+  // Each kind of caller is checked against its own variable's tokens.
+  claim if succeeds {
+    was_read_from("FERRY_TOKENS", result.ferries) and was_read_from("OFFICE_TOKENS", result.office)
+  }
+
   ferries = config.tokens_from_env("FERRY_TOKENS")
   office = config.tokens_from_env("OFFICE_TOKENS")
   if ferries.overlaps(office) {
@@ -28,6 +42,10 @@ fn read_access() -> talk.Access {
   }
 
   talk.Access { ferries, office }
+}
+
+spec fn was_read_from(variable: Str, tokens: config.Tokens) -> Bool {
+  any config.tokens_from_env(name) returned read { name == variable and identical(read, tokens) }
 }
 
 fn run_listener(address: net.Address, access: talk.Access, harbor: Harbor) {

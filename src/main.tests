@@ -3,8 +3,8 @@ import json
 import tasks
 import time
 import server/scenarios {
-  checkpoint, close, kill, power_loss, send_sigterm, set_disk_fault, start, wait, write_bytes,
-  write_file,
+  checkpoint, close, server_log, kill, power_loss, send_sigterm, set_disk_fault, start, wait,
+  write_bytes, write_file,
 }
 import ./helpers { harbor_json, sentence, Spot, track, track_time, with_checksum }
 import ./model
@@ -138,6 +138,60 @@ test "only a ferry's token moves a ferry, and only the office's reads the log" {
     expect ask(wire(trip())) == "ERR bad first line\n"
     expect ask("LOG {tern_token}\n") == "ERR wrong token\n"
     expect read_log().is_empty()
+  })
+}
+
+// The token with each of its bytes changed or left out, and with more at either end.
+fn near_misses(token: Str) -> List<Text> {
+  changed = List.filled_by(token.size, at => "{token[..at]}_{token[at + 1..]}")
+  shortened = List.filled_by(token.size, at => "{token[..at]}{token[at + 1..]}")
+  changed
+    + shortened
+    + [token.upper_ascii(), "{token}0", "{token}\u{0}", "tern:{token}", "desk:{token}"]
+}
+
+test "a token that's nearly right is refused, and guesses don't lock its owner out" {
+  with_server(() => {
+    for guess in near_misses(tern_token) {
+      expect ask("FERRY {guess}\n{wire(trip())}") == "ERR wrong token\n"
+    }
+
+    expect read_log().is_empty()
+    sail(trip())
+    for guess in near_misses(office_token) { expect ask("LOG {guess}\n") == "ERR wrong token\n" }
+    expect read_log() == trip_events
+    expect not server_log(0).any(line => line.contains("0123456789"))
+  })
+}
+
+test "a ferry can't become another ferry, or the office, once it has signed in" {
+  with_server(() => {
+    stream("gull", "FERRY {gull_token}\nFERRY {tern_token}\n{wire(trip())}LOG {office_token}\n")
+    expect read_log() == trip_events.map(event => event.replace("tern", "gull"))
+  })
+}
+
+test "only the office is sent anything that depends on the log" {
+  with_server(() => {
+    if each(false, true) { sail(trip()) }
+    token = each(gull_token, tern_token, "desk")
+    for after in ["", " 0", " 1", " 2", " 3"] {
+      expect ask("LOG {token}{after}\n") == "ERR wrong token\n"
+    }
+
+    stream("gull", "FERRY {gull_token}\n{wire(trip())}")
+  })
+}
+
+test "a token that's withdrawn stops working at the restart, and its ferry's visits carry on" {
+  with_server(() => {
+    sail(trip()[..20])
+    start(["FERRY_TOKENS=tern:{gull_token}"])
+    expect ask("FERRY {tern_token}\n{wire(trip())}") == "ERR wrong token\n"
+    expect read_log().is_empty()
+
+    stream("tern", "FERRY {gull_token}\n{wire(trip()[20..])}")
+    expect read_log() == trip_events
   })
 }
 

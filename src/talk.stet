@@ -4,9 +4,11 @@ import tasks
 import server/auth_throttle
 import server/config
 import server/listener
+import server/saved_state
 import ./feed
 import ./harbor { Harbor }
 import ./office
+import ./state { State }
 
 const max_greeting_size = 1_024
 const greeting_timeout = 10s
@@ -31,6 +33,26 @@ fn parse_greeting(line: [u8]) -> Greeting? {
 }
 
 pub fn handle_connection(edit connection: listener.Connection, access: Access, harbor: Harbor) {
+  // **Only its own token moves a ferry.**
+  claim before State.record(_, name, _, _) { has_token_of(name, access.ferries) }
+
+  // **Only the office's token reads the log.** Anyone else is sent nothing but these fixed lines.
+  claim before office.send_log(_, _) { has_token_in(access.office) }
+  claim before listener.Connection.send(_, bytes) {
+    has_token_in(access.office)
+      or bytes == "ERR bad first line\n"
+      or bytes == "ERR wrong token\n"
+      or bytes == "ERR try later\n"
+  }
+
+  // There's no other way to the saved state, or to the caller.
+  claim never uses Net.write except [
+    listener.Connection.send,
+    listener.Connection.read_line,
+    listener.Connection.skip_line,
+  ]
+  claim never uses saved_state.Store except [feed.save, office.send_log]
+
   connection.mark_idle()  // A shutdown doesn't wait for a caller that hasn't said anything.
   line = tasks.limit_waits(greeting_timeout, () => connection.read_line(max_greeting_size))
   greeting = parse_greeting(line) else return connection.send("ERR bad first line\n")
@@ -62,5 +84,27 @@ pub fn send_goodbye(socket: net.Conn, reason: listener.EndReason) {
     :full | :draining => _ = Net.write(socket, "ERR try later\n")
     :too_long => _ = Net.write(socket, "ERR bad first line\n")
     :idle | :stopped(_) | :closed | :aborted => {}
+  }
+}
+
+// ## Terms for the claims
+
+// The token on the caller's first line is this ferry's.
+spec fn has_token_of(ferry: Str, ferries: config.Tokens) -> Bool {
+  any auth_throttle.verify_token_text(_, token, tokens) returned :valid(owner) {
+    owner == ferry and identical(tokens, ferries) and was_sent(token)
+  }
+}
+
+// The token on the caller's first line is one of these.
+spec fn has_token_in(office_tokens: config.Tokens) -> Bool {
+  any auth_throttle.verify_token_text(_, token, tokens) returned :valid(_) {
+    identical(tokens, office_tokens) and was_sent(token)
+  }
+}
+
+spec fn was_sent(token: Str) -> Bool {
+  any parse_greeting(_) returned greeting {
+    greeting is some(:ferry(sent) | :log(sent, _)) and sent == token
   }
 }
