@@ -59,6 +59,24 @@ fn Feed.read_batch(edit self, edit connection: listener.Connection) -> List<Fix>
 
 // Reads one whole line. If the connection ends partway through one, that part is never looked at.
 fn Feed.read_fix(edit self, edit connection: listener.Connection) -> Fix? {
+  // **Whole lines.** A fix is what one whole line of this connection says.
+  claim before nmea.parse(line) {
+    last listener.Connection.read_line(_, _) returned whole and whole == line
+  }
+
+  claim if succeeds and result is some(fix) {
+    any nmea.parse(_) returned read { identical(read, fix) }
+  }
+
+  // A good line is dropped only if it's dated over five minutes ahead of the clock.
+  claim if succeeds and result is none {
+    after listener.Connection.read_line(_, _) returned line {
+      if nmea.parse(line) returns fix {
+        any Clock.now() returned now { fix.time - now > 5m }
+      }
+    }
+  }
+
   line = connection.read_line(max_line_size) catch :too_long {
     connection.skip_line()
     @report(:malformed)

@@ -11,7 +11,9 @@ import server/http
 import server/listener
 import server/saved_state
 import server/saved_state_disk
+import ./feed
 import ./harbor { Harbor }
+import ./nmea
 import ./state { database }
 import ./talk
 
@@ -22,6 +24,9 @@ claim never uses saved_state.Store except [
   http.Upkeep.run,
   saved_state.Database.attend,
 ]
+
+// Sentences are read in one place, whose claims say that each was a whole line.
+claim never uses nmea.parse except [feed.Feed.read_fix]
 
 data Options is cli.Cli {
   listen: net.Address,  // where the ferries and the office connect

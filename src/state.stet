@@ -168,6 +168,19 @@ fn State.add_event(edit self, take event: Event) {
 
 // Returns the first `limit` events whose numbers are above `number`, each with its own number.
 pub fn State.events_after(self, number: Int, limit: Size) -> List<(Int, Event)> {
+  claim every (listed, event) in result { listed > number and @events.row(listed) == event }
+  claim every i in 1..result.size { result[i - 1].0 < result[i].0 }
+  claim result.size <= limit
+
+  // None is skipped.
+  claim every later: Int {
+    if later > number
+        and @events.row(later) is not none
+        and (result.size < limit or (any it in result { it.0 > later })) {
+      any it in result { it.0 == later }
+    }
+  }
+
   @events.all().after(number).limit(limit).to_list()
 }
 
