@@ -90,6 +90,4 @@ pub spec fn crossings_at(found: [TerminalCrossing], terminal: Text) -> [Crossing
 proof fn order_is_moot(sorted: [TerminalCrossing], found: [TerminalCrossing], terminal: Text) {
   require is_permutation(sorted, found), crossings_at(found, terminal).size <= 1
   claim crossings_at(sorted, terminal) == crossings_at(found, terminal)
-
-  permutation_filter(sorted, found, it => it.terminal == terminal)
 }

@@ -82,7 +82,6 @@ pub fn State.record(edit self, name: Str, fixes: [Fix], harbor: Harbor) -> Size 
 
   var ferry = @ferries.get(name) else Ferry.new(), old_fixes: Size = 0
   for at, fix in fixes {
-    invariant identical(@ferries, old @ferries) and @keeps_events_of(old self)
     invariant if old @is_numbered() { @is_numbered() }
     invariant old_fixes <= at
     invariant if (old self).ferry(name).latest_fix is some(latest) { ferry.has_passed(latest) }
@@ -96,12 +95,6 @@ pub fn State.record(edit self, name: Str, fixes: [Fix], harbor: Harbor) -> Size 
         @logged(name, terminal)
           == (old self).logged(name, terminal)
             + (old self).watch(name, terminal).all_confirmed(fixes[..at], harbor)
-      }
-    }
-
-    invariant every other: Text, terminal: Text {
-      if old @is_numbered() and other != name {
-        @logged(other, terminal) == (old self).logged(other, terminal)
       }
     }
 
@@ -131,7 +124,6 @@ fn State.add_events(edit self, ferry: Str, found: [TerminalCrossing]) {
   }
 
   for at, TerminalCrossing { terminal, crossing } in found {
-    invariant identical(@ferries, old @ferries) and @keeps_events_of(old self)
     invariant if old @is_numbered() { @is_numbered() }
     invariant every name: Text, place: Text {
       if old @is_numbered() {
@@ -157,13 +149,6 @@ fn State.add_event(edit self, take event: Event) {
 
   @event_count += 1
   @events.insert(@event_count, event)
-  prove every ferry: Text, terminal: Text {
-    if old @is_numbered() {
-      @logged_up_to(old @event_count, ferry, terminal) == (old self).logged(ferry, terminal)
-    }
-  } by {
-    same_rows_same_log(self, old self, old @event_count, ferry, terminal)
-  }
 }
 
 // Returns the first `limit` events whose numbers are above `number`, each with its own number.
@@ -241,22 +226,5 @@ spec fn Event.crossing_of(self, ferry: Text, terminal: Text) -> [Crossing] {
     [Crossing { direction: @direction, time: @time }]
   } else {
     []
-  }
-}
-
-proof fn same_rows_same_log(
-  later: State,
-  earlier: State,
-  number: Int,
-  ferry: Text,
-  terminal: Text,
-) {
-  require earlier.is_numbered(), later.keeps_events_of(earlier)
-  require 0 <= number <= earlier.event_count <= later.event_count
-  decreases number
-  claim later.logged_up_to(number, ferry, terminal) == earlier.logged_up_to(number, ferry, terminal)
-
-  if number > 0 {
-    same_rows_same_log(later, earlier, number - 1, ferry, terminal)
   }
 }

@@ -116,21 +116,7 @@ pub proof fn keeps_turns(watch: Watch, log: [Crossing], fixes: [Fix], harbor: Ha
   require watch.fits(log)
   claim watch.after_all(fixes, harbor).fits(log + watch.all_confirmed(fixes, harbor))
 
-  if fixes.last() is some(last) {
-    earlier = fixes[..fixes.size - 1]
-    keeps_turns(watch, log, earlier, harbor)
-    one_fix_keeps_turns(
-      watch.after_all(earlier, harbor),
-      log + watch.all_confirmed(earlier, harbor),
-      last,
-      harbor,
-    )
-  }
-}
-
-proof fn one_fix_keeps_turns(watch: Watch, log: [Crossing], fix: Fix, harbor: Harbor) {
-  require watch.fits(log)
-  claim watch.after(fix, harbor).fits(log + watch.confirmed(fix, harbor))
+  if fixes.size > 0 { keeps_turns(watch, log, fixes[..fixes.size - 1], harbor) }
 }
 
 // **Splits.** Fixes give the same crossings however they're divided among batches and connections.
