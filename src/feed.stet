@@ -4,7 +4,7 @@ import server/listener
 import server/rules
 import ./harbor { Harbor }
 import ./nmea { Fix }
-import ./state { database }
+import ./state { database, State }
 
 const max_line_size = 1_024  // The standard allows 82 bytes, but precise receivers send more.
 const max_batch_size = 256
@@ -44,6 +44,10 @@ pub fn receive(edit connection: listener.Connection, ferry: Str, harbor: Harbor)
 }
 
 fn save(ferry: Str, fixes: [Fix], harbor: Harbor) -> Size {
+  claim before State.record(_, name, recorded, judged_by) {
+    name == ferry and identical(recorded, fixes) and identical(judged_by, harbor)
+  }
+
   database.change(rules.no_caller(), (state, _) => state.record(ferry, fixes, harbor))
 }
 
