@@ -48,10 +48,36 @@ A crossing is confirmed by a run of **at least 5 fixes over at least 10 seconds*
 To change those numbers, add `"confirmation": {"fixes": 5, "seconds": 10, "max_gap_seconds": 60}` beside `"terminals"`. Equipment that reports less than once a minute needs a larger `max_gap_seconds`, or it never confirms anything. The file is read at startup.
 
 ## What's proved
-- A line gives a fix only if its checksum is right and its status is A, and no line can crash the parser.
-- For one ferry and one terminal, arrivals and departures take turns. Given which zone each fix is in (within the radius, in the margin or beyond it), a crossing is confirmed exactly as described above, and has the time of its run's first fix.
-- A fix that's no later than its ferry's latest one changes nothing about that ferry, and confirms no crossing.
+**Sentences** (src/nmea.stet and src/feed.stet)
+- A line gives a fix exactly when it's a well-formed RMC sentence with the right checksum, status A and a trusted mode. No line can crash the parser.
+- The fix has the sentence's own date and time, to the millisecond, and its position, to six places of a minute.
+- Only whole lines are parsed, and the reader drops a good one only if it's too long or dated over five minutes ahead.
 
-Two rules are checked on every save: an event is never changed or removed, and a ferry's time never goes back.
+Gathering those fixes into batches, and saving every batch, is only tested.
 
-The rest is only tested. That includes reading the time and the position from a sentence, working out its zone, passing each crossing on to the log, tokens, split reads, dropped connections, and recovery from a crash, a power loss or a full disk.
+**Crossings** (src/watch.stet, which writes out the rule above)
+- When a batch is saved, the log gains exactly the crossings that the rule confirms at each terminal, once each, under that ferry and that terminal. No other ferry is moved or logged.
+- In the saved log, a ferry's arrivals and departures at a terminal take turns, and each is later than the one before, however the harbor file changes.
+- A fix that's no later than its ferry's latest one changes nothing, so resending adds no events.
+- With a given harbor file, fixes give the same crossings however they're split into batches. A ferry that stays within the radius and the margin never departs, and arrives once at most. An arrival has the time of a fix within the radius, and a departure that of one beyond the margin.
+
+Each terminal is proved to use its own radius and margin, but the distance that they're compared with is only tested. So are reading the harbor file, and the log's order between different terminals.
+
+**The log** (src/state.stet)
+- No change alters or removes an event, or sets a ferry's time back. These two rules are also checked on every save.
+- Events are numbered from 1 with no gaps, and a page that's read for the office has the saved events in order, with none skipped.
+
+Joining the pages and writing them as JSON is only tested. The proofs of turns and numbering start from an empty data folder, and nothing checks a log that's already there.
+
+**Tokens** (src/talk.stet and src/main.stet)
+- A connection moves a ferry only if the token on its first line was found to be that ferry's, and is sent the log only if its token was found among the office's.
+- Whatever anyone else sends, the reply is one of three fixed `ERR` lines or nothing. That says nothing of timing.
+
+Looking a token up is the job of Stet's library. That it finds the right owner and refuses a near miss is only tested, as is main's handing the two lists of tokens on to each connection.
+
+The proofs assume that Stet's store and listener work as they're documented, and don't rule out a panic outside the parser.
+
+## What's only tested
+Besides the parts named above, that's timeouts, dropped connections, several connections at once, and recovery from a crash, a power loss or a full disk.
+
+src/model.tests is a plain model of a whole harbor, with two ferries, overlapping terminals that get redrawn, several settings and uneven times. The real server is compared with it on a simulated network and disk, through drops and power losses. test/fleet.py runs the built server with a fleet on real sockets.

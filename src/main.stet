@@ -18,7 +18,7 @@ import ./state { database }
 import ./talk
 
 // Only a connection reaches the saved state, so the claims of `handle_connection` cover every way
-// in.
+// in. The other two are the store's own upkeep.
 claim never uses saved_state.Store except [
   talk.handle_connection,
   http.Upkeep.run,

@@ -77,6 +77,7 @@ pub fn State.record(edit self, name: Str, fixes: [Fix], harbor: Harbor) -> Size 
   claim if old @is_numbered() { @is_numbered() }
   claim @keeps_events_of(old self)
 
+  // `rules` relies on these.
   claim if old @is_valid() { @is_valid() }
   claim if (old self).ferry(name).latest_fix is some(latest) { @ferry(name).has_passed(latest) }
 
