@@ -226,6 +226,19 @@ test "wobbling across the edge gives one arrival and one departure" {
   })
 }
 
+test "a ferry on the edge is logged even if its fixes within the radius are minutes apart" {
+  with_server(() => {
+    // It reports once a minute and every other fix is out, or each second and drifts out for
+    // longer.
+    (pace, fixes_out) = each((60, 1), (1, 70))
+    wobble = ([Spot.north_inner] + [Spot.north_margin].repeat(fixes_out)).repeat(6)
+    spots = [Spot.sea].repeat(12) + wobble + [Spot.sea].repeat(12)
+    sail(List.filled_by(spots.size, at => sentence(spots[at], track_time(at * pace))))
+    expect read_log()
+      == ["tern arrival North {12 * pace}", "tern departure North {(12 + wobble.size) * pace}"]
+  })
+}
+
 test "bad data doesn't move a ferry, or get in the way of the good data around it" {
   with_server(() => {
     stream("tern", "FERRY {tern_token}\n")
