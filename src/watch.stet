@@ -170,6 +170,34 @@ pub proof fn wobble_adds_nothing(watch: Watch, fixes: [Fix], harbor: Harbor) {
   if fixes.size > 0 { wobble_adds_nothing(watch, fixes[..fixes.size - 1], harbor) }
 }
 
+// **No missed visit.** A ferry that keeps reporting from within the radius and the margin arrives
+// once it has had enough fixes within the radius, however many in the margin come between them.
+pub proof fn wobble_hides_nothing(watch: Watch, stay: [Fix], harbor: Harbor) {
+  require watch.standing == Standing { side: :away } and is_stay(watch, stay, harbor)
+  require harbor.zone_at(watch.terminal, stay[stay.size - 1].position) == :inside
+  require fixes_inside(stay, harbor, watch.terminal) >= harbor.confirmation.fixes
+  require stay[stay.size - 1].time - stay[0].time
+    >= Duration.from_seconds(harbor.confirmation.seconds)
+
+  claim watch.all_confirmed(stay, harbor) == [Crossing { direction: :arrival, time: stay[0].time }]
+}
+
+// The fixes begin within the radius, never go beyond the margin, and have no long silence.
+spec fn is_stay(watch: Watch, fixes: [Fix], harbor: Harbor) -> Bool {
+  first = fixes.first() else return false
+  max_gap = Duration.from_seconds(harbor.confirmation.max_gap_seconds)
+  watch.is_news(first)
+    and harbor.zone_at(watch.terminal, first.position) == :inside
+    and every i in 1..fixes.size {
+      harbor.zone_at(watch.terminal, fixes[i].position) != :beyond
+        and 0s < fixes[i].time - fixes[i - 1].time <= max_gap
+    }
+}
+
+spec fn fixes_inside(fixes: [Fix], harbor: Harbor, terminal: Text) -> Int {
+  fixes.count(fix => harbor.zone_at(terminal, fix.position) == :inside)
+}
+
 // **Own time.** An arrival has the time of a fix within the radius, and a departure that of one
 // beyond the margin. So does a streak that's left to be completed later.
 pub proof fn times_come_from_fixes(watch: Watch, fixes: [Fix], harbor: Harbor) {
