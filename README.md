@@ -41,8 +41,8 @@ A line is discarded if its checksum is wrong or missing, its fix is void, it's m
 ## What counts as a crossing
 The harbor file lists each terminal's `name`, its center as `latitude` and `longitude` in degrees, and its `radius_meters`. Outside the radius is a margin, which is 50 meters wide unless the terminal sets `margin_meters`.
 
-A crossing is confirmed by a run of **at least 5 fixes over at least 10 seconds**, with no more than 60 seconds between one and the next. The event has the time of the run's first fix.
-- For an **arrival**, those fixes are within the radius. A fix in the margin doesn't count or end the run, so a ferry that berths right on the edge still arrives. A fix beyond the margin ends it.
+A crossing is confirmed by a run of **at least 5 fixes over at least 10 seconds**, during which the ferry never goes more than 60 seconds without a fix. The event has the time of the run's first fix.
+- For an **arrival**, those fixes are within the radius. A fix in the margin doesn't count, but keeps the run going, so a ferry that berths right on the edge still arrives. A fix beyond the margin ends it.
 - For a **departure**, they're beyond the margin, and any fix short of that ends the run.
 
 To change those numbers, add `"confirmation": {"fixes": 5, "seconds": 10, "max_gap_seconds": 60}` beside `"terminals"`. Equipment that reports less than once a minute needs a larger `max_gap_seconds`, or it never confirms anything. The file is read at startup.
@@ -59,7 +59,8 @@ Gathering those fixes into batches, and saving every batch, is only tested.
 - When a batch is saved, the log gains exactly the crossings that the rule confirms at each terminal, once each, under that ferry and that terminal. No other ferry is moved or logged.
 - In the saved log, a ferry's arrivals and departures at a terminal take turns, and each is later than the one before, however the harbor file changes.
 - A fix that's no later than its ferry's latest one changes nothing, so resending adds no events.
-- With a given harbor file, fixes give the same crossings however they're split into batches. A ferry that stays within the radius and the margin never departs, and arrives once at most. An arrival has the time of a fix within the radius, and a departure that of one beyond the margin.
+- With a given harbor file, fixes give the same crossings however they're split into batches. An arrival has the time of a fix within the radius, and a departure that of one beyond the margin.
+- A ferry that stays within the radius and the margin never departs, and arrives once at most. If it came from outside and keeps reporting, it does arrive once it has had enough fixes within the radius, however many in the margin come between them.
 
 Each terminal is proved to use its own radius and margin, but the distance that they're compared with is only tested. So are reading the harbor file, and the log's order between different terminals.
 

@@ -163,10 +163,12 @@ fn Circle.sees(self, place: Place) -> Seen {
 // Returns when the run that ends with the last sighting began, if it's long enough.
 fn Settings.confirmed_since(self, sightings: [Sighting]) -> Int? {
   latest = sightings[sightings.size - 1]
-  var began = latest.ms, fixes = 0
+  var began = latest.ms, next_heard = latest.ms, fixes = 0
   for sighting in reverse sightings {
+    if next_heard - sighting.ms > @max_gap_seconds * 1_000 { break }
+    next_heard = sighting.ms
     if sighting.seen is :near and latest.seen is :within { continue }
-    if sighting.seen != latest.seen or began - sighting.ms > @max_gap_seconds * 1_000 { break }
+    if sighting.seen != latest.seen { break }
     began = sighting.ms
     fixes += 1
   }

@@ -73,7 +73,7 @@ fn arriving_run(spots: [Spot]) -> Int? {
   for second, spot in spots {
     if spot is :sea | :south { return none }
     if spot is :north | :north_inner { inside.push(second) }
-    if inside.first() != 0 or second - inside[inside.size - 1] >= 60 { return none }
+    if inside.first() != 0 { return none }
     if inside.size >= 5 and inside[inside.size - 1] >= 10 { return second + 1 }
   }
 

@@ -23,7 +23,8 @@ pub data Confirmation is Json {
   max_gap_seconds: GapSeconds = 60,
 }
 
-// Fixes that agree on a side which isn't confirmed yet.
+// Fixes that agree on a side which isn't confirmed yet. `last` is when the ferry was last heard,
+// even if that fix was in the margin and didn't count.
 data Run { side: Side, first: Moment, last: Moment, fixes: Int }
 
 pub type Visit {
@@ -57,11 +58,16 @@ pub fn Visit.observe(edit self, zone: Zone, time: Moment, needed: Confirmation) 
   claim if result is some(crossing) { crossing.time == (old @run)?.first }
 
   // **Runs.** Each fix that shows the other side begins a run or adds one to it, unless it confirms
-  // that side. The margin leaves an arrival's run alone, and no run outlasts a long gap.
+  // that side. The margin keeps an arrival's run going, and no run outlasts a long silence.
   spec live = if old @run is some(run) and is_recent(run, time, needed) { old @run } else { none }
 
   claim if zone is :margin {
-    @run == if live?.side == :at_terminal { live } else { none }
+    @run
+      == if live is some(run) and run.side is :at_terminal {
+        Run { ..run, last: time }
+      } else {
+        none
+      }
   }
 
   claim every side: Side {
@@ -88,6 +94,7 @@ pub fn Visit.observe(edit self, zone: Zone, time: Moment, needed: Confirmation) 
     :margin => {
       // An arrival's run carries on, or a ferry that berths right on the edge would never arrive.
       if @run?.side == :away { @run = none }
+      if edit @run is some(run) { run.last = time }
       return none
     }
   }

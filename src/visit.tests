@@ -51,10 +51,15 @@ test "time without fixes confirms nothing" {
   expect crossings("{berthed}..{" ".repeat(30)}...") == "departure 11"
 }
 
-test "a run starts again after more than a minute with no fix that agrees" {
+test "a run starts again after more than a minute of silence" {
   expect crossings("{at_sea}####{" ".repeat(59)}#") == "arrival 11"
   expect crossings("{at_sea}####{" ".repeat(60)}#") == ""
-  expect crossings("{at_sea}#{"~".repeat(100)}{berthed}") == "arrival 112"
+  expect crossings("{at_sea}####~{" ".repeat(60)}#") == ""
+}
+
+test "an arrival's run lasts as long as the ferry is heard from the margin" {
+  expect crossings("{at_sea}####~{" ".repeat(59)}#") == "arrival 11"
+  expect crossings("{at_sea}#{"~".repeat(100)}{berthed}") == "arrival 11"
 }
 
 test "the office can ask for less" {

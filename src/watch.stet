@@ -15,7 +15,8 @@ spec fn Standing.streak_with(self, zone: Zone, time: Moment, needed: Confirmatio
   max_gap = Duration.from_seconds(needed.max_gap_seconds)
   live = if @streak is some(streak) and time - streak.last <= max_gap { @streak } else { none }
   if zone is :margin {
-    return if live?.side == :at_terminal { live } else { none }
+    streak = live else return none
+    return if streak.side is :at_terminal { Streak { ..streak, last: time } } else { none }
   }
 
   side: Side = if zone is :inside { :at_terminal } else { :away }
@@ -180,6 +181,33 @@ pub proof fn wobble_hides_nothing(watch: Watch, stay: [Fix], harbor: Harbor) {
     >= Duration.from_seconds(harbor.confirmation.seconds)
 
   claim watch.all_confirmed(stay, harbor) == [Crossing { direction: :arrival, time: stay[0].time }]
+
+  stay_is_counted(watch, stay, harbor)
+}
+
+// Until a stay is confirmed, its streak has all of its fixes within the radius.
+proof fn stay_is_counted(watch: Watch, stay: [Fix], harbor: Harbor) {
+  require watch.standing == Standing { side: :away } and is_stay(watch, stay, harbor)
+
+  spec (first, last) = (stay[0], stay[stay.size - 1])
+  spec fixes = fixes_inside(stay, harbor, watch.terminal)
+  spec later = watch.after_all(stay, harbor)
+
+  claim later.latest_fix == last.time
+  claim if watch.all_confirmed(stay, harbor).is_empty() {
+    later.standing == Standing {
+      side: :away,
+      streak: Streak { side: :at_terminal, first: first.time, last: last.time, fixes },
+    }
+      and (harbor.zone_at(watch.terminal, last.position) != :inside
+        or fixes < harbor.confirmation.fixes
+        or last.time - first.time < Duration.from_seconds(harbor.confirmation.seconds))
+  } else {
+    later.standing == Standing { side: :at_terminal }
+      and watch.all_confirmed(stay, harbor) == [Crossing { direction: :arrival, time: first.time }]
+  }
+
+  if stay.size > 1 { stay_is_counted(watch, stay[..stay.size - 1], harbor) }
 }
 
 // The fixes begin within the radius, never go beyond the margin, and have no long silence.
