@@ -439,6 +439,18 @@ test "a long backlog is taken in quickly, even by a slow disk, and is listed who
   })
 }
 
+test "a backlog isn't overtaken by the ferry's next connection" {
+  with_server(() => {
+    set_disk_fault(:slow(200ms))
+    lines = track([(Spot.north, 11), (Spot.sea, 11)].repeat(30))
+    _ = write_bytes("backlog", "FERRY {tern_token}\n{wire(lines.first_items(659))}", 10ms)
+    close("backlog")
+    stream("live", "FERRY {tern_token}\n{wire(lines[659..])}")
+    wait(30s)
+    expect read_log().size == 59
+  })
+}
+
 test "a restart keeps the log, the ferry's place and a crossing that's half confirmed" {
   with_server(() => {
     stream("before", "FERRY {tern_token}\n{wire(trip()[..30])}")
