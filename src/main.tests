@@ -427,27 +427,78 @@ test "a sentence that a drop cut off is never finished by the next connection" {
   })
 }
 
+// Each stay, at the terminal or at sea, is eleven fixes, which is just enough to confirm it.
+fn shuttle(round_trips: Size) -> List<Text> {
+  track([(Spot.north, 11), (Spot.sea, 11)].repeat(round_trips))
+}
+
+fn shuttle_events(count: Size) -> List<Text> {
+  List.filled_by(count, i => {
+    "tern {if i % 2 == 0 { "departure" } else { "arrival" }} North {11 * (i + 1)}"
+  })
+}
+
 test "a long backlog is taken in quickly, even by a slow disk, and is listed whole" {
   with_server(() => {
     set_disk_fault(:slow(200ms))
-    lines = track([(Spot.north, 11), (Spot.sea, 11)].repeat(101))
+    lines = shuttle(101)
     stream("tern", "FERRY {tern_token}\n{wire(lines)}")
     wait(30s)
-    expect read_log() == List.filled_by(201, i => {
-      "tern {if i % 2 == 0 { "departure" } else { "arrival" }} North {11 * (i + 1)}"
-    })
+    expect read_log() == shuttle_events(201)
   })
 }
 
 test "a backlog isn't overtaken by the ferry's next connection" {
   with_server(() => {
     set_disk_fault(:slow(200ms))
-    lines = track([(Spot.north, 11), (Spot.sea, 11)].repeat(30))
+    lines = shuttle(30)
     _ = write_bytes("backlog", "FERRY {tern_token}\n{wire(lines.first_items(659))}", 10ms)
     close("backlog")
     stream("live", "FERRY {tern_token}\n{wire(lines[659..])}")
     wait(30s)
-    expect read_log().size == 59
+    expect read_log() == shuttle_events(59)
+  })
+}
+
+// How a connection is left when the ferry moves on to its next one.
+table Parting     | unfinished: Text  | is_closed: Bool {
+  closed          | ""                | true
+  cut_off         | "$GPRMC,"         | true
+  silent          | ""                | false
+  stalled         | "$GPRMC,"         | false
+  stalled_in_junk | "x".repeat(2_000) | false
+}
+
+type LineCount = Int where 0 <= it <= 330
+
+// One connection's share of a voyage. Lines that give no fix come before its fixes.
+data Stretch { starts_idle: Bool, junk_lines: LineCount, fixes: LineCount, parting: Parting }
+
+type Stretches = List<Stretch> where it.size <= 4
+
+test "sentences that arrive in order all count, however they're shared among connections" (
+  stretches: Stretches,
+  is_disk_slow: Bool,
+) {
+  with_server(() => {
+    if is_disk_slow { set_disk_fault(:slow(200ms)) }
+    last = Stretch { starts_idle: false, junk_lines: 0, fixes: 11, parting: :silent }
+    lines = shuttle(61)
+    var sent = 0
+    for number, stretch in stretches + [last] {
+      name = "link-{number}"
+      greeting = "FERRY {tern_token}\n"
+      if stretch.starts_idle { _ = write_bytes(name, greeting, 30s) }
+
+      junk = "$GPRMC,,V,,,,,,,,,,N*53\r\n".repeat(stretch.junk_lines)
+      text = "{junk}{wire(lines[sent..sent + stretch.fixes])}{stretch.parting.unfinished}"
+      _ = write_bytes(name, if stretch.starts_idle { text } else { greeting + text }, 10ms)
+      if stretch.parting.is_closed { close(name) }
+      sent += stretch.fixes
+    }
+
+    wait(30s)
+    expect read_log() == shuttle_events(sent / 11 - 1)
   })
 }
 
