@@ -18,7 +18,7 @@
 - A two-digit year is from 1980 to 2079. Times are kept to the millisecond, and a leap second's sentence is discarded as malformed.
 - A sentence counts only once its line has ended, on the connection where it began. A line of over 1,024 bytes is discarded, and the connection carries on.
 - A caller has 10 seconds for its first line, and a ferry is disconnected after 10 minutes of silence. A disconnection is never an event.
-- A ferry may have several connections at once. A backlog that arrives after a later fix is ignored.
+- A ferry may have several connections at once. They take turns, and each saves all the lines that it has received before the next one's count. A backlog that arrives after a later fix is ignored. Connections that sign in at almost the same instant may be taken in either order.
 - The side that a ferry is first found on takes a full run to confirm, and isn't an event. That also goes for a terminal that's new in the harbor file.
 - Each terminal is judged by itself, so a ferry can be at two whose circles overlap. If one fix confirms a departure and an arrival, the departure is logged first.
 - Ferries and terminals are known by their names, so a renamed one starts afresh. A terminal that's moved or resized keeps its visits, and may then log the ferries that its new edge has passed. So does one that's taken out of the file and later put back.

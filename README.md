@@ -53,7 +53,7 @@ To change those numbers, add `"confirmation": {"fixes": 5, "seconds": 10, "max_g
 - The fix has the sentence's own date and time, to the millisecond, and its position, to six places of a minute.
 - Only whole lines are parsed, and the reader drops a good one only if it's too long or dated over five minutes ahead.
 
-Gathering those fixes into batches, and saving every batch, is only tested.
+Gathering those fixes into batches, and saving every batch in order, is only tested.
 
 **Crossings** (src/watch.stet, which writes out the rule above)
 - When a batch is saved, the log gains exactly the crossings that the rule confirms at each terminal, once each, under that ferry and that terminal. No other ferry is moved or logged.

@@ -1,13 +1,16 @@
 // Takes in the stream of sentences on a ferry's connection. A ferry is sent nothing unless the
 // connection is ending, since its equipment may never read.
+import tasks
 import server/listener
 import server/rules
+import server/slots
 import ./harbor { Harbor }
 import ./nmea { Fix }
 import ./state { database, State }
 
 const max_line_size = 1_024  // The standard allows 82 bytes, but precise receivers send more.
 const max_batch_size = 256
+const max_look_ahead = 64 << 10  // How far to search for the end of a line that's too long.
 const idle_timeout = 10m
 
 // Only a later fix counts, so one with a wild date would silence its ferry until that date. This
@@ -28,19 +31,62 @@ type Feed { ferry: Text, reported: Set<Discard> = Set() }
 pub fn receive(edit connection: listener.Connection, ferry: Str, harbor: Harbor) {
   Log.line("{ferry} connected")
   connection.idle_timeout = idle_timeout
-  var feed = Feed { ferry }
+  var feed = Feed { ferry }, first: Fix? = none
   loop {
+    // A ferry's connections take turns, and each saves all that it has received. Otherwise a new
+    // connection's first fix would make the rest of the old one's backlog too old to count.
+    is_saved = slots.run_when_free("ferry {ferry}", () => 1, forever, () => {
+      feed.save_arrived(edit connection, first, harbor)
+    })
+
+    // Closing is the only way to tell the equipment that it should send its backlog again.
+    if is_saved != true { return connection.send("ERR try later\n") }
+
     connection.mark_idle()  // A shutdown doesn't wait for the ferry's next sentence.
-    fixes = feed.read_batch(edit connection)
-    if fixes.is_empty() { continue }
-    old_fixes = save(ferry, fixes, harbor) catch e {
-      // Closing is the only way to tell the equipment that it should send its backlog again.
-      Log.line("can't save the position of {ferry}: {e}")
-      return connection.send("ERR try later\n")
+    first = feed.read_fix(edit connection)
+  }
+}
+
+// Saves `first` and the lines that have arrived since, in batches, so that a backlog doesn't wait
+// for the disk at every sentence. It never waits for the ferry, since a dead connection would then
+// hold up the next one. Returns false if a batch couldn't be saved.
+fn Feed.save_arrived(
+  edit self,
+  edit connection: listener.Connection,
+  first: Fix?,
+  harbor: Harbor,
+) -> Bool {
+  var fixes: List<Fix> = if first is some(fix) { [fix] } else { [] }
+  loop {
+    while fixes.size < max_batch_size and connection.buffered().has('\n') {
+      if @read_fix(edit connection) is some(fix) { fixes.push(fix) }
     }
 
-    if old_fixes > 0 { feed.report(:not_newer) }
+    if not fixes.is_empty() {
+      old_fixes = save(@ferry, fixes, harbor) catch e {
+        Log.line("can't save the position of {@ferry}: {e}")
+        return false
+      }
+
+      if old_fixes > 0 { @report(:not_newer) }
+      fixes.clear()
+    }
+
+    if not has_line_arrived(edit connection) { return true }
+    connection.mark_idle()
   }
+}
+
+// Looks in the system's buffer as well as the connection's own, and doesn't wait.
+fn has_line_arrived(edit connection: listener.Connection) -> Bool {
+  while not connection.buffered().has('\n') {
+    if connection.buffered_size() > max_look_ahead { return false }
+    if connection.wait_for_more_input_or(tasks.Notify.new(), 0s, () => false) is not :input {
+      return false
+    }
+  }
+
+  true
 }
 
 fn save(ferry: Str, fixes: [Fix], harbor: Harbor) -> Size {
@@ -49,16 +95,6 @@ fn save(ferry: Str, fixes: [Fix], harbor: Harbor) -> Size {
   }
 
   database.change(rules.no_caller(), (state, _) => state.record(ferry, fixes, harbor))
-}
-
-// Waits for one line, and takes the others that have already arrived, so that a backlog doesn't
-// wait for the disk at every sentence. It never holds a fix while it waits for more.
-fn Feed.read_batch(edit self, edit connection: listener.Connection) -> List<Fix> {
-  var fixes = List<Fix>()
-  loop {
-    if @read_fix(edit connection) is some(fix) { fixes.push(fix) }
-    if fixes.size == max_batch_size or not connection.buffered().has('\n') { return fixes }
-  }
 }
 
 // Reads one whole line. If the connection ends partway through one, that part is never looked at.

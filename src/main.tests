@@ -284,6 +284,18 @@ test "sentences count the same however they're split across reads" {
   })
 }
 
+test "a ferry stays connected when its reads end partway through a line for a long time" {
+  with_server(() => {
+    stream("tern", "FERRY {tern_token}\n")
+    for piece in wire(trip()).bytes.chunks(61) {
+      stream("tern", piece.utf8_lossy())
+      wait(5m)
+    }
+
+    expect read_log() == trip_events
+  })
+}
+
 test "a line of 1,024 bytes counts, and a longer one doesn't" {
   with_server(() => {
     (size, ending) = (each(1_024, 1_025), each("\n", "\r\n"))

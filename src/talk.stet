@@ -15,6 +15,7 @@ const greeting_timeout = 10s
 
 pub const options: listener.Options = listener.Options {
   shutdown_timeout: 4s,
+  queues_new_callers: false,  // That queue can start a ferry's connections out of order.
   limits: tasks.Limits { cpu: :per_slice(10s), memory: 16 << 20 },
 }
 
@@ -50,6 +51,7 @@ pub fn handle_connection(edit connection: listener.Connection, access: Access, h
     listener.Connection.send,
     listener.Connection.read_line,
     listener.Connection.skip_line,
+    listener.Connection.wait_for_more_input_or,
   ]
   claim never uses saved_state.Store except [feed.save, office.send_log]
 

@@ -2,15 +2,19 @@
 """Runs the built server with a whole fleet on real sockets, and checks its log against a timetable.
 
 Each ferry sends a backlog with noisy positions and bad data mixed in, in pieces of any size. It
-drops its connection now and then, and the server is killed partway through.
+drops its connection now and then, and the server is killed partway through. One more ferry sends its
+whole voyage on several connections, without waiting for the server to read any of them.
 """
+import fcntl
 import functools
 import json
 import os
 import random
+import signal
 import socket
 import subprocess
 import sys
+import termios
 import time
 from concurrent.futures import ThreadPoolExecutor
 
@@ -88,6 +92,27 @@ def sail(name, data):
         at = cut
 
 
+def leave(name, lines):
+    """Returns once the lines have reached the server's machine, whether or not they've been read."""
+    with socket.create_connection(ADDRESS, timeout=120) as connection:
+        connection.sendall(f"FERRY {token(name)}\n".encode() + b"".join(lines))
+        while fcntl.ioctl(connection, termios.TIOCOUTQ, bytes(4)) != bytes(4):
+            time.sleep(0.001)
+
+
+def sail_in_haste(server, name, data):
+    """Sends many short connections to a stalled server, then a long backlog, then one more line."""
+    lines = data.splitlines(keepends=True)
+    server.send_signal(signal.SIGSTOP)
+    for at in range(0, 1_200, 40):
+        leave(name, lines[at:at + 40])
+    server.send_signal(signal.SIGCONT)
+    assert call(f"FERRY {token(name)}") == b""  # This one's turn comes after theirs.
+
+    leave(name, lines[1_200:-1])
+    assert call(f"FERRY {token(name)}", lines[-1]) == b""
+
+
 def read_log():
     *lines, last = call(f"LOG {token('desk')}").splitlines()
     assert last == b"END", last
@@ -101,11 +126,12 @@ def main():
             {"name": name, "latitude": 47 + (center + 5_000) / METERS_PER_DEGREE,
              "longitude": -122.3, "radius_meters": RADIUS} for name, center in TERMINALS]}, file)
     voyages = {f"ferry{number}": voyage(number) for number in range(FERRIES)}
+    voyages["hasty"] = voyage(FERRIES)
 
     def sail_all(share):
         with ThreadPoolExecutor(FERRIES) as pool:
             jobs = [pool.submit(sail, name, data[:int(len(data) * share)])
-                    for name, (data, _) in voyages.items()]
+                    for name, (data, _) in voyages.items() if name != "hasty"]
             for job in jobs:
                 job.result()
 
@@ -120,6 +146,7 @@ def main():
         server = start_server(voyages)
         assert seen and read_log() == seen, "the kill changed the log"
         sail_all(1)
+        sail_in_haste(server, "hasty", voyages["hasty"][0])
         log = read_log()
         server.terminate()
         assert server.wait(10) == 0
