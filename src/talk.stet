@@ -82,6 +82,11 @@ fn sign_in(edit connection: listener.Connection, token: Str, tokens: config.Toke
 }
 
 pub fn send_goodbye(socket: net.Conn, reason: listener.EndReason) {
+  // The listener calls this for any caller, outside `handle_connection` and its claims.
+  claim before Net.write(_, bytes) {
+    bytes == "ERR try later\n" or bytes == "ERR bad first line\n"
+  }
+
   match reason {
     :full | :draining => _ = Net.write(socket, "ERR try later\n")
     :too_long => _ = Net.write(socket, "ERR bad first line\n")
