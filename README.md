@@ -23,7 +23,7 @@ That prints:
     {"number":2,"time":"2027-01-05T08:35:00.000Z","ferry":"Tacoma","event":"arrival","terminal":"Bainbridge"}
     END
 
-Each variable is a list of `name:token` pairs with commas between them, and a ferry is logged under its name there. Tokens travel unencrypted, so carry a public link over a VPN. The log and each ferry's state are kept in the `--data` folder. SIGTERM stops the server.
+Each variable is a list of `name:token` pairs with commas between them, and a ferry is logged under its name there. A token with a space in it can't sign in. Tokens travel unencrypted, so carry a public link over a VPN. The log and each ferry's state are kept in the `--data` folder. SIGTERM stops the server.
 
 ## The protocol
 Lines end in CR LF or LF. A connection's first line says who is calling:
