@@ -84,7 +84,6 @@ pub fn State.record(edit self, name: Str, fixes: [Fix], harbor: Harbor) -> Size 
   var ferry = @ferries.get(name) else Ferry.new(), old_fixes: Size = 0
   for at, fix in fixes {
     invariant if old @is_numbered() { @is_numbered() }
-    invariant old_fixes <= at
     invariant if (old self).ferry(name).latest_fix is some(latest) { ferry.has_passed(latest) }
     invariant if old_fixes == at { identical(ferry, (old self).ferry(name)) }
     invariant every terminal: Text {
