@@ -30,10 +30,14 @@ pub fn track_time(second: Int) -> Moment {
 }
 
 pub fn sentence(spot: Spot, at: Moment, status: Str = "A") -> Text {
+  sentence_from(spot.latitude, at, status)
+}
+
+pub fn sentence_from(latitude: Str, at: Moment, status: Str = "A") -> Text {
   (date, clock) = (time.date(at), time.time_of_day(at))
   ddmmyy = (date.day * 10_000 + date.month * 100 + date.year % 100).zero_pad(6)
   hhmmss = (clock.hour * 10_000 + clock.minute * 100 + clock.second).zero_pad(6)
-  with_checksum("GPRMC,{hhmmss},{status},{spot.latitude},N,12218.000,W,0.0,0.0,{ddmmyy},,")
+  with_checksum("GPRMC,{hhmmss},{status},{latitude},N,12218.000,W,0.0,0.0,{ddmmyy},,")
 }
 
 // Returns a sentence for each second of each stay.

@@ -3,10 +3,10 @@ import json
 import tasks
 import time
 import server/scenarios {
-  checkpoint, close, server_log, kill, power_loss, send_sigterm, set_disk_fault, start, wait,
-  write_bytes, write_file,
+  checkpoint, close, move_clock, server_log, kill, power_loss, send_sigterm, set_disk_fault, start,
+  wait, write_bytes, write_file,
 }
-import ./helpers { harbor_json, sentence, Spot, track, track_time, with_checksum }
+import ./helpers { harbor_json, sentence, sentence_from, Spot, track, track_time, with_checksum }
 import ./model
 
 with scenarios
@@ -586,6 +586,60 @@ test "an event that the office has seen survives a power loss, however slow the 
     expect ask("LOG {office_token}\n").starts_with(seen.trim_suffix("END\n"))
   })
 }
+
+// ## The office's own cases
+// They follow one ferry through 1 January 2027, so each group starts where the one before ends.
+
+table Mooring | latitude: Str {
+  home        | "4736.000"
+  north       | "4736.540"  // About 1,000 meters away.
+}
+
+fn pier_at(latitude: F64, rest: Str = "") -> Text {
+  terminal("Pier", latitude, "\"radius_meters\":200{rest}")
+}
+
+fn far() -> Text { terminal("Far", 48.0, `"radius_meters":200`) }
+
+fn on_the_day(clock: Str) -> Moment {
+  time.parse("2027-01-01T{clock}Z") else panic("{clock} is no time of day")
+}
+
+// A fix each second, including both ends.
+fn fixes(mooring: Mooring, from: Str, to: Str) -> List<Text> {
+  List.filled_by((on_the_day(to) - on_the_day(from)).seconds() + 1, second => {
+    sentence_from(mooring.latitude, on_the_day(from) + Duration.from_seconds(second))
+  })
+}
+
+fn fix(mooring: Mooring, at: Str) -> List<Text> { fixes(mooring, at, at) }
+
+// Sends the lines on a new connection, and returns the events that the log gains.
+fn logged_by(lines: [Text]) -> List<Text> {
+  earlier = read_log().size
+  sail(lines)
+  events = read_events((_, direction, place, at) => "{direction} {place} {time.format(at)[11..19]}")
+  copy events[earlier..]
+}
+
+fn play_outages() {
+  move_clock(on_the_day("12:00:00") - Clock.now())
+  restart_with([pier_at(47.6), far()])
+  expect logged_by(fixes(:home, "08:00:00", "08:00:59") + fixes(:north, "08:01:00", "08:01:02"))
+    .is_empty()
+  expect logged_by(fixes(:north, "08:01:23", "08:01:24") + fixes(:home, "08:01:25", "08:01:59"))
+    .is_empty()
+
+  // This run's length is 9.5 seconds.
+  expect logged_by(fixes(:north, "08:02:00", "08:02:02") + fixes(:north, "08:02:23", "08:02:28"))
+    .is_empty()
+  expect logged_by(fix(:north, "08:02:29")) == ["departure Pier 08:02:00"]
+
+  expect logged_by([3, 4, 5, 6, 7].flat_map(minute => fix(:home, "08:0{minute}:00")))
+    == ["arrival Pier 08:03:00"]
+}
+
+test "an outage among wild fixes is no trip, and hides no real one" { with_server(play_outages) }
 
 // ## The model
 
