@@ -79,3 +79,30 @@ test "no jitter during a stay adds an event" (stay: List<Jitter>) {
   expect crossings("{at_sea}{berthed}{during}{at_sea}")
     == "arrival 11, departure {22 + during.size}"
 }
+
+type Mark = inside | margin | beyond
+type Count = Int where 1 <= it <= 6
+type Outage = Int where 3 <= it <= 60
+
+// Fixes a second apart, and the seconds from the last of them to the next fix.
+data Burst { mark: Mark, fixes: Count, outage: Outage }
+
+fn directions(start: Str, bursts: [Burst]) -> List<Text> {
+  marks = bursts.map(burst => {
+    mark = match burst.mark {
+      :inside => "#"
+      :margin => "~"
+      :beyond => "."
+    }
+
+    mark.repeat(burst.fixes) + " ".repeat(burst.outage - 1)
+  })
+
+  crossings("{start}{marks.join("")}").split(',').map(event => "{event.trim().cut(' ').0}")
+}
+
+test "a long outage is no better evidence of a crossing than a short one" (bursts: List<Burst>) {
+  start = each(at_sea, berthed)
+  expect directions(start, bursts)
+    == directions(start, bursts.map(burst => Burst { ..burst, outage: 3 }))
+}
