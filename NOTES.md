@@ -4,7 +4,6 @@
 - **Is a ferry that sails through a terminal's circle without stopping a visitor?** The spec defines a terminal only by its circle, so it is one if it stays inside long enough to confirm a crossing. The office should draw circles that keep clear of the fairway.
 - **Has a ferry arrived if it's already at a terminal when it's first heard?** Nobody saw it arrive, so no arrival is logged. Its departure is, unless it leaves before a full run has confirmed where it was.
 - **When did a ferry cross if it did so while it was out of contact?** The event is stamped with the first sentence that shows it on the other side, which may be much later than the crossing. A whole visit made out of contact isn't logged, unless the ferry sends its backlog before its live sentences. Nothing is acknowledged, so after a crash or an `ERR` the equipment has to resend first, too.
-- **Should a short outage end a run?** Today a run lasts through `max_gap_seconds` of silence, and that time counts toward its length. So three wild fixes beyond the margin, 20 seconds of lost sentences and two more wild fixes log a false departure, and then a false arrival. That's an exception to rule 4. If every ferry reports each second, a `max_gap_seconds` of 2 or 3 narrows it, at the cost of later times after an outage.
 - **Should a sudden jump in a ferry's time have to be confirmed?** Today a valid sentence is believed unless it's over five minutes ahead of the server's clock, and the ferry's fixes are then ignored until they pass it. One wrong time can hide five minutes of a live stream, or all the rest of a backlog. Only standard error shows it.
 - **When has a ferry arrived if it touches the circle and then waits in the margin?** At that first fix within the radius, however much later the run is completed. Stray fixes add up in the same way for one that's moored in the margin, so the office should keep waiting berths beyond it.
 - **Should redrawing a terminal start its visits afresh?** Today one that's moved, resized, or taken out and put back keeps them. So it can log a departure for a ferry that never moved, or days after the ferry left. Giving it a new name avoids that.
@@ -24,6 +23,7 @@
 - A caller has 10 seconds for its first line, and a ferry is disconnected after 10 minutes of silence. A disconnection is never an event.
 - A ferry may have several connections at once. They take turns, and each saves all the lines that it has received before the next one's count. A backlog that arrives after a later fix is ignored. Connections that sign in at almost the same instant may be taken in either order.
 - The side that a ferry is first found on takes a full run to confirm, and isn't an event. That also goes for a terminal that's new in the harbor file.
+- A run that's under way when `confirmation` is edited, or when the server is upgraded, keeps the length that it had.
 - Each terminal is judged by itself, so a ferry can be at two whose circles overlap. If one fix confirms a departure and an arrival, the departure is logged first.
 - Ferries and terminals are known by their names, so a renamed one starts afresh.
 - Events are numbered in the order that they were confirmed, which may not be the order of their times. They're kept forever.

@@ -45,6 +45,10 @@ A crossing is confirmed by a run of **at least 5 fixes over at least 10 seconds*
 - For an **arrival**, those fixes are within the radius. A fix in the margin doesn't count, but keeps the run going, so a ferry that berths right on the edge still arrives. A fix beyond the margin ends it.
 - For a **departure**, they're beyond the margin, and any fix short of that ends the run.
 
+Silence is no evidence. In a run's length, the time from one fix to the next, including fixes in the margin, counts for at most `seconds` ÷ (`fixes` − 1), unrounded. That's 2.5 seconds by default.
+
+**Enough wild fixes still look like a trip.** With no good fix between them, that takes 11 that are a second apart, 10 if there's an outage among them, and only 5 if they're all 2.5 seconds apart or more.
+
 To change those numbers, add `"confirmation": {"fixes": 5, "seconds": 10, "max_gap_seconds": 60}` beside `"terminals"`. Equipment that reports less than once a minute needs a larger `max_gap_seconds`, or it never confirms anything. The file is read at startup.
 
 ## What's proved
@@ -60,7 +64,7 @@ Gathering those fixes into batches, and saving every batch in order, is only tes
 - In the saved log, a ferry's arrivals and departures at a terminal take turns, and each is later than the one before, however the harbor file changes.
 - A fix that's no later than its ferry's latest one changes nothing, so resending adds no events.
 - With a given harbor file, fixes give the same crossings however they're split into batches. An arrival has the time of a fix within the radius, and a departure that of one beyond the margin.
-- A ferry that stays within the radius and the margin never departs, and arrives once at most. If it came from outside and keeps reporting, it does arrive once it has had enough fixes within the radius, however many in the margin come between them.
+- A ferry that stays within the radius and the margin never departs, and arrives once at most. If it came from outside and keeps reporting, it does arrive once it has had enough fixes within the radius, in a long enough run, however many in the margin come between them.
 
 Each terminal is proved to use its own radius and margin, but the distance that they're compared with is only tested. So are reading the harbor file, and the log's order between different terminals.
 

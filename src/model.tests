@@ -48,6 +48,7 @@ table Settings | fixes: Int | seconds: Int | max_gap_seconds: Int {
   hasty        | 3          | 2            | 3
   usual        | 5          | 10           | 60
   patient      | 2          | 100          | 90
+  thirds       | 4          | 4            | 60
 }
 
 type Count = Int where 1 <= it <= 12
@@ -164,16 +165,21 @@ fn Circle.sees(self, place: Place) -> Seen {
 fn Settings.confirmed_since(self, sightings: [Sighting]) -> Int? {
   latest = sightings[sightings.size - 1]
   var began = latest.ms, next_heard = latest.ms, fixes = 0
+
+  // These are in milliseconds times `fixes` - 1, so that the limit on a step is a whole number.
+  var length = 0, walked = 0
   for sighting in reverse sightings {
     if next_heard - sighting.ms > @max_gap_seconds * 1_000 { break }
+    walked += min((next_heard - sighting.ms) * (@fixes - 1), @seconds * 1_000)
     next_heard = sighting.ms
     if sighting.seen is :near and latest.seen is :within { continue }
     if sighting.seen != latest.seen { break }
     began = sighting.ms
+    length = walked
     fixes += 1
   }
 
-  if fixes >= @fixes and latest.ms - began >= @seconds * 1_000 { began } else { none }
+  if fixes >= @fixes and length >= @seconds * 1_000 * (@fixes - 1) { began } else { none }
 }
 
 // ## What the server is given

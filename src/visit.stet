@@ -3,6 +3,7 @@
 // fixes that have to agree before any crossing counts.
 import json { Json }
 import server/store
+import ./length { Length }
 import ./watch { Standing, Streak }
 
 // Where a fix puts a ferry: within the radius, in the margin just outside it, or beyond both.
@@ -25,7 +26,21 @@ pub data Confirmation is Json {
 
 // Fixes that agree on a side which isn't confirmed yet. `last` is when the ferry was last heard,
 // even if that fix was in the margin and didn't count.
-data Run { side: Side, first: Moment, last: Moment, fixes: Int }
+data Run { side: Side, first: Moment, last: Moment, fixes: Int, length: Length }
+
+// A run that was saved without its length keeps all of the time that it had by then.
+data RunV1 { side: Side, first: Moment, last: Moment, fixes: Int }
+
+RunV1 is store.Row
+
+Run is store.Row {
+  version = 2
+
+  fn upgrade(take old: RunV1) -> Run {
+    RunV1 { side, first, last, fixes } = old
+    Run { side, first, last, fixes, length: Length { whole: last - first } }
+  }
+}
 
 pub type Visit {
   side: Side? = none,  // This is none until a first run confirms where the ferry is.
@@ -64,7 +79,7 @@ pub fn Visit.observe(edit self, zone: Zone, time: Moment, needed: Confirmation) 
   claim if zone is :margin {
     @run
       == if live is some(run) and run.side is :at_terminal {
-        Run { ..run, last: time }
+        Run { ..run, last: time, length: run.length.plus(time - run.last, needed) }
       } else {
         none
       }
@@ -75,7 +90,7 @@ pub fn Visit.observe(edit self, zone: Zone, time: Moment, needed: Confirmation) 
       if @side == side {
         @run is none
       } else {
-        @run is some(run) and follows(run, live, side, time)
+        @run is some(run) and follows(run, live, side, time, needed)
       }
     }
   }
@@ -94,7 +109,7 @@ pub fn Visit.observe(edit self, zone: Zone, time: Moment, needed: Confirmation) 
     :margin => {
       // An arrival's run carries on, or a ferry that berths right on the edge would never arrive.
       if @run?.side == :away { @run = none }
-      if edit @run is some(run) { run.last = time }
+      if edit @run is some(run) { run = run.heard_at(time, needed) }
       return none
     }
   }
@@ -104,8 +119,8 @@ pub fn Visit.observe(edit self, zone: Zone, time: Moment, needed: Confirmation) 
     return none
   }
 
-  run = extended(@run, seen, time)
-  if run.fixes < needed.fixes or time - run.first < Duration.from_seconds(needed.seconds) {
+  run = extended(@run, seen, time, needed)
+  if run.fixes < needed.fixes or run.length.whole < Duration.from_seconds(needed.seconds) {
     @run = run
     return none
   }
@@ -118,22 +133,23 @@ pub fn Visit.observe(edit self, zone: Zone, time: Moment, needed: Confirmation) 
   Crossing { direction: if seen is :at_terminal { :arrival } else { :departure }, time: run.first }
 }
 
-fn extended(earlier: Run?, side: Side, time: Moment) -> Run {
+fn extended(earlier: Run?, side: Side, time: Moment, needed: Confirmation) -> Run {
   if earlier is some(run) and run.side == side {
-    Run { ..run, last: time, fixes: run.fixes + 1 }
+    Run { ..run.heard_at(time, needed), fixes: run.fixes + 1 }
   } else {
-    Run { side, first: time, last: time, fixes: 1 }
+    Run { side, first: time, last: time, fixes: 1, length: Length {} }
   }
+}
+
+fn Run.heard_at(self, time: Moment, needed: Confirmation) -> Run {
+  Run { ..self, last: time, length: @length.plus(time - @last, needed) }
 }
 
 // ## Terms for the claims
 
 pub spec fn Visit.standing(self) -> Standing {
-  run = @run else return Standing { side: @side }
-  Standing {
-    side: @side,
-    streak: Streak { side: run.side, first: run.first, last: run.last, fixes: run.fixes },
-  }
+  Run { side, first, last, fixes, length } = @run else return Standing { side: @side }
+  Standing { side: @side, streak: Streak { side, first, last, fixes, length } }
 }
 
 spec fn shows(zone: Zone, side: Side) -> Bool {
@@ -149,15 +165,17 @@ spec fn completes(run: Run, zone: Zone, time: Moment, needed: Confirmation) -> B
   shows(zone, run.side)
     and is_recent(run, time, needed)
     and run.fixes + 1 >= needed.fixes
-    and time - run.first >= Duration.from_seconds(needed.seconds)
+    and run.length.plus(time - run.last, needed).whole >= Duration.from_seconds(needed.seconds)
 }
 
 // Whether `run` is what a fix on `side` makes of `earlier`.
-spec fn follows(run: Run, earlier: Run?, side: Side, time: Moment) -> Bool {
+spec fn follows(run: Run, earlier: Run?, side: Side, time: Moment, needed: Confirmation) -> Bool {
   if run.side != side or run.last != time { return false }
   if earlier is some(before) and before.side == side {
-    run.first == before.first and run.fixes == before.fixes + 1
+    run.first == before.first
+      and run.fixes == before.fixes + 1
+      and run.length == before.length.plus(time - before.last, needed)
   } else {
-    run.first == time and run.fixes == 1
+    run.first == time and run.fixes == 1 and run.length == Length {}
   }
 }

@@ -48,17 +48,34 @@ test "wild fixes are no crossing, however many bursts there are" {
 
 test "time without fixes confirms nothing" {
   expect crossings("{berthed}..{" ".repeat(30)}..#") == ""
-  expect crossings("{berthed}..{" ".repeat(30)}...") == "departure 11"
+  expect crossings("{berthed}..{" ".repeat(30)}.......") == ""
+  expect crossings("{berthed}..{" ".repeat(30)}........") == "departure 11"
+}
+
+test "a fix in the margin adds to an arrival's length as any other does" {
+  expect crossings("{at_sea}####{" ".repeat(30)}~~~~#") == ""
+  expect crossings("{at_sea}####{" ".repeat(30)}~~~~~#") == "arrival 11"
+}
+
+test "the limit on the time between fixes isn't rounded, up or down" {
+  // Three thirds of ten seconds are enough.
+  expect crossings("{berthed}{".    ".repeat(4)}", Confirmation { fixes: 4 }) == "departure 11"
+
+  // Here the limit is just under a microsecond, and the run ends just under one short.
+  needed = Confirmation { fixes: 1_000_002, seconds: 1 }
+  var length = Length {}
+  for _ in 0..1_000_000 { length = length.plus(1ms, needed) }
+  expect length.whole < 1s and length.plus(1ms, needed).whole == 1s
 }
 
 test "a run starts again after more than a minute of silence" {
-  expect crossings("{at_sea}####{" ".repeat(59)}#") == "arrival 11"
-  expect crossings("{at_sea}####{" ".repeat(60)}#") == ""
-  expect crossings("{at_sea}####~{" ".repeat(60)}#") == ""
+  expect crossings("{at_sea}#########{" ".repeat(59)}#") == "arrival 11"
+  expect crossings("{at_sea}#########{" ".repeat(60)}#") == ""
+  expect crossings("{at_sea}########~{" ".repeat(60)}#") == ""
 }
 
 test "an arrival's run lasts as long as the ferry is heard from the margin" {
-  expect crossings("{at_sea}####~{" ".repeat(59)}#") == "arrival 11"
+  expect crossings("{at_sea}########~{" ".repeat(59)}#") == "arrival 11"
   expect crossings("{at_sea}#{"~".repeat(100)}{berthed}") == "arrival 11"
 }
 

@@ -1,11 +1,12 @@
 // README.md's crossing rule for one ferry at one terminal, from fixes to crossings. None of this
 // runs. The code claims that it follows this rule, and the lemmas say what the rule guarantees.
 import ./harbor { Harbor }
+import ./length { Length, parts_of, worth }
 import ./nmea { Fix }
 import ./visit { Confirmation, Crossing, Side, Zone }
 
 // Fixes that agree on a side which isn't confirmed yet.
-pub spec data Streak { side: Side, first: Moment, last: Moment, fixes: Int }
+pub spec data Streak { side: Side, first: Moment, last: Moment, fixes: Int, length: Length }
 
 // Where a ferry stands with one terminal.
 pub spec data Standing { side: Side? = none, streak: Streak? = none }
@@ -13,18 +14,22 @@ pub spec data Standing { side: Side? = none, streak: Streak? = none }
 // The streak once this fix is counted, even if that makes it long enough.
 spec fn Standing.streak_with(self, zone: Zone, time: Moment, needed: Confirmation) -> Streak? {
   max_gap = Duration.from_seconds(needed.max_gap_seconds)
-  live = if @streak is some(streak) and time - streak.last <= max_gap { @streak } else { none }
+  live: Streak? = if @streak is some(streak) and time - streak.last <= max_gap {
+    Streak { ..streak, last: time, length: streak.length.plus(time - streak.last, needed) }
+  } else {
+    none
+  }
+
   if zone is :margin {
-    streak = live else return none
-    return if streak.side is :at_terminal { Streak { ..streak, last: time } } else { none }
+    return if live?.side == :at_terminal { live } else { none }
   }
 
   side: Side = if zone is :inside { :at_terminal } else { :away }
   if @side == side { return none }
   if live is some(earlier) and earlier.side == side {
-    Streak { ..earlier, last: time, fixes: earlier.fixes + 1 }
+    Streak { ..earlier, fixes: earlier.fixes + 1 }
   } else {
-    Streak { side, first: time, last: time, fixes: 1 }
+    Streak { side, first: time, last: time, fixes: 1, length: Length {} }
   }
 }
 
@@ -32,7 +37,7 @@ spec fn Standing.streak_with(self, zone: Zone, time: Moment, needed: Confirmatio
 spec fn Standing.completed(self, zone: Zone, time: Moment, needed: Confirmation) -> Streak? {
   streak = @streak_with(zone, time, needed) else return none
   is_long =
-    streak.fixes >= needed.fixes and time - streak.first >= Duration.from_seconds(needed.seconds)
+    streak.fixes >= needed.fixes and streak.length.whole >= Duration.from_seconds(needed.seconds)
   if is_long and zone is not :margin { streak } else { none }
 }
 
@@ -177,8 +182,7 @@ pub proof fn wobble_hides_nothing(watch: Watch, stay: [Fix], harbor: Harbor) {
   require watch.standing == Standing { side: :away } and is_stay(watch, stay, harbor)
   require harbor.zone_at(watch.terminal, stay[stay.size - 1].position) == :inside
   require fixes_inside(stay, harbor, watch.terminal) >= harbor.confirmation.fixes
-  require stay[stay.size - 1].time - stay[0].time
-    >= Duration.from_seconds(harbor.confirmation.seconds)
+  require is_long_enough(stay, harbor.confirmation)
 
   claim watch.all_confirmed(stay, harbor) == [Crossing { direction: :arrival, time: stay[0].time }]
 
@@ -192,16 +196,20 @@ proof fn stay_is_counted(watch: Watch, stay: [Fix], harbor: Harbor) {
   spec (first, last) = (stay[0], stay[stay.size - 1])
   spec fixes = fixes_inside(stay, harbor, watch.terminal)
   spec later = watch.after_all(stay, harbor)
+  spec needed = harbor.confirmation
 
   claim later.latest_fix == last.time
   claim if watch.all_confirmed(stay, harbor).is_empty() {
-    later.standing == Standing {
-      side: :away,
-      streak: Streak { side: :at_terminal, first: first.time, last: last.time, fixes },
-    }
+    later.standing.side == :away
+      and later.standing.streak is some(streak)
+      and streak
+        == Streak { ..streak, side: :at_terminal, first: first.time, last: last.time, fixes }
+      and streak.length.in_parts(needed) == length_of(stay, needed)
+      and streak.length.is_reduced(needed)
+      and streak.length.whole <= last.time - first.time
       and (harbor.zone_at(watch.terminal, last.position) != :inside
-        or fixes < harbor.confirmation.fixes
-        or last.time - first.time < Duration.from_seconds(harbor.confirmation.seconds))
+        or fixes < needed.fixes
+        or not is_long_enough(stay, needed))
   } else {
     later.standing == Standing { side: :at_terminal }
       and watch.all_confirmed(stay, harbor) == [Crossing { direction: :arrival, time: first.time }]
@@ -220,6 +228,17 @@ spec fn is_stay(watch: Watch, fixes: [Fix], harbor: Harbor) -> Bool {
       harbor.zone_at(watch.terminal, fixes[i].position) != :beyond
         and 0s < fixes[i].time - fixes[i - 1].time <= max_gap
     }
+}
+
+spec fn is_long_enough(fixes: [Fix], needed: Confirmation) -> Bool {
+  length_of(fixes, needed) >= parts_of(Duration.from_seconds(needed.seconds), needed)
+}
+
+// What the times between these fixes count for, in a Length's parts.
+spec fn length_of(fixes: [Fix], needed: Confirmation) -> Int {
+  if fixes.size < 2 { return 0 }
+  step = fixes[fixes.size - 1].time - fixes[fixes.size - 2].time
+  length_of(fixes[..fixes.size - 1], needed) + worth(step, needed)
 }
 
 spec fn fixes_inside(fixes: [Fix], harbor: Harbor, terminal: Text) -> Int {
