@@ -460,6 +460,14 @@ test "a long backlog is taken in quickly, even by a slow disk, and is listed who
   })
 }
 
+test "a backlog is logged whole though one of its sentences is dated a day late" {
+  with_server(() => {
+    lines = shuttle(11)
+    sail(lines[..22] + [sentence(:sea, track_time(22) + 24h)] + lines[22..])
+    expect read_log() == shuttle_events(21)
+  })
+}
+
 test "a backlog isn't overtaken by the ferry's next connection" {
   with_server(() => {
     set_disk_fault(:slow(200ms))
@@ -640,6 +648,23 @@ fn play_outages() {
 }
 
 test "an outage among wild fixes is no trip, and hides no real one" { with_server(play_outages) }
+
+fn play_wrong_times() {
+  play_outages()
+  expect logged_by(
+    fix(:home, "08:11:00")
+      + fixes(:north, "08:07:01", "08:07:59")
+      + fixes(:home, "08:08:00", "08:08:59")
+  ) == ["departure Pier 08:07:01", "arrival Pier 08:08:00"]
+
+  expect logged_by(fix(:north, "09:00:00")).is_empty()
+  start([])
+  expect logged_by(fixes(:north, "09:00:01", "09:00:10")) == ["departure Pier 09:00:00"]
+}
+
+test "one wrong time hides no events, and a real jump in time loses no fix" {
+  with_server(play_wrong_times)
+}
 
 // ## The model
 
