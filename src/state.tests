@@ -1,5 +1,5 @@
 import json
-import ./helpers { harbor_json, Spot, track, track_time }
+import ./helpers { harbor_json, sentence, Spot, track, track_time }
 import ./model
 import ./nmea
 
@@ -92,6 +92,44 @@ test "the log matches a plain model, however much is resent" (stays: Stays, rewi
   }
 
   expect log_of(state).filter(line => line.contains("North")) == expected_at_north(spots)
+}
+
+// How far a wrong time is ahead of the fix that follows it.
+table Slip     | seconds: Int {
+  just_too_far | 61
+  minutes      | 240
+  day          | 86_400
+}
+
+// Fixes a second apart, which may begin after a long silence.
+data Leg { spot: Spot, fixes: Seconds, follows_silence: Bool }
+
+type Legs = List<Leg> where it.size <= 8
+
+fn log_after(lines: [Text]) -> List<Text> {
+  var state = State {}
+  _ = record(edit state, "tern", lines)
+  log_of(state)
+}
+
+test "wherever a lone wrong time falls, it costs no more than a fix that was in doubt" (
+  legs: Legs,
+  slip: Slip,
+  wrong_spot: Spot,
+) {
+  var lines = List<Text>(), seconds = List<Int>()
+  for leg in legs + [Leg { spot: :sea, fixes: 11, follows_silence: false }] {
+    from = (seconds.last() else 0) + if leg.follows_silence { 61 } else { 1 }
+    lines += track([(leg.spot, leg.fixes)], from)
+    seconds += List.filled_by(leg.fixes, i => from + i)
+  }
+
+  for at, second in seconds {
+    wrong = sentence(wrong_spot, track_time(second + slip.seconds))
+    follows_doubt = at == 1 or (at > 1 and seconds[at - 1] - seconds[at - 2] > 60)
+    spared = lines[..if follows_doubt { at - 1 } else { at }]
+    expect log_after(lines[..at] + [wrong] + lines[at..]) == log_after(spared + lines[at..])
+  }
 }
 
 test "a whole harbor's log matches the model, whatever its settings" (plan: model.Plan) {
