@@ -4,7 +4,7 @@
 - **Is a ferry that sails through a terminal's circle without stopping a visitor?** The spec defines a terminal only by its circle, so it is one if it stays inside long enough to confirm a crossing. The office should draw circles that keep clear of the fairway.
 - **Has a ferry arrived if it's already at a terminal when it's first heard?** Nobody saw it arrive, so no arrival is logged. Its departure is, unless it leaves before a full run has confirmed where it was.
 - **When did a ferry cross if it did so while it was out of contact?** The event is stamped with the first sentence that shows it on the other side, which may be much later than the crossing. A whole visit made out of contact isn't logged, unless the ferry sends its backlog before its live sentences. Nothing is acknowledged, so after a crash or an `ERR` the equipment has to resend first, too.
-- **Should a sudden jump in a ferry's time have to be confirmed?** Today a valid sentence is believed unless it's over five minutes ahead of the server's clock, and the ferry's fixes are then ignored until they pass it. One wrong time can hide five minutes of a live stream, or all the rest of a backlog. Only standard error shows it.
+- **Should a fix that was dropped while in doubt be remembered?** It's dropped as if it had never been sent, so it's new if it's resent. In a resent backlog the good fixes are too old to change anything, so scattered wrong times that agree then bear each other out. Enough of them log events at those times. A lone one counts on a resend if the ferry has since come within `max_gap_seconds` of it.
 - **When has a ferry arrived if it touches the circle and then waits in the margin?** At that first fix within the radius, however much later the run is completed. Stray fixes add up in the same way for one that's moored in the margin, so the office should keep waiting berths beyond it.
 - **Should redrawing a terminal start its visits afresh?** Today one that's moved, resized, or taken out and put back keeps them. So it can log a departure for a ferry that never moved, or days after the ferry left. Giving it a new name avoids that.
 
@@ -12,9 +12,10 @@
 1. A sentence with a bad checksum or a void fix never moves a boat.
 2. A position that wobbles across a terminal's edge adds no events: one real visit gives one arrival and one departure.
 3. An event is stamped with a sentence's own time, and never with the server's.
-4. A sentence split across reads, a dropped connection, a resent sentence or a restart never invents or repeats an event.
+4. A sentence split across reads, a dropped connection, a resent sentence or a restart never invents or repeats an event. A fix that was dropped while in doubt counts as never sent.
 5. An event that the office has seen is never lost or changed.
 6. Only a ferry's own equipment can move that ferry, and only the office can read the log.
+7. Among sentences otherwise in order, a lone one dated more than `max_gap_seconds` ahead of its neighbors never counts, and costs at most the one fix that was in doubt.
 
 ## Other rules
 - A fix whose mode is estimated, manual, simulated or not valid is void, even if its status is A. The navigational status is ignored.
@@ -23,6 +24,7 @@
 - A caller has 10 seconds for its first line, and a ferry is disconnected after 10 minutes of silence. A disconnection is never an event.
 - A ferry may have several connections at once. They take turns, and each saves all the lines that it has received before the next one's count. A backlog that arrives after a later fix is ignored. Connections that sign in at almost the same instant may be taken in either order.
 - The side that a ferry is first found on takes a full run to confirm, and isn't an event. That also goes for a terminal that's new in the harbor file.
+- A fix in doubt is judged by the harbor file as it is when the fix counts. Standard error doesn't report one that's dropped.
 - A run that's under way when `confirmation` is edited, or when the server is upgraded, keeps the length that it had.
 - Each terminal is judged by itself, so a ferry can be at two whose circles overlap. If one fix confirms a departure and an arrival, the departure is logged first.
 - Ferries and terminals are known by their names, so a renamed one starts afresh.

@@ -34,9 +34,19 @@ Lines end in CR LF or LF. A connection's first line says who is calling:
 | `LOG token` | The server sends every event as a line of JSON, then `END`, and closes. |
 | `LOG token 120` | The same, for the events after number 120. |
 
-If something's wrong, the server sends one line and closes: `ERR bad first line`, `ERR wrong token`, `ERR can't read the log`, or `ERR try later` when it's full, stopping or unable to save. A ferry can then reconnect and resend as much as it likes, since a fix counts only if it's later than that ferry's latest one.
+If something's wrong, the server sends one line and closes: `ERR bad first line`, `ERR wrong token`, `ERR can't read the log`, or `ERR try later` when it's full, stopping or unable to save. A ferry can then reconnect and resend, since a fix counts only if it's later than that ferry's latest one that counted.
 
 A line is discarded if its checksum is wrong or missing, its fix is void, it's malformed, or it's dated more than five minutes ahead of the server's clock. Standard error reports the first of each kind on a connection.
+
+## Wrong times
+A ferry's very first fix, and any fix more than `max_gap_seconds` (60 by default) after its latest one that counted, is **in doubt**, and doesn't count yet. When the ferry's next fix comes:
+- If it's no later than the latest that counted, or has the doubtful fix's own time, nothing changes.
+- If it's later than the doubtful fix by at most `max_gap_seconds`, both count, in order.
+- Otherwise the doubtful fix is dropped as if it had never been sent, and the new one is judged afresh, so it may be in doubt itself.
+
+A fix stays in doubt through a reconnect or a restart.
+
+**Two wrong times that agree are believed,** and the ferry's real fixes are then ignored until they pass them. That can also happen to two that were dropped, if a backlog is resent with only old fixes between them. A time that's ahead by no more than `max_gap_seconds` is believed by itself.
 
 ## What counts as a crossing
 The harbor file lists each terminal's `name`, its center as `latitude` and `longitude` in degrees, and its `radius_meters`. Outside the radius is a margin, which is 50 meters wide unless the terminal sets `margin_meters`.
@@ -59,10 +69,13 @@ To change those numbers, add `"confirmation": {"fixes": 5, "seconds": 10, "max_g
 
 Gathering those fixes into batches, and saving every batch in order, is only tested.
 
-**Crossings** (src/watch.stet, which writes out the rule above)
+**Times** (src/timeline.stet, which writes out the rule for wrong times)
+- When a batch is saved, its ferry is moved by exactly the fixes that the rule counts, and the fix in doubt is saved too. The same fixes count however they're split into batches.
+- Resending fixes that have counted or are in doubt changes nothing, in any order.
+
+**Crossings** (src/watch.stet, which writes out the rule for the fixes that count)
 - When a batch is saved, the log gains exactly the crossings that the rule confirms at each terminal, once each, under that ferry and that terminal. No other ferry is moved or logged.
 - In the saved log, a ferry's arrivals and departures at a terminal take turns, and each is later than the one before, however the harbor file changes.
-- A fix that's no later than its ferry's latest one changes nothing, so resending adds no events.
 - With a given harbor file, fixes give the same crossings however they're split into batches. An arrival has the time of a fix within the radius, and a departure that of one beyond the margin.
 - A ferry that stays within the radius and the margin never departs, and arrives once at most. If it came from outside and keeps reporting, it does arrive once it has had enough fixes within the radius, in a long enough run, however many in the margin come between them.
 

@@ -3,12 +3,14 @@
 import server/store
 import ./harbor { Harbor }
 import ./nmea { Fix }
+import ./timeline { Timeline }
 import ./visit { Crossing, Visit }
 import ./watch { Standing, Watch }
 
 pub type Ferry {
-  pub readonly latest_fix: Moment? = none,
-  visits: Map<Text, Visit> = Map(),  // By the terminal's name.
+  pub readonly latest_fix: Moment? = none,  // The latest that counted.
+  visits: Map<Text, Visit> = Map(),         // By the terminal's name.
+  doubtful: Fix? = none,                    // It counts only if the next fix agrees with its time.
 }
 
 pub Ferry is store.Row
@@ -21,13 +23,45 @@ pub fn Ferry.has_passed(self, time: Moment) -> Bool {
   @latest_fix is some(latest) and time <= latest
 }
 
-// Moves the ferry, and returns the crossings that this fix confirms.
+pub fn Ferry.ignores(self, time: Moment) -> Bool { @has_passed(time) or @doubtful?.time == time }
+
+// Takes the ferry's next fix, and returns the crossings that are confirmed now. A jump in time has
+// to be borne out by the fix after it, or one wrong time would make the real ones too old to count.
 pub fn Ferry.follow(edit self, fix: Fix, harbor: Harbor) -> List<TerminalCrossing> {
+  // **Doubt.** The ferry is moved by just the fixes that the rule counts.
+  spec counted = (old self).timeline().counted(fix, harbor.confirmation)
+
+  claim identical(@timeline(), (old self).timeline().after(fix, harbor.confirmation))
+  claim every name: Text {
+    @watch(name) == (old self).watch(name).after_all(counted, harbor)
+  }
+
+  claim every name: Text {
+    crossings_at(result, name) == (old self).watch(name).all_confirmed(counted, harbor)
+  }
+
+  claim if (old self).ignores(fix.time) { identical(self, old self) }
+
+  if @ignores(fix.time) { return [] }
+
+  max_gap = Duration.from_seconds(harbor.confirmation.max_gap_seconds)
+  if @doubtful.take() is some(doubtful) and 0s < fix.time - doubtful.time <= max_gap {
+    return @count(doubtful, harbor) + @count(fix, harbor)
+  }
+
+  if @latest_fix is some(latest) and fix.time - latest <= max_gap { return @count(fix, harbor) }
+  @doubtful = fix
+  []
+}
+
+// Moves the ferry, and returns the crossings that this fix confirms.
+fn Ferry.count(edit self, fix: Fix, harbor: Harbor) -> List<TerminalCrossing> {
   // **No repeats.** A fix counts only if it's later than every fix before it.
   spec is_old = old @latest_fix is some(latest) and fix.time <= latest
 
   claim if is_old { result.is_empty() and identical(self, old self) }
   claim if not is_old { @latest_fix == fix.time }
+  claim identical(@doubtful, old @doubtful)
 
   // **Every terminal.** Each is judged by the crossing rule, and gives just the crossing that the
   // rule confirms.
@@ -77,6 +111,10 @@ pub fn Ferry.follow(edit self, fix: Fix, harbor: Harbor) -> List<TerminalCrossin
 }
 
 // ## Terms for the claims
+
+pub spec fn Ferry.timeline(self) -> Timeline {
+  Timeline { latest: @latest_fix, doubtful: @doubtful }
+}
 
 pub spec fn Ferry.watch(self, terminal: Text) -> Watch {
   standing = if @visits.get(terminal) is some(visit) { visit.standing() } else { Standing {} }

@@ -57,6 +57,7 @@ type Step =
   | stay(Boat, Place, Count, Pace)
   | cross(Boat, Place)  // A stay that confirms its side, so that most scripts have events.
   | wobble(Boat, Place, Place, Count)
+  | slip(Boat, Place, Pace)  // One sentence whose time doesn't move the boat's own clock.
   | resend(Boat, Count)
   | redraw(Pier, Circle?)
 
@@ -95,6 +96,9 @@ type Model {
   settings: Settings,
   circles: [Circle?; 3] = [Circle.west, Circle.east, Circle.west_wide],
   sent: [List<Report>; 2] = [[], []],
+  clocks: [Int; 2] = [0, 0],
+  counted: [List<Report>; 2] = [[], []],
+  in_doubt: [Report?; 2] = [none, none],
   records: Map<(Boat, Pier), Record> = Map(),
   log: List<Text> = [],
 }
@@ -106,6 +110,9 @@ fn Model.play(edit self, step: Step) -> Action {
       @sail(boat, List.filled(@settings.fixes + 1, place), @settings.max_gap_seconds * 1_000)
     }
     :wobble(boat, one, other, count) => @sail(boat, [one, other].repeat(count), 1_000)
+    :slip(boat, place, pace) => {
+      @send(boat, [Report { ms: @clocks[boat.index] + 2 * pace.ms, place }])
+    }
     :resend(boat, count) => @send(boat, copy @sent[boat.index].last_items(count * 3))
     :redraw(pier, circle) => {
       @circles[Int(pier)] = circle
@@ -115,7 +122,8 @@ fn Model.play(edit self, step: Step) -> Action {
 }
 
 fn Model.sail(edit self, boat: Boat, places: [Place], pace_ms: Int) -> Action {
-  from = @sent[boat.index].last()?.ms else 0
+  from = @clocks[boat.index]
+  @clocks[boat.index] += places.size * pace_ms
   @send(boat, List.filled_by(places.size, i => Report {
     ms: from + (i + 1) * pace_ms,
     place: places[i],
@@ -124,14 +132,32 @@ fn Model.sail(edit self, boat: Boat, places: [Place], pace_ms: Int) -> Action {
 
 fn Model.send(edit self, boat: Boat, take reports: List<Report>) -> Action {
   for report in reports {
-    if @sent[boat.index].all(earlier => earlier.ms < report.ms) { @judge(boat, report) }
+    @hear(boat, report)
     @sent[boat.index].push(report)
   }
 
   :send(boat, reports.map(report => sentence(report)), @log)
 }
 
+fn Model.hear(edit self, boat: Boat, report: Report) {
+  max_gap_ms = @settings.max_gap_seconds * 1_000
+  if @counted[boat.index].any(earlier => earlier.ms >= report.ms) { return }
+  if @in_doubt[boat.index] is some(doubtful) {
+    if report.ms == doubtful.ms { return }
+    if doubtful.ms < report.ms <= doubtful.ms + max_gap_ms { @judge(boat, doubtful) }
+    @in_doubt[boat.index] = none
+  }
+
+  if @counted[boat.index].any(earlier => report.ms <= earlier.ms + max_gap_ms) {
+    @judge(boat, report)
+  } else {
+    @in_doubt[boat.index] = report
+  }
+}
+
 fn Model.judge(edit self, boat: Boat, report: Report) {
+  @counted[boat.index].push(report)
+
   var departures = List<Text>(), arrivals = List<Text>()
   for pier in Pier.all {
     circle = @circles[Int(pier)] else continue

@@ -6,10 +6,13 @@
 //
 // Later versions of the standard add a mode, and then a navigational status.
 import time
+import server/store
 import ./geo { Latitude, Longitude, Position }
 
 // Only `parse` makes a Fix, so nothing that it refuses can move a boat.
 pub type Fix { pub readonly time: Moment, pub readonly position: Position }
+
+pub Fix is store.Row  // A ferry's fix is saved while it's in doubt.
 
 // Why a line gave no fix.
 pub type Refusal = other_sentence | bad_checksum | void_fix | malformed

@@ -5,7 +5,7 @@ import ./ferry { crossings_at, Ferry, TerminalCrossing }
 import ./harbor { Harbor }
 import ./nmea { Fix }
 import ./visit { Crossing, Direction }
-import ./watch { keeps_turns, take_turns, Watch }
+import ./watch { keeps_turns, splits_change_nothing, take_turns, Watch }
 
 pub data Event { time: Moment, ferry: Text, direction: Direction, terminal: Text }
 
@@ -48,19 +48,24 @@ pub State is saved_state.Stored {
 // change, so a crash can't keep one without the other. Returns how many fixes were too old to
 // count.
 pub fn State.record(edit self, name: Str, fixes: [Fix], harbor: Harbor) -> Size {
+  spec timeline = (old self).ferry(name).timeline()
+  spec counted = timeline.all_counted(fixes, harbor.confirmation)
+
   // **Each crossing once.** At every terminal, this ferry's log gains just the crossings that the
   // rule confirms, and the ferry is saved as the rule leaves it.
   claim every terminal: Text {
     if old @is_numbered() {
       @logged(name, terminal)
         == (old self).logged(name, terminal)
-          + (old self).watch(name, terminal).all_confirmed(fixes, harbor)
+          + (old self).watch(name, terminal).all_confirmed(counted, harbor)
     }
   }
 
   claim every terminal: Text {
-    @watch(name, terminal) == (old self).watch(name, terminal).after_all(fixes, harbor)
+    @watch(name, terminal) == (old self).watch(name, terminal).after_all(counted, harbor)
   }
+
+  claim identical(@ferry(name).timeline(), timeline.after_all(fixes, harbor.confirmation))
 
   // **No other ferry** is moved or logged.
   claim every other: Text {
@@ -85,20 +90,34 @@ pub fn State.record(edit self, name: Str, fixes: [Fix], harbor: Harbor) -> Size 
   for at, fix in fixes {
     invariant if old @is_numbered() { @is_numbered() }
     invariant if (old self).ferry(name).latest_fix is some(latest) { ferry.has_passed(latest) }
+    invariant identical(ferry.timeline(), timeline.after_all(fixes[..at], harbor.confirmation))
     invariant if old_fixes == at { identical(ferry, (old self).ferry(name)) }
     invariant every terminal: Text {
-      ferry.watch(terminal) == (old self).watch(name, terminal).after_all(fixes[..at], harbor)
+      ferry.watch(terminal) == (old self).watch(name, terminal)
+        .after_all(timeline.all_counted(fixes[..at], harbor.confirmation), harbor)
     }
 
     invariant every terminal: Text {
       if old @is_numbered() {
         @logged(name, terminal)
-          == (old self).logged(name, terminal)
-            + (old self).watch(name, terminal).all_confirmed(fixes[..at], harbor)
+          == (old self).logged(name, terminal) + (old self).watch(name, terminal)
+            .all_confirmed(timeline.all_counted(fixes[..at], harbor.confirmation), harbor)
       }
     }
 
-    if ferry.has_passed(fix.time) { old_fixes += 1 }
+    spec earlier = timeline.all_counted(fixes[..at], harbor.confirmation)
+    spec more = ferry.timeline().counted(fix, harbor.confirmation)
+    prove every terminal: Text {
+      spec start = (old self).watch(name, terminal)
+      start.after_all(earlier + more, harbor) == ferry.watch(terminal).after_all(more, harbor)
+        and start.all_confirmed(earlier + more, harbor)
+          == start.all_confirmed(earlier, harbor)
+            + ferry.watch(terminal).all_confirmed(more, harbor)
+    } by {
+      splits_change_nothing((old self).watch(name, terminal), earlier, more, harbor)
+    }
+
+    if ferry.ignores(fix.time) { old_fixes += 1 }
     @add_events(name, ferry.follow(fix, harbor))
   }
 
@@ -106,7 +125,12 @@ pub fn State.record(edit self, name: Str, fixes: [Fix], harbor: Harbor) -> Size 
   prove every terminal: Text {
     if old @is_valid() { @watch(name, terminal).fits(@logged(name, terminal)) }
   } by {
-    keeps_turns((old self).watch(name, terminal), (old self).logged(name, terminal), fixes, harbor)
+    keeps_turns(
+      (old self).watch(name, terminal),
+      (old self).logged(name, terminal),
+      counted,
+      harbor,
+    )
   }
 
   old_fixes

@@ -36,6 +36,28 @@ test "a resent fix doesn't help to confirm a crossing" {
   expect log_of(state).is_empty()
 }
 
+test "a fix stays in doubt while it, or older ones, are sent again" {
+  var state = State {}
+  sent = track([(:north, 20)]) + track([(:sea, 1)], from: 900)
+  expect record(edit state, "tern", sent + sent) == 21
+  _ = record(edit state, "tern", track([(:sea, 10)], from: 901))
+  expect log_of(state) == ["tern departure North 900"]
+}
+
+test "a ferry's very first fix counts only if the next one bears it out" {
+  voyage = track([(:north, 10), (:sea, 11)], from: 100)
+  expect log_after(track([(:north, 1)], from: 40) + voyage) == ["tern departure North 110"]
+  expect log_after(track([(:north, 1)], from: 39) + voyage).is_empty()
+}
+
+test "two wrong times that agree are believed, unless a real fix comes between them" {
+  voyage = track([(:north, 20), (:sea, 20)])
+  wrong = track([(:north, 2)], from: 900)
+  expect log_after(voyage[..15] + wrong + voyage[15..]).is_empty()
+  expect log_after(voyage[..15] + wrong[..1] + voyage[15..16] + wrong[1..] + voyage[16..])
+    == ["tern departure North 20"]
+}
+
 test "a terminal that's added around a ferry, or taken away from it, makes no event" {
   var state = State {}
   _ = record(edit state, "tern", track([(:north, 20)]))

@@ -1,5 +1,6 @@
-// README.md's crossing rule for one ferry at one terminal, from fixes to crossings. None of this
-// runs. The code claims that it follows this rule, and the lemmas say what the rule guarantees.
+// README.md's crossing rule for one ferry at one terminal, from the fixes that count to crossings.
+// None of this runs. The code claims that it follows this rule, and the lemmas say what the rule
+// guarantees.
 import ./harbor { Harbor }
 import ./length { Length, parts_of, worth }
 import ./nmea { Fix }
@@ -136,29 +137,6 @@ pub proof fn splits_change_nothing(watch: Watch, fixes: [Fix], more: [Fix], harb
   if more.size > 0 {
     splits_change_nothing(watch, fixes, more[..more.size - 1], harbor)
   }
-}
-
-// **Resends.** Fixes that were sent before confirm nothing and change nothing, in any order.
-pub proof fn resends_change_nothing(watch: Watch, sent: [Fix], resent: [Fix], harbor: Harbor) {
-  spec caught_up = watch.after_all(sent, harbor)
-
-  require every fix in resent {
-    any earlier in sent { earlier.time == fix.time }
-  }
-
-  claim caught_up.after_all(resent, harbor) == caught_up
-  claim caught_up.all_confirmed(resent, harbor).is_empty()
-
-  sent_fixes_are_old(watch, sent, harbor)
-  if resent.size > 0 {
-    resends_change_nothing(watch, sent, resent[..resent.size - 1], harbor)
-  }
-}
-
-proof fn sent_fixes_are_old(watch: Watch, sent: [Fix], harbor: Harbor) {
-  claim every fix in sent { not watch.after_all(sent, harbor).is_news(fix) }
-
-  if sent.size > 0 { sent_fixes_are_old(watch, sent[..sent.size - 1], harbor) }
 }
 
 // **Wobble.** While a ferry stays within the radius and the margin, it never departs, and arrives

@@ -1,0 +1,94 @@
+// README.md's rule for which of a ferry's fixes count. None of this runs. The code claims that it
+// follows this rule, and the lemmas say what the rule guarantees. watch.stet takes it from there.
+import ./nmea { Fix }
+import ./visit { Confirmation }
+
+// The time of a ferry's latest fix that counted, and the fix that's in doubt.
+pub spec data Timeline { latest: Moment? = none, doubtful: Fix? = none }
+
+pub spec fn Timeline.ignores(self, fix: Fix) -> Bool {
+  (@latest is some(latest) and fix.time <= latest) or @doubtful?.time == fix.time
+}
+
+spec fn follows_closely(earlier: Moment?, fix: Fix, needed: Confirmation) -> Bool {
+  earlier is some(time) and 0s < fix.time - time <= Duration.from_seconds(needed.max_gap_seconds)
+}
+
+// The fixes that count when this one comes, in order.
+pub spec fn Timeline.counted(self, fix: Fix, needed: Confirmation) -> [Fix] {
+  if @ignores(fix) { return [] }
+  if @doubtful is some(doubtful) and follows_closely(doubtful.time, fix, needed) {
+    return [doubtful, fix]
+  }
+
+  if follows_closely(@latest, fix, needed) { [fix] } else { [] }
+}
+
+pub spec fn Timeline.after(self, fix: Fix, needed: Confirmation) -> Timeline {
+  if @ignores(fix) { return self }
+  if @counted(fix, needed).is_empty() {
+    Timeline { latest: @latest, doubtful: fix }
+  } else {
+    Timeline { latest: fix.time }
+  }
+}
+
+pub spec fn Timeline.after_all(self, fixes: [Fix], needed: Confirmation) -> Timeline {
+  last = fixes.last() else return self
+  @after_all(fixes[..fixes.size - 1], needed).after(last, needed)
+}
+
+pub spec fn Timeline.all_counted(self, fixes: [Fix], needed: Confirmation) -> [Fix] {
+  last = fixes.last() else return []
+  earlier = fixes[..fixes.size - 1]
+  @all_counted(earlier, needed) + @after_all(earlier, needed).counted(last, needed)
+}
+
+// ## What the rule guarantees
+
+// **Splits.** The same fixes count however they're divided among batches and connections.
+pub proof fn splits_count_alike(line: Timeline, fixes: [Fix], more: [Fix], needed: Confirmation) {
+  spec midway = line.after_all(fixes, needed)
+
+  claim identical(line.after_all(fixes + more, needed), midway.after_all(more, needed))
+  claim identical(
+    line.all_counted(fixes + more, needed),
+    line.all_counted(fixes, needed) + midway.all_counted(more, needed),
+  )
+
+  if more.size > 0 {
+    splits_count_alike(line, fixes, more[..more.size - 1], needed)
+  }
+}
+
+// **Resends.** Fixes that have counted or are in doubt change nothing if they come again, in any
+// order. One that was dropped is as if it had never been sent.
+pub proof fn resends_change_nothing(
+  line: Timeline,
+  sent: [Fix],
+  resent: [Fix],
+  needed: Confirmation,
+) {
+  spec caught_up = line.after_all(sent, needed)
+
+  require every fix in resent {
+    caught_up.doubtful?.time == fix.time
+      or any earlier in line.all_counted(sent, needed) { earlier.time == fix.time }
+  }
+
+  claim identical(caught_up.after_all(resent, needed), caught_up)
+  claim caught_up.all_counted(resent, needed).is_empty()
+
+  counted_fixes_are_old(line, sent, needed)
+  if resent.size > 0 {
+    resends_change_nothing(line, sent, resent[..resent.size - 1], needed)
+  }
+}
+
+proof fn counted_fixes_are_old(line: Timeline, sent: [Fix], needed: Confirmation) {
+  claim every fix in line.all_counted(sent, needed) {
+    line.after_all(sent, needed).latest is some(latest) and fix.time <= latest
+  }
+
+  if sent.size > 0 { counted_fixes_are_old(line, sent[..sent.size - 1], needed) }
+}
