@@ -72,6 +72,8 @@ Gathering those fixes into batches, and saving every batch in order, is only tes
 **Times** (src/timeline.stet, which writes out the rule for wrong times)
 - When a batch is saved, its ferry is moved by exactly the fixes that the rule counts, and the fix in doubt is saved too. The same fixes count however they're split into batches.
 - Resending fixes that have counted or are in doubt changes nothing, in any order.
+- Among fixes otherwise in order, a lone one dated more than `max_gap_seconds` ahead of its neighbors never counts. The rest count just as if it hadn't been sent, and nor had the fix that was in doubt, if any.
+- A new ferry that reports in order, with no silence over `max_gap_seconds`, has every fix counted once it has sent two.
 
 **Crossings** (src/watch.stet, which writes out the rule for the fixes that count)
 - When a batch is saved, the log gains exactly the crossings that the rule confirms at each terminal, once each, under that ferry and that terminal. No other ferry is moved or logged.

@@ -92,3 +92,41 @@ proof fn counted_fixes_are_old(line: Timeline, sent: [Fix], needed: Confirmation
 
   if sent.size > 0 { counted_fixes_are_old(line, sent[..sent.size - 1], needed) }
 }
+
+// **A lone wrong time** never counts. What follows it counts as if it hadn't been sent, and nor had
+// the fix that was in doubt, if there was one.
+pub proof fn lone_wrong_time_is_dropped(
+  line: Timeline,
+  wrong: Fix,
+  rest: [Fix],
+  needed: Confirmation,
+) {
+  require rest.size > 0
+  require wrong.time - rest[0].time > Duration.from_seconds(needed.max_gap_seconds)
+  require line.latest is none or (line.latest is some(latest) and latest < rest[0].time)
+  require line.doubtful is none
+    or (line.doubtful is some(doubtful) and doubtful.time < rest[0].time)
+
+  spec spared = Timeline { latest: line.latest }
+
+  claim identical(line.all_counted([wrong] + rest, needed), spared.all_counted(rest, needed))
+  claim identical(line.after_all([wrong] + rest, needed), spared.after_all(rest, needed))
+
+  if rest.size > 1 {
+    lone_wrong_time_is_dropped(line, wrong, rest[..rest.size - 1], needed)
+  }
+}
+
+// **Nothing real is lost.** A ferry that reports in order, with no long silence, has all of its
+// fixes counted once it has sent two.
+pub proof fn close_fixes_all_count(fixes: [Fix], needed: Confirmation) {
+  require fixes.size >= 2
+  require every i in 1..fixes.size { follows_closely(fixes[i - 1].time, fixes[i], needed) }
+
+  claim identical(Timeline {}.all_counted(fixes, needed), fixes)
+  claim identical(Timeline {}.after_all(fixes, needed), Timeline {
+    latest: fixes[fixes.size - 1].time,
+  })
+
+  if fixes.size > 2 { close_fixes_all_count(fixes[..fixes.size - 1], needed) }
+}
