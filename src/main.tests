@@ -666,6 +666,26 @@ test "one wrong time hides no events, and a real jump in time loses no fix" {
   with_server(play_wrong_times)
 }
 
+fn play_redraws() {
+  play_wrong_times()
+  expect logged_by(fixes(:home, "09:01:00", "09:01:59")) == ["arrival Pier 09:01:00"]
+  restart_with([pier_at(47.609), far()])
+  expect logged_by(fixes(:home, "09:02:00", "09:02:59")).is_empty()
+  expect logged_by(fixes(:north, "09:03:00", "09:03:59")) == ["arrival Pier 09:03:00"]
+
+  restart_with([far()])
+  expect logged_by(fixes(:home, "09:04:00", "09:04:59")).is_empty()
+  restart_with([pier_at(47.609), far()])
+  expect logged_by(fixes(:home, "10:00:00", "10:00:59")).is_empty()
+
+  restart_with([far(), pier_at(47.609, `,"margin_meters":50`)])
+  expect logged_by(fixes(:north, "10:01:00", "10:01:10")) == ["arrival Pier 10:01:00"]
+}
+
+test "a terminal that's moved, or taken out and put back, logs no departure" {
+  with_server(play_redraws)
+}
+
 // ## The model
 
 type Mishap = nothing_happens | drop | crash
