@@ -154,6 +154,45 @@ test "wherever a lone wrong time falls, it costs no more than a fix that was in 
   }
 }
 
+// Between them, these put each spot near North on either side of an edge.
+table Drawing | fields: Str {
+  usual       | `"latitude":47.6,"longitude":-122.3,"radius_meters":100`
+  smaller     | `"latitude":47.6,"longitude":-122.3,"radius_meters":20`
+  larger      | `"latitude":47.6,"longitude":-122.3,"radius_meters":6000`
+  wider       | `"latitude":47.6,"longitude":-122.3,"radius_meters":100,"margin_meters":6000`
+  moved_south | `"latitude":47.5,"longitude":-122.3,"radius_meters":100`
+  moved_west  | `"latitude":47.6,"longitude":-122.4,"radius_meters":100`
+}
+
+fn harbor_with(drawing: Drawing?) -> Text {
+  fields = drawing?.fields else return `{"terminals":[]}`
+  "\{\"terminals\":[\{\"name\":\"North\",{fields}}]}"
+}
+
+// The ferry moves only while the terminal is out of the harbor file.
+type Period = lies_still(Drawing, Seconds) | moves_unseen(Spot)
+
+test "no edits of the harbor file log a ferry that no terminal saw move" (
+  start: Spot,
+  periods: List<Period>,
+) {
+  var state = State {}, spot = start, from = 0
+  for period in periods {
+    (drawing, seconds): (Drawing?, Int) = match period {
+      :lies_still(drawn, count) => (drawn, count)
+      :moves_unseen(to) => {
+        spot = to
+        (none, 1)
+      }
+    }
+
+    _ = record(edit state, "tern", track([(spot, seconds)], from), harbor_with(drawing))
+    from += seconds
+  }
+
+  expect log_of(state).is_empty()
+}
+
 test "a whole harbor's log matches the model, whatever its settings" (plan: model.Plan) {
   var state = State {}, terminals = ""
   for action in model.script(plan) {
