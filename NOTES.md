@@ -6,7 +6,6 @@
 - **When did a ferry cross if it did so while it was out of contact?** The event is stamped with the first sentence that shows it on the other side, which may be much later than the crossing. A whole visit made out of contact isn't logged, unless the ferry sends its backlog before its live sentences. Nothing is acknowledged, so after a crash or an `ERR` the equipment has to resend first, too.
 - **Should a fix that was dropped while in doubt be remembered?** It's dropped as if it had never been sent, so it's new if it's resent. In a resent backlog the good fixes are too old to change anything, so scattered wrong times that agree then bear each other out. Enough of them log events at those times. A lone one counts on a resend if the ferry has since come within `max_gap_seconds` of it.
 - **When has a ferry arrived if it touches the circle and then waits in the margin?** At that first fix within the radius, however much later the run is completed. Stray fixes add up in the same way for one that's moored in the margin, so the office should keep waiting berths beyond it.
-- **Should redrawing a terminal start its visits afresh?** Today one that's moved, resized, or taken out and put back keeps them. So it can log a departure for a ferry that never moved, or days after the ferry left. Giving it a new name avoids that.
 
 ## Rules that must always hold
 1. A sentence with a bad checksum or a void fix never moves a boat.
@@ -16,6 +15,7 @@
 5. An event that the office has seen is never lost or changed.
 6. Only a ferry's own equipment can move that ferry, and only the office can read the log.
 7. Among sentences otherwise in order, a lone one dated more than `max_gap_seconds` ahead of its neighbors never counts, and costs at most the one fix that was in doubt.
+8. Between fresh starts, a ferry's arrivals and departures at a terminal take turns. Each is later than the one before, even across a fresh start.
 
 ## Other rules
 - A fix whose mode is estimated, manual, simulated or not valid is void, even if its status is A. The navigational status is ignored.
@@ -23,7 +23,7 @@
 - A sentence counts only once its line has ended, on the connection where it began. A line of over 1,024 bytes is discarded, and the connection carries on.
 - A caller has 10 seconds for its first line, and a ferry is disconnected after 10 minutes of silence. A disconnection is never an event.
 - A ferry may have several connections at once. They take turns, and each saves all the lines that it has received before the next one's count. A backlog that arrives after a later fix is ignored. Connections that sign in at almost the same instant may be taken in either order.
-- The side that a ferry is first found on takes a full run to confirm, and isn't an event. That also goes for a terminal that's new in the harbor file.
+- The side that a ferry is first found on takes a full run to confirm, and isn't an event. That also goes for a terminal that's new in the harbor file, or starts afresh.
 - A fix in doubt is judged by the harbor file as it is when the fix counts. Standard error doesn't report one that's dropped.
 - A run that's under way when `confirmation` is edited, or when the server is upgraded, keeps the length that it had.
 - Each terminal is judged by itself, so a ferry can be at two whose circles overlap. If one fix confirms a departure and an arrival, the departure is logged first.

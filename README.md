@@ -61,6 +61,11 @@ Silence is no evidence. In a run's length, the time from one fix to the next, in
 
 To change those numbers, add `"confirmation": {"fixes": 5, "seconds": 10, "max_gap_seconds": 60}` beside `"terminals"`. Equipment that reports less than once a minute needs a larger `max_gap_seconds`, or it never confirms anything. The file is read at startup.
 
+## Editing the harbor file
+A terminal **starts afresh** for a ferry, just as a new one does, if it wasn't in the harbor file when that ferry's previous fix counted, or had another center, radius or margin then. No other edit does this. The ferry's side then takes a full run to confirm, and isn't an event.
+
+Events already logged stay, so two arrivals or two departures may follow each other across a fresh start, and only there. Each is still later than the one before.
+
 ## What's proved
 **Sentences** (src/nmea.stet and src/feed.stet)
 - A line gives a fix exactly when it's a well-formed RMC sentence with the right checksum, status A and a trusted mode. No line can crash the parser.
@@ -77,7 +82,8 @@ Gathering those fixes into batches, and saving every batch in order, is only tes
 
 **Crossings** (src/watch.stet, which writes out the rule for the fixes that count)
 - When a batch is saved, the log gains exactly the crossings that the rule confirms at each terminal, once each, under that ferry and that terminal. No other ferry is moved or logged.
-- In the saved log, a ferry's arrivals and departures at a terminal take turns, and each is later than the one before, however the harbor file changes.
+- In the saved log, a ferry's arrivals and departures at a terminal take turns between fresh starts. Each is later than the one before, however the harbor file changes.
+- A terminal starts afresh for a ferry exactly when it has been out of the file, or its center, radius or margin has changed, as above.
 - With a given harbor file, fixes give the same crossings however they're split into batches. An arrival has the time of a fix within the radius, and a departure that of one beyond the margin.
 - A ferry that stays within the radius and the margin never departs, and arrives once at most. If it came from outside and keeps reporting, it does arrive once it has had enough fixes within the radius, in a long enough run, however many in the margin come between them.
 

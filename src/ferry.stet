@@ -5,7 +5,7 @@ import ./harbor { Harbor }
 import ./nmea { Fix }
 import ./timeline { Timeline }
 import ./visit { Crossing, Visit }
-import ./watch { Standing, Watch }
+import ./watch { Watch }
 
 pub type Ferry {
   pub readonly latest_fix: Moment? = none,  // The latest that counted.
@@ -33,7 +33,7 @@ pub fn Ferry.follow(edit self, fix: Fix, harbor: Harbor) -> List<TerminalCrossin
 
   claim identical(@timeline(), (old self).timeline().after(fix, harbor.confirmation))
   claim every name: Text {
-    @watch(name) == (old self).watch(name).after_all(counted, harbor)
+    identical(@watch(name), (old self).watch(name).after_all(counted, harbor))
   }
 
   claim every name: Text {
@@ -65,7 +65,10 @@ fn Ferry.count(edit self, fix: Fix, harbor: Harbor) -> List<TerminalCrossing> {
 
   // **Every terminal.** Each is judged by the crossing rule, and gives just the crossing that the
   // rule confirms.
-  claim every name: Text { @watch(name) == (old self).watch(name).after(fix, harbor) }
+  claim every name: Text {
+    identical(@watch(name), (old self).watch(name).after(fix, harbor))
+  }
+
   claim every name: Text {
     crossings_at(result, name) == (old self).watch(name).confirmed(fix, harbor)
   }
@@ -85,20 +88,23 @@ fn Ferry.count(edit self, fix: Fix, harbor: Harbor) -> List<TerminalCrossing> {
     invariant @latest_fix == fix.time
     invariant every name: Text {
       if harbor.terminals.find_where(it => it.name == name) is some(i) and i < at {
-        @watch(name) == (old self).watch(name).after(fix, harbor)
+        identical(@watch(name), (old self).watch(name).after(fix, harbor))
           and crossings_at(found, name) == (old self).watch(name).confirmed(fix, harbor)
       } else {
-        @watch(name).standing == (old self).watch(name).standing
+        identical(@visits.get(name), (old @visits).get(name))
           and crossings_at(found, name).is_empty()
       }
     }
 
     edit visit = @visits.get_or_insert(terminal.name, Visit.new())
+    visit.use_circle(terminal.circle())
     zone = terminal.zone_of(fix.position)
     if visit.observe(zone, fix.time, harbor.confirmation) is some(crossing) {
       found.push(TerminalCrossing { terminal: terminal.name, crossing })
     }
   }
+
+  forget_removed(edit @visits, harbor)
 
   // A ferry that reappears at another terminal has left the old one first.
   spec unsorted = found
@@ -110,6 +116,27 @@ fn Ferry.count(edit self, fix: Fix, harbor: Harbor) -> List<TerminalCrossing> {
   found
 }
 
+// Forgets the terminals that have left the harbor file, so that one that's put back is new.
+fn forget_removed(edit visits: Map<Text, Visit>, harbor: Harbor) {
+  proved require every terminal in harbor.terminals { visits.has(terminal.name) }
+  claim every name: Text {
+    if harbor.terminals.any(it => it.name == name) {
+      identical(visits.get(name), (old visits).get(name))
+    } else {
+      not visits.has(name)
+    }
+  }
+
+  // Each terminal has its visit, so the sizes show whether there are any others.
+  if visits.size <= harbor.terminals.size {
+    proof pigeonhole(harbor.terminals, it => it.name, visits.keys())
+    return
+  }
+
+  names = Set<Text>.of(harbor.terminals.map(it => it.name))
+  visits.retain((name, _) => names.has(name))
+}
+
 // ## Terms for the claims
 
 pub spec fn Ferry.timeline(self) -> Timeline {
@@ -117,8 +144,8 @@ pub spec fn Ferry.timeline(self) -> Timeline {
 }
 
 pub spec fn Ferry.watch(self, terminal: Text) -> Watch {
-  standing = if @visits.get(terminal) is some(visit) { visit.standing() } else { Standing {} }
-  Watch { terminal, latest_fix: @latest_fix, standing }
+  visit = @visits.get(terminal) else return Watch { terminal, latest_fix: @latest_fix }
+  Watch { terminal, latest_fix: @latest_fix, circle: visit.circle, standing: visit.standing() }
 }
 
 pub spec fn crossings_at(found: [TerminalCrossing], terminal: Text) -> [Crossing] {

@@ -14,6 +14,9 @@ pub data Terminal is Json {
   margin_meters: Meters = 50.0,
 }
 
+// All of a terminal but its name. A ferry's visits start afresh when this changes.
+pub data Circle { center: Position, radius_meters: Meters, margin_meters: Meters }
+
 // A ferry's visits are kept under the terminals' names.
 type Terminals = List<Terminal> where has_distinct_names(it), "must each have a different name"
 
@@ -23,6 +26,14 @@ fn has_distinct_names(terminals: [Terminal]) -> Bool {
   claim if result { terminals.all_distinct(terminal => terminal.name) }
 
   Set.of(terminals.map(terminal => terminal.name)).size == terminals.size
+}
+
+pub fn Terminal.circle(self) -> Circle {
+  Circle {
+    center: Position { latitude: @latitude, longitude: @longitude },
+    radius_meters: @radius_meters,
+    margin_meters: @margin_meters,
+  }
 }
 
 pub fn Terminal.zone_of(self, position: Position) -> Zone {
@@ -51,4 +62,10 @@ pub fn Terminal.zone_of(self, position: Position) -> Zone {
 pub spec fn Harbor.zone_at(self, name: Str, position: Position) -> Zone? {
   at = @terminals.find_where(terminal => terminal.name == name) else return none
   @terminals[at].zone_of(position)
+}
+
+pub spec fn Harbor.circle_of(self, name: Str) -> Circle? {
+  at = @terminals.find_where(terminal => terminal.name == name) else return none
+  Terminal { latitude, longitude, radius_meters, margin_meters, .. } = @terminals[at]
+  Circle { center: Position { latitude, longitude }, radius_meters, margin_meters }
 }

@@ -376,36 +376,74 @@ test "a ferry can be at two terminals whose circles overlap" {
   })
 }
 
-test "a terminal that's moved or resized keeps its visits, and logs a ferry that its edge passes" {
+test "a terminal that's moved or resized logs nothing, though its edge passes a ferry" {
   with_server(() => {
-    var second = 0, expected = List<Text>()
-    for (latitude, radius, event) in [
-      (47.6, 100, ""),
-      (47.6001, 120, ""),
-      (47.6, 20, "departure"),
-      (47.6, 80, ""),  // The ferry is now in the margin, which isn't enough to arrive.
-      (47.6, 100, "arrival"),
-      (47.7, 100, "departure"),
-      (47.599, 100, "arrival"),
+    var second = 0
+    for (latitude, radius) in [
+      (47.6, 100),
+      (47.6001, 120),
+      (47.6, 20),
+      (47.6, 80),  // The ferry is now in the margin.
+      (47.6, 100),
+      (47.7, 100),
+      (47.599, 100),
     ] {
       restart_with([terminal("North", latitude, "\"radius_meters\":{radius}")])
       sail(track([(:north_inner, 12)], from: second))
-      if event != "" { expected.push("tern {event} North {second}") }
-      expect read_log() == expected
+      expect read_log().is_empty()
       second += 12
     }
+
+    sail(track([(:sea, 12)], from: second))
+    expect read_log() == ["tern departure North {second}"]
   })
 }
 
-test "a terminal that's taken out and put back keeps its visits" {
+test "a terminal that's taken out and put back starts afresh" {
   with_server(() => {
     north = terminal("North", 47.6, `"radius_meters":100`)
     sail(track([(:sea, 12), (:north, 12)]))
     restart_with([])
     sail(track([(:sea, 12)], from: 24))
     restart_with([north])
-    sail(track([(:sea, 12)], from: 36))
-    expect read_log() == ["tern arrival North 12", "tern departure North 36"]
+    sail(track([(:sea, 12), (:north, 12)], from: 36))
+    expect read_log() == ["tern arrival North 12", "tern arrival North 48"]
+  })
+}
+
+test "an edit that's undone before a ferry's next fix counts is no fresh start for that ferry" {
+  with_server(() => {
+    north = terminal("North", 47.6, `"radius_meters":100`)
+    berthed = track([(:north, 12)])
+    sail(berthed)
+    stream("gull", "FERRY {gull_token}\n{wire(berthed)}")
+    close("gull")
+
+    // Of these fixes, only the gull's counts.
+    restart_with(if each(false, true) { [] } else { [north.replace("47.6", "47.7")] })
+    sail(berthed + track([(:sea, 1)], from: 900))
+    stream("gull", "FERRY {gull_token}\n{wire(track([(:north, 1)], from: 12))}")
+    close("gull")
+
+    restart_with([north])
+    gone = track([(:sea, 12)], from: 901)
+    sail(gone)
+    stream("gull", "FERRY {gull_token}\n{wire(gone)}")
+    expect read_log() == ["tern departure North 900"]
+  })
+}
+
+test "a run carries on when the other terminals or the settings are edited" {
+  with_server(() => {
+    sail(trip()[..20])
+    restart_with(
+      [terminal("New", 47.7, `"radius_meters":9`), terminal("North", 47.6, `"radius_meters":1e2`)],
+      `{"fixes":4,"seconds":9,"max_gap_seconds":5}`,
+    )
+    sail(trip()[20..21])
+    expect read_log().is_empty()
+    sail(trip()[21..22])
+    expect read_log() == trip_events[..1]
   })
 }
 

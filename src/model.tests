@@ -99,6 +99,7 @@ type Model {
   clocks: [Int; 2] = [0, 0],
   counted: [List<Report>; 2] = [[], []],
   in_doubt: [Report?; 2] = [none, none],
+  last_judged_by: [[Circle?; 3]; 2] = [[none, none, none], [none, none, none]],
   records: Map<(Boat, Pier), Record> = Map(),
   log: List<Text> = [],
 }
@@ -162,6 +163,7 @@ fn Model.judge(edit self, boat: Boat, report: Report) {
   for pier in Pier.all {
     circle = @circles[Int(pier)] else continue
     edit record = @records.get_or_insert((boat, pier), Record {})
+    if @last_judged_by[boat.index][Int(pier)] != circle { record = Record {} }
     seen = circle.sees(report.place)
     record.sightings.push(Sighting { ms: report.ms, seen })
     if seen is :near or record.is_there == (seen is :within) { continue }
@@ -179,6 +181,7 @@ fn Model.judge(edit self, boat: Boat, report: Report) {
     record = Record { is_there: seen is :within }
   }
 
+  @last_judged_by[boat.index] = @circles
   @log += departures + arrivals
 }
 

@@ -5,7 +5,7 @@ import ./ferry { crossings_at, Ferry, TerminalCrossing }
 import ./harbor { Harbor }
 import ./nmea { Fix }
 import ./visit { Crossing, Direction }
-import ./watch { keeps_turns, splits_change_nothing, take_turns, Watch }
+import ./watch { is_in_order, keeps_order, keeps_turns, splits_change_nothing, Watch }
 
 pub data Event { time: Moment, ferry: Text, direction: Direction, terminal: Text }
 
@@ -37,9 +37,9 @@ pub State is saved_state.Stored {
     kept_fixes = tx.keeps_rule("a ferry's time never goes back", fixes_are_remembered)
     proved require kept_fixes
 
-    // **Turns.** This reads the whole log, so it's proved of every change and never run.
+    // **Order and turns.** This reads the whole log, so it's proved of every change and never run.
     if not tx.skips_proof {
-      proved require if before.is_valid() { after.is_valid() }
+      proved require if before.is_valid() { after.is_valid() and after.keeps_turns_of(before) }
     }
   }
 }
@@ -62,7 +62,7 @@ pub fn State.record(edit self, name: Str, fixes: [Fix], harbor: Harbor) -> Size 
   }
 
   claim every terminal: Text {
-    @watch(name, terminal) == (old self).watch(name, terminal).after_all(counted, harbor)
+    identical(@watch(name, terminal), (old self).watch(name, terminal).after_all(counted, harbor))
   }
 
   claim identical(@ferry(name).timeline(), timeline.after_all(fixes, harbor.confirmation))
@@ -83,7 +83,7 @@ pub fn State.record(edit self, name: Str, fixes: [Fix], harbor: Harbor) -> Size 
   claim @keeps_events_of(old self)
 
   // `rules` relies on these.
-  claim if old @is_valid() { @is_valid() }
+  claim if old @is_valid() { @is_valid() and @keeps_turns_of(old self) }
   claim if (old self).ferry(name).latest_fix is some(latest) { @ferry(name).has_passed(latest) }
 
   var ferry = @ferries.get(name) else Ferry.new(), old_fixes: Size = 0
@@ -93,8 +93,11 @@ pub fn State.record(edit self, name: Str, fixes: [Fix], harbor: Harbor) -> Size 
     invariant identical(ferry.timeline(), timeline.after_all(fixes[..at], harbor.confirmation))
     invariant if old_fixes == at { identical(ferry, (old self).ferry(name)) }
     invariant every terminal: Text {
-      ferry.watch(terminal) == (old self).watch(name, terminal)
-        .after_all(timeline.all_counted(fixes[..at], harbor.confirmation), harbor)
+      identical(
+        ferry.watch(terminal),
+        (old self).watch(name, terminal)
+          .after_all(timeline.all_counted(fixes[..at], harbor.confirmation), harbor),
+      )
     }
 
     invariant every terminal: Text {
@@ -109,7 +112,10 @@ pub fn State.record(edit self, name: Str, fixes: [Fix], harbor: Harbor) -> Size 
     spec more = ferry.timeline().counted(fix, harbor.confirmation)
     prove every terminal: Text {
       spec start = (old self).watch(name, terminal)
-      start.after_all(earlier + more, harbor) == ferry.watch(terminal).after_all(more, harbor)
+      identical(
+        start.after_all(earlier + more, harbor),
+        ferry.watch(terminal).after_all(more, harbor),
+      )
         and start.all_confirmed(earlier + more, harbor)
           == start.all_confirmed(earlier, harbor)
             + ferry.watch(terminal).all_confirmed(more, harbor)
@@ -125,9 +131,21 @@ pub fn State.record(edit self, name: Str, fixes: [Fix], harbor: Harbor) -> Size 
   prove every terminal: Text {
     if old @is_valid() { @watch(name, terminal).fits(@logged(name, terminal)) }
   } by {
+    keeps_order(
+      (old self).watch(name, terminal),
+      (old self).logged(name, terminal),
+      counted,
+      harbor,
+    )
+  }
+
+  prove every terminal: Text, start: Int {
+    if old @is_numbered() { @keeps_turns_at(old self, name, terminal, start) }
+  } by {
     keeps_turns(
       (old self).watch(name, terminal),
       (old self).logged(name, terminal),
+      start,
       counted,
       harbor,
     )
@@ -203,11 +221,33 @@ spec fn State.is_valid(self) -> Bool {
 
 pub proof fn new_state_is_valid() { claim State {}.is_valid() }
 
-// **Turns.** In the saved log, a ferry's arrivals and departures at a terminal alternate, and each
-// is later than the one before.
-pub proof fn valid_log_takes_turns(state: State, ferry: Text, terminal: Text) {
+// **Turns.** Nothing records where a terminal last started afresh for a ferry, so this is said of
+// each change. Turns that had been kept since any `start` are still kept, unless the terminal
+// starts afresh, and then they're kept from here.
+spec fn State.keeps_turns_of(self, earlier: State) -> Bool {
+  every ferry: Text, terminal: Text, start: Int { @keeps_turns_at(earlier, ferry, terminal, start) }
+}
+
+spec fn State.keeps_turns_at(
+  self,
+  earlier: State,
+  ferry: Text,
+  terminal: Text,
+  start: Int,
+) -> Bool {
+  (was, now) = (earlier.watch(ferry, terminal), @watch(ferry, terminal))
+  log = earlier.logged(ferry, terminal)
+  not was.is_in_turn(log, start)
+    or now.is_in_turn(
+      @logged(ferry, terminal),
+      if was.restarted_by(now) { log.size } else { start },
+    )
+}
+
+// In the saved log, each of a ferry's events at a terminal is later than the one before.
+pub proof fn valid_log_is_in_order(state: State, ferry: Text, terminal: Text) {
   require state.is_valid()
-  claim take_turns(state.logged(ferry, terminal))
+  claim is_in_order(state.logged(ferry, terminal))
 }
 
 // The events are numbered from 1 to `event_count`, with no gaps.

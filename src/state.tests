@@ -1,5 +1,5 @@
 import json
-import ./helpers { harbor_json, sentence, Spot, track, track_time }
+import ./helpers { harbor_json, sentence, sentence_from, Spot, track, track_time }
 import ./model
 import ./nmea
 
@@ -171,6 +171,17 @@ fn harbor_with(drawing: Drawing?) -> Text {
 
 // The ferry moves only while the terminal is out of the harbor file.
 type Period = lies_still(Drawing, Seconds) | moves_unseen(Spot)
+
+test "any change to a terminal's center, radius or margin starts it afresh" {
+  drawing = each(Drawing.all)
+  var state = State {}
+  _ = record(edit state, "tern", track([(:north, 12)]), harbor_with(:usual))
+
+  // This is beyond every drawing's margin.
+  gone = List.filled_by(12, i => sentence_from("4700.000", track_time(12 + i)))
+  _ = record(edit state, "tern", gone, harbor_with(drawing))
+  expect log_of(state).size == if drawing is :usual { 1 } else { 0 }
+}
 
 test "no edits of the harbor file log a ferry that no terminal saw move" (
   start: Spot,

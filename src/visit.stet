@@ -3,6 +3,7 @@
 // fixes that have to agree before any crossing counts.
 import json { Json }
 import server/store
+import ./harbor { Circle }
 import ./length { Length }
 import ./watch { Standing, Streak }
 
@@ -45,11 +46,21 @@ Run is store.Row {
 pub type Visit {
   side: Side? = none,  // This is none until a first run confirms where the ferry is.
   run: Run? = none,
+
+  // What those were judged by. A visit that was saved without one is taken to be unchanged.
+  pub readonly circle: Circle? = none,
 }
 
 pub Visit is store.Row
 
 pub fn Visit.new() -> Visit { Visit {} }
+
+// Starts afresh if the terminal has been redrawn, since what was known of its old edge says nothing
+// of the new one.
+pub fn Visit.use_circle(edit self, circle: Circle) {
+  if @circle is some(earlier) and earlier != circle { self = Visit {} }
+  @circle = circle
+}
 
 // Takes the ferry's next fix, and returns the crossing that it confirms, if any.
 pub fn Visit.observe(edit self, zone: Zone, time: Moment, needed: Confirmation) -> Crossing? {

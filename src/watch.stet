@@ -1,7 +1,7 @@
 // README.md's crossing rule for one ferry at one terminal, from the fixes that count to crossings.
 // None of this runs. The code claims that it follows this rule, and the lemmas say what the rule
 // guarantees.
-import ./harbor { Harbor }
+import ./harbor { Circle, Harbor }
 import ./length { Length, parts_of, worth }
 import ./nmea { Fix }
 import ./visit { Confirmation, Crossing, Side, Zone }
@@ -57,20 +57,37 @@ pub spec fn Standing.crossing(self, zone: Zone, time: Moment, needed: Confirmati
 }
 
 // All that's known of one ferry at the terminal with this name.
-pub spec data Watch { terminal: Text, latest_fix: Moment? = none, standing: Standing = Standing {} }
+pub spec data Watch {
+  terminal: Text,
+  latest_fix: Moment? = none,
+  circle: Circle? = none,
+  standing: Standing = Standing {},
+}
 
 spec fn Watch.is_news(self, fix: Fix) -> Bool {
   latest = @latest_fix else return true
   fix.time > latest
 }
 
+// Whether the terminal starts afresh if it next has this circle, or none for being taken out.
+pub spec fn Watch.starts_afresh(self, circle: Circle?) -> Bool {
+  circle is none or (@circle is not none and @circle != circle)
+}
+
+// Where the ferry stands before its next fix is judged in this harbor.
+spec fn Watch.standing_in(self, harbor: Harbor) -> Standing {
+  if @starts_afresh(harbor.circle_of(@terminal)) { Standing {} } else { @standing }
+}
+
 pub spec fn Watch.after(self, fix: Fix, harbor: Harbor) -> Watch {
   if not @is_news(fix) { return self }
-  zone = harbor.zone_at(@terminal, fix.position) else return Watch { ..self, latest_fix: fix.time }
+  zone = harbor.zone_at(@terminal, fix.position)
+    else return Watch { terminal: @terminal, latest_fix: fix.time }
   Watch {
     terminal: @terminal,
     latest_fix: fix.time,
-    standing: @standing.after(zone, fix.time, harbor.confirmation),
+    circle: harbor.circle_of(@terminal),
+    standing: @standing_in(harbor).after(zone, fix.time, harbor.confirmation),
   }
 }
 
@@ -78,7 +95,7 @@ pub spec fn Watch.after(self, fix: Fix, harbor: Harbor) -> Watch {
 pub spec fn Watch.confirmed(self, fix: Fix, harbor: Harbor) -> [Crossing] {
   if not @is_news(fix) { return [] }
   zone = harbor.zone_at(@terminal, fix.position) else return []
-  crossing = @standing.crossing(zone, fix.time, harbor.confirmation) else return []
+  crossing = @standing_in(harbor).crossing(zone, fix.time, harbor.confirmation) else return []
   [crossing]
 }
 
@@ -98,39 +115,81 @@ pub spec fn Watch.all_confirmed(self, fixes: [Fix], harbor: Harbor) -> [Crossing
 
 // ## What the rule guarantees
 
-// Arrivals and departures alternate, and each is later than the one before.
-pub spec fn take_turns(log: [Crossing]) -> Bool {
-  every i in 1..log.size {
-    log[i - 1].direction != log[i].direction and log[i - 1].time < log[i].time
-  }
+pub spec fn is_in_order(log: [Crossing]) -> Bool {
+  every i in 1..log.size { log[i - 1].time < log[i].time }
 }
 
-// Whether `log` could be what has been logged so far, so that the next crossing will be in turn.
+// Whether `log` could be what has been logged so far, so that the next crossing will be later.
 pub spec fn Watch.fits(self, log: [Crossing]) -> Bool {
-  Standing { side, streak } = @standing
+  streak = @standing.streak
   latest = @latest_fix else return log.is_empty() and streak is none
-  if streak is some(run) and (run.first > latest or side == run.side) { return false }
+  if streak is some(run) and run.first > latest { return false }
 
   last = log.last() else return true
-  take_turns(log)
-    and side == (if last.direction is :arrival { Side.at_terminal } else { Side.away })
+  is_in_order(log)
     and last.time <= latest
     and (if streak is some(run) { last.time < run.first } else { true })
 }
 
-// **Turns.** No fixes can put a log out of turn, even if the harbor has been redrawn since.
-pub proof fn keeps_turns(watch: Watch, log: [Crossing], fixes: [Fix], harbor: Harbor) {
+// **Order.** Each crossing is later than the one before, even across a fresh start.
+pub proof fn keeps_order(watch: Watch, log: [Crossing], fixes: [Fix], harbor: Harbor) {
   require watch.fits(log)
   claim watch.after_all(fixes, harbor).fits(log + watch.all_confirmed(fixes, harbor))
 
-  if fixes.size > 0 { keeps_turns(watch, log, fixes[..fixes.size - 1], harbor) }
+  if fixes.size > 0 { keeps_order(watch, log, fixes[..fixes.size - 1], harbor) }
+}
+
+// Arrivals and departures alternate in `log` from `start` on, and the ferry is on the side where
+// the last of those left it.
+pub spec fn Watch.is_in_turn(self, log: [Crossing], start: Int) -> Bool {
+  if not (0 <= start < log.size) { return start == log.size }
+  side: Side = if log[log.size - 1].direction is :arrival { :at_terminal } else { :away }
+  @standing.side == side
+    and every i in start + 1..log.size { log[i - 1].direction != log[i].direction }
+}
+
+// Whether the terminal started afresh on the way to `later`, under one harbor file.
+pub spec fn Watch.restarted_by(self, later: Watch) -> Bool {
+  later.latest_fix != @latest_fix and @starts_afresh(later.circle)
+}
+
+// **Turns.** Only a fresh start breaks the turns, and they begin again from there.
+pub proof fn keeps_turns(watch: Watch, log: [Crossing], start: Int, fixes: [Fix], harbor: Harbor) {
+  spec later = watch.after_all(fixes, harbor)
+
+  claim if watch.is_in_turn(log, start) {
+    later.is_in_turn(
+      log + watch.all_confirmed(fixes, harbor),
+      if watch.restarted_by(later) { log.size } else { start },
+    )
+  }
+
+  if fixes.size > 0 {
+    keeps_turns(watch, log, start, fixes[..fixes.size - 1], harbor)
+    circle_is_the_latest(watch, fixes[..fixes.size - 1], harbor)
+  }
+}
+
+// Nothing changes until a fix counts, and from then on the circle is this harbor's.
+proof fn circle_is_the_latest(watch: Watch, fixes: [Fix], harbor: Harbor) {
+  spec later = watch.after_all(fixes, harbor)
+
+  claim if later.latest_fix == watch.latest_fix {
+    identical(later, watch) and watch.all_confirmed(fixes, harbor).is_empty()
+  } else {
+    identical(later.circle, harbor.circle_of(watch.terminal))
+  }
+
+  claim if watch.latest_fix is some(then) { later.latest_fix is some(now) and then <= now }
+
+  if fixes.size > 0 { circle_is_the_latest(watch, fixes[..fixes.size - 1], harbor) }
 }
 
 // **Splits.** Fixes give the same crossings however they're divided among batches and connections.
 pub proof fn splits_change_nothing(watch: Watch, fixes: [Fix], more: [Fix], harbor: Harbor) {
   spec midway = watch.after_all(fixes, harbor)
 
-  claim watch.after_all(fixes + more, harbor) == midway.after_all(more, harbor)
+  claim identical(watch.after_all(fixes + more, harbor), midway.after_all(more, harbor))
   claim watch.all_confirmed(fixes + more, harbor)
     == watch.all_confirmed(fixes, harbor) + midway.all_confirmed(more, harbor)
 
@@ -146,10 +205,10 @@ pub proof fn wobble_adds_nothing(watch: Watch, fixes: [Fix], harbor: Harbor) {
 
   require every fix in fixes { harbor.zone_at(watch.terminal, fix.position) != :beyond }
 
-  claim crossings.size <= if watch.standing.side == :away { 1 } else { 0 }
+  claim crossings.size <= if watch.standing_in(harbor).side == :away { 1 } else { 0 }
   claim every crossing in crossings { crossing.direction is :arrival }
-  claim (watch.after_all(fixes, harbor).standing.side == :away)
-    == (watch.standing.side == :away and crossings.is_empty())
+  claim (watch.after_all(fixes, harbor).standing_in(harbor).side == :away)
+    == (watch.standing_in(harbor).side == :away and crossings.is_empty())
 
   if fixes.size > 0 { wobble_adds_nothing(watch, fixes[..fixes.size - 1], harbor) }
 }
@@ -157,7 +216,7 @@ pub proof fn wobble_adds_nothing(watch: Watch, fixes: [Fix], harbor: Harbor) {
 // **No missed visit.** A ferry that keeps reporting from within the radius and the margin arrives
 // once it has had enough fixes within the radius, however many in the margin come between them.
 pub proof fn wobble_hides_nothing(watch: Watch, stay: [Fix], harbor: Harbor) {
-  require watch.standing == Standing { side: :away } and is_stay(watch, stay, harbor)
+  require watch.standing_in(harbor) == Standing { side: :away } and is_stay(watch, stay, harbor)
   require harbor.zone_at(watch.terminal, stay[stay.size - 1].position) == :inside
   require fixes_inside(stay, harbor, watch.terminal) >= harbor.confirmation.fixes
   require is_long_enough(stay, harbor.confirmation)
@@ -169,14 +228,14 @@ pub proof fn wobble_hides_nothing(watch: Watch, stay: [Fix], harbor: Harbor) {
 
 // Until a stay is confirmed, its streak has all of its fixes within the radius.
 proof fn stay_is_counted(watch: Watch, stay: [Fix], harbor: Harbor) {
-  require watch.standing == Standing { side: :away } and is_stay(watch, stay, harbor)
+  require watch.standing_in(harbor) == Standing { side: :away } and is_stay(watch, stay, harbor)
 
   spec (first, last) = (stay[0], stay[stay.size - 1])
   spec fixes = fixes_inside(stay, harbor, watch.terminal)
   spec later = watch.after_all(stay, harbor)
   spec needed = harbor.confirmation
 
-  claim later.latest_fix == last.time
+  claim later.latest_fix == last.time and later.standing_in(harbor) == later.standing
   claim if watch.all_confirmed(stay, harbor).is_empty() {
     later.standing.side == :away
       and later.standing.streak is some(streak)
