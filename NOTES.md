@@ -16,6 +16,7 @@
 6. Only a ferry's own equipment can move that ferry, and only the office can read the log.
 7. Among sentences otherwise in order, a lone one dated more than `max_gap_seconds` ahead of its neighbors never counts, and costs at most the one fix that was in doubt.
 8. Between fresh starts, a ferry's arrivals and departures at a terminal take turns. Each is later than the one before, even across a fresh start.
+9. For a ferry that reports in order, at a steady rate, in an unchanged harbor, neither doubt nor the limit on the time between fixes changes any event.
 
 ## Other rules
 - A fix whose mode is estimated, manual, simulated or not valid is void, even if its status is A. The navigational status is ignored.

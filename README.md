@@ -85,6 +85,7 @@ Gathering those fixes into batches, and saving every batch in order, is only tes
 - In the saved log, a ferry's arrivals and departures at a terminal take turns between fresh starts. Each is later than the one before, however the harbor file changes.
 - A terminal starts afresh for a ferry exactly when it has been out of the file, or its center, radius or margin has changed, as above.
 - With a given harbor file, fixes give the same crossings however they're split into batches. An arrival has the time of a fix within the radius, and a departure that of one beyond the margin.
+- At a steady rate, a run with enough fixes is long enough exactly when it spans `seconds` from end to end, so the limit on the time between fixes changes nothing. That limit is never rounded.
 - A ferry that stays within the radius and the margin never departs, and arrives once at most. If it came from outside and keeps reporting, it does arrive once it has had enough fixes within the radius, in a long enough run, however many in the margin come between them.
 
 Each terminal is proved to use its own radius and margin, but the distance that they're compared with is only tested. So are reading the harbor file, and the log's order between different terminals.

@@ -69,14 +69,17 @@ test "a terminal that's added around a ferry, or taken away from it, makes no ev
 type Seconds = Int where 1 <= it <= 14
 type Stays = List<(Spot, Seconds)> where it.size <= 20
 
-// This is README.md's rule for a track with a fix each second, written without any state but the
-// side: look ahead from each fix for a run that confirms the other one.
-fn expected_at_north(spots: [Spot]) -> List<Text> {
+// This is README.md's rule for a track with a fix every `pace` seconds, written without any state
+// but the side: look ahead from each fix for a run that confirms the other one. It measures a run
+// from end to end, with no limit on a step and no doubt, since neither may matter at a steady rate.
+fn expected_at_north(spots: [Spot], pace: Int = 1) -> List<Text> {
+  if pace > 60 { return [] }
+
   var events = List<Text>(), is_there = false, at = 0
   while at < spots.size {
-    run = if is_there { departing_run(spots[at..]) } else { arriving_run(spots[at..]) }
+    run = if is_there { departing_run(spots[at..], pace) } else { arriving_run(spots[at..], pace) }
     if run is some(size) {
-      events.push("tern {if is_there { "departure" } else { "arrival" }} North {at}")
+      events.push("tern {if is_there { "departure" } else { "arrival" }} North {at * pace}")
       is_there = not is_there
     }
 
@@ -86,17 +89,18 @@ fn expected_at_north(spots: [Spot]) -> List<Text> {
   events
 }
 
-fn departing_run(spots: [Spot]) -> Int? {
-  if spots.first_items(11).count(spot => spot is :sea | :south) == 11 { 11 } else { none }
+fn departing_run(spots: [Spot], pace: Int) -> Int? {
+  size = max(5, 10.ceil_div(pace) + 1)
+  if spots.first_items(size).count(spot => spot is :sea | :south) == size { size } else { none }
 }
 
-fn arriving_run(spots: [Spot]) -> Int? {
+fn arriving_run(spots: [Spot], pace: Int) -> Int? {
   var inside = List<Int>()
-  for second, spot in spots {
+  for at, spot in spots {
     if spot is :sea | :south { return none }
-    if spot is :north | :north_inner { inside.push(second) }
+    if spot is :north | :north_inner { inside.push(at) }
     if inside.first() != 0 { return none }
-    if inside.size >= 5 and inside[inside.size - 1] >= 10 { return second + 1 }
+    if inside.size >= 5 and inside[inside.size - 1] * pace >= 10 { return at + 1 }
   }
 
   none
@@ -114,6 +118,14 @@ test "the log matches a plain model, however much is resent" (stays: Stays, rewi
   }
 
   expect log_of(state).filter(line => line.contains("North")) == expected_at_north(spots)
+}
+
+test "a ferry that reports at a steady rate has its runs measured from end to end" (stays: Stays) {
+  pace = each(2, 3, 7, 60, 61)
+  var spots = List.filled(11, Spot.sea)
+  for (spot, fixes) in stays { spots.grow_by(fixes, spot) }
+  log = log_after(List.filled_by(spots.size, at => sentence(spots[at], track_time(at * pace))))
+  expect log.filter(line => line.contains("North")) == expected_at_north(spots, pace)
 }
 
 // How far a wrong time is ahead of the fix that follows it.

@@ -316,3 +316,90 @@ spec fn was_seen(fixes: [Fix], harbor: Harbor, terminal: Text, zone: Zone, time:
     fix.time == time and harbor.zone_at(terminal, fix.position) == zone
   }
 }
+
+// **Steady ferries.** If fixes come at a steady rate, the limit on the time between them decides
+// nothing. A streak with enough fixes is long enough exactly when it spans `seconds` end to end.
+pub proof fn steady_runs_count_in_full(
+  watch: Watch,
+  fixes: [Fix],
+  pace: Duration,
+  next: Fix,
+  zone: Zone,
+  harbor: Harbor,
+) {
+  spec needed = harbor.confirmation
+  spec seconds = Duration.from_seconds(needed.seconds)
+
+  require is_steady(watch, fixes, pace) and fixes.size > 0
+  require next.time - fixes[fixes.size - 1].time == pace
+
+  claim if watch.after_all(fixes, harbor).standing.streak_with(zone, next.time, needed)
+      is some(streak) {
+    streak.fixes < needed.fixes
+      or (streak.length.whole >= seconds) == (streak.last - streak.first >= seconds)
+  }
+
+  steady_streak_is_measured(watch, fixes, pace, harbor)
+  steady_step(watch.after_all(fixes, harbor).standing, zone, next.time, pace, needed)
+}
+
+proof fn steady_streak_is_measured(watch: Watch, fixes: [Fix], pace: Duration, harbor: Harbor) {
+  require is_steady(watch, fixes, pace)
+
+  spec later = watch.after_all(fixes, harbor)
+
+  claim if fixes.last() is some(last) { later.latest_fix == last.time }
+  claim if later.standing.streak is some(streak) {
+    later.latest_fix == streak.last and streak.has_pace(pace, harbor.confirmation)
+  }
+
+  if fixes.last() is some(last) {
+    earlier = fixes[..fixes.size - 1]
+    steady_streak_is_measured(watch, earlier, pace, harbor)
+    if harbor.zone_at(watch.terminal, last.position) is some(zone) {
+      steady_step(
+        watch.after_all(earlier, harbor).standing_in(harbor),
+        zone,
+        last.time,
+        pace,
+        harbor.confirmation,
+      )
+    }
+  }
+}
+
+proof fn steady_step(
+  standing: Standing,
+  zone: Zone,
+  time: Moment,
+  pace: Duration,
+  needed: Confirmation,
+) {
+  require pace > 0s
+  require if standing.streak is some(streak) {
+    streak.has_pace(pace, needed) and time - streak.last == pace
+  }
+
+  claim if standing.streak_with(zone, time, needed) is some(streak) {
+    streak.has_pace(pace, needed)
+  }
+}
+
+// The fixes are `pace` apart, and no streak is under way before them.
+spec fn is_steady(watch: Watch, fixes: [Fix], pace: Duration) -> Bool {
+  pace > 0s
+    and watch.standing.streak is none
+    and (fixes.is_empty() or watch.is_news(fixes[0]))
+    and every i in 1..fixes.size { fixes[i].time - fixes[i - 1].time == pace }
+}
+
+// Either every step has counted in full, or every step has counted for the limit.
+spec fn Streak.has_pace(self, pace: Duration, needed: Confirmation) -> Bool {
+  @length.is_reduced(needed)
+    and @length.whole <= @last - @first
+    and if worth(pace, needed) == parts_of(pace, needed) {
+      @length.in_parts(needed) == parts_of(@last - @first, needed)
+    } else {
+      @length.in_parts(needed) >= (@fixes - 1) * worth(pace, needed)
+    }
+}
