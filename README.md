@@ -66,6 +66,8 @@ A terminal **starts afresh** for a ferry, just as a new one does, if it wasn't i
 
 Events already logged stay, so two arrivals or two departures may follow each other across a fresh start, and only there. Each is still later than the one before.
 
+A data folder from the release before this rule carries on. It has no record of the circles, so the terminals that it knows for a ferry are taken as unchanged until that ferry's next fix counts. Let every ferry report before redrawing one. Going back to that release takes a backup.
+
 ## What's proved
 **Sentences** (src/nmea.stet and src/feed.stet)
 - A line gives a fix exactly when it's a well-formed RMC sentence with the right checksum, status A and a trusted mode. No line can crash the parser.
@@ -105,6 +107,6 @@ Looking a token up is the job of Stet's library. That it finds the right owner a
 The proofs assume that Stet's store and listener work as they're documented, and don't rule out a panic outside the parser.
 
 ## What's only tested
-Besides the parts named above, that's timeouts, dropped connections, several connections at once, and recovery from a crash, a power loss or a full disk.
+Besides the parts named above, that's timeouts, dropped connections, several connections at once, opening an older data folder, and recovery from a crash, a power loss or a full disk.
 
-src/model.tests is a plain model of a whole harbor, with two ferries, overlapping terminals that get redrawn, several settings and uneven times. The real server is compared with it on a simulated network and disk, through drops and power losses. test/fleet.py runs the built server with a fleet on real sockets.
+src/model.tests is a plain model of a whole harbor, with two ferries, overlapping terminals that get redrawn, several settings and uneven times. The real server is compared with it on a simulated network and disk, through drops and power losses. test/fleet.py runs the built server with a fleet on real sockets, and test/upgrade.py runs it on a data folder that the earlier release wrote.
