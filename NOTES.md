@@ -1,11 +1,7 @@
 # Notes
 
 ## Open questions
-- **Is a ferry that sails through a terminal's circle without stopping a visitor?** The spec defines a terminal only by its circle, so it is one if it stays inside long enough to confirm a crossing. The office should draw circles that keep clear of the fairway.
-- **Has a ferry arrived if it's already at a terminal when it's first heard?** Nobody saw it arrive, so no arrival is logged. Its departure is, unless it leaves before a full run has confirmed where it was.
-- **When did a ferry cross if it did so while it was out of contact?** The event is stamped with the first sentence that shows it on the other side, which may be much later than the crossing. A whole visit made out of contact isn't logged, unless the ferry sends its backlog before its live sentences. Nothing is acknowledged, so after a crash or an `ERR` the equipment has to resend first, too.
 - **Should a fix that was dropped while in doubt be remembered?** It's dropped as if it had never been sent, so it's new if it's resent. In a resent backlog the good fixes are too old to change anything, so scattered wrong times that agree then bear each other out. Enough of them log events at those times. A lone one counts on a resend if the ferry has since come within `max_gap_seconds` of it.
-- **When has a ferry arrived if it touches the circle and then waits in the margin?** At that first fix within the radius, however much later the run is completed. Stray fixes add up in the same way for one that's moored in the margin, so the office should keep waiting berths beyond it.
 
 ## Rules that must always hold
 1. A sentence with a bad checksum or a void fix never moves a boat.
@@ -23,8 +19,7 @@
 - A two-digit year is from 1980 to 2079. Times are kept to the millisecond, and a leap second's sentence is discarded as malformed.
 - A sentence counts only once its line has ended, on the connection where it began. A line of over 1,024 bytes is discarded, and the connection carries on.
 - A caller has 10 seconds for its first line, and a ferry is disconnected after 10 minutes of silence. A disconnection is never an event.
-- A ferry may have several connections at once. They take turns, and each saves all the lines that it has received before the next one's count. A backlog that arrives after a later fix is ignored. Connections that sign in at almost the same instant may be taken in either order.
-- The side that a ferry is first found on takes a full run to confirm, and isn't an event. That also goes for a terminal that's new in the harbor file, or starts afresh.
+- A ferry may have several connections at once. They take turns, and each saves all the lines that it has received before the next one's count.
 - A fix in doubt is judged by the harbor file as it is when the fix counts. Standard error doesn't report one that's dropped.
 - A run that's under way when `confirmation` is edited, or when the server is upgraded, keeps the length that it had.
 - Each terminal is judged by itself, so a ferry can be at two whose circles overlap. If one fix confirms a departure and an arrival, the departure is logged first.

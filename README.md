@@ -36,6 +36,8 @@ Lines end in CR LF or LF. A connection's first line says who is calling:
 
 If something's wrong, the server sends one line and closes: `ERR bad first line`, `ERR wrong token`, `ERR can't read the log`, or `ERR try later` when it's full, stopping or unable to save. A ferry can then reconnect and resend, since a fix counts only if it's later than that ferry's latest one that counted.
 
+**A backlog is ignored once a later fix has counted,** and connections that sign in at almost the same instant may be taken in either order. Nothing is acknowledged, so after a drop, a crash or an `ERR`, the equipment should resend before it sends its live sentences, on the same connection.
+
 A line is discarded if its checksum is wrong or missing, its fix is void, it's malformed, or it's dated more than five minutes ahead of the server's clock. Standard error reports the first of each kind on a connection.
 
 ## Wrong times
@@ -60,6 +62,12 @@ Silence is no evidence. In a run's length, the time from one fix to the next, in
 **Enough wild fixes still look like a trip.** With no good fix between them, that takes 11 that are a second apart, 10 if there's an outage among them, and only 5 if they're all 2.5 seconds apart or more.
 
 To change those numbers, add `"confirmation": {"fixes": 5, "seconds": 10, "max_gap_seconds": 60}` beside `"terminals"`. Equipment that reports less than once a minute needs a larger `max_gap_seconds`, or it never confirms anything. The file is read at startup.
+
+It follows that:
+- **Sailing through a circle for long enough is a visit,** so draw circles that keep clear of the fairway.
+- **A ferry that's first heard at a terminal gets no arrival.** It gets a departure, unless it leaves before a full run has confirmed where it was.
+- **A crossing made out of contact is stamped when it's first seen,** which may be much later. A whole visit made out of contact is logged only from a backlog.
+- **A ferry that touches the circle and waits in the margin arrives at that first touch,** however much later its run is completed. Stray fixes add up in the same way for one that's moored there, so keep waiting berths beyond the margin.
 
 ## Editing the harbor file
 A terminal **starts afresh** for a ferry, just as a new one does, if it wasn't in the harbor file when that ferry's previous fix counted, or had another center, radius or margin then. No other edit does this. The ferry's side then takes a full run to confirm, and isn't an event.
