@@ -101,7 +101,7 @@ def leave(name, lines):
 
 
 def sail_in_haste(server, name, data):
-    """Sends many short connections to a stalled server, then a long backlog, then one more line."""
+    """Sends many short connections to a stalled server, then a long backlog, then two more lines."""
     lines = data.splitlines(keepends=True)
     server.send_signal(signal.SIGSTOP)
     for at in range(0, 1_200, 40):
@@ -109,8 +109,8 @@ def sail_in_haste(server, name, data):
     server.send_signal(signal.SIGCONT)
     assert call(f"FERRY {token(name)}") == b""  # This one's turn comes after theirs.
 
-    leave(name, lines[1_200:-1])
-    assert call(f"FERRY {token(name)}", lines[-1]) == b""
+    leave(name, lines[1_200:-2])
+    assert call(f"FERRY {token(name)}", b"".join(lines[-2:])) == b""
 
 
 def read_log():
