@@ -57,11 +57,11 @@ A crossing is confirmed by a run of **at least 5 fixes over at least 10 seconds*
 - For an **arrival**, those fixes are within the radius. A fix in the margin doesn't count, but keeps the run going, so a ferry that berths right on the edge still arrives. A fix beyond the margin ends it.
 - For a **departure**, they're beyond the margin, and any fix short of that ends the run.
 
+To change those numbers, add `"confirmation": {"fixes": 5, "seconds": 10, "max_gap_seconds": 60}` beside `"terminals"`. Equipment that reports less than once a minute needs a larger `max_gap_seconds`, or it never confirms anything. The file is read at startup.
+
 Silence is no evidence. In a run's length, the time from one fix to the next, including fixes in the margin, counts for at most `seconds` ÷ (`fixes` − 1), unrounded. That's 2.5 seconds by default.
 
 **Enough wild fixes still look like a trip.** With no good fix between them, that takes 11 that are a second apart, 10 if there's an outage among them, and only 5 if they're all 2.5 seconds apart or more.
-
-To change those numbers, add `"confirmation": {"fixes": 5, "seconds": 10, "max_gap_seconds": 60}` beside `"terminals"`. Equipment that reports less than once a minute needs a larger `max_gap_seconds`, or it never confirms anything. The file is read at startup.
 
 It follows that:
 - **Sailing through a circle for long enough is a visit,** so draw circles that keep clear of the fairway.
