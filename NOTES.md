@@ -1,7 +1,7 @@
 # Notes
 
 ## Open questions
-- **Should a fix that was dropped while in doubt be remembered?** It's dropped as if it had never been sent, so it's new if it's resent. In a resent backlog the good fixes are too old to change anything, so scattered wrong times that agree then bear each other out. Enough of them log events at those times. A lone one counts on a resend if the ferry has since come within `max_gap_seconds` of it.
+None.
 
 ## Rules that must always hold
 1. A sentence with a bad checksum or a void fix never moves a boat.
@@ -9,10 +9,13 @@
 3. An event is stamped with a sentence's own time, and never with the server's.
 4. A sentence split across reads, a dropped connection, a resent sentence or a restart never invents or repeats an event. A fix that was dropped while in doubt counts as never sent.
 5. An event that the office has seen is never lost or changed.
-6. Only a ferry's own equipment can move that ferry, and only the office can read the log.
+6. Only a ferry's own equipment can move that ferry, and only the office can read the log or the trips.
 7. Among sentences otherwise in order, a lone one dated more than `max_gap_seconds` ahead of its neighbors never counts, and costs at most the one fix that was in doubt.
 8. Between fresh starts, a ferry's arrivals and departures at a terminal take turns. Each is later than the one before, even across a fresh start.
 9. For a ferry that reports in order, at a steady rate, in an unchanged harbor, neither doubt nor the limit on the time between fixes changes any event.
+10. Every logged event is in exactly one trip. Two spans that adjoin list just what one span over both would, with the same figures.
+11. Once the office has seen a trip, it never changes, except that a lone departure may gain its arrival, `seconds` and `silent_seconds`.
+12. A trip with `silent_seconds` of 0 had no loss of contact, through both of its crossings.
 
 ## Other rules
 - A fix whose mode is estimated, manual, simulated or not valid is void, even if its status is A. The navigational status is ignored.
@@ -26,3 +29,5 @@
 - Ferries and terminals are known by their names, so a renamed one starts afresh.
 - Events are numbered in the order that they were confirmed, which may not be the order of their times. They're kept forever.
 - The server won't start if a ferry and the office share a token, or two terminals share a name.
+- A list of trips is of the log as it stood when the office asked. Events that are logged while it's being sent are left for the next one.
+- FROM and TO are compared exactly, however many places their seconds have. An offset needs its colon and its minutes, as RFC 3339 says. A leap second is read as the second after it.
