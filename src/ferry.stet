@@ -4,13 +4,14 @@ import server/store
 import ./harbor { Harbor }
 import ./nmea { Fix }
 import ./timeline { Timeline }
-import ./visit { Crossing, Visit }
+import ./visit { Contact, Crossing, Visit }
 import ./watch { Watch }
 
 pub type Ferry {
   pub readonly latest_fix: Moment? = none,  // The latest that counted.
-  visits: Map<Text, Visit> = Map(),         // By the terminal's name.
-  doubtful: Fix? = none,                    // It counts only if the next fix agrees with its time.
+  visits: Map<Text, Visit> = Map(),  // By the terminal's name.
+  doubtful: Fix? = none,  // It counts only if the next fix agrees with its time.
+  silence: Duration = 0s,  // The sum of its steps that were longer than `max_gap_seconds`.
 }
 
 pub Ferry is store.Row
@@ -81,8 +82,11 @@ fn Ferry.count(edit self, fix: Fix, harbor: Harbor) -> List<TerminalCrossing> {
   }
 
   if @has_passed(fix.time) { return [] }
+  max_gap = Duration.from_seconds(harbor.confirmation.max_gap_seconds)
+  if @latest_fix is some(latest) and fix.time - latest > max_gap { @silence += fix.time - latest }
   @latest_fix = fix.time
 
+  heard = Contact { time: fix.time, silence: @silence }
   var found = List<TerminalCrossing>()
   for at, terminal in harbor.terminals {
     invariant @latest_fix == fix.time
@@ -99,7 +103,7 @@ fn Ferry.count(edit self, fix: Fix, harbor: Harbor) -> List<TerminalCrossing> {
     edit visit = @visits.get_or_insert(terminal.name, Visit.new())
     visit.use_circle(terminal.circle())
     zone = terminal.zone_of(fix.position)
-    if visit.observe(zone, fix.time, harbor.confirmation) is some(crossing) {
+    if visit.observe(zone, heard, harbor.confirmation) is some(crossing) {
       found.push(TerminalCrossing { terminal: terminal.name, crossing })
     }
   }
@@ -144,8 +148,9 @@ pub spec fn Ferry.timeline(self) -> Timeline {
 }
 
 pub spec fn Ferry.watch(self, terminal: Text) -> Watch {
-  visit = @visits.get(terminal) else return Watch { terminal, latest_fix: @latest_fix }
-  Watch { terminal, latest_fix: @latest_fix, circle: visit.circle, standing: visit.standing() }
+  fresh = Watch { terminal, latest_fix: @latest_fix, silence: @silence }
+  visit = @visits.get(terminal) else return fresh
+  Watch { ..fresh, circle: visit.circle, standing: visit.standing() }
 }
 
 pub spec fn crossings_at(found: [TerminalCrossing], terminal: Text) -> [Crossing] {

@@ -4,10 +4,19 @@ import server/store
 import ./ferry { crossings_at, Ferry, TerminalCrossing }
 import ./harbor { Harbor }
 import ./nmea { Fix }
-import ./visit { Crossing, Direction }
+import ./visit { Contact, Crossing, Direction }
 import ./watch { is_in_order, keeps_order, keeps_turns, splits_change_nothing, Watch }
 
-pub data Event { time: Moment, ferry: Text, direction: Direction, terminal: Text }
+// A ferry's `Crossing` at a terminal. The defaults are for events from before silences were
+// counted.
+pub data Event {
+  time: Moment,
+  ferry: Text,
+  direction: Direction,
+  terminal: Text,
+  silence: Duration = 0s,
+  after: Contact? = none,
+}
 
 pub type State {
   ferries: store.Table<Text, Ferry> = store.Table(),
@@ -175,7 +184,8 @@ fn State.add_events(edit self, ferry: Str, found: [TerminalCrossing]) {
       }
     }
 
-    @add_event(Event { time: crossing.time, ferry, direction: crossing.direction, terminal })
+    Crossing { direction, time, silence, after } = crossing
+    @add_event(Event { time, ferry, direction, terminal, silence, after })
   }
 }
 
@@ -287,7 +297,7 @@ spec fn State.logged_up_to(self, number: Int, ferry: Text, terminal: Text) -> [C
 // The event as a list of one crossing, or of none if it's another ferry's or terminal's.
 spec fn Event.crossing_of(self, ferry: Text, terminal: Text) -> [Crossing] {
   if @ferry == ferry and @terminal == terminal {
-    [Crossing { direction: @direction, time: @time }]
+    [Crossing { direction: @direction, time: @time, silence: @silence, after: @after }]
   } else {
     []
   }

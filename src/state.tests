@@ -29,6 +29,27 @@ test "a ferry that reappears at another terminal leaves the old one first" {
   expect log_of(state) == ["tern departure South 900", "tern arrival North 900"]
 }
 
+// For each event, the ferry's seconds of silence by its `after`, and by its own time.
+fn silences(state: State) -> List<(Int?, Int)> {
+  state.events_after(0, 100).map(((_, it)) => (it.after?.silence.seconds(), it.silence.seconds()))
+}
+
+test "a step is silence, in full, only if it's longer than max_gap_seconds" {
+  var state = State {}
+  _ = record(edit state, "tern", track([(:north, 20)]) + track([(:sea, 20)], from: 79))
+  _ = record(edit state, "tern", track([(:south, 20)], from: 159) + track([(:sea, 20)], from: 300))
+  expect silences(state) == [(0, 0), (0, 61), (61, 183)]
+}
+
+test "a step is judged by max_gap_seconds as it is when the later fix counts" {
+  patient = harbor_json.replace(`]}`, `],"confirmation":{"max_gap_seconds":100}}`)
+  var state = State {}
+  _ = record(edit state, "tern", track([(:north, 20)]) + track([(:sea, 1)], from: 99))
+  _ = record(edit state, "tern", track([(:sea, 20)], from: 100), patient)
+  _ = record(edit state, "tern", track([(:south, 20)], from: 199))
+  expect silences(state) == [(0, 0), (0, 80)]
+}
+
 test "a resent fix doesn't help to confirm a crossing" {
   var state = State {}
   _ = record(edit state, "tern", track([(:north, 20), (:sea, 1)]))

@@ -12,7 +12,14 @@ pub type Zone = inside | margin | beyond
 
 pub type Side = at_terminal | away
 pub type Direction = departure | arrival
-pub data Crossing { direction: Direction, time: Moment }
+
+// When a fix was taken, and how long its ferry had been out of contact by then, in all. The silence
+// between two fixes is the difference between their totals.
+pub data Contact { time: Moment, silence: Duration }
+
+// `silence` is the ferry's total at `time`. `after` is its last fix before then on the other side,
+// or none if that counted in a release that didn't keep it.
+pub data Crossing { direction: Direction, time: Moment, silence: Duration, after: Contact? }
 
 type FixCount = Int where it >= 2, "must be 2 or more, so that one wild fix can't move a ferry"
 type Seconds = Int where it >= 0
@@ -26,8 +33,16 @@ pub data Confirmation is Json {
 }
 
 // Fixes that agree on a side which isn't confirmed yet. `last` is when the ferry was last heard,
-// even if that fix was in the margin and didn't count.
-data Run { side: Side, first: Moment, last: Moment, fixes: Int, length: Length }
+// even if that fix was in the margin and didn't count. `silence` and `after` are for its crossing.
+data Run {
+  side: Side,
+  first: Moment,
+  last: Moment,
+  fixes: Int,
+  length: Length,
+  silence: Duration = 0s,
+  after: Contact? = none,
+}
 
 // A run that was saved without its length keeps all of the time that it had by then.
 data RunV1 { side: Side, first: Moment, last: Moment, fixes: Int }
@@ -46,6 +61,7 @@ Run is store.Row {
 pub type Visit {
   side: Side? = none,  // This is none until a first run confirms where the ferry is.
   run: Run? = none,
+  last_on_side: Contact? = none,  // The margin is on whichever side the ferry was.
 
   // What those were judged by. A visit that was saved without one is taken to be unchanged.
   pub readonly circle: Circle? = none,
@@ -63,7 +79,9 @@ pub fn Visit.use_circle(edit self, circle: Circle) {
 }
 
 // Takes the ferry's next fix, and returns the crossing that it confirms, if any.
-pub fn Visit.observe(edit self, zone: Zone, time: Moment, needed: Confirmation) -> Crossing? {
+pub fn Visit.observe(edit self, zone: Zone, heard: Contact, needed: Confirmation) -> Crossing? {
+  spec time = heard.time
+
   // **One arrival and one departure.** Each change of side is reported, and nothing else is, so
   // arrivals and departures take turns.
   claim (result?.direction == :arrival) == (old @side == :away and @side == :at_terminal)
@@ -107,10 +125,10 @@ pub fn Visit.observe(edit self, zone: Zone, time: Moment, needed: Confirmation) 
   }
 
   // **The whole rule,** in the form that the log's claims use.
-  claim @standing() == (old self).standing().after(zone, time, needed)
-  claim result == (old self).standing().crossing(zone, time, needed)
+  claim @standing() == (old self).standing().after(zone, heard, needed)
+  claim result == (old self).standing().crossing(zone, heard, needed)
 
-  if @run is some(run) and time - run.last > Duration.from_seconds(needed.max_gap_seconds) {
+  if @run is some(run) and heard.time - run.last > Duration.from_seconds(needed.max_gap_seconds) {
     @run = none
   }
 
@@ -120,17 +138,19 @@ pub fn Visit.observe(edit self, zone: Zone, time: Moment, needed: Confirmation) 
     :margin => {
       // An arrival's run carries on, or a ferry that berths right on the edge would never arrive.
       if @run?.side == :away { @run = none }
-      if edit @run is some(run) { run = run.heard_at(time, needed) }
+      if edit @run is some(run) { run = run.heard_at(heard.time, needed) }
+      if @side is not none { @last_on_side = heard }
       return none
     }
   }
 
   if @side == seen {
     @run = none
+    @last_on_side = heard
     return none
   }
 
-  run = extended(@run, seen, time, needed)
+  run = @extended_run(seen, heard, needed)
   if run.fixes < needed.fixes or run.length.whole < Duration.from_seconds(needed.seconds) {
     @run = run
     return none
@@ -140,15 +160,26 @@ pub fn Visit.observe(edit self, zone: Zone, time: Moment, needed: Confirmation) 
   was_known = @side is not none
   @side = seen
   @run = none
+  @last_on_side = heard
   if not was_known { return none }
-  Crossing { direction: if seen is :at_terminal { :arrival } else { :departure }, time: run.first }
+  direction: Direction = if seen is :at_terminal { :arrival } else { :departure }
+  Crossing { direction, time: run.first, silence: run.silence, after: run.after }
 }
 
-fn extended(earlier: Run?, side: Side, time: Moment, needed: Confirmation) -> Run {
-  if earlier is some(run) and run.side == side {
+fn Visit.extended_run(self, side: Side, heard: Contact, needed: Confirmation) -> Run {
+  Contact { time, silence } = heard
+  if @run is some(run) and run.side == side {
     Run { ..run.heard_at(time, needed), fixes: run.fixes + 1 }
   } else {
-    Run { side, first: time, last: time, fixes: 1, length: Length {} }
+    Run {
+      side,
+      first: time,
+      last: time,
+      fixes: 1,
+      length: Length {},
+      silence,
+      after: @last_on_side,
+    }
   }
 }
 
@@ -159,8 +190,9 @@ fn Run.heard_at(self, time: Moment, needed: Confirmation) -> Run {
 // ## Terms for the claims
 
 pub spec fn Visit.standing(self) -> Standing {
-  Run { side, first, last, fixes, length } = @run else return Standing { side: @side }
-  Standing { side: @side, streak: Streak { side, first, last, fixes, length } }
+  settled = Standing { side: @side, last_on_side: @last_on_side }
+  Run { side, first, last, fixes, length, silence, after } = @run else return settled
+  Standing { ..settled, streak: Streak { side, first, last, fixes, length, silence, after } }
 }
 
 spec fn shows(zone: Zone, side: Side) -> Bool {

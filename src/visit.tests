@@ -1,7 +1,7 @@
 // A track has one character for each second: # is inside, ~ is in the margin, . is beyond it, and a
 // space is a second with no fix.
-fn crossings(track: Str, needed: Confirmation = Confirmation {}) -> Text {
-  var visit = Visit {}, found = List<Text>()
+fn crossings_in(track: Str, needed: Confirmation = Confirmation {}) -> List<Crossing> {
+  var visit = Visit {}, found = List<Crossing>()
   for second, mark in track.bytes {
     zone: Zone = match mark {
       '#' => :inside
@@ -10,12 +10,15 @@ fn crossings(track: Str, needed: Confirmation = Confirmation {}) -> Text {
       else => continue
     }
 
-    if visit.observe(zone, Moment.from_seconds(second), needed) is some(crossing) {
-      found.push("{crossing.direction.name} {crossing.time.seconds()}")
-    }
+    heard = Contact { time: Moment.from_seconds(second), silence: 0s }
+    if visit.observe(zone, heard, needed) is some(crossing) { found.push(crossing) }
   }
 
-  found.join(", ")
+  found
+}
+
+fn crossings(track: Str, needed: Confirmation = Confirmation {}) -> Text {
+  crossings_in(track, needed).map(it => "{it.direction.name} {it.time.seconds()}").join(", ")
 }
 
 // These are just long enough to confirm a side: eleven fixes span ten seconds.
@@ -81,6 +84,31 @@ test "an arrival's run lasts as long as the ferry is heard from the margin" {
 
 test "the office can ask for less" {
   expect crossings("..#.##", Confirmation { fixes: 2, seconds: 0 }) == "arrival 4"
+}
+
+// Each crossing as the seconds that it lies between.
+fn bounds(track: Str) -> Text {
+  crossings_in(track)
+    .map(crossing => {
+      after = crossing.after else panic("a new visit's crossing has no `after`")
+      "{after.time.seconds()}-{crossing.time.seconds()}"
+    })
+    .join(", ")
+}
+
+test "a crossing is after the last fix on the other side, which may be in the margin" {
+  expect bounds("{at_sea}{berthed}{at_sea}") == "10-11, 21-22"
+  expect bounds("{at_sea}~~{berthed}~~{at_sea}") == "12-13, 25-26"
+  expect bounds("{berthed}...#{at_sea}") == "14-15"
+}
+
+test "a fix in the margin during an arrival's run bounds only a run that starts later" {
+  expect bounds("{at_sea}#~{berthed}") == "10-11"
+  expect bounds("{at_sea}#~#{" ".repeat(60)}{berthed}") == "12-74"
+}
+
+test "a run that starts again after a silence is still after the last fix on the other side" {
+  expect bounds("{berthed}..{" ".repeat(60)}{at_sea}") == "10-73"
 }
 
 type Jitter = dock | edge | wild

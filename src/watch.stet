@@ -4,16 +4,25 @@
 import ./harbor { Circle, Harbor }
 import ./length { Length, parts_of, worth }
 import ./nmea { Fix }
-import ./visit { Confirmation, Crossing, Side, Zone }
+import ./visit { Confirmation, Contact, Crossing, Side, Zone }
 
 // Fixes that agree on a side which isn't confirmed yet.
-pub spec data Streak { side: Side, first: Moment, last: Moment, fixes: Int, length: Length }
+pub spec data Streak {
+  side: Side,
+  first: Moment,
+  last: Moment,
+  fixes: Int,
+  length: Length,
+  silence: Duration,
+  after: Contact?,
+}
 
 // Where a ferry stands with one terminal.
-pub spec data Standing { side: Side? = none, streak: Streak? = none }
+pub spec data Standing { side: Side? = none, streak: Streak? = none, last_on_side: Contact? = none }
 
 // The streak once this fix is counted, even if that makes it long enough.
-spec fn Standing.streak_with(self, zone: Zone, time: Moment, needed: Confirmation) -> Streak? {
+spec fn Standing.streak_with(self, zone: Zone, heard: Contact, needed: Confirmation) -> Streak? {
+  Contact { time, silence } = heard
   max_gap = Duration.from_seconds(needed.max_gap_seconds)
   live: Streak? = if @streak is some(streak) and time - streak.last <= max_gap {
     Streak { ..streak, last: time, length: streak.length.plus(time - streak.last, needed) }
@@ -30,29 +39,55 @@ spec fn Standing.streak_with(self, zone: Zone, time: Moment, needed: Confirmatio
   if live is some(earlier) and earlier.side == side {
     Streak { ..earlier, fixes: earlier.fixes + 1 }
   } else {
-    Streak { side, first: time, last: time, fixes: 1, length: Length {} }
+    Streak {
+      side,
+      first: time,
+      last: time,
+      fixes: 1,
+      length: Length {},
+      silence,
+      after: @last_on_side,
+    }
   }
 }
 
 // The streak that this fix makes long enough, if any.
-spec fn Standing.completed(self, zone: Zone, time: Moment, needed: Confirmation) -> Streak? {
-  streak = @streak_with(zone, time, needed) else return none
+spec fn Standing.completed(self, zone: Zone, heard: Contact, needed: Confirmation) -> Streak? {
+  streak = @streak_with(zone, heard, needed) else return none
   is_long =
     streak.fixes >= needed.fixes and streak.length.whole >= Duration.from_seconds(needed.seconds)
   if is_long and zone is not :margin { streak } else { none }
 }
 
-pub spec fn Standing.after(self, zone: Zone, time: Moment, needed: Confirmation) -> Standing {
-  if @completed(zone, time, needed) is some(streak) { return Standing { side: streak.side } }
-  Standing { side: @side, streak: @streak_with(zone, time, needed) }
+// Whether a ferry that was on this side is still there.
+spec fn is_still_on(side: Side, zone: Zone) -> Bool {
+  if side is :at_terminal { zone is :inside | :margin } else { zone is :margin | :beyond }
 }
 
-pub spec fn Standing.crossing(self, zone: Zone, time: Moment, needed: Confirmation) -> Crossing? {
-  streak = @completed(zone, time, needed) else return none
+pub spec fn Standing.after(self, zone: Zone, heard: Contact, needed: Confirmation) -> Standing {
+  if @completed(zone, heard, needed) is some(streak) {
+    return Standing { side: streak.side, last_on_side: heard }
+  }
+
+  Standing {
+    side: @side,
+    streak: @streak_with(zone, heard, needed),
+    last_on_side: if @side is some(side) and is_still_on(side, zone) {
+      some(heard)
+    } else {
+      @last_on_side
+    },
+  }
+}
+
+pub spec fn Standing.crossing(self, zone: Zone, heard: Contact, needed: Confirmation) -> Crossing? {
+  streak = @completed(zone, heard, needed) else return none
   if @side is none { return none }
   Crossing {
     direction: if streak.side is :at_terminal { :arrival } else { :departure },
     time: streak.first,
+    silence: streak.silence,
+    after: streak.after,
   }
 }
 
@@ -60,6 +95,7 @@ pub spec fn Standing.crossing(self, zone: Zone, time: Moment, needed: Confirmati
 pub spec data Watch {
   terminal: Text,
   latest_fix: Moment? = none,
+  silence: Duration = 0s,
   circle: Circle? = none,
   standing: Standing = Standing {},
 }
@@ -67,6 +103,13 @@ pub spec data Watch {
 spec fn Watch.is_news(self, fix: Fix) -> Bool {
   latest = @latest_fix else return true
   fix.time > latest
+}
+
+// A step that's longer than `max_gap_seconds` is silence, in full.
+spec fn Watch.contact(self, fix: Fix, needed: Confirmation) -> Contact {
+  step = fix.time - (@latest_fix else fix.time)
+  is_silent = step > Duration.from_seconds(needed.max_gap_seconds)
+  Contact { time: fix.time, silence: if is_silent { @silence + step } else { @silence } }
 }
 
 // Whether the terminal starts afresh if it next has this circle, or none for being taken out.
@@ -81,13 +124,13 @@ spec fn Watch.standing_in(self, harbor: Harbor) -> Standing {
 
 pub spec fn Watch.after(self, fix: Fix, harbor: Harbor) -> Watch {
   if not @is_news(fix) { return self }
-  zone = harbor.zone_at(@terminal, fix.position)
-    else return Watch { terminal: @terminal, latest_fix: fix.time }
+  heard = @contact(fix, harbor.confirmation)
+  fresh = Watch { terminal: @terminal, latest_fix: fix.time, silence: heard.silence }
+  zone = harbor.zone_at(@terminal, fix.position) else return fresh
   Watch {
-    terminal: @terminal,
-    latest_fix: fix.time,
+    ..fresh,
     circle: harbor.circle_of(@terminal),
-    standing: @standing_in(harbor).after(zone, fix.time, harbor.confirmation),
+    standing: @standing_in(harbor).after(zone, heard, harbor.confirmation),
   }
 }
 
@@ -95,7 +138,8 @@ pub spec fn Watch.after(self, fix: Fix, harbor: Harbor) -> Watch {
 pub spec fn Watch.confirmed(self, fix: Fix, harbor: Harbor) -> [Crossing] {
   if not @is_news(fix) { return [] }
   zone = harbor.zone_at(@terminal, fix.position) else return []
-  crossing = @standing_in(harbor).crossing(zone, fix.time, harbor.confirmation) else return []
+  heard = @contact(fix, harbor.confirmation)
+  crossing = @standing_in(harbor).crossing(zone, heard, harbor.confirmation) else return []
   [crossing]
 }
 
@@ -216,19 +260,19 @@ pub proof fn wobble_adds_nothing(watch: Watch, fixes: [Fix], harbor: Harbor) {
 // **No missed visit.** A ferry that keeps reporting from within the radius and the margin arrives
 // once it has had enough fixes within the radius, however many in the margin come between them.
 pub proof fn wobble_hides_nothing(watch: Watch, stay: [Fix], harbor: Harbor) {
-  require watch.standing_in(harbor) == Standing { side: :away } and is_stay(watch, stay, harbor)
+  require watch.is_settled_away(harbor) and is_stay(watch, stay, harbor)
   require harbor.zone_at(watch.terminal, stay[stay.size - 1].position) == :inside
   require fixes_inside(stay, harbor, watch.terminal) >= harbor.confirmation.fixes
   require is_long_enough(stay, harbor.confirmation)
 
-  claim watch.all_confirmed(stay, harbor) == [Crossing { direction: :arrival, time: stay[0].time }]
+  claim is_one_arrival(watch.all_confirmed(stay, harbor), stay[0].time)
 
   stay_is_counted(watch, stay, harbor)
 }
 
 // Until a stay is confirmed, its streak has all of its fixes within the radius.
 proof fn stay_is_counted(watch: Watch, stay: [Fix], harbor: Harbor) {
-  require watch.standing_in(harbor) == Standing { side: :away } and is_stay(watch, stay, harbor)
+  require watch.is_settled_away(harbor) and is_stay(watch, stay, harbor)
 
   spec (first, last) = (stay[0], stay[stay.size - 1])
   spec fixes = fixes_inside(stay, harbor, watch.terminal)
@@ -248,11 +292,20 @@ proof fn stay_is_counted(watch: Watch, stay: [Fix], harbor: Harbor) {
         or fixes < needed.fixes
         or not is_long_enough(stay, needed))
   } else {
-    later.standing == Standing { side: :at_terminal }
-      and watch.all_confirmed(stay, harbor) == [Crossing { direction: :arrival, time: first.time }]
+    later.standing.side == :at_terminal
+      and later.standing.streak is none
+      and is_one_arrival(watch.all_confirmed(stay, harbor), first.time)
   }
 
   if stay.size > 1 { stay_is_counted(watch, stay[..stay.size - 1], harbor) }
+}
+
+spec fn Watch.is_settled_away(self, harbor: Harbor) -> Bool {
+  @standing_in(harbor).side == :away and @standing_in(harbor).streak is none
+}
+
+spec fn is_one_arrival(crossings: [Crossing], time: Moment) -> Bool {
+  crossings.size == 1 and crossings[0].direction is :arrival and crossings[0].time == time
 }
 
 // The fixes begin within the radius, never go beyond the margin, and have no long silence.
@@ -323,7 +376,7 @@ pub proof fn steady_runs_count_in_full(
   watch: Watch,
   fixes: [Fix],
   pace: Duration,
-  next: Fix,
+  next: Contact,
   zone: Zone,
   harbor: Harbor,
 ) {
@@ -333,14 +386,13 @@ pub proof fn steady_runs_count_in_full(
   require is_steady(watch, fixes, pace) and fixes.size > 0
   require next.time - fixes[fixes.size - 1].time == pace
 
-  claim if watch.after_all(fixes, harbor).standing.streak_with(zone, next.time, needed)
-      is some(streak) {
+  claim if watch.after_all(fixes, harbor).standing.streak_with(zone, next, needed) is some(streak) {
     streak.fixes < needed.fixes
       or (streak.length.whole >= seconds) == (streak.last - streak.first >= seconds)
   }
 
   steady_streak_is_measured(watch, fixes, pace, harbor)
-  steady_step(watch.after_all(fixes, harbor).standing, zone, next.time, pace, needed)
+  steady_step(watch.after_all(fixes, harbor).standing, zone, next, pace, needed)
 }
 
 proof fn steady_streak_is_measured(watch: Watch, fixes: [Fix], pace: Duration, harbor: Harbor) {
@@ -360,7 +412,7 @@ proof fn steady_streak_is_measured(watch: Watch, fixes: [Fix], pace: Duration, h
       steady_step(
         watch.after_all(earlier, harbor).standing_in(harbor),
         zone,
-        last.time,
+        watch.after_all(earlier, harbor).contact(last, harbor.confirmation),
         pace,
         harbor.confirmation,
       )
@@ -371,16 +423,16 @@ proof fn steady_streak_is_measured(watch: Watch, fixes: [Fix], pace: Duration, h
 proof fn steady_step(
   standing: Standing,
   zone: Zone,
-  time: Moment,
+  heard: Contact,
   pace: Duration,
   needed: Confirmation,
 ) {
   require pace > 0s
   require if standing.streak is some(streak) {
-    streak.has_pace(pace, needed) and time - streak.last == pace
+    streak.has_pace(pace, needed) and heard.time - streak.last == pace
   }
 
-  claim if standing.streak_with(zone, time, needed) is some(streak) {
+  claim if standing.streak_with(zone, heard, needed) is some(streak) {
     streak.has_pace(pace, needed)
   }
 }
