@@ -755,7 +755,7 @@ test "the server's log matches the model, through drops and crashes" (
           write_file("harbor.json", file)
           start([])
         }
-        :send(boat, lines, log) => {
+        :send(boat, lines, log, _) => {
           if not is_connected[boat.index] { stream(boat.name, "FERRY {tokens[boat.index]}\n") }
           is_connected[boat.index] = true
           stream(boat.name, wire(lines))

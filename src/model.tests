@@ -67,8 +67,13 @@ pub data Plan { settings: Settings, start: (Place, Place), steps: Steps }
 
 // ## The script that a plan makes
 
-// What a test does to the server. `log` is all of the events that there should then be.
-pub type Action = use_harbor(json: Text) | send(Boat, lines: List<Text>, log: List<Text>)
+// What a test does to the server. `log` and `trips` are all that there should then be.
+pub type Action =
+  | use_harbor(json: Text)
+  | send(Boat, lines: List<Text>, log: List<Text>, trips: List<Trip>)
+
+// A trip as the office is sent it.
+pub data Trip { start: Moment, line: Text }
 
 pub fn script(plan: Plan) -> List<Action> {
   var model = Model { settings: plan.settings }
@@ -89,8 +94,10 @@ data Report { ms: Int, place: Place }
 type Seen = within | near | far
 data Sighting { ms: Int, seen: Seen }
 
-// One boat's sightings at one pier, since its side there was last confirmed.
-data Record { is_there: Bool? = none, sightings: List<Sighting> = [] }
+// One boat's sightings at one pier, since its side there was last confirmed, and before that.
+data Record { is_there: Bool? = none, sightings: List<Sighting> = [], earlier: List<Sighting> = [] }
+
+data Entry { boat: Boat, is_arrival: Bool, pier: Pier, ms: Int, after_ms: Int }
 
 type Model {
   settings: Settings,
@@ -101,7 +108,7 @@ type Model {
   in_doubt: [Report?; 2] = [none, none],
   last_judged_by: [[Circle?; 3]; 2] = [[none, none, none], [none, none, none]],
   records: Map<(Boat, Pier), Record> = Map(),
-  log: List<Text> = [],
+  log: List<Entry> = [],
 }
 
 fn Model.play(edit self, step: Step) -> Action {
@@ -137,7 +144,7 @@ fn Model.send(edit self, boat: Boat, take reports: List<Report>) -> Action {
     @sent[boat.index].push(report)
   }
 
-  :send(boat, reports.map(report => sentence(report)), @log)
+  :send(boat, reports.map(report => sentence(report)), @log.map(entry => entry.text()), @trips())
 }
 
 fn Model.hear(edit self, boat: Boat, report: Report) {
@@ -159,7 +166,7 @@ fn Model.hear(edit self, boat: Boat, report: Report) {
 fn Model.judge(edit self, boat: Boat, report: Report) {
   @counted[boat.index].push(report)
 
-  var departures = List<Text>(), arrivals = List<Text>()
+  var departures = List<Entry>(), arrivals = List<Entry>()
   for pier in Pier.all {
     circle = @circles[Int(pier)] else continue
     edit record = @records.get_or_insert((boat, pier), Record {})
@@ -169,16 +176,15 @@ fn Model.judge(edit self, boat: Boat, report: Report) {
     if seen is :near or record.is_there == (seen is :within) { continue }
 
     began = @settings.confirmed_since(record.sightings) else continue
-    at = track_time(0) + Duration.from_ms(began)
-    if record.is_there == true {
-      departures.push(event_text(boat.name, "departure", pier.name, at))
+    all_sightings = record.earlier + record.sightings
+    if record.is_there is not none {
+      after = all_sightings.last_where(it => it.ms < began and it.seen != seen)
+        else panic("the boat was never on the other side")
+      entry = Entry { boat, is_arrival: seen is :within, pier, ms: began, after_ms: after.ms }
+      if entry.is_arrival { arrivals.push(entry) } else { departures.push(entry) }
     }
 
-    if record.is_there == false {
-      arrivals.push(event_text(boat.name, "arrival", pier.name, at))
-    }
-
-    record = Record { is_there: seen is :within }
+    record = Record { is_there: seen is :within, earlier: all_sightings }
   }
 
   @last_judged_by[boat.index] = @circles
@@ -211,6 +217,67 @@ fn Settings.confirmed_since(self, sightings: [Sighting]) -> Int? {
   if fixes >= @fixes and length >= @seconds * 1_000 * (@fixes - 1) { began } else { none }
 }
 
+fn Entry.text(self) -> Text {
+  direction = if @is_arrival { "arrival" } else { "departure" }
+  event_text(@boat.name, direction, @pier.name, moment(@ms))
+}
+
+fn moment(ms: Int) -> Moment { track_time(0) + Duration.from_ms(ms) }
+
+// ## Trips, as the office would pair them by hand
+
+fn Model.trips(self) -> List<Trip> {
+  var by_first_event = List<(Int, Trip)>()
+  for boat in Boat.all {
+    own = List.filled_by(@log.size, at => at).filter(at => @log[at].boat == boat)
+    var i = 0
+    while i < own.size {
+      first = @log[own[i]]
+      is_whole = not first.is_arrival
+        and own.get(i + 1) is some(next)
+        and @log[next].is_arrival
+        and @log[next].ms >= first.ms
+      line = if first.is_arrival {
+        @trip_line(boat, none, none, own[i])
+      } else {
+        @trip_line(boat, own.get(i - 1), own[i], if is_whole { own.get(i + 1) } else { none })
+      }
+
+      by_first_event.push((own[i], Trip { start: moment(first.ms), line }))
+      i += if is_whole { 2 } else { 1 }
+    }
+  }
+
+  by_first_event.sorted_by(((at, trip)) => (trip.start, at)).map(it => it.1)
+}
+
+// These are positions in the log.
+fn Model.trip_line(self, boat: Boat, before: Int?, departure: Int?, arrival: Int?) -> Text {
+  var seconds = "null", silent = "null", stay = "null"
+  if departure is some(left) and arrival is some(came) {
+    seconds = "{(@log[came].ms - @log[left].ms) / 1_000}"
+    stretch = @counted[boat.index].filter(it => @log[left].after_ms <= it.ms <= @log[came].ms)
+    steps = List.filled_by(stretch.size - 1, i => stretch[i + 1].ms - stretch[i].ms)
+    silent = "{steps.filter(step => step > @settings.max_gap_seconds * 1_000).sum() / 1_000}"
+  }
+
+  if departure is some(left) and before is some(came) {
+    if @log[came].is_arrival and @log[came].pier == @log[left].pier {
+      stay = "{(@log[left].ms - @log[came].ms) / 1_000}"
+    }
+  }
+
+  ends = "\"departure\":{@end_json(departure)},\"arrival\":{@end_json(arrival)}"
+  figures = "\"seconds\":{seconds},\"silent_seconds\":{silent},\"stay_seconds\":{stay}"
+  "\{\"ferry\":\"{boat.name}\",{ends},{figures}}"
+}
+
+fn Model.end_json(self, position: Int?) -> Text {
+  at = position else return "null"
+  times = "\"time\":\"{moment(@log[at].ms)}\",\"after\":\"{moment(@log[at].after_ms)}\""
+  "\{\"number\":{at + 1},\"terminal\":\"{@log[at].pier.name}\",{times}}"
+}
+
 // ## What the server is given
 
 const meters_per_degree = 111_195.0
@@ -232,7 +299,7 @@ fn Model.harbor_json(self) -> Text {
 }
 
 fn sentence(report: Report) -> Text {
-  at = track_time(0) + Duration.from_ms(report.ms)
+  at = moment(report.ms)
   (date, clock) = (time.date(at), time.time_of_day(at))
   ddmmyy = (date.day * 10_000 + date.month * 100 + date.year % 100).zero_pad(6)
   hhmmss = (clock.hour * 10_000 + clock.minute * 100 + clock.second).zero_pad(6)

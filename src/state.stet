@@ -4,6 +4,7 @@ import server/store
 import ./ferry { crossings_at, Ferry, TerminalCrossing }
 import ./harbor { Harbor }
 import ./nmea { Fix }
+import ./trip { Logged, Trip }
 import ./visit { Contact, Crossing, Direction }
 import ./watch { is_in_order, keeps_order, keeps_turns, splits_change_nothing, Watch }
 
@@ -18,11 +19,20 @@ pub data Event {
   after: Contact? = none,
 }
 
+data EventIndexes { time: store.Index<(Moment, Int)>, ferry: store.Index<Text> }
+
+EventIndexes is store.Indexes<Int, Event> {
+  fn add_keys(edit self, number: Int, event: Event) {
+    @time.add((event.time, number))  // With the number, a page can end among events that tie.
+    @ferry.add(event.ferry)
+  }
+}
+
 pub type State {
   ferries: store.Table<Text, Ferry> = store.Table(),
 
   // Events are numbered from 1, in the order that they were confirmed.
-  events: store.Table<Int, Event, store.OnDisk> = store.Table(),
+  events: store.Table<Int, Event, store.OnDisk, EventIndexes> = store.Table(),
   event_count: Int = 0,
 }
 
@@ -219,6 +229,42 @@ pub fn State.events_after(self, number: Int, limit: Size) -> List<(Int, Event)> 
   }
 
   @events.all().after(number).limit(limit).to_list()
+}
+
+// What's left of a list of trips: those that start after this time and number, and before `to`.
+// It leaves out events above `event_count`, so that all of its pages show the log as it stood at
+// one moment. Holding on to a State would do that too, but a slow reader could then block saves.
+pub type Listing { after: (Moment, Int), to: Moment, event_count: Int }
+
+pub fn State.list_trips(self, from: Moment, to: Moment) -> Listing {
+  Listing { after: (from, 0), to, event_count: @event_count }
+}
+
+// Returns the trips that the listing's next `limit` events start, and what's left of it, if any.
+pub fn State.next_trips(self, listing: Listing, limit: Size) -> (List<Trip>, Listing?) {
+  require limit > 0
+
+  events =
+    @events.all_by(it => it.time).after(listing.after).before(listing.to).limit(limit).to_list()
+  trips = events.filter_map(((number, event)) => {
+    if number > listing.event_count { return none }
+    previous = @events.all_with_key(it => it.ferry, event.ferry).before(number).reversed()
+    next =
+      @events.all_with_key(it => it.ferry, event.ferry).after(number).through(listing.event_count)
+    trip.started_by(
+      Logged { number, event },
+      only(previous.limit(1).to_list()),
+      only(next.limit(1).to_list()),
+    )
+  })
+
+  (number, event) = events.get(limit - 1) else return (trips, none)
+  (trips, Listing { ..listing, after: (event.time, number) })
+}
+
+fn only(take rows: List<(Int, Event)>) -> Logged? {
+  (number, event) = try rows.pop()
+  Logged { number, event }
 }
 
 // ## Terms for the claims

@@ -242,7 +242,7 @@ test "a whole harbor's log matches the model, whatever its settings" (plan: mode
   for action in model.script(plan) {
     match action {
       :use_harbor(file) => terminals = file
-      :send(boat, lines, log) => {
+      :send(boat, lines, log, _) => {
         _ = record(edit state, boat.name, lines, terminals)
         expect state.events_after(0, 10_000).map(((_, event)) => {
           model.event_text(event.ferry, event.direction.name, event.terminal, event.time)
@@ -251,6 +251,88 @@ test "a whole harbor's log matches the model, whatever its settings" (plan: mode
     }
   }
 }
+
+// ## Trips
+
+fn all_trips(state: State, take listing: Listing, page_size: Size) -> List<Trip> {
+  var trips = List<Trip>()
+  loop {
+    (page, rest) = state.next_trips(listing, page_size)
+    trips += page
+    listing = rest else return trips
+  }
+}
+
+fn trips_between(state: State, from: Moment, to: Moment, page_size: Size = 100) -> List<Trip> {
+  all_trips(state, state.list_trips(from, to), page_size)
+}
+
+fn whole_listing(state: State) -> Listing {
+  state.list_trips(track_time(-86_400), track_time(86_400))
+}
+
+// Calls `check` after each of the plan's sends, with the trips that the model expects.
+fn play(plan: model.Plan, check: fn(State, [model.Trip])) {
+  var state = State {}, terminals = ""
+  for action in model.script(plan) {
+    match action {
+      :use_harbor(file) => terminals = file
+      :send(boat, lines, _, trips) => {
+        _ = record(edit state, boat.name, lines, terminals)
+        check(state, trips)
+      }
+    }
+  }
+}
+
+type PageSize = Int where 1 <= it <= 5
+
+test "the trips match the model, whatever the size of a page" (plan: model.Plan, size: PageSize) {
+  play(plan, (state, expected) => {
+    trips = all_trips(state, whole_listing(state), size)
+    expect trips.map(it => json.encode(it)) == expected.map(it => it.line)
+  })
+}
+
+test "every event is in one trip, and spans that adjoin list what one span would" (
+  plan: model.Plan,
+) {
+  var last = State {}
+  play(plan, (state, _) => last = copy state)
+  trips = all_trips(last, whole_listing(last), 100)
+  numbers = trips.flat_map(it => [it.departure?.number, it.arrival?.number].filter_map(n => n))
+  expect numbers.sorted() == List.filled_by(last.event_count, i => i + 1)
+
+  for (_, event) in last.events_after(0, 20) {
+    for cut in [event.time, event.time + 1us] {
+      early = trips_between(last, track_time(-86_400), cut)
+      expect early + trips_between(last, cut, track_time(86_400)) == trips
+      expect early.size
+        == trips.count(it => (it.departure else it.arrival) is some(end) and end.time < cut)
+    }
+  }
+}
+
+test "a trip never changes, except that a lone departure may gain its arrival" (plan: model.Plan) {
+  var seen = List<Trip>()
+  play(plan, (state, _) => {
+    trips = all_trips(state, whole_listing(state), 100)
+    as_lone = trips.map(it => Trip { ..it, arrival: none, seconds: none, silent_seconds: none })
+    expect seen.all(it => trips.has(it) or as_lone.has(it))
+    seen = trips
+  })
+}
+
+test "a listing leaves out what's logged after it began" (plan: model.Plan, size: PageSize) {
+  var earlier = whole_listing(State {}), lines = List<Text>()
+  play(plan, (state, expected) => {
+    expect all_trips(state, earlier, size).map(it => json.encode(it)) == lines
+    earlier = whole_listing(state)
+    lines = expected.map(it => it.line)
+  })
+}
+
+// ## Rules
 
 // Returns whether State.rules allows this edit, once a ferry has departed.
 fn is_allowed(make_edit: fn(edit State)) -> Bool {

@@ -1,5 +1,6 @@
 // Pairs a ferry's events into trips, and works out their figures. Trips aren't saved: each follows
 // from an event and the same ferry's events on either side of it, which never change.
+import json { Json }
 import ./state { Event }
 
 pub data Logged { number: Int, event: Event }
@@ -15,6 +16,10 @@ pub data Trip {
   silent_seconds: Int? = none,
   stay_seconds: Int? = none,
 }
+
+// The office is sent these as they are.
+End is Json { writes_null = true }
+Trip is Json { writes_null = true }
 
 // Returns the trip that `first` starts, or none if it's the end of an earlier one. `previous` and
 // `next` are the same ferry's events just before and after it, in the order of their numbers.
