@@ -69,6 +69,14 @@ fn read_events(describe: fn(Str, Str, Str, Moment) -> Text) -> List<Text> {
   events
 }
 
+const all_time = "0000-01-01T00:00:00Z 9999-12-31T23:59:59Z"
+
+fn read_trips(span: Str = all_time) -> List<Text> {
+  reply = ask("TRIPS {office_token} {span}\n")
+  lines = reply.strip_suffix("END\n") else panic("the listing was cut short: {reply}")
+  lines.lines().map(line => "{line}")
+}
+
 fn trip() -> List<Text> { track([(:north, 12), (:sea, 12), (:south, 12)]) }
 
 const trip_events: List<Text> = ["tern departure North 12", "tern arrival South 24"]
@@ -79,6 +87,7 @@ test "a new log is empty" {
   with_server(() => {
     expect ask("LOG {office_token}\n") == "END\n"
     expect ask("LOG {office_token} 9223372036854775807\r\n") == "END\n"
+    expect ask("TRIPS {office_token} {all_time}\r\n") == "END\n"
   })
 }
 
@@ -179,6 +188,7 @@ test "only the office is sent anything that depends on the log" {
       expect ask("LOG {token}{after}\n") == "ERR wrong token\n"
     }
 
+    expect ask("TRIPS {token} {all_time}\n") == "ERR wrong token\n"
     stream("gull", "FERRY {gull_token}\n{wire(trip())}")
   })
 }
@@ -634,11 +644,14 @@ test "an event that the office has seen survives a power loss, however slow the 
 }
 
 // ## The office's own cases
-// They follow one ferry through 1 January 2027, so each group starts where the one before ends.
+// They follow Tacoma through 1 and 2 January 2027, so each group starts where the one before ends.
 
 table Mooring | latitude: Str {
   home        | "4736.000"
   north       | "4736.540"  // About 1,000 meters away.
+  sea         | "4748.000"
+  far_margin  | "4759.880"
+  far         | "4800.000"
 }
 
 fn pier_at(latitude: F64, rest: Str = "") -> Text {
@@ -647,14 +660,14 @@ fn pier_at(latitude: F64, rest: Str = "") -> Text {
 
 fn far() -> Text { terminal("Far", 48.0, `"radius_meters":200`) }
 
-fn on_the_day(clock: Str) -> Moment {
-  time.parse("2027-01-01T{clock}Z") else panic("{clock} is no time of day")
+fn on_the_day(clock: Str, day: Int = 1) -> Moment {
+  time.parse("2027-01-0{day}T{clock}Z") else panic("{clock} is no time of day")
 }
 
 // A fix each second, including both ends.
-fn fixes(mooring: Mooring, from: Str, to: Str) -> List<Text> {
+fn fixes(mooring: Mooring, from: Str, to: Str, day: Int = 1) -> List<Text> {
   List.filled_by((on_the_day(to) - on_the_day(from)).seconds() + 1, second => {
-    sentence_from(mooring.latitude, on_the_day(from) + Duration.from_seconds(second))
+    sentence_from(mooring.latitude, on_the_day(from, day) + Duration.from_seconds(second))
   })
 }
 
@@ -670,6 +683,7 @@ fn logged_by(lines: [Text]) -> List<Text> {
 
 fn play_outages() {
   move_clock(on_the_day("12:00:00") - Clock.now())
+  start(["FERRY_TOKENS=Tacoma:{tern_token},Yakima:{gull_token}"])
   restart_with([pier_at(47.6), far()])
   expect logged_by(fixes(:home, "08:00:00", "08:00:59") + fixes(:north, "08:01:00", "08:01:02"))
     .is_empty()
@@ -724,11 +738,117 @@ test "a terminal that's moved, or taken out and put back, logs no departure" {
   with_server(play_redraws)
 }
 
+const second_day = "2027-01-02T00:00:00Z 2027-01-03T00:00:00Z"
+
+const first_crossing = `{"ferry":"Tacoma","departure":{"number":9,"terminal":"Pier","time":"2027-01-02T08:01:00.000Z","after":"2027-01-02T08:00:59.000Z"},"arrival":{"number":10,"terminal":"Far","time":"2027-01-02T08:30:00.000Z","after":"2027-01-02T08:29:59.000Z"},"seconds":1740,"silent_seconds":0,"stay_seconds":79200}`
+const under_way = `{"ferry":"Tacoma","departure":{"number":11,"terminal":"Far","time":"2027-01-02T09:00:00.000Z","after":"2027-01-02T08:39:59.000Z"},"arrival":null,"seconds":null,"silent_seconds":null,"stay_seconds":1800}`
+const crossing_back = `{"ferry":"Tacoma","departure":{"number":11,"terminal":"Far","time":"2027-01-02T09:00:00.000Z","after":"2027-01-02T08:39:59.000Z"},"arrival":{"number":12,"terminal":"Pier","time":"2027-01-02T09:20:00.000Z","after":"2027-01-02T09:09:59.000Z"},"seconds":1200,"silent_seconds":1801,"stay_seconds":1800}`
+const newcomer = `{"ferry":"Yakima","departure":null,"arrival":{"number":13,"terminal":"Far","time":"2027-01-02T08:11:00.000Z","after":"2027-01-02T08:10:59.000Z"},"seconds":null,"silent_seconds":null,"stay_seconds":null}`
+
+fn play_trips() {
+  play_redraws()
+  move_clock(24h)
+  sail(
+    fixes(:north, "08:00:00", "08:00:59", day: 2)
+      + fixes(:sea, "08:01:00", "08:29:29", day: 2)
+      + fixes(:far_margin, "08:29:30", "08:29:59", day: 2)
+      + fixes(:far, "08:30:00", "08:39:59", day: 2)
+  )
+  expect ask("TRIPS {office_token} {second_day}\n") == "{first_crossing}\nEND\n"
+
+  sail(fixes(:sea, "08:55:00", "08:55:01", day: 2) + fixes(:sea, "09:00:00", "09:09:59", day: 2))
+  expect read_trips(second_day) == [first_crossing, under_way]
+
+  start([])
+  sail(fixes(:sea, "09:12:00", "09:12:00", day: 2) + fixes(:north, "09:20:00", "09:20:59", day: 2))
+  expect read_trips(second_day) == [first_crossing, crossing_back]
+
+  lines = fixes(:sea, "08:10:00", "08:10:59", day: 2) + fixes(:far, "08:11:00", "08:11:59", day: 2)
+  stream("Yakima", "FERRY {gull_token}\n{wire(lines)}")
+  expect read_trips(second_day) == [first_crossing, newcomer, crossing_back]
+}
+
+test "a span lists the trips that start in it, each whole" {
+  with_server(() => {
+    play_trips()
+    expect read_trips("2027-01-02T00:01:00-08:00 2027-01-02T00:11:00-08:00") == [first_crossing]
+    expect read_trips("2027-01-02T08:11:00Z 2027-01-02T09:00:00Z") == [newcomer]
+    expect read_trips("2027-01-02T08:20:00Z 2027-01-02T08:40:00Z").is_empty()
+  })
+}
+
+test "trips are listed though their ferries and terminals are no longer configured" {
+  with_server(() => {
+    play_trips()
+    start(["FERRY_TOKENS=other:{tern_token}"])
+    restart_with([])
+    expect read_trips(second_day) == [first_crossing, newcomer, crossing_back]
+  })
+}
+
+// One of Tacoma's departures or arrivals at Pier on 1 January.
+fn at_pier(number: Int, at: Str, after: Str) -> Text {
+  times = "\"time\":\"{on_the_day(at)}\",\"after\":\"{on_the_day(after)}\""
+  "\{\"number\":{number},\"terminal\":\"Pier\",{times}}"
+}
+
+fn tacoma_trip(departure: Str, arrival: Str, seconds: Str, silent: Str, stay: Str) -> Text {
+  figures = "\"seconds\":{seconds},\"silent_seconds\":{silent},\"stay_seconds\":{stay}"
+  "\{\"ferry\":\"Tacoma\",\"departure\":{departure},\"arrival\":{arrival},{figures}}"
+}
+
+test "outages show in a day's trips, and fresh starts leave arrivals by themselves" {
+  with_server(() => {
+    play_trips()
+    expect read_trips("2027-01-01T00:00:00Z 2027-01-02T00:00:00Z") == [
+      tacoma_trip(
+        at_pier(1, "08:02:00", "08:01:59"),
+        at_pier(2, "08:03:00", "08:02:29"),
+        "60",
+        "0",
+        "null",
+      ),
+      tacoma_trip(
+        at_pier(3, "08:07:01", "08:07:00"),
+        at_pier(4, "08:08:00", "08:07:59"),
+        "59",
+        "0",
+        "241",
+      ),
+      tacoma_trip(
+        at_pier(5, "09:00:00", "08:08:59"),
+        at_pier(6, "09:01:00", "09:00:10"),
+        "60",
+        "3061",
+        "3120",
+      ),
+      tacoma_trip("null", at_pier(7, "09:03:00", "09:02:59"), "null", "null", "null"),
+      tacoma_trip("null", at_pier(8, "10:01:00", "10:00:59"), "null", "null", "null"),
+    ]
+  })
+}
+
+test "trips take the office's token and a good span, and the log is as it was" {
+  with_server(() => {
+    play_trips()
+    expect ask("TRIPS {tern_token} {second_day}\n") == "ERR wrong token\n"
+    midnight = "2027-01-02T00:00:00Z"
+    for span in ["", midnight, "{midnight} {midnight}", "2027-01-02 2027-01-03", "{second_day} 1"] {
+      expect ask("TRIPS {office_token} {span}\n") == "ERR bad first line\n"
+    }
+
+    expect read_log().size == 13
+    expect ask("LOG {office_token} 12\n")
+      == `{"number":13,"time":"2027-01-02T08:11:00.000Z","ferry":"Yakima","event":"arrival","terminal":"Far"}`
+        + "\nEND\n"
+  })
+}
+
 // ## The model
 
 type Mishap = nothing_happens | drop | crash
 
-test "the server's log matches the model, through drops and crashes" (
+test "the server's log and trips match the model, through drops and crashes" (
   plan: model.Plan,
   mishaps: List<Mishap>,
 ) {
@@ -755,11 +875,12 @@ test "the server's log matches the model, through drops and crashes" (
           write_file("harbor.json", file)
           start([])
         }
-        :send(boat, lines, log, _) => {
+        :send(boat, lines, log, trips) => {
           if not is_connected[boat.index] { stream(boat.name, "FERRY {tokens[boat.index]}\n") }
           is_connected[boat.index] = true
           stream(boat.name, wire(lines))
           expect read_events(model.event_text) == log
+          expect read_trips() == trips.map(it => it.line)
         }
       }
     }

@@ -1,8 +1,10 @@
-// Sends the log to the harbor office.
+// Sends the log, or the trips in it, to the harbor office.
+import error
 import json
 import time
 import server/listener
 import server/store
+import ./span { Span }
 import ./state { database, Event }
 
 const events_per_read = 100
@@ -16,8 +18,7 @@ pub fn send_log(edit connection: listener.Connection, after: Int) {
       database.state(),
       state => state.events_after(from, events_per_read),
     ) catch e {
-      Log.line("can't read the log: {e}")
-      return connection.send("ERR can't read the log\n")
+      return report_unread(edit connection, e)
     }
 
     for (number, event) in events {
@@ -27,6 +28,28 @@ pub fn send_log(edit connection: listener.Connection, after: Int) {
 
     if events.size < events_per_read { return connection.send("END\n") }
   }
+}
+
+// Sends each trip that starts in the span, and then END.
+pub fn send_trips(edit connection: listener.Connection, span: Span) {
+  var left = database.state().list_trips(span.from, span.to)
+  loop {
+    listing = left
+    (trips, rest) = store.read_state(
+      database.state(),
+      state => state.next_trips(listing, events_per_read),
+    ) catch e {
+      return report_unread(edit connection, e)
+    }
+
+    for trip in trips { connection.send("{json.encode(trip)}\n") }
+    left = rest else return connection.send("END\n")
+  }
+}
+
+fn report_unread(edit connection: listener.Connection, cause: error.Error) {
+  Log.line("can't read the log: {cause}")
+  connection.send("ERR can't read the log\n")
 }
 
 fn event_line(number: Int, event: Event) -> Text {

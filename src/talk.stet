@@ -8,6 +8,7 @@ import server/saved_state
 import ./feed
 import ./harbor { Harbor }
 import ./office
+import ./span { Span }
 import ./state { State }
 
 const max_greeting_size = 1_024
@@ -22,13 +23,14 @@ pub const options: listener.Options = listener.Options {
 // Who may connect.
 pub data Access { ferries: config.Tokens, office: config.Tokens }
 
-type Greeting = ferry(token: Text) | log(token: Text, after: Int)
+type Greeting = ferry(token: Text) | log(token: Text, after: Int) | trips(token: Text, span: Span)
 
 fn parse_greeting(line: [u8]) -> Greeting? {
   match (try line.utf8()).words().list() {
     ["FERRY", token] => :ferry(token)
     ["LOG", token] => :log(token, 0)
     ["LOG", token, after] => :log(token, try after.parse_digits(10))
+    ["TRIPS", token, from, to] => :trips(token, try span.parse(from, to))
     else => none
   }
 }
@@ -39,6 +41,7 @@ pub fn handle_connection(edit connection: listener.Connection, access: Access, h
 
   // **Only the office's token reads the log.** Anyone else is sent nothing but these fixed lines.
   claim before office.send_log(_, _) { has_token_in(access.office) }
+  claim before office.send_trips(_, _) { has_token_in(access.office) }
   claim before listener.Connection.send(_, bytes) {
     has_token_in(access.office)
       or bytes == "ERR bad first line\n"
@@ -53,7 +56,7 @@ pub fn handle_connection(edit connection: listener.Connection, access: Access, h
     listener.Connection.skip_line,
     listener.Connection.wait_for_more_input_or,
   ]
-  claim never uses saved_state.Store except [feed.save, office.send_log]
+  claim never uses saved_state.Store except [feed.save, office.send_log, office.send_trips]
 
   connection.mark_idle()  // A shutdown doesn't wait for a caller that hasn't said anything.
   line = tasks.limit_waits(greeting_timeout, () => connection.read_line(max_greeting_size))
@@ -66,6 +69,10 @@ pub fn handle_connection(edit connection: listener.Connection, access: Access, h
     :log(token, after) => {
       if sign_in(edit connection, token, access.office) is none { return }
       office.send_log(edit connection, after)
+    }
+    :trips(token, asked) => {
+      if sign_in(edit connection, token, access.office) is none { return }
+      office.send_trips(edit connection, asked)
     }
   }
 }
@@ -112,6 +119,6 @@ spec fn has_token_in(office_tokens: config.Tokens) -> Bool {
 
 spec fn was_sent(token: Str) -> Bool {
   any parse_greeting(_) returned greeting {
-    greeting is some(:ferry(sent) | :log(sent, _)) and sent == token
+    greeting is some(:ferry(sent) | :log(sent, _) | :trips(sent, _)) and sent == token
   }
 }
