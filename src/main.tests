@@ -8,6 +8,7 @@ import server/scenarios {
 }
 import ./helpers { harbor_json, sentence, sentence_from, Spot, track, track_time, with_checksum }
 import ./model
+import ./trip as trips { Trip }
 
 with scenarios
 
@@ -640,6 +641,96 @@ test "an event that the office has seen survives a power loss, however slow the 
     set_disk_fault(:ok)
     start([])
     expect ask("LOG {office_token}\n").starts_with(seen.trim_suffix("END\n"))
+  })
+}
+
+// ## Trips
+
+// Each trip as the numbers of its events, with 0 for one that's missing.
+fn trip_numbers(trips: [Text]) -> List<(Int, Int)> {
+  trips.map(line => {
+    trip = json.decode<Trip>(line)
+    (trip.departure?.number else 0, trip.arrival?.number else 0)
+  })
+}
+
+test "an arrival that's logged after a departure, but is earlier, is a trip by itself" {
+  with_server(() => {
+    // The ferry touches Edge, and waits in its margin while it leaves North.
+    restart_with([
+      terminal("North", 47.6, `"radius_meters":20,"margin_meters":80`),
+      terminal("Edge", 47.55, `"radius_meters":100,"margin_meters":6000`),
+    ])
+
+    sail(List.filled_by(13, second => sentence_from("4700.000", track_time(second))))
+    sail(track([(:north, 12), (:sea, 1), (:north, 1), (:north_margin, 12), (:sea, 4)], from: 13))
+    expect read_log()
+      == ["tern arrival North 13", "tern departure North 27", "tern arrival Edge 25"]
+    expect trip_numbers(read_trips()) == [(0, 1), (0, 3), (2, 0)]
+  })
+}
+
+test "a silence among fixes that are already across still shows in the trip" {
+  with_server(() => {
+    // The ferry is inside Roads from before the silence, and so from before its departure's
+    // `after`.
+    restart_with([
+      terminal("North", 47.6, `"radius_meters":20,"margin_meters":80`),
+      terminal("Roads", 47.55, `"radius_meters":5500`),
+    ])
+
+    sail(track([(:north, 12), (:north_inner, 3)]) + track([(:sea, 12)], from: 100))
+    [line] = read_trips() else panic("there should be one trip")
+    trip = json.decode<Trip>(line)
+    expect (trip.departure?.after, trip.arrival?.after) == (track_time(14), track_time(11))
+    expect (trip.seconds, trip.silent_seconds) == (0, 86)
+  })
+}
+
+test "ferries are recorded while the office is slow to read, and its list is of one moment" {
+  with_server(() => {
+    lines = shuttle(700)
+    sail(lines[..22 * 690])
+    wait(30s)
+    before = ask("TRIPS {office_token} {all_time}\n")
+    expect before.lines().size == 691
+
+    begun = write_bytes("slow", "TRIPS {office_token} {all_time}\n", 0s).bytes()
+    wait(1s)
+    expect begun.size + (64 << 10) < before.size
+    sail(lines[22 * 690..])
+    expect read_log() == shuttle_events(1_399)
+    expect begun + write_bytes("slow", "", 5s).bytes() == before
+  })
+}
+
+test "whatever fails during a trip, it ends up with the same figures" {
+  with_server(() => {
+    lines = track([(:north, 12)]) + track([(:sea, 12), (:south, 12)], from: 100)
+    sail(lines[..12])
+    simulate(() => _ = write_bytes("during", "FERRY {tern_token}\n{wire(lines[12..])}", 1s))
+    sail(lines)
+    power_loss()
+    start([])
+    [line] = read_trips() else panic("there should be one trip")
+    trip = json.decode<Trip>(line)
+    expect (trip.departure?.after, trip.arrival?.after) == (track_time(11), track_time(111))
+    expect (trip.seconds, trip.silent_seconds) == (12, 89)
+  })
+}
+
+test "a trip that the office has seen survives a power loss, however slow the disk is" {
+  with_server(() => {
+    sail(trip()[..30])
+    lone = read_trips()
+    set_disk_fault(:slow(3s))
+    _ = write_bytes("before", "FERRY {tern_token}\n{wire(trip()[30..])}", each(10ms, 2s, 10s))
+    seen = read_trips()
+    power_loss()
+    set_disk_fault(:ok)
+    start([])
+    expect seen == lone or read_trips() == seen
+    expect read_trips() == lone or trip_numbers(read_trips()) == [(1, 2)]
   })
 }
 
