@@ -89,6 +89,13 @@ def main():
         sail("wild", HOME, 82, 119)
         expect_log(log)
 
+        # Each of these events is a trip, whose last fix on the other side was before the upgrade.
+        day = "2024-01-01T00:00:00Z 2024-01-02T00:00:00Z"
+        *lines, last = call(f"TRIPS {token('desk')} {day}\n").splitlines()
+        ends = [trip["departure"] or trip["arrival"] for trip in map(json.loads, lines)]
+        assert [(end["number"], end["after"]) for end in ends] == [(1, None), (3, None), (2, None)]
+        assert last == "END"
+
     # From its first new fix on, a ferry's terminals start afresh when they're redrawn.
     with server(pier_latitude=47.609):
         sail("wild", HOME, 120, 179)
