@@ -246,24 +246,36 @@ pub fn State.next_trips(self, listing: Listing, limit: Size) -> (List<Trip>, Lis
 
   events =
     @events.all_by(it => it.time).after(listing.after).before(listing.to).limit(limit).to_list()
-  trips = events.filter_map(((number, event)) => {
-    if number > listing.event_count { return none }
-    previous = @events.all_with_key(it => it.ferry, event.ferry).before(number).reversed()
-    next =
-      @events.all_with_key(it => it.ferry, event.ferry).after(number).through(listing.event_count)
-    trip.started_by(
-      Logged { number, event },
-      only(previous.limit(1).to_list()),
-      only(next.limit(1).to_list()),
-    )
-  })
+
+  // Finding an event's neighbors takes most of the time, so those that can't matter are left alone.
+  var trips = List<Trip>(), paired = Set<Int>()
+  for (number, event) in events {
+    if number > listing.event_count or paired.has(number) { continue }
+    previous = @event_before(event.ferry, number)
+    next = if event.direction is :arrival {
+      none
+    } else {
+      @event_after(event.ferry, number, listing)
+    }
+
+    found = trip.started_by(Logged { number, event }, previous, next) else continue
+    if found.arrival is some(arrival) { _ = paired.add(arrival.number) }
+    trips.push(found)
+  }
 
   (number, event) = events.get(limit - 1) else return (trips, none)
   (trips, Listing { ..listing, after: (event.time, number) })
 }
 
-fn only(take rows: List<(Int, Event)>) -> Logged? {
-  (number, event) = try rows.pop()
+fn State.event_before(self, ferry: Text, later: Int) -> Logged? {
+  earlier = @events.all_with_key(it => it.ferry, ferry).before(later).reversed()
+  (number, event) = try earlier.limit(1).to_list().first()
+  Logged { number, event }
+}
+
+fn State.event_after(self, ferry: Text, earlier: Int, listing: Listing) -> Logged? {
+  later = @events.all_with_key(it => it.ferry, ferry).after(earlier).through(listing.event_count)
+  (number, event) = try later.limit(1).to_list().first()
   Logged { number, event }
 }
 
