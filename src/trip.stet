@@ -24,6 +24,40 @@ Trip is Json { writes_null = true }
 // Returns the trip that `first` starts, or none if it's the end of an earlier one. `previous` and
 // `next` are the same ferry's events just before and after it, in the order of their numbers.
 pub fn started_by(first: Logged, previous: Logged?, next: Logged?) -> Trip? {
+  // **Pairing.**
+  claim (result is none) == is_pair(previous, first)
+  claim if result is some(trip) {
+    trip.ferry == first.event.ferry
+      and if first.event.direction is :arrival {
+        shows(trip.departure, none) and shows(trip.arrival, first)
+      } else {
+        shows(trip.departure, first)
+          and shows(trip.arrival, if is_pair(first, next) { next } else { none })
+      }
+  }
+
+  // **Figures.**
+  claim if result is some(trip) {
+    if next is some(last) and is_pair(first, last) {
+      is_rounded_down(trip.seconds, last.event.time - first.event.time)
+        and if first.event.after is some(after) {
+          is_rounded_down(trip.silent_seconds, last.event.silence - after.silence)
+        } else {
+          trip.silent_seconds is none
+        }
+    } else {
+      trip.seconds is none and trip.silent_seconds is none
+    }
+  }
+
+  claim if result is some(trip) {
+    if previous is some(stay) and is_stay(stay.event, first.event) {
+      is_rounded_down(trip.stay_seconds, first.event.time - stay.event.time)
+    } else {
+      trip.stay_seconds is none
+    }
+  }
+
   event = first.event
   if event.direction is :arrival {
     if previous is some(earlier) and make_a_trip(earlier.event, event) { return none }
@@ -52,4 +86,51 @@ fn make_a_trip(event: Event, next: Event) -> Bool {
 
 fn Logged.end(self) -> End {
   End { number: @number, terminal: @event.terminal, time: @event.time, after: @event.after?.time }
+}
+
+// ## What the pairing guarantees
+
+// **One trip each.** An event either starts a trip or ends the one before, and never does both. No
+// other trip could have it, since a trip has only its first event and the next.
+pub proof fn is_in_one_trip(earlier: Logged?, previous: Logged?, event: Logged, next: Logged?) {
+  require previous?.number != event.number
+
+  claim has(started_by(event, previous, next), event)
+    != (previous is some(before) and has(started_by(before, earlier, event), event))
+}
+
+// **Trips don't change.** The ferry's next event can only give a lone departure its arrival.
+pub proof fn next_event_only_completes(previous: Logged?, event: Logged, next: Logged) {
+  claim started_by(event, previous, next) == started_by(event, previous, none)
+    or (started_by(event, previous, next) is some(whole)
+      and whole.departure is not none
+      and whole.arrival is not none
+      and started_by(event, previous, none)
+        == Trip { ..whole, arrival: none, seconds: none, silent_seconds: none })
+}
+
+// ## Terms for the claims
+
+spec fn is_pair(first: Logged?, second: Logged?) -> Bool {
+  first?.event is some(left)
+    and second?.event is some(came)
+    and (left.direction, came.direction) == (:departure, :arrival)
+    and came.time >= left.time
+}
+
+spec fn is_stay(came: Event, left: Event) -> Bool {
+  (came.direction, left.direction) == (:arrival, :departure) and came.terminal == left.terminal
+}
+
+spec fn shows(end: End?, logged: Logged?) -> Bool {
+  Logged { number, event } = logged else return end is none
+  end == End { number, terminal: event.terminal, time: event.time, after: event.after?.time }
+}
+
+spec fn is_rounded_down(seconds: Int?, exact: Duration) -> Bool {
+  seconds is some(whole) and whole * 1_000_000 <= exact.micros() < (whole + 1) * 1_000_000
+}
+
+spec fn has(trip: Trip?, event: Logged) -> Bool {
+  trip is some(it) and (it.departure?.number == event.number or it.arrival?.number == event.number)
 }
