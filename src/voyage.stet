@@ -97,11 +97,6 @@ pub proof fn crossings_are_true(voyage: [Counted], terminal: Text) {
     earlier = voyage[..voyage.size - 1]
     crossings_are_true(earlier, terminal)
     watch_is_true(earlier, terminal)
-    prove every crossing: Crossing {
-      if is_true_of(earlier, terminal, crossing) { is_true_of(voyage, terminal, crossing) }
-    } by {
-      stays_true(voyage, terminal, crossing)
-    }
   }
 }
 
@@ -143,13 +138,6 @@ proof fn silence_shows(voyage: [Counted], from: Moment, to: Moment) {
   }
 
   if voyage.size > 0 { silence_shows(voyage[..voyage.size - 1], from, to) }
-}
-
-// One more fix doesn't change what was true of a crossing.
-proof fn stays_true(voyage: [Counted], terminal: Text, crossing: Crossing) {
-  require voyage.size > 0 and is_in_order(voyage)
-  require is_true_of(voyage[..voyage.size - 1], terminal, crossing)
-  claim is_true_of(voyage, terminal, crossing)
 }
 
 // The running total is the whole voyage's silence.
@@ -208,11 +196,8 @@ proof fn watch_is_true(voyage: [Counted], terminal: Text) {
     earlier = voyage[..voyage.size - 1]
     watch_is_true(earlier, terminal)
     total_is_true(earlier, terminal)
-    total_is_true(voyage, terminal)
     prove every crossing: Crossing {
       if is_true_of(earlier, terminal, crossing) { is_true_of(voyage, terminal, crossing) }
-    } by {
-      stays_true(voyage, terminal, crossing)
     }
   }
 }
