@@ -1,5 +1,5 @@
 # Ferry log
-A TCP server that keeps a harbor office's log of ferry arrivals and departures. Each boat streams NMEA 0183 sentences to it, and the office asks it for the log.
+A TCP server that keeps a harbor office's log of ferry arrivals and departures. Each boat streams NMEA 0183 sentences to it, and the office asks it for the log, or for a day's trips.
 
 **Only RMC sentences are read,** from any talker (`$GPRMC`, `$GNRMC` and so on). Every other type, such as GGA, VTG or AIS, is skipped.
 
@@ -33,6 +33,7 @@ Lines end in CR LF or LF. A connection's first line says who is calling:
 | `FERRY token` | The ferry sends sentences, one to a line. The server doesn't reply. |
 | `LOG token` | The server sends every event as a line of JSON, then `END`, and closes. |
 | `LOG token 120` | The same, for the events after number 120. |
+| `TRIPS token FROM TO` | The server sends each trip that starts in that span as a line of JSON, then `END`, and closes. It takes an office token. |
 
 If something's wrong, the server sends one line and closes: `ERR bad first line`, `ERR wrong token`, `ERR can't read the log`, or `ERR try later` when it's full, stopping or unable to save. A ferry can then reconnect and resend, since a fix counts only if it's later than that ferry's latest one that counted.
 
@@ -48,7 +49,9 @@ A ferry's very first fix, and any fix more than `max_gap_seconds` (60 by default
 
 A fix stays in doubt through a reconnect or a restart.
 
-**Two wrong times that agree are believed,** and the ferry's real fixes are then ignored until they pass them. That can also happen to two that were dropped, if a backlog is resent with only old fixes between them. A time that's ahead by no more than `max_gap_seconds` is believed by itself.
+**Two wrong times that agree are believed,** and the ferry's real fixes are then ignored until they pass them. A time that's ahead by no more than `max_gap_seconds` is believed by itself.
+
+**A dropped fix isn't remembered,** so it's new if it's resent. In a resent backlog the good fixes are too old to change anything, so scattered wrong times that agree then bear each other out, and enough of them log events at those times. A lone one counts on a resend if the ferry has since come within `max_gap_seconds` of it.
 
 ## What counts as a crossing
 The harbor file lists each terminal's `name`, its center as `latitude` and `longitude` in degrees, and its `radius_meters`. Outside the radius is a margin, which is 50 meters wide unless the terminal sets `margin_meters`.
@@ -68,6 +71,38 @@ It follows that:
 - **A ferry that's first heard at a terminal gets no arrival.** It gets a departure, unless it leaves before a full run has confirmed where it was.
 - **A crossing made out of contact is stamped when it's first seen,** which may be much later. A whole visit made out of contact is logged only from a backlog.
 - **A ferry that touches the circle and waits in the margin arrives at that first touch,** however much later its run is completed. Stray fixes add up in the same way for one that's moored there, so keep waiting berths beyond the margin.
+
+## Trips
+FROM and TO are RFC 3339 times, such as `2027-01-02T08:00:00Z`, or `2027-01-02T00:00:00-08:00` for a local day. A missing or bad time, or a TO that's no later than FROM, gets `ERR bad first line`. After the example above,
+
+    { echo "TRIPS $desk 2027-01-05T00:00:00Z 2027-01-06T00:00:00Z" >&0; cat; } <> /dev/tcp/127.0.0.1/10110
+
+prints:
+
+    {"ferry":"Tacoma","departure":{"number":1,"terminal":"Colman Dock","time":"2027-01-05T08:02:00.000Z","after":"2027-01-05T08:00:20.000Z"},"arrival":{"number":2,"terminal":"Bainbridge","time":"2027-01-05T08:35:00.000Z","after":"2027-01-05T08:02:20.000Z"},"seconds":1980,"silent_seconds":2060,"stay_seconds":null}
+    END
+
+A trip starts at its departure, or at its arrival if it has no departure. Those that start at or after FROM and before TO are listed whole, even if they end after TO, or their ferry or terminal is no longer configured. They're in the order of their starts, and then of their first events' numbers.
+
+| Field | What it is |
+|-|-|
+| `number`, `terminal`, `time` | As in the log. |
+| `after` | The time of the ferry's last fix before `time` that was still on the other side: within the radius or the margin for a departure, and outside the radius for an arrival. **The real crossing lies between `after` and `time`.** |
+| `seconds` | From the departure to the arrival. It's null unless the trip has both. |
+| `silent_seconds` | The time out of contact, from the departure's `after` to the arrival's `time`. That's each step from one fix to the next, in full, that was longer than `max_gap_seconds` as it was set when the later fix counted. It's null unless the trip has both ends. |
+| `stay_seconds` | To the departure from the ferry's event just before it, if that's an arrival at the same terminal, even one before FROM. Otherwise it's null. |
+
+Only fixes that counted are used. Durations are worked out exactly, and then rounded down.
+
+Take one ferry's events in the order of their numbers. A departure and the very next event make one trip if that's an arrival, at any terminal, and is no earlier than the departure. **Any other event is a trip by itself,** with null for its missing `departure` or `arrival`. That happens when:
+- **The ferry is still under way,** or hasn't been heard from since. Its departure gains the arrival later, with `seconds` and `silent_seconds`. Nothing else about a trip ever changes.
+- **The ferry was first heard at sea,** or left before a full run had confirmed where it was, so its arrival has no departure.
+- **A terminal started afresh** (see below), so that a crossing there wasn't logged. An arrival may then follow an arrival, or a departure a departure.
+- **Circles overlap.** A ferry that enters one before it leaves another logs the arrival first, and one that's in two at once logs two arrivals and then two departures. An arrival may also be confirmed after a departure and have an earlier time, if the ferry touched that circle and waited in its margin. The same rule pairs whatever is left, so a departure may go with a later arrival elsewhere.
+
+On a log of a million events, a day's trips took 0.1 seconds, and all of them 30 seconds. Ferries are recorded meanwhile.
+
+**A data folder from the release before trips** carries on, and its events are listed too. An `after` is null if that fix counted before the upgrade, and if a departure's is null, so is `silent_seconds`. The first start indexes the log before it listens, which took 4 seconds for a million events. Going back takes a backup.
 
 ## Editing the harbor file
 A terminal **starts afresh** for a ferry, just as a new one does, if it wasn't in the harbor file when that ferry's previous fix counted, or had another center, radius or margin then. No other edit does this. The ferry's side then takes a full run to confirm, and isn't an event.
@@ -106,8 +141,14 @@ Each terminal is proved to use its own radius and margin, but the distance that 
 
 Joining the pages and writing them as JSON is only tested. The proofs of turns and numbering start from an empty data folder, and nothing checks a log that's already there.
 
+**Trips** (src/trip.stet and src/voyage.stet)
+- Given an event and its ferry's events on either side, the trip and its three durations are as described above. The event either starts a trip or ends the one before, and never both. A later event can only give a lone departure its arrival, `seconds` and `silent_seconds`.
+- For a ferry that this release has followed from its first fix, each event's `after` is the last fix before it on the other side, and a trip's silence is the sum of its long steps, however the harbor file changes. If that rounds down to 0, the ferry had no long step from the earlier of the two `after`s to the arrival.
+
+Finding the events in a span and their neighbors is only tested, and so it's only tested that a list has every trip once, in order, and that adjoining spans agree. So are reading FROM and TO, writing the JSON, and the figures of a ferry that was known before the upgrade.
+
 **Tokens** (src/talk.stet and src/main.stet)
-- A connection moves a ferry only if the token on its first line was found to be that ferry's, and is sent the log only if its token was found among the office's.
+- A connection moves a ferry only if the token on its first line was found to be that ferry's, and is sent the log or the trips only if its token was found among the office's.
 - Whatever anyone else sends, the reply is one of three fixed `ERR` lines or nothing. That says nothing of timing.
 
 Looking a token up is the job of Stet's library. That it finds the right owner and refuses a near miss is only tested, as is main's handing the two lists of tokens on to each connection.
@@ -117,4 +158,4 @@ The proofs assume that Stet's store and listener work as they're documented, and
 ## What's only tested
 Besides the parts named above, that's timeouts, dropped connections, several connections at once, opening an older data folder, and recovery from a crash, a power loss or a full disk.
 
-src/model.tests is a plain model of a whole harbor, with two ferries, overlapping terminals that get redrawn, several settings and uneven times. The real server is compared with it on a simulated network and disk, through drops and power losses. test/fleet.py runs the built server with a fleet on real sockets, and test/upgrade.py runs it on a data folder that the earlier release wrote.
+src/model.tests is a plain model of a whole harbor, with two ferries, overlapping terminals that get redrawn, several settings and uneven times. It pairs its own log into trips. The real server is compared with it on a simulated network and disk, through drops and power losses. test/fleet.py runs the built server with a fleet on real sockets, and test/upgrade.py and test/upgrade_trips.py run it on data folders that the two earlier releases wrote. slow/large_log.py lists the trips in a log of a million events. It takes over a minute, so it's run by hand.
