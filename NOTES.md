@@ -1,21 +1,24 @@
 # Notes
 
 ## Open questions
-None.
+- **Should a layup forget the time of the ferry's latest fix?** The ticket says that its state is forgotten. But equipment resends after a drop, so old sentences would then repeat events, against rules 4 and 8. For now that time is kept, and fixes that are no later are still ignored. So is the ferry's total of silence, for rule 12.
+- **Should a layup end a trip or a stay?** The ticket doesn't change the pairing, so for now it doesn't. A ferry that's laid up after a departure, and is next heard at sea, has its next arrival paired with that departure, and any time unheard shows in `silent_seconds`. `stay_seconds` can span a layup too.
 
 ## Rules that must always hold
 1. A sentence with a bad checksum or a void fix never moves a boat.
 2. A position that wobbles across a terminal's edge adds no events: one real visit gives one arrival and one departure.
 3. An event is stamped with a sentence's own time, and never with the server's.
-4. A sentence split across reads, a dropped connection, a resent sentence or a restart never invents or repeats an event. A fix that was dropped while in doubt counts as never sent.
+4. A sentence split across reads, a dropped connection, a resent sentence or a restart never invents or repeats an event, even after a layup. A fix that was dropped while in doubt, as a layup does, counts as never sent.
 5. An event that the office has seen is never lost or changed.
-6. Only a ferry's own equipment can move that ferry, and only the office can read the log or the trips.
+6. Only a ferry's own equipment can move that ferry, and only the office can read the log or the trips, or lay up a ferry.
 7. Among sentences otherwise in order, a lone one dated more than `max_gap_seconds` ahead of its neighbors never counts, and costs at most the one fix that was in doubt.
-8. Between fresh starts, a ferry's arrivals and departures at a terminal take turns. Each is later than the one before, even across a fresh start.
+8. Between fresh starts, a ferry's arrivals and departures at a terminal take turns. Each is later than the one before, even across a fresh start. A layup is a fresh start at every terminal.
 9. For a ferry that reports in order, at a steady rate, in an unchanged harbor, neither doubt nor the limit on the time between fixes changes any event.
 10. Every logged event is in exactly one trip. Two spans that adjoin list just what one span over both would, with the same figures.
 11. Once the office has seen a trip, it never changes, except that a lone departure may gain its arrival, `seconds` and `silent_seconds`.
 12. A trip with `silent_seconds` of 0 had no loss of contact, through both of its crossings.
+13. Laying up a ferry logs no event, and affects no other ferry.
+14. Once `OK` has been sent, the layup survives a restart or a crash.
 
 ## Other rules
 - A fix whose mode is estimated, manual, simulated or not valid is void, even if its status is A. The navigational status is ignored.
@@ -23,6 +26,7 @@ None.
 - A sentence counts only once its line has ended, on the connection where it began. A line of over 1,024 bytes is discarded, and the connection carries on.
 - A caller has 10 seconds for its first line, and a ferry is disconnected after 10 minutes of silence. A disconnection is never an event.
 - A ferry may have several connections at once. They take turns, and each saves all the lines that it has received before the next one's count.
+- A layup takes its turn after those connections, so the sentences that the server already has count first. It waits up to 10 seconds for that, so a ferry that never pauses can still be laid up.
 - A fix in doubt is judged by the harbor file as it is when the fix counts. Standard error doesn't report one that's dropped.
 - A run that's under way when `confirmation` is edited, or when the server is upgraded, keeps the length that it had.
 - Each terminal is judged by itself, so a ferry can be at two whose circles overlap. If one fix confirms a departure and an arrival, the departure is logged first.
