@@ -12,6 +12,7 @@ pub type Ferry {
   visits: Map<Text, Visit> = Map(),  // By the terminal's name.
   doubtful: Fix? = none,  // It counts only if the next fix agrees with its time.
   silence: Duration = 0s,  // The sum of its steps that were longer than `max_gap_seconds`.
+  is_laid_up: Bool = false,  // Until a fix next counts.
 }
 
 pub Ferry is store.Row
@@ -47,12 +48,22 @@ pub fn Ferry.follow(edit self, fix: Fix, harbor: Harbor) -> List<TerminalCrossin
 
   max_gap = Duration.from_seconds(harbor.confirmation.max_gap_seconds)
   if @doubtful.take() is some(doubtful) and 0s < fix.time - doubtful.time <= max_gap {
+    @is_laid_up = false
     return @count(doubtful, harbor) + @count(fix, harbor)
   }
 
-  if @latest_fix is some(latest) and fix.time - latest <= max_gap { return @count(fix, harbor) }
+  if not @is_laid_up and @latest_fix is some(latest) and fix.time - latest <= max_gap {
+    return @count(fix, harbor)
+  }
+
   @doubtful = fix
   []
+}
+
+// Forgets where the ferry is, and has its next fix doubted as a first one is. `latest_fix` stays,
+// or resent sentences would repeat events. So does `silence`, since a trip can span a layup.
+pub fn Ferry.lay_up(edit self) {
+  self = Ferry { latest_fix: @latest_fix, silence: @silence, is_laid_up: true }
 }
 
 // Moves the ferry, and returns the crossings that this fix confirms.
@@ -144,7 +155,7 @@ fn forget_removed(edit visits: Map<Text, Visit>, harbor: Harbor) {
 // ## Terms for the claims
 
 pub spec fn Ferry.timeline(self) -> Timeline {
-  Timeline { latest: @latest_fix, doubtful: @doubtful }
+  Timeline { latest: @latest_fix, doubtful: @doubtful, is_laid_up: @is_laid_up }
 }
 
 pub spec fn Ferry.watch(self, terminal: Text) -> Watch {

@@ -173,6 +173,9 @@ pub fn State.record(edit self, name: Str, fixes: [Fix], harbor: Harbor) -> Size 
   old_fixes
 }
 
+// Has the ferry's next fixes taken as its first. One that has never been heard needs nothing saved.
+pub fn State.lay_up(edit self, name: Str) { _ = @ferries.update(name, ferry => ferry.lay_up()) }
+
 fn State.add_events(edit self, ferry: Str, found: [TerminalCrossing]) {
   claim identical(@ferries, old @ferries) and @keeps_events_of(old self)
   claim if old @is_numbered() { @is_numbered() }

@@ -332,6 +332,82 @@ test "a listing leaves out what's logged after it began" (plan: model.Plan, size
   })
 }
 
+// ## Layups
+
+test "a ferry that's moved while it's laid up logs no crossing, and is followed from there" {
+  var state = State {}
+  for name in ["tern", "gull"] { _ = record(edit state, name, track([(:north, 20)])) }
+  state.lay_up("tern")
+  for name in ["tern", "gull"] {
+    _ = record(edit state, name, track([(:south, 20), (:sea, 20)], from: 900))
+  }
+
+  expect log_of(state) == [
+    "tern departure South 920",
+    "gull departure North 900",
+    "gull arrival South 900",
+    "gull departure South 920",
+  ]
+}
+
+test "a layup forgets a run that's under way, and a fix that's in doubt" {
+  // It takes all eleven fixes to confirm that the ferry is at sea, and so can arrive.
+  (from, fixes_before) = each((20, 5), (900, 1))
+  lines = track([(:north, 20)]) + track([(:sea, 11), (:south, 11)], from)
+  var state = State {}
+  _ = record(edit state, "tern", lines[..20 + fixes_before])
+  state.lay_up("tern")
+  _ = record(edit state, "tern", lines[20 + fixes_before..])
+  expect log_of(state).is_empty()
+}
+
+test "the first fix after a layup is in doubt, however soon it comes" {
+  var state = State {}
+  _ = record(edit state, "tern", track([(:north, 20)]))
+  state.lay_up("tern")
+  wrong = track([(:south, 1)], from: 70)
+  _ = record(edit state, "tern", wrong + track([(:south, 11), (:sea, 11)], from: 20))
+  expect log_of(state) == ["tern departure South 31"]
+}
+
+test "sentences that are resent after a layup don't repeat an event, or undo the layup" {
+  sent = track([(:north, 20), (:sea, 20), (:north, 20)])
+  var state = State {}
+  _ = record(edit state, "tern", sent)
+  state.lay_up("tern")
+  _ = record(edit state, "tern", sent[each(0, 45)..] + track([(:south, 20)], from: 900))
+  expect log_of(state) == ["tern departure North 20", "tern arrival North 40"]
+}
+
+test "a trip that spans a layup shows the time out of contact" {
+  var state = State {}
+  _ = record(edit state, "tern", track([(:north, 20)]) + track([(:sea, 20)], from: 119))
+  state.lay_up("tern")
+  _ = record(edit state, "tern", track([(:sea, 20), (:south, 20)], from: 1_138))
+  trips = all_trips(state, whole_listing(state), 100)
+  expect trips.map(it => (it.seconds, it.silent_seconds)) == [(1_039, 1_100)]
+}
+
+fn track_of(stays: Stays, from: Int) -> List<Text> {
+  track(stays.map(((spot, seconds)) => (spot, Int(seconds))), from)
+}
+
+test "after a layup, later fixes log just what they would for a new ferry" (
+  before: Stays,
+  after: Stays,
+  first_fix_ahead: u8,
+) {
+  var state = State {}
+  sent = track_of(before, from: 0)
+  _ = record(edit state, "tern", sent)
+  earlier = log_of(state)
+  state.lay_up("tern")
+
+  lines = track([(:sea, 1)], from: sent.size + first_fix_ahead) + track_of(after, from: sent.size)
+  _ = record(edit state, "tern", lines)
+  expect log_of(state) == earlier + log_after(lines)
+}
+
 // ## Rules
 
 // Returns whether State.rules allows this edit, once a ferry has departed.

@@ -3,8 +3,9 @@
 import ./nmea { Fix }
 import ./visit { Confirmation }
 
-// The time of a ferry's latest fix that counted, and the fix that's in doubt.
-pub spec data Timeline { latest: Moment? = none, doubtful: Fix? = none }
+// The time of a ferry's latest fix that counted, the fix that's in doubt, and whether the ferry has
+// been laid up since a fix last counted.
+pub spec data Timeline { latest: Moment? = none, doubtful: Fix? = none, is_laid_up: Bool = false }
 
 pub spec fn Timeline.ignores(self, fix: Fix) -> Bool {
   (@latest is some(latest) and fix.time <= latest) or @doubtful?.time == fix.time
@@ -21,13 +22,13 @@ pub spec fn Timeline.counted(self, fix: Fix, needed: Confirmation) -> [Fix] {
     return [doubtful, fix]
   }
 
-  if follows_closely(@latest, fix, needed) { [fix] } else { [] }
+  if not @is_laid_up and follows_closely(@latest, fix, needed) { [fix] } else { [] }
 }
 
 pub spec fn Timeline.after(self, fix: Fix, needed: Confirmation) -> Timeline {
   if @ignores(fix) { return self }
   if @counted(fix, needed).is_empty() {
-    Timeline { latest: @latest, doubtful: fix }
+    Timeline { ..self, doubtful: fix }
   } else {
     Timeline { latest: fix.time }
   }
@@ -107,7 +108,7 @@ pub proof fn lone_wrong_time_is_dropped(
   require line.doubtful is none
     or (line.doubtful is some(doubtful) and doubtful.time < rest[0].time)
 
-  spec spared = Timeline { latest: line.latest }
+  spec spared = Timeline { ..line, doubtful: none }
 
   claim identical(line.all_counted([wrong] + rest, needed), spared.all_counted(rest, needed))
   claim identical(line.after_all([wrong] + rest, needed), spared.after_all(rest, needed))
