@@ -734,8 +734,52 @@ test "a trip that the office has seen survives a power loss, however slow the di
   })
 }
 
+// ## Layups
+
+fn lay_up(ferry: Str) -> Text { ask("LAYUP {office_token} {ferry}\n") }
+
+test "a layup's name is the rest of the line, less the spaces around it" {
+  with_server(() => {
+    start(["FERRY_TOKENS=Walla Walla:{tern_token},Walla:{gull_token}"])
+    for name in ["Walla  Walla", "Walla\tWalla", "Walla Walla Walla", "Wall", "desk", tern_token] {
+      expect lay_up(name) == "ERR unknown ferry\n"
+    }
+
+    sail(trip()[..12])
+    stream("gull", "FERRY {gull_token}\n{wire(trip()[..12])}")
+    expect ask("  LAYUP   {office_token}  Walla Walla  \r\n") == "OK\n"
+    sail(trip()[12..])
+    stream("gull", wire(trip()[12..]))
+    expect read_log()
+      == ["Walla Walla arrival South 24", "Walla departure North 12", "Walla arrival South 24"]
+  })
+}
+
+test "a layup's errors are checked in order, and change nothing" {
+  with_server(() => {
+    sail(trip()[..20])
+    for line in ["LAYUP", "LAYUP guess", "LAYUP {office_token}", "LAYUP {office_token}  \r"] {
+      expect ask("{line}\ntern\n") == "ERR bad first line\n"
+    }
+
+    for guess in near_misses(office_token) + [tern_token, gull_token] {
+      for name in ["tern", "nobody"] { expect ask("LAYUP {guess} {name}\n") == "ERR wrong token\n" }
+    }
+
+    expect lay_up("Tern") == "ERR unknown ferry\n"
+    stream("gull", "FERRY {gull_token}\nLAYUP {office_token} tern\n")
+
+    // A ferry that's been heard is unknown while it has no token.
+    start(["FERRY_TOKENS=gull:{gull_token}"])
+    expect lay_up("tern") == "ERR unknown ferry\n"
+    start(["FERRY_TOKENS=tern:{tern_token}"])
+    sail(trip()[20..])
+    expect read_log() == trip_events
+  })
+}
+
 // ## The office's own cases
-// They follow Tacoma through 1 and 2 January 2027, so each group starts where the one before ends.
+// They follow Tacoma from 1 to 4 January 2027, so each group starts where the one before ends.
 
 table Mooring | latitude: Str {
   home        | "4736.000"
@@ -931,6 +975,79 @@ test "trips take the office's token and a good span, and the log is as it was" {
     expect read_log().size == 13
     expect ask("LOG {office_token} 12\n")
       == `{"number":13,"time":"2027-01-02T08:11:00.000Z","ferry":"Yakima","event":"arrival","terminal":"Far"}`
+        + "\nEND\n"
+  })
+}
+
+const both_days = "2027-01-01T00:00:00Z 2027-01-03T00:00:00Z"
+const fourth_day = "2027-01-04T00:00:00Z 2027-01-05T00:00:00Z"
+
+const back_in_service = `{"ferry":"Tacoma","departure":{"number":14,"terminal":"Far","time":"2027-01-04T07:01:00.000Z","after":"2027-01-04T07:00:59.000Z"},"arrival":{"number":15,"terminal":"Pier","time":"2027-01-04T07:30:00.000Z","after":"2027-01-04T07:29:59.000Z"},"seconds":1740,"silent_seconds":0,"stay_seconds":null}`
+const never_laid_up = `{"ferry":"Yakima","departure":{"number":16,"terminal":"Far","time":"2027-01-04T07:00:00.000Z","after":"2027-01-02T08:11:59.000Z"},"arrival":null,"seconds":null,"silent_seconds":null,"stay_seconds":168540}`
+const found_at_sea = `{"ferry":"Tacoma","departure":null,"arrival":{"number":17,"terminal":"Far","time":"2027-01-04T07:32:00.000Z","after":"2027-01-04T07:31:59.000Z"},"seconds":null,"silent_seconds":null,"stay_seconds":null}`
+
+fn play_layup() {
+  play_trips()
+  move_clock(48h)
+  (log, trips) = (ask("LOG {office_token}\n"), read_trips(both_days))
+  expect lay_up("Tacoma") == "OK\n"
+  expect ask("LOG {office_token}\n") == log and read_log().size == 13
+  expect read_trips(both_days) == trips
+
+  kill()
+  start([])
+  expect logged_by(fixes(:far, "07:00:00", "07:00:59", day: 4)).is_empty()
+  sail(fixes(:sea, "07:01:00", "07:29:59", day: 4) + fixes(:north, "07:30:00", "07:30:59", day: 4))
+  expect ask("TRIPS {office_token} {fourth_day}\n") == "{back_in_service}\nEND\n"
+
+  stream("Yakima again", "FERRY {gull_token}\n{wire(fixes(:sea, "07:00:00", "07:00:59", day: 4))}")
+  expect read_trips(fourth_day) == [never_laid_up, back_in_service]
+}
+
+test "a ferry that's moved while it's laid up shows no sailing, and the other ferry does" {
+  with_server(play_layup)
+}
+
+fn play_layup_under_way() {
+  play_layup()
+  stream("Tacoma", "FERRY {tern_token}\n{wire(fixes(:sea, "07:31:00", "07:31:07", day: 4))}")
+  for _ in 0..2 { expect lay_up("Tacoma") == "OK\n" }
+  stream("Tacoma", wire(fixes(:sea, "07:31:08", "07:31:59", day: 4)))
+  expect read_log().size == 16
+  stream("Tacoma", wire(fixes(:far, "07:32:00", "07:32:59", day: 4)))
+  expect read_trips(fourth_day) == [never_laid_up, back_in_service, found_at_sea]
+}
+
+test "a ferry that's laid up while it's leaving stays connected, and has no departure" {
+  with_server(play_layup_under_way)
+}
+
+fn play_refused_layups() {
+  play_layup_under_way()
+  for name in ["Tacoma", "Nobody"] {
+    expect ask("LAYUP {tern_token} {name}\n") == "ERR wrong token\n"
+  }
+
+  for name in ["Nobody", "tacoma"] { expect lay_up(name) == "ERR unknown ferry\n" }
+  expect ask("LAYUP {office_token}\n") == "ERR bad first line\n"
+  expect logged_by(fixes(:sea, "07:33:00", "07:33:59", day: 4)) == ["departure Far 07:33:00"]
+  expect read_log().size == 18
+}
+
+test "a ferry whose layup is refused departs as usual" { with_server(play_refused_layups) }
+
+test "a ferry can be laid up before it has ever been heard" {
+  with_server(() => {
+    play_refused_layups()
+    token = "walla-0123456789abcdef"
+    start(["FERRY_TOKENS=Tacoma:{tern_token},Yakima:{gull_token},Walla Walla:{token}"])
+    expect lay_up("Walla Walla") == "OK\n"
+
+    lines =
+      fixes(:north, "08:00:00", "08:00:59", day: 4) + fixes(:sea, "08:01:00", "08:01:59", day: 4)
+    stream("Walla Walla", "FERRY {token}\n{wire(lines)}")
+    expect ask("LOG {office_token} 18\n")
+      == `{"number":19,"time":"2027-01-04T08:01:00.000Z","ferry":"Walla Walla","event":"departure","terminal":"Pier"}`
         + "\nEND\n"
   })
 }

@@ -1,8 +1,9 @@
-// Sends the log, or the trips in it, to the harbor office.
+// Answers the harbor office, which asks for the log or the trips in it, or lays up a ferry.
 import error
 import json
 import time
 import server/listener
+import server/rules
 import server/store
 import ./span { Span }
 import ./state { database, Event }
@@ -45,6 +46,16 @@ pub fn send_trips(edit connection: listener.Connection, span: Span) {
     for trip in trips { connection.send("{json.encode(trip)}\n") }
     left = rest else return connection.send("END\n")
   }
+}
+
+// Sends OK once the layup is saved.
+pub fn lay_up(edit connection: listener.Connection, ferry: Str) {
+  database.change(rules.no_caller(), (state, _) => state.lay_up(ferry)) catch e {
+    Log.line("can't save the layup of {ferry}: {e}")
+    return connection.send("ERR try later\n")
+  }
+
+  connection.send("OK\n")
 }
 
 fn report_unread(edit connection: listener.Connection, cause: error.Error) {

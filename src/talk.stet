@@ -23,16 +23,27 @@ pub const options: listener.Options = listener.Options {
 // Who may connect.
 pub data Access { ferries: config.Tokens, office: config.Tokens }
 
-type Greeting = ferry(token: Text) | log(token: Text, after: Int) | trips(token: Text, span: Span)
+type Greeting =
+  | ferry(token: Text)
+  | log(token: Text, after: Int)
+  | trips(token: Text, span: Span)
+  | layup(token: Text, ferry: Text)
 
 fn parse_greeting(line: [u8]) -> Greeting? {
-  match (try line.utf8()).words().list() {
+  text = try line.utf8()
+  match text.words().list() {
     ["FERRY", token] => :ferry(token)
     ["LOG", token] => :log(token, 0)
     ["LOG", token, after] => :log(token, try after.parse_digits(10))
     ["TRIPS", token, from, to] => :trips(token, try span.parse(from, to))
+    ["LAYUP", token, _, ..] => :layup(token, after_first_word(after_first_word(text)).trim())
     else => none
   }
+}
+
+fn after_first_word(text: Str) -> Str {
+  trimmed = text.trim_start()
+  trimmed[(trimmed.words().first()?.size else 0)..]
 }
 
 pub fn handle_connection(edit connection: listener.Connection, access: Access, harbor: Harbor) {
@@ -56,7 +67,12 @@ pub fn handle_connection(edit connection: listener.Connection, access: Access, h
     listener.Connection.skip_line,
     listener.Connection.wait_for_more_input_or,
   ]
-  claim never uses saved_state.Store except [feed.save, office.send_log, office.send_trips]
+  claim never uses saved_state.Store except [
+    feed.save,
+    office.send_log,
+    office.send_trips,
+    office.lay_up,
+  ]
 
   connection.mark_idle()  // A shutdown doesn't wait for a caller that hasn't said anything.
   line = tasks.limit_waits(greeting_timeout, () => connection.read_line(max_greeting_size))
@@ -73,6 +89,11 @@ pub fn handle_connection(edit connection: listener.Connection, access: Access, h
     :trips(token, asked) => {
       if sign_in(edit connection, token, access.office) is none { return }
       office.send_trips(edit connection, asked)
+    }
+    :layup(token, ferry) => {
+      if sign_in(edit connection, token, access.office) is none { return }
+      if not access.ferries.has(ferry) { return connection.send("ERR unknown ferry\n") }
+      office.lay_up(edit connection, ferry)
     }
   }
 }
@@ -119,6 +140,7 @@ spec fn has_token_in(office_tokens: config.Tokens) -> Bool {
 
 spec fn was_sent(token: Str) -> Bool {
   any parse_greeting(_) returned greeting {
-    greeting is some(:ferry(sent) | :log(sent, _) | :trips(sent, _)) and sent == token
+    greeting is some(:ferry(sent) | :log(sent, _) | :trips(sent, _) | :layup(sent, _))
+      and sent == token
   }
 }
