@@ -35,9 +35,7 @@ pub fn receive(edit connection: listener.Connection, ferry: Str, harbor: Harbor)
   loop {
     // A ferry's connections take turns, and each saves all that it has received. Otherwise a new
     // connection's first fix would make the rest of the old one's backlog too old to count.
-    is_saved = slots.run_when_free("ferry {ferry}", () => 1, forever, () => {
-      feed.save_arrived(edit connection, first, harbor)
-    })
+    is_saved = in_turn(ferry, forever, () => feed.save_arrived(edit connection, first, harbor))
 
     // Closing is the only way to tell the equipment that it should send its backlog again.
     if is_saved != true { return connection.send("ERR try later\n") }
@@ -45,6 +43,12 @@ pub fn receive(edit connection: listener.Connection, ferry: Str, harbor: Harbor)
     connection.mark_idle()  // A shutdown doesn't wait for the ferry's next sentence.
     first = feed.read_fix(edit connection)
   }
+}
+
+// Runs `save_changes` once those who asked earlier have had their turns with this ferry. Returns
+// none, without running it, if the wait is cut short.
+pub fn in_turn<E>(ferry: Str, timeout: Duration, save_changes: fn() -> Bool fails E) -> Bool? {
+  slots.run_when_free("ferry {ferry}", () => 1, timeout, save_changes)
 }
 
 // Saves `first` and the lines that have arrived since, in batches, so that a backlog doesn't wait

@@ -778,6 +778,43 @@ test "a layup's errors are checked in order, and change nothing" {
   })
 }
 
+// Waits for the reply, however long it takes.
+fn lay_up_patiently(connection: Str, ferry: Str) -> Text {
+  write_bytes(connection, "LAYUP {office_token} {ferry}\n", 1m).bytes().utf8_lossy()
+}
+
+test "a layup doesn't overtake a backlog that the server has received" {
+  with_server(() => {
+    set_disk_fault(:slow(200ms))
+    lines = shuttle(30)
+    for number, part in lines.chunks(each(660, 300)) {
+      _ = write_bytes("backlog-{number}", "FERRY {tern_token}\n{wire(part)}", 10ms)
+    }
+
+    expect lay_up_patiently("office", "tern") == "OK\n"
+    sail(track([(:south, 12)], from: 9_000))
+    wait(30s)
+    expect read_log() == shuttle_events(59)
+  })
+}
+
+test "a ferry that always has more to save doesn't hold off its layup" {
+  with_server(() => {
+    set_disk_fault(:slow(2s))
+    stream("tern", "FERRY {tern_token}\n")
+    var reply = ""
+    for second, line in track([(:north, 30)]) {
+      stream("tern", wire([line]))
+      if second == 5 { _ = write_bytes("office", "LAYUP {office_token} tern\n", 0s) }
+      if second > 5 and reply.is_empty() {
+        reply = write_bytes("office", "", 1ms).bytes().utf8_lossy()
+      }
+    }
+
+    expect reply == "OK\n"
+  })
+}
+
 // ## The office's own cases
 // They follow Tacoma from 1 to 4 January 2027, so each group starts where the one before ends.
 

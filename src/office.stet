@@ -5,10 +5,14 @@ import time
 import server/listener
 import server/rules
 import server/store
+import ./feed
 import ./span { Span }
 import ./state { database, Event }
 
 const events_per_read = 100
+
+// A ferry keeps its turn for as long as its sentences come faster than they're saved.
+const max_wait_for_turn = 10s
 
 // Sends each saved event whose number is above `after`, and then END.
 pub fn send_log(edit connection: listener.Connection, after: Int) {
@@ -50,12 +54,18 @@ pub fn send_trips(edit connection: listener.Connection, span: Span) {
 
 // Sends OK once the layup is saved.
 pub fn lay_up(edit connection: listener.Connection, ferry: Str) {
+  // Sentences that have already arrived go first, or they'd put the ferry back where it was.
+  is_saved = feed.in_turn(ferry, max_wait_for_turn, () => save_layup(ferry)) else save_layup(ferry)
+  connection.send(if is_saved { "OK\n" } else { "ERR try later\n" })
+}
+
+fn save_layup(ferry: Str) -> Bool {
   database.change(rules.no_caller(), (state, _) => state.lay_up(ferry)) catch e {
     Log.line("can't save the layup of {ferry}: {e}")
-    return connection.send("ERR try later\n")
+    return false
   }
 
-  connection.send("OK\n")
+  true
 }
 
 fn report_unread(edit connection: listener.Connection, cause: error.Error) {
