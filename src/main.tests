@@ -815,6 +815,91 @@ test "a ferry that always has more to save doesn't hold off its layup" {
   })
 }
 
+// Has a ferry that was last heard at North reappear at South, and returns whether that's logged.
+fn is_move_logged() -> Bool {
+  sail(track([(:south, 12)], from: 900))
+  log = read_log()
+  expect log.is_empty() or log == ["tern departure North 900", "tern arrival South 900"]
+  not log.is_empty()
+}
+
+test "a layup that can't be saved is refused, and can be asked for again" {
+  with_server(() => {
+    sail(trip()[..12])
+    set_disk_fault(:full)
+    expect lay_up("tern") == "ERR try later\n"
+
+    set_disk_fault(:ok)
+    asks_again = each(false, true)
+    if asks_again { expect lay_up("tern") == "OK\n" }
+    expect is_move_logged() != asks_again
+  })
+}
+
+test "whatever fails during a layup, it's kept if the office was sent OK" {
+  with_server(() => {
+    sail(trip()[..12])
+    var reply = ""
+    simulate(() => reply = lay_up_patiently("office", "tern"))
+    expect reply is "OK\n" | "ERR try later\n" | ""
+
+    power_loss()
+    start([])
+    expect not (is_move_logged() and reply == "OK\n")
+  })
+}
+
+test "a layup survives a power loss just after its OK, however slow the disk is" {
+  with_server(() => {
+    sail(trip()[..12])
+
+    // With the slower disk, an earlier layup is still being saved when this one stops waiting.
+    set_disk_fault(:slow(each(1s, 12s)))
+    if each(false, true) {
+      _ = write_bytes("earlier", "LAYUP {office_token} tern\n", 10ms)
+    }
+
+    expect lay_up_patiently("office", "tern") == "OK\n"
+    power_loss()
+    set_disk_fault(:ok)
+    start([])
+    expect not is_move_logged()
+  })
+}
+
+test "a layup that's waiting its turn when the server stops is still saved" {
+  with_server(() => {
+    set_disk_fault(:slow(200ms))
+    _ = write_bytes("backlog", "FERRY {tern_token}\n{wire(track([(:north, 600)]))}", 10ms)
+    expect write_bytes("office", "LAYUP {office_token} tern\n", 10ms).bytes().is_empty()
+    send_sigterm()
+    expect write_bytes("office", "", 1s).bytes() == "OK\n"
+    set_disk_fault(:ok)
+    start([])
+    expect not is_move_logged()
+  })
+}
+
+test "layups that race with a ferry's streams repeat no event, and spare the other ferry" {
+  with_server(() => {
+    tokens: List<Text> = [tern_token, tern_token, gull_token]
+    simulate(only: [], () => {
+      _ = tasks.map_index(5, i => {
+        if tokens.get(i) is some(token) {
+          stream("boat-{i}", "FERRY {token}\n{wire(trip())}")
+        } else {
+          expect lay_up_patiently("office-{i}", "tern") == "OK\n"
+        }
+      })
+    })
+
+    log = read_log()
+    expect log.filter(event => event.starts_with("tern")) == trip_events
+    expect log.filter(event => event.starts_with("gull"))
+      == trip_events.map(event => event.replace("tern", "gull"))
+  })
+}
+
 // ## The office's own cases
 // They follow Tacoma from 1 to 4 January 2027, so each group starts where the one before ends.
 
