@@ -1205,6 +1205,7 @@ test "the server's log and trips match the model, through drops and crashes" (
           write_file("harbor.json", file)
           start([])
         }
+        :lay_up(boat) => expect lay_up(boat.name) == "OK\n"
         :send(boat, lines, log, trips) => {
           if not is_connected[boat.index] { stream(boat.name, "FERRY {tokens[boat.index]}\n") }
           is_connected[boat.index] = true

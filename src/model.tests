@@ -60,6 +60,7 @@ type Step =
   | slip(Boat, Place, Pace)  // One sentence whose time doesn't move the boat's own clock.
   | resend(Boat, Count)
   | redraw(Pier, Circle?)
+  | lay_up(Boat)
 
 type Steps = List<Step> where it.size <= 24
 
@@ -70,6 +71,7 @@ pub data Plan { settings: Settings, start: (Place, Place), steps: Steps }
 // What a test does to the server. `log` and `trips` are all that there should then be.
 pub type Action =
   | use_harbor(json: Text)
+  | lay_up(Boat)
   | send(Boat, lines: List<Text>, log: List<Text>, trips: List<Trip>)
 
 // A trip as the office is sent it.
@@ -106,6 +108,7 @@ type Model {
   clocks: [Int; 2] = [0, 0],
   counted: [List<Report>; 2] = [[], []],
   in_doubt: [Report?; 2] = [none, none],
+  counted_at_layup: [Size; 2] = [0, 0],  // These still make older fixes old, but bear none out.
   last_judged_by: [[Circle?; 3]; 2] = [[none, none, none], [none, none, none]],
   records: Map<(Boat, Pier), Record> = Map(),
   log: List<Entry> = [],
@@ -125,6 +128,12 @@ fn Model.play(edit self, step: Step) -> Action {
     :redraw(pier, circle) => {
       @circles[Int(pier)] = circle
       :use_harbor(@harbor_json())
+    }
+    :lay_up(boat) => {
+      @records.retain(((whose, _), _) => whose != boat)
+      @in_doubt[boat.index] = none
+      @counted_at_layup[boat.index] = @counted[boat.index].size
+      :lay_up(boat)
     }
   }
 }
@@ -156,7 +165,8 @@ fn Model.hear(edit self, boat: Boat, report: Report) {
     @in_doubt[boat.index] = none
   }
 
-  if @counted[boat.index].any(earlier => report.ms <= earlier.ms + max_gap_ms) {
+  in_service = @counted[boat.index][@counted_at_layup[boat.index]..]
+  if in_service.any(earlier => report.ms <= earlier.ms + max_gap_ms) {
     @judge(boat, report)
   } else {
     @in_doubt[boat.index] = report

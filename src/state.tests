@@ -242,6 +242,7 @@ test "a whole harbor's log matches the model, whatever its settings" (plan: mode
   for action in model.script(plan) {
     match action {
       :use_harbor(file) => terminals = file
+      :lay_up(boat) => state.lay_up(boat.name)
       :send(boat, lines, log, _) => {
         _ = record(edit state, boat.name, lines, terminals)
         expect state.events_after(0, 10_000).map(((_, event)) => {
@@ -277,6 +278,7 @@ fn play(plan: model.Plan, check: fn(State, [model.Trip])) {
   for action in model.script(plan) {
     match action {
       :use_harbor(file) => terminals = file
+      :lay_up(boat) => state.lay_up(boat.name)
       :send(boat, lines, _, trips) => {
         _ = record(edit state, boat.name, lines, terminals)
         check(state, trips)
