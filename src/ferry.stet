@@ -63,6 +63,9 @@ pub fn Ferry.follow(edit self, fix: Fix, harbor: Harbor) -> List<TerminalCrossin
 // Forgets where the ferry is, and has its next fix doubted as a first one is. `latest_fix` stays,
 // or resent sentences would repeat events. So does `silence`, since a trip can span a layup.
 pub fn Ferry.lay_up(edit self) {
+  claim identical(@timeline(), (old self).timeline().laid_up())
+  claim every name: Text { identical(@watch(name), (old self).watch(name).laid_up()) }
+
   self = Ferry { latest_fix: @latest_fix, silence: @silence, is_laid_up: true }
 }
 
@@ -73,7 +76,7 @@ fn Ferry.count(edit self, fix: Fix, harbor: Harbor) -> List<TerminalCrossing> {
 
   claim if is_old { result.is_empty() and identical(self, old self) }
   claim if not is_old { @latest_fix == fix.time }
-  claim identical(@doubtful, old @doubtful)
+  claim identical(@doubtful, old @doubtful) and @is_laid_up == old @is_laid_up
 
   // **Every terminal.** Each is judged by the crossing rule, and gives just the crossing that the
   // rule confirms.

@@ -4,10 +4,11 @@ import json
 import time
 import server/listener
 import server/rules
+import server/saved_state
 import server/store
 import ./feed
 import ./span { Span }
-import ./state { database, Event }
+import ./state { database, Event, State }
 
 const events_per_read = 100
 
@@ -54,6 +55,8 @@ pub fn send_trips(edit connection: listener.Connection, span: Span) {
 
 // Sends OK once the layup is saved.
 pub fn lay_up(edit connection: listener.Connection, ferry: Str) {
+  claim before listener.Connection.send(_, bytes) { bytes != "OK\n" or was_saved(ferry) }
+
   // Sentences that have already arrived go first, or they'd put the ferry back where it was.
   is_saved = feed.in_turn(ferry, max_wait_for_turn, () => save_layup(ferry)) else save_layup(ferry)
   connection.send(if is_saved { "OK\n" } else { "ERR try later\n" })
@@ -81,4 +84,12 @@ fn event_line(number: Int, event: Event) -> Text {
     .put("event", event.direction.name)
     .put("terminal", event.terminal)
     .finish()
+}
+
+// ## Terms for the claims
+
+// A change returns only once it's on disk.
+spec fn was_saved(ferry: Str) -> Bool {
+  (any saved_state.Database.change(_, _, _) returned _ { true })
+    and any State.lay_up(_, name) returned _ { name == ferry }
 }

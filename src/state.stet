@@ -174,7 +174,29 @@ pub fn State.record(edit self, name: Str, fixes: [Fix], harbor: Harbor) -> Size 
 }
 
 // Has the ferry's next fixes taken as its first. One that has never been heard needs nothing saved.
-pub fn State.lay_up(edit self, name: Str) { _ = @ferries.update(name, ferry => ferry.lay_up()) }
+pub fn State.lay_up(edit self, name: Str) {
+  // **Forgotten.** Every terminal starts afresh, and no fix is in doubt.
+  claim every terminal: Text {
+    identical(@watch(name, terminal), (old self).watch(name, terminal).laid_up())
+  }
+
+  claim if (old @ferries).row(name) is none {
+    @ferries.row(name) is none
+  } else {
+    identical(@ferry(name).timeline(), (old self).ferry(name).timeline().laid_up())
+  }
+
+  // **No event, and no other ferry.**
+  claim identical(@events, old @events) and @event_count == old @event_count
+  claim every other: Text {
+    if other != name { identical(@ferries.row(other), (old @ferries).row(other)) }
+  }
+
+  // `rules` relies on this.
+  claim if old @is_valid() { @is_valid() and @keeps_turns_of(old self) }
+
+  _ = @ferries.update(name, ferry => ferry.lay_up())
+}
 
 fn State.add_events(edit self, ferry: Str, found: [TerminalCrossing]) {
   claim identical(@ferries, old @ferries) and @keeps_events_of(old self)
@@ -294,7 +316,7 @@ pub proof fn new_state_is_valid() { claim State {}.is_valid() }
 
 // **Turns.** Nothing records where a terminal last started afresh for a ferry, so this is said of
 // each change. Turns that had been kept since any `start` are still kept, unless the terminal
-// starts afresh, and then they're kept from here.
+// starts afresh, as they all do in a layup, and then they're kept from here.
 spec fn State.keeps_turns_of(self, earlier: State) -> Bool {
   every ferry: Text, terminal: Text, start: Int { @keeps_turns_at(earlier, ferry, terminal, start) }
 }
@@ -313,6 +335,9 @@ spec fn State.keeps_turns_at(
       @logged(ferry, terminal),
       if was.restarted_by(now) { log.size } else { start },
     )
+    or (@ferry(ferry).timeline().is_laid_up
+      and identical(now, was.laid_up())
+      and @logged(ferry, terminal) == log)
 }
 
 // In the saved log, each of a ferry's events at a terminal is later than the one before.

@@ -50,6 +50,10 @@ pub fn handle_connection(edit connection: listener.Connection, access: Access, h
   // **Only its own token moves a ferry.**
   claim before State.record(_, name, _, _) { has_token_of(name, access.ferries) }
 
+  // **Only the office lays up a ferry,** and only the one that it named.
+  claim before office.lay_up(_, _) { has_token_in(access.office) }
+  claim before State.lay_up(_, name) { has_token_in(access.office) and was_named(name) }
+
   // **Only the office's token reads the log.** Anyone else is sent nothing but these fixed lines.
   claim before office.send_log(_, _) { has_token_in(access.office) }
   claim before office.send_trips(_, _) { has_token_in(access.office) }
@@ -136,6 +140,10 @@ spec fn has_token_in(office_tokens: config.Tokens) -> Bool {
   any auth_throttle.verify_token_text(_, token, tokens) returned :valid(_) {
     identical(tokens, office_tokens) and was_sent(token)
   }
+}
+
+spec fn was_named(ferry: Str) -> Bool {
+  any parse_greeting(_) returned greeting { greeting is some(:layup(_, named)) and named == ferry }
 }
 
 spec fn was_sent(token: Str) -> Bool {

@@ -45,6 +45,8 @@ pub spec fn Timeline.all_counted(self, fixes: [Fix], needed: Confirmation) -> [F
   @all_counted(earlier, needed) + @after_all(earlier, needed).counted(last, needed)
 }
 
+pub spec fn Timeline.laid_up(self) -> Timeline { Timeline { latest: @latest, is_laid_up: true } }
+
 // ## What the rule guarantees
 
 // **Splits.** The same fixes count however they're divided among batches and connections.
@@ -115,6 +117,44 @@ pub proof fn lone_wrong_time_is_dropped(
 
   if rest.size > 1 {
     lone_wrong_time_is_dropped(line, wrong, rest[..rest.size - 1], needed)
+  }
+}
+
+// **After a layup,** fixes that are later than all that counted before it count as a new ferry's
+// do.
+pub proof fn laid_up_counts_as_new(line: Timeline, fixes: [Fix], needed: Confirmation) {
+  require every fix in fixes { not line.laid_up().ignores(fix) }
+
+  spec new = Timeline {}.after_all(fixes, needed)
+
+  claim identical(line.laid_up().all_counted(fixes, needed), Timeline {}.all_counted(fixes, needed))
+  claim identical(
+    line.laid_up().after_all(fixes, needed),
+    if new.latest is none { Timeline { ..line.laid_up(), doubtful: new.doubtful } } else { new },
+  )
+
+  if fixes.size > 0 { laid_up_counts_as_new(line, fixes[..fixes.size - 1], needed) }
+}
+
+// **A layup repeats nothing.** Fixes that counted before it change nothing if they come again.
+pub proof fn resends_after_layup_change_nothing(
+  line: Timeline,
+  sent: [Fix],
+  resent: [Fix],
+  needed: Confirmation,
+) {
+  spec laid_up = line.after_all(sent, needed).laid_up()
+
+  require every fix in resent {
+    any earlier in line.all_counted(sent, needed) { earlier.time == fix.time }
+  }
+
+  claim identical(laid_up.after_all(resent, needed), laid_up)
+  claim laid_up.all_counted(resent, needed).is_empty()
+
+  counted_fixes_are_old(line, sent, needed)
+  if resent.size > 0 {
+    resends_after_layup_change_nothing(line, sent, resent[..resent.size - 1], needed)
   }
 }
 

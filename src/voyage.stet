@@ -1,13 +1,13 @@
 // What a crossing's `after` and `silence` say about all of the fixes that have counted for a ferry,
-// however the harbor file was edited between them. None of this runs. The rule in watch.stet keeps
-// running totals, and these lemmas compare them with README.md's words.
+// through any edits of the harbor file and any layups. None of this runs. The rule in watch.stet
+// keeps running totals, and these lemmas compare them with README.md's words.
 import ./harbor { Harbor }
 import ./nmea { Fix }
 import ./visit { Contact, Crossing, Side }
 import ./watch { Watch }
 
 // A fix that counted, and the harbor file as it was then. A voyage is all of a ferry's, in order.
-pub spec data Counted { fix: Fix, harbor: Harbor }
+pub spec data Counted { fix: Fix, harbor: Harbor, follows_layup: Bool }
 
 spec fn is_in_order(voyage: [Counted]) -> Bool {
   every j in 0..voyage.size {
@@ -19,13 +19,19 @@ spec fn watch_after(voyage: [Counted], terminal: Text) -> Watch {
   claim result.terminal == terminal
 
   last = voyage.last() else return Watch { terminal }
-  watch_after(voyage[..voyage.size - 1], terminal).after(last.fix, last.harbor)
+  last.meets(watch_after(voyage[..voyage.size - 1], terminal)).after(last.fix, last.harbor)
+}
+
+// What's left of the watch by the time this fix is judged.
+spec fn Counted.meets(self, watch: Watch) -> Watch {
+  if @follows_layup { watch.laid_up() } else { watch }
 }
 
 spec fn crossings_of(voyage: [Counted], terminal: Text) -> [Crossing] {
   last = voyage.last() else return []
   earlier = voyage[..voyage.size - 1]
-  crossings_of(earlier, terminal) + watch_after(earlier, terminal).confirmed(last.fix, last.harbor)
+  crossings_of(earlier, terminal)
+    + last.meets(watch_after(earlier, terminal)).confirmed(last.fix, last.harbor)
 }
 
 // ## README.md's words

@@ -157,6 +157,11 @@ pub spec fn Watch.all_confirmed(self, fixes: [Fix], harbor: Harbor) -> [Crossing
   @all_confirmed(earlier, harbor) + @after_all(earlier, harbor).confirmed(last, harbor)
 }
 
+// A layup forgets all that was known of the terminal.
+pub spec fn Watch.laid_up(self) -> Watch {
+  Watch { terminal: @terminal, latest_fix: @latest_fix, silence: @silence }
+}
+
 // ## What the rule guarantees
 
 pub spec fn is_in_order(log: [Crossing]) -> Bool {
@@ -255,6 +260,22 @@ pub proof fn wobble_adds_nothing(watch: Watch, fixes: [Fix], harbor: Harbor) {
     == (watch.standing_in(harbor).side == :away and crossings.is_empty())
 
   if fixes.size > 0 { wobble_adds_nothing(watch, fixes[..fixes.size - 1], harbor) }
+}
+
+// **No sailing that nobody ran.** Wherever a ferry was before its layup, it logs nothing at a
+// terminal unless it's heard on both sides of that one afterward.
+pub proof fn move_in_layup_adds_nothing(watch: Watch, fixes: [Fix], side: Side, harbor: Harbor) {
+  spec standing = watch.laid_up().after_all(fixes, harbor).standing
+  spec across = if side is :away { Zone.inside } else { Zone.beyond }
+
+  require every fix in fixes { harbor.zone_at(watch.terminal, fix.position) != across }
+
+  claim watch.laid_up().all_confirmed(fixes, harbor).is_empty()
+  claim standing.side is none or standing.side == side
+
+  if fixes.size > 0 {
+    move_in_layup_adds_nothing(watch, fixes[..fixes.size - 1], side, harbor)
+  }
 }
 
 // **No missed visit.** A ferry that keeps reporting from within the radius and the margin arrives
