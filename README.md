@@ -1,5 +1,5 @@
 # Ferry log
-A TCP server that keeps a harbor office's log of ferry arrivals and departures. Each boat streams NMEA 0183 sentences to it, and the office asks it for the log, or for a day's trips.
+A TCP server that keeps a harbor office's log of ferry arrivals and departures. Each boat streams NMEA 0183 sentences to it, and the office asks it for the log, or for a day's trips. The office also tells it when a ferry is laid up.
 
 **Only RMC sentences are read,** from any talker (`$GPRMC`, `$GNRMC` and so on). Every other type, such as GGA, VTG or AIS, is skipped.
 
@@ -34,15 +34,16 @@ Lines end in CR LF or LF. A connection's first line says who is calling:
 | `LOG token` | The server sends every event as a line of JSON, then `END`, and closes. |
 | `LOG token 120` | The same, for the events after number 120. |
 | `TRIPS token FROM TO` | The server sends each trip that starts in that span as a line of JSON, then `END`, and closes. It takes an office token. |
+| `LAYUP token NAME` | The server forgets where that ferry is, sends `OK` once that's saved, and closes. It takes an office token. |
 
-If something's wrong, the server sends one line and closes: `ERR bad first line`, `ERR wrong token`, `ERR can't read the log`, or `ERR try later` when it's full, stopping or unable to save. A ferry can then reconnect and resend, since a fix counts only if it's later than that ferry's latest one that counted.
+If something's wrong, the server sends one line and closes: `ERR bad first line`, `ERR wrong token`, `ERR unknown ferry`, `ERR can't read the log`, or `ERR try later` when it's full, stopping or unable to save. A ferry can then reconnect and resend, since a fix counts only if it's later than that ferry's latest one that counted.
 
 **A backlog is ignored once a later fix has counted,** and connections that sign in at almost the same instant may be taken in either order. Nothing is acknowledged, so after a drop, a crash or an `ERR`, the equipment should resend before it sends its live sentences, on the same connection.
 
 A line is discarded if its checksum is wrong or missing, its fix is void, it's malformed, or it's dated more than five minutes ahead of the server's clock. Standard error reports the first of each kind on a connection.
 
 ## Wrong times
-A ferry's very first fix, and any fix more than `max_gap_seconds` (60 by default) after its latest one that counted, is **in doubt**, and doesn't count yet. When the ferry's next fix comes:
+A ferry's very first fix, its first after a layup, and any fix more than `max_gap_seconds` (60 by default) after its latest one that counted, is **in doubt**, and doesn't count yet. When the ferry's next fix comes:
 - If it's no later than the latest that counted, or has the doubtful fix's own time, nothing changes.
 - If it's later than the doubtful fix by at most `max_gap_seconds`, both count, in order.
 - Otherwise the doubtful fix is dropped as if it had never been sent, and the new one is judged afresh, so it may be in doubt itself.
@@ -97,12 +98,27 @@ Only fixes that counted are used. Durations are worked out exactly, and then rou
 Take one ferry's events in the order of their numbers. A departure and the very next event make one trip if that's an arrival, at any terminal, and is no earlier than the departure. **Any other event is a trip by itself,** with null for its missing `departure` or `arrival`. That happens when:
 - **The ferry is still under way,** or hasn't been heard from since. Its departure gains the arrival later, with `seconds` and `silent_seconds`. Nothing else about a trip ever changes.
 - **The ferry was first heard at sea,** or left before a full run had confirmed where it was, so its arrival has no departure.
-- **A terminal started afresh** (see below), so that a crossing there wasn't logged. An arrival may then follow an arrival, or a departure a departure.
+- **A terminal started afresh, or the ferry was laid up** (see below), so that a crossing wasn't logged. An arrival may then follow an arrival, or a departure a departure.
 - **Circles overlap.** A ferry that enters one before it leaves another logs the arrival first, and one that's in two at once logs two arrivals and then two departures. An arrival may also be confirmed after a departure and have an earlier time, if the ferry touched that circle and waited in its margin. The same rule pairs whatever is left, so a departure may go with a later arrival elsewhere.
 
 On a log of a million events, a day's trips took 0.1 seconds, and all of them 30 seconds. Ferries are recorded meanwhile.
 
 **A data folder from the release before trips** carries on, and its events are listed too. An `after` is null if that fix counted before the upgrade, and if a departure's is null, so is `silent_seconds`. The first start indexes the log before it listens, which took 4 seconds for a million events. Going back takes a backup.
+
+## Laying up a ferry
+A ferry that's moved with its equipment off would be logged as leaving one terminal and arriving at another in the same second. So when it goes out of service, lay it up:
+
+    { echo "LAYUP $desk Tacoma" >&0; cat; } <> /dev/tcp/127.0.0.1/10110
+
+NAME is the rest of the line, less any spaces or tabs around it, so it can be `Walla Walla`. It has to match a name in `FERRY_TOKENS` exactly. A missing NAME gets `ERR bad first line`, then a token that isn't the office's gets `ERR wrong token`, and then any other name gets `ERR unknown ferry`. None of those changes anything. After `ERR try later`, or no reply, the layup may or may not have been saved, so ask again. A ferry that's already laid up, or has never been heard, also gets `OK`.
+
+The server forgets the ferry's side of every terminal, any run under way and any fix in doubt. When the ferry next reports, it's taken as heard for the first time: every terminal starts afresh, so a full run confirms where it is, and that isn't an event. Nothing more is needed to put it back in service, and its open connections stay open.
+
+- **Lay it up once its equipment is off.** Any run that comes afterward confirms where it is, even one in a backlog that the server hadn't received.
+- **Old sentences stay old.** A fix that's no later than the latest that counted before the layup is still ignored, so a resend repeats nothing.
+- **Trips are paired as ever,** so a trip or a stay can span a layup. A ferry that's laid up after a departure, and next heard at sea, gives that departure its next arrival, and the time out of contact shows in `silent_seconds`.
+
+A data folder from the release before layups carries on. Going back takes a backup.
 
 ## Editing the harbor file
 A terminal **starts afresh** for a ferry, just as a new one does, if it wasn't in the harbor file when that ferry's previous fix counted, or had another center, radius or margin then. No other edit does this. The ferry's side then takes a full run to confirm, and isn't an event.
@@ -128,7 +144,7 @@ Gathering those fixes into batches, and saving every batch in order, is only tes
 **Crossings** (src/watch.stet, which writes out the rule for the fixes that count)
 - When a batch is saved, the log gains exactly the crossings that the rule confirms at each terminal, once each, under that ferry and that terminal. No other ferry is moved or logged.
 - In the saved log, a ferry's arrivals and departures at a terminal take turns between fresh starts. Each is later than the one before, however the harbor file changes.
-- A terminal starts afresh for a ferry exactly when it has been out of the file, or its center, radius or margin has changed, as above.
+- A terminal starts afresh for a ferry exactly when it has been out of the file, or its center, radius or margin has changed, as above, or the ferry is laid up.
 - With a given harbor file, fixes give the same crossings however they're split into batches. An arrival has the time of a fix within the radius, and a departure that of one beyond the margin.
 - At a steady rate, a run with enough fixes is long enough exactly when it spans `seconds` from end to end, so the limit on the time between fixes changes nothing. That limit is never rounded.
 - A ferry that stays within the radius and the margin never departs, and arrives once at most. If it came from outside and keeps reporting, it does arrive once it has had enough fixes within the radius, in a long enough run, however many in the margin come between them.
@@ -143,12 +159,21 @@ Joining the pages and writing them as JSON is only tested. The proofs of turns a
 
 **Trips** (src/trip.stet and src/voyage.stet)
 - Given an event and its ferry's events on either side, the trip and its three durations are as described above. The event either starts a trip or ends the one before, and never both. A later event can only give a lone departure its arrival, `seconds` and `silent_seconds`.
-- For a ferry that this release has followed from its first fix, each event's `after` is the last fix before it on the other side, and a trip's silence is the sum of its long steps, however the harbor file changes. If that rounds down to 0, the ferry had no long step from the earlier of the two `after`s to the arrival.
+- For a ferry that was first heard since the release that added trips, each event's `after` is the last fix before it on the other side, and a trip's silence is the sum of its long steps, through any edits of the harbor file and any layups. If that rounds down to 0, the ferry had no long step from the earlier of the two `after`s to the arrival.
 
-Finding the events in a span and their neighbors is only tested, and so it's only tested that a list has every trip once, in order, and that adjoining spans agree. So are reading FROM and TO, writing the JSON, and the figures of a ferry that was known before the upgrade.
+Finding the events in a span and their neighbors is only tested, and so it's only tested that a list has every trip once, in order, and that adjoining spans agree. So are reading FROM and TO, writing the JSON, and the figures of a ferry that was known before that release.
+
+**Layups** (src/state.stet, src/timeline.stet, src/watch.stet and src/office.stet)
+- A layup starts every terminal afresh for that ferry, and drops its fix in doubt. It logs no event, and changes no other ferry.
+- Afterward, the ferry logs nothing at a terminal until it has been heard both within the radius and beyond the margin, wherever it was before.
+- Fixes that are later than all that counted before the layup count just as a new ferry's would. Those that counted before it change nothing if they're resent.
+- `OK` is sent only after the store has reported a change saved, and that ferry has been laid up.
+
+That the layup is then still there after a crash is only tested. So are reading NAME, looking it up in `FERRY_TOKENS`, and waiting for the sentences that have already arrived.
 
 **Tokens** (src/talk.stet and src/main.stet)
 - A connection moves a ferry only if the token on its first line was found to be that ferry's, and is sent the log or the trips only if its token was found among the office's.
+- A connection lays up a ferry only if its token was found among the office's, and then only the ferry that it named.
 - Whatever anyone else sends, the reply is one of three fixed `ERR` lines or nothing. That says nothing of timing.
 
 Looking a token up is the job of Stet's library. That it finds the right owner and refuses a near miss is only tested, as is main's handing the two lists of tokens on to each connection.
@@ -158,4 +183,4 @@ The proofs assume that Stet's store and listener work as they're documented, and
 ## What's only tested
 Besides the parts named above, that's timeouts, dropped connections, several connections at once, opening an older data folder, and recovery from a crash, a power loss or a full disk.
 
-src/model.tests is a plain model of a whole harbor, with two ferries, overlapping terminals that get redrawn, several settings and uneven times. It pairs its own log into trips. The real server is compared with it on a simulated network and disk, through drops and power losses. test/fleet.py runs the built server with a fleet on real sockets, and test/upgrade.py and test/upgrade_trips.py run it on data folders that the two earlier releases wrote. slow/large_log.py lists the trips in a log of a million events. It takes over a minute, so it's run by hand.
+src/model.tests is a plain model of a whole harbor, with two ferries, overlapping terminals that get redrawn, several settings, uneven times and layups. It pairs its own log into trips. The real server is compared with it on a simulated network and disk, through drops and power losses. test/fleet.py runs the built server with a fleet on real sockets, and test/upgrade.py, test/upgrade_trips.py and test/layups.py run it on data folders that the three earlier releases wrote. slow/large_log.py lists the trips in a log of a million events. It takes over a minute, so it's run by hand.
