@@ -8,7 +8,7 @@
 1. A sentence with a bad checksum or a void fix never moves a boat.
 2. A position that wobbles across a terminal's edge adds no events: one real visit gives one arrival and one departure.
 3. An event is stamped with a sentence's own time, and never with the server's.
-4. A sentence split across reads, a dropped connection, a resent sentence or a restart never invents or repeats an event, even after a layup. A fix that was dropped while in doubt, as a layup does, counts as never sent.
+4. A sentence split across reads, a dropped connection, a resent sentence or a restart never invents or repeats an event, even after a layup. A fix that was dropped while in doubt, by a layup or otherwise, counts as never sent.
 5. An event that the office has seen is never lost or changed.
 6. Only a ferry's own equipment can move that ferry, and only the office can read the log or the trips, or lay up a ferry.
 7. Among sentences otherwise in order, a lone one dated more than `max_gap_seconds` ahead of its neighbors never counts, and costs at most the one fix that was in doubt.
