@@ -133,12 +133,12 @@ A data folder from the release before this rule carries on. It has no record of 
 - The fix has the sentence's own date and time, to the millisecond, and its position, to six places of a minute.
 - Only whole lines are parsed, and the reader drops a good one only if it's too long or dated over five minutes ahead.
 
-Gathering those fixes into batches, and saving every batch in order, is only tested.
+Fixes are saved in batches. That every fix gets into one, and that they're saved in the order that they arrived, is only tested.
 
 **Times** (src/timeline.stet, which writes out the rule for wrong times)
 - When a batch is saved, its ferry is moved by exactly the fixes that the rule counts, and the fix in doubt is saved too. The same fixes count however they're split into batches.
 - Resending fixes that have counted or are in doubt changes nothing, in any order.
-- Among fixes otherwise in order, a lone one dated more than `max_gap_seconds` ahead of its neighbors never counts. The rest count just as if it hadn't been sent, and nor had the fix that was in doubt, if any.
+- Among fixes otherwise in order, a lone one dated more than `max_gap_seconds` ahead of its neighbors is dropped. It costs at most the one fix that was in doubt. It may still count if it's resent (see Wrong times).
 - A new ferry that reports in order, with no silence over `max_gap_seconds`, has every fix counted once it has sent two.
 
 **Crossings** (src/watch.stet, which writes out the rule for the fixes that count)
@@ -146,8 +146,9 @@ Gathering those fixes into batches, and saving every batch in order, is only tes
 - In the saved log, a ferry's arrivals and departures at a terminal take turns between fresh starts. Each is later than the one before, however the harbor file changes.
 - A terminal starts afresh for a ferry exactly when it has been out of the file, or its center, radius or margin has changed, as above, or the ferry is laid up.
 - With a given harbor file, fixes give the same crossings however they're split into batches. An arrival has the time of a fix within the radius, and a departure that of one beyond the margin.
-- At a steady rate, a run with enough fixes is long enough exactly when it spans `seconds` from end to end, so the limit on the time between fixes changes nothing. That limit is never rounded.
-- A ferry that stays within the radius and the margin never departs, and arrives once at most. If it came from outside and keeps reporting, it does arrive once it has had enough fixes within the radius, in a long enough run, however many in the margin come between them.
+- For a ferry that reports at a steady rate, a run with enough fixes is long enough exactly when it spans `seconds` from end to end. The limit on what the time between two fixes counts for makes no difference to it. That limit is never rounded.
+- A ferry that stays within the radius and the margin never departs, and arrives once at most.
+- A ferry that a full run has confirmed as away does arrive once it has had enough fixes within the radius, in a long enough run, however many in the margin come between them. It has to keep reporting, with no fresh start meanwhile.
 
 Each terminal is proved to use its own radius and margin, but the distance that they're compared with is only tested. So are reading the harbor file, and the log's order between different terminals.
 
@@ -159,24 +160,24 @@ Joining the pages and writing them as JSON is only tested. The proofs of turns a
 
 **Trips** (src/trip.stet and src/voyage.stet)
 - Given an event and its ferry's events on either side, the trip and its three durations are as described above. The event either starts a trip or ends the one before, and never both. A later event can only give a lone departure its arrival, `seconds` and `silent_seconds`.
-- For a ferry that was first heard since the release that added trips, each event's `after` is the last fix before it on the other side, and a trip's silence is the sum of its long steps, through any edits of the harbor file and any layups. If that rounds down to 0, the ferry had no long step from the earlier of the two `after`s to the arrival.
+- For a ferry that was first heard since the release that added trips, `after` and `silent_seconds` are as described above, through any edits of the harbor file and any layups. If `silent_seconds` is 0, the ferry never went more than `max_gap_seconds` without a fix, from the earlier of the trip's two `after`s to its arrival.
 
 Finding the events in a span and their neighbors is only tested, and so it's only tested that a list has every trip once, in order, and that adjoining spans agree. So are reading FROM and TO, writing the JSON, and the figures of a ferry that was known before that release.
 
 **Layups** (src/state.stet, src/timeline.stet, src/watch.stet and src/office.stet)
 - A layup starts every terminal afresh for that ferry, and drops its fix in doubt. It logs no event, and changes no other ferry.
-- Afterward, the ferry logs nothing at a terminal until it has been heard both within the radius and beyond the margin, wherever it was before.
+- Afterward, the ferry logs nothing at a terminal until it has been heard both within the radius and beyond the margin, wherever it was before. A backlog that arrives after the layup counts as being heard, so it can still lead to a sailing that nobody ran.
 - Fixes that are later than all that counted before the layup count just as a new ferry's would. Those that counted before it change nothing if they're resent.
-- `OK` is sent only after the store has reported a change saved, and that ferry has been laid up.
+- `OK` is sent only after that ferry has been laid up and the store has reported a save.
 
-That the layup is then still there after a crash is only tested. So are reading NAME, looking it up in `FERRY_TOKENS`, and waiting for the sentences that have already arrived.
+That this save holds the layup, so that it survives a restart or a crash, is only tested. So are looking NAME up in `FERRY_TOKENS`, and waiting for the sentences that have already arrived.
 
 **Tokens** (src/talk.stet and src/main.stet)
 - A connection moves a ferry only if the token on its first line was found to be that ferry's, and is sent the log or the trips only if its token was found among the office's.
 - A connection lays up a ferry only if its token was found among the office's, and then only the ferry that it named.
 - Whatever anyone else sends, the reply is one of three fixed `ERR` lines or nothing. That says nothing of timing.
 
-Looking a token up is the job of Stet's library. That it finds the right owner and refuses a near miss is only tested, as is main's handing the two lists of tokens on to each connection.
+These say who is kept out. That the right caller is served is only tested. So are reading the token and NAME from the first line, handing the two lists of tokens to each connection, and the lookup in Stet's library, which has to find the right owner and refuse a near miss.
 
 The proofs assume that Stet's store and listener work as they're documented, and don't rule out a panic outside the parser.
 
