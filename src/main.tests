@@ -1,5 +1,6 @@
 // These tests run the real main on a simulated network, disk and clock.
 import json
+import net
 import tasks
 import time
 import server/scenarios {
@@ -21,7 +22,7 @@ fn with_server(scenario: fn()) {
     main,
     settings: [
       "--listen",
-      "127.0.0.1:8090",
+      "0.0.0.0:8090",
       "--harbor",
       "harbor.json",
       "OFFICE_TOKENS=desk:{office_token}",
@@ -44,6 +45,23 @@ fn ask(text: Str) -> Text {
 fn stream(connection: Str, text: Str) {
   reply = write_bytes(connection, text, 1s)
   expect reply.bytes().is_empty() and not reply.is_closed()
+}
+
+// Sends text from another machine, and so from another address. It doesn't wait for a reply.
+fn call_from(machine: Str, text: Str) -> net.Conn {
+  scenarios.host(machine).run_function(() => {
+    socket = net.connect("10.0.0.1", 8090)
+    socket.add(text)
+    socket
+  })
+}
+
+// Stops sending, and returns all that the server says before it closes, however long that takes.
+fn hang_up(socket: net.Conn) -> Text {
+  Net.shutdown(socket)
+  var reply = List<u8>()
+  while socket.next() is some(bytes) { reply += bytes }
+  reply.utf8_lossy()
 }
 
 fn wire(lines: [Text]) -> Text { lines.map(line => "{line}\r\n").join("") }
@@ -901,7 +919,7 @@ test "layups that race with a ferry's streams repeat no event, and spare the oth
 }
 
 // ## The office's own cases
-// They follow Tacoma from 1 to 4 January 2027, so each group starts where the one before ends.
+// They follow Tacoma from 1 to 5 January 2027, so each group starts where the one before ends.
 
 table Mooring | latitude: Str {
   home        | "4736.000"
@@ -930,12 +948,16 @@ fn fixes(mooring: Mooring, from: Str, to: Str, day: Int = 1) -> List<Text> {
 
 fn fix(mooring: Mooring, at: Str) -> List<Text> { fixes(mooring, at, at) }
 
+fn events_after(number: Int) -> List<Text> {
+  events = read_events((_, direction, place, at) => "{direction} {place} {time.format(at)[11..19]}")
+  copy events[number..]
+}
+
 // Sends the lines on a new connection, and returns the events that the log gains.
 fn logged_by(lines: [Text]) -> List<Text> {
   earlier = read_log().size
   sail(lines)
-  events = read_events((_, direction, place, at) => "{direction} {place} {time.format(at)[11..19]}")
-  copy events[earlier..]
+  events_after(earlier)
 }
 
 fn play_outages() {
@@ -1158,20 +1180,70 @@ fn play_refused_layups() {
 
 test "a ferry whose layup is refused departs as usual" { with_server(play_refused_layups) }
 
-test "a ferry can be laid up before it has ever been heard" {
-  with_server(() => {
-    play_refused_layups()
-    token = "walla-0123456789abcdef"
-    start(["FERRY_TOKENS=Tacoma:{tern_token},Yakima:{gull_token},Walla Walla:{token}"])
-    expect lay_up("Walla Walla") == "OK\n"
+fn play_unheard_layup() {
+  play_refused_layups()
+  token = "walla-0123456789abcdef"
+  start(["FERRY_TOKENS=Tacoma:{tern_token},Yakima:{gull_token},Walla Walla:{token}"])
+  expect lay_up("Walla Walla") == "OK\n"
 
-    lines =
-      fixes(:north, "08:00:00", "08:00:59", day: 4) + fixes(:sea, "08:01:00", "08:01:59", day: 4)
-    stream("Walla Walla", "FERRY {token}\n{wire(lines)}")
-    expect ask("LOG {office_token} 18\n")
-      == `{"number":19,"time":"2027-01-04T08:01:00.000Z","ferry":"Walla Walla","event":"departure","terminal":"Pier"}`
-        + "\nEND\n"
-  })
+  lines =
+    fixes(:north, "08:00:00", "08:00:59", day: 4) + fixes(:sea, "08:01:00", "08:01:59", day: 4)
+  stream("Walla Walla", "FERRY {token}\n{wire(lines)}")
+  expect ask("LOG {office_token} 18\n")
+    == `{"number":19,"time":"2027-01-04T08:01:00.000Z","ferry":"Walla Walla","event":"departure","terminal":"Pier"}`
+      + "\nEND\n"
+}
+
+test "a ferry can be laid up before it has ever been heard" { with_server(play_unheard_layup) }
+
+fn fifth(mooring: Mooring, from: Str, to: Str) -> List<Text> { fixes(mooring, from, to, day: 5) }
+
+fn from_tacoma(lines: [Text]) -> Text { "FERRY {tern_token}\n{wire(lines)}" }
+
+// Returns once the server's machine has the lines, with the last of them still to be saved. The
+// connection closes when it's dropped.
+fn send_backlog(lines: [Text]) -> net.Conn {
+  set_disk_fault(:slow(1s))
+  socket = call_from("aboard", from_tacoma(lines))
+  wait(10ms)
+  socket
+}
+
+fn play_layup_from_afar() {
+  play_unheard_layup()
+  move_clock(48h)
+  _ = send_backlog(fifth(:sea, "00:00:00", "00:09:59"))
+  _ = send_backlog(fifth(:sea, "00:10:00", "00:10:59") + fifth(:north, "00:11:00", "00:11:59"))
+  expect hang_up(call_from("ashore", "LAYUP {office_token} Tacoma\n")) == "OK\n"
+
+  set_disk_fault(:ok)
+  sail(fifth(:far, "01:00:00", "01:00:59"))
+  expect events_after(19) == ["arrival Pier 00:11:00"]
+  trips = read_trips("2027-01-04T07:33:00Z 2027-01-04T07:33:01Z")
+  expect trip_numbers(trips) == [(18, 20)] and json.decode<Trip>(trips[0]).seconds == 59_880
+}
+
+test "a layup from another address waits for both of a backlog's connections" {
+  with_server(play_layup_from_afar)
+}
+
+fn play_connection_from_afar() {
+  play_layup_from_afar()
+  _ = send_backlog(fifth(:sea, "02:00:00", "02:09:59"))
+  _ = send_backlog(fifth(:sea, "02:10:00", "02:10:59") + fifth(:north, "02:11:00", "02:11:59"))
+  expect hang_up(call_from("ashore", from_tacoma(fifth(:far, "03:00:00", "03:00:59")))) == ""
+
+  set_disk_fault(:ok)
+  expect events_after(20) == [
+    "departure Far 02:00:00",
+    "arrival Pier 02:11:00",
+    "departure Pier 03:00:00",
+    "arrival Far 03:00:00",
+  ]
+}
+
+test "a connection from another address waits for both of a backlog's connections" {
+  with_server(play_connection_from_afar)
 }
 
 // ## The model

@@ -14,6 +14,7 @@ import functools
 import json
 import os
 import pathlib
+import signal
 import socket
 import subprocess
 import tarfile
@@ -40,7 +41,7 @@ def server():
         stdout=subprocess.PIPE, stderr=open("server.log", "a"))
     try:
         assert process.stdout.readline().startswith(b"listening"), open("server.log").read()
-        yield
+        yield process
     finally:
         process.kill()
         process.wait()
@@ -51,6 +52,27 @@ def call(text):
         connection.sendall(text.encode())
         connection.shutdown(socket.SHUT_WR)
         return connection.makefile().read()
+
+
+def deliver(connection, text):
+    """Returns once the text has reached the server's machine, whether or not it's been read."""
+    connection.sendall(text.encode())
+    while fcntl.ioctl(connection, termios.TIOCOUTQ, bytes(4)) != bytes(4):
+        time.sleep(0.001)
+
+
+def call_at_once(process, *callers):
+    """Has each (address, text) sign in while the server is stalled, and returns their replies."""
+    with contextlib.ExitStack() as stack:
+        replies = []
+        process.send_signal(signal.SIGSTOP)
+        for address, text in callers:
+            connection = stack.enter_context(socket.create_connection(ADDRESS, 120, (address, 0)))
+            deliver(connection, text)
+            connection.shutdown(socket.SHUT_WR)
+            replies.append(connection.makefile())
+        process.send_signal(signal.SIGCONT)
+        return [reply.read() for reply in replies]
 
 
 def stream(name, start, *stays):
@@ -102,9 +124,7 @@ def lay_up_known_ferries():
 def lay_up_behind_a_backlog():
     """The office asks as soon as a day's backlog has reached the server's machine."""
     with server(), socket.create_connection(ADDRESS, timeout=120) as ferry:
-        ferry.sendall(stream(LONGEST, "05T00:00:00", (SEA, 86_340), (PIER, 60)).encode())
-        while fcntl.ioctl(ferry, termios.TIOCOUTQ, bytes(4)) != bytes(4):
-            time.sleep(0.001)
+        deliver(ferry, stream(LONGEST, "05T00:00:00", (SEA, 86_340), (PIER, 60)))
         longest_line = f"LAYUP {OFFICE} {LONGEST}".ljust(1_024)
         assert call(f"{longest_line}\n") == "OK\n"
         assert call(f"{longest_line} \n") == "ERR bad first line\n"
@@ -113,12 +133,36 @@ def lay_up_behind_a_backlog():
         expect_log(6, (LONGEST, "arrival", "Pier", "05T23:59:00"))
 
 
+def call_from_another_address():
+    """A layup, and then a new connection, each come behind a backlog on two connections."""
+    def behind_backlog(hour, text):
+        return call_at_once(
+            process,
+            ("127.0.0.1", stream("Tacoma", f"05T{hour}:00:00", (SEA, 600))),
+            ("127.0.0.1", stream("Tacoma", f"05T{hour}:10:00", (SEA, 60), (PIER, 60))),
+            ("127.0.0.2", text))
+
+    with server() as process:
+        assert behind_backlog("00", f"LAYUP {OFFICE} Tacoma\n") == ["", "", "OK\n"]
+        sail("Tacoma", "05T01:00:00", (FAR, 60))
+        expect_log(7, ("Tacoma", "arrival", "Pier", "05T00:11:00"))
+
+        assert behind_backlog("02", stream("Tacoma", "05T03:00:00", (FAR, 60))) == ["", "", ""]
+        expect_log(
+            8,
+            ("Tacoma", "departure", "Far", "05T02:00:00"),
+            ("Tacoma", "arrival", "Pier", "05T02:11:00"),
+            ("Tacoma", "departure", "Pier", "05T03:00:00"),
+            ("Tacoma", "arrival", "Far", "05T03:00:00"))
+
+
 def main():
     with tarfile.open(pathlib.Path(__file__).with_name("data_before_layups.tar.gz")) as archive:
         archive.extractall()
 
     lay_up_known_ferries()
     lay_up_behind_a_backlog()
+    call_from_another_address()
 
 
 main()
