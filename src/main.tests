@@ -60,7 +60,10 @@ fn call_from(machine: Str, text: Str) -> net.Conn {
 fn hang_up(socket: net.Conn) -> Text {
   Net.shutdown(socket)
   var reply = List<u8>()
-  while socket.next() is some(bytes) { reply += bytes }
+  while (socket.next() catch e { panic("the reply was cut off: {e}") }) is some(bytes) {
+    reply += bytes
+  }
+
   reply.utf8_lossy()
 }
 
@@ -915,6 +918,72 @@ test "layups that race with a ferry's streams repeat no event, and spare the oth
     expect log.filter(event => event.starts_with("tern")) == trip_events
     expect log.filter(event => event.starts_with("gull"))
       == trip_events.map(event => event.replace("tern", "gull"))
+  })
+}
+
+// ## Callers that queue up
+
+type Machine = aboard | ashore | abroad
+type Errand = report(Spot, LineCount) | lay_up
+
+data Caller { machine: Machine, errand: Errand }
+
+type Callers = List<Caller> where it.size <= 6
+
+// Puts them behind a backlog, and ahead of a report that shows where the ferry was left.
+fn behind_backlog(callers: Callers) -> List<Caller> {
+  [Caller { machine: :aboard, errand: :report(:north, 330) }].repeat(2)
+    + callers
+    + [Caller { machine: :aboard, errand: :report(:south, 12) }]
+}
+
+// What each caller sends. Each report takes up where the one before it ended.
+fn requests(callers: [Caller], ferry: Str, token: Str) -> List<Text> {
+  var texts = List<Text>(), second = 0
+  for caller in callers {
+    match caller.errand {
+      :report(spot, count) => {
+        texts.push("FERRY {token}\n{wire(track([(spot, count)], from: second))}")
+        second += count
+      }
+      :lay_up => texts.push("LAYUP {office_token} {ferry}\n")
+    }
+  }
+
+  texts
+}
+
+// Has the tern's callers sign in, one just after another.
+fn queue_up(callers: [Caller]) -> List<net.Conn> {
+  var sockets = List<net.Conn>()
+  for at, text in requests(callers, "tern", tern_token) {
+    sockets.push(call_from(callers[at].machine.name, text))
+    wait(10ms)
+  }
+
+  sockets
+}
+
+// Returns the reply that each caller gets when nobody else is calling, which the gull is used for.
+fn call_one_at_a_time(callers: [Caller]) -> List<Text> {
+  requests(callers, "gull", gull_token).map(text => hang_up(call_from("aboard", text)))
+}
+
+fn log_of(ferry: Str) -> List<Text> {
+  read_log().filter_map(event => event.strip_prefix(ferry).map(rest => "{rest}"))
+}
+
+test "callers that queue up do what they would one at a time, whatever their addresses" (
+  drawn: Callers,
+) {
+  with_server(() => {
+    callers = behind_backlog(drawn)
+    set_disk_fault(:slow(200ms))
+    replies = queue_up(callers).map(socket => hang_up(socket))
+
+    set_disk_fault(:ok)
+    expect replies == call_one_at_a_time(callers)
+    expect log_of("tern") == log_of("gull")
   })
 }
 
