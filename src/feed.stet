@@ -3,10 +3,10 @@
 import tasks
 import server/listener
 import server/rules
-import server/slots
 import ./harbor { Harbor }
 import ./nmea { Fix }
 import ./state { database, State }
+import ./turns
 
 const max_line_size = 1_024  // The standard allows 82 bytes, but precise receivers send more.
 const max_batch_size = 256
@@ -31,24 +31,29 @@ type Feed { ferry: Text, reported: Set<Discard> = Set() }
 pub fn receive(edit connection: listener.Connection, ferry: Str, harbor: Harbor) {
   Log.line("{ferry} connected")
   connection.idle_timeout = idle_timeout
+  ticket = turns.sign_in(ferry)
   var feed = Feed { ferry }, first: Fix? = none
   loop {
-    // A ferry's connections take turns, and each saves all that it has received. Otherwise a new
-    // connection's first fix would make the rest of the old one's backlog too old to count.
-    is_saved = in_turn(ferry, forever, () => feed.save_arrived(edit connection, first, harbor))
-
     // Closing is the only way to tell the equipment that it should send its backlog again.
-    if is_saved != true { return connection.send("ERR try later\n") }
+    if not feed.take_turn(edit connection, ticket, first, harbor) {
+      return connection.send("ERR try later\n")
+    }
 
     connection.mark_idle()  // A shutdown doesn't wait for the ferry's next sentence.
     first = feed.read_fix(edit connection)
   }
 }
 
-// Runs `save_changes` once those who asked earlier have had their turns with this ferry. Returns
-// none, without running it, if the wait is cut short.
-pub fn in_turn<E>(ferry: Str, timeout: Duration, save_changes: fn() -> Bool fails E) -> Bool? {
-  slots.run_when_free("ferry {ferry}", () => 1, timeout, save_changes)
+// Returns whether all that has arrived was saved.
+fn Feed.take_turn(
+  edit self,
+  edit connection: listener.Connection,
+  ticket: turns.Ticket,
+  first: Fix?,
+  harbor: Harbor,
+) -> Bool {
+  _turn = ticket.wait_for_turn(forever) else return false
+  @save_arrived(edit connection, first, harbor)
 }
 
 // Saves `first` and the lines that have arrived since, in batches, so that a backlog doesn't wait

@@ -987,6 +987,23 @@ test "callers that queue up do what they would one at a time, whatever their add
   })
 }
 
+test "a connection that was idle goes ahead of callers that signed in after it" {
+  with_server(() => {
+    lines = track([(:north, 12), (:sea, 600), (:south, 12)])
+    stream("earliest", "FERRY {tern_token}\n")
+    set_disk_fault(:slow(1s))
+    _ = write_bytes("backlog", "FERRY {tern_token}\n{wire(lines[..612])}", 10ms)
+    office = call_from("ashore", "LAYUP {office_token} tern\n")
+    wait(10ms)
+    _ = write_bytes("earliest", wire(lines[612..]), 10ms)
+    expect hang_up(office) == "OK\n"
+
+    set_disk_fault(:ok)
+    sail(track([(:north, 12)], from: 9_000))
+    expect read_log() == ["tern departure North 12", "tern arrival South 612"]
+  })
+}
+
 // ## The office's own cases
 // They follow Tacoma from 1 to 5 January 2027, so each group starts where the one before ends.
 

@@ -6,9 +6,9 @@ import server/listener
 import server/rules
 import server/saved_state
 import server/store
-import ./feed
 import ./span { Span }
 import ./state { database, Event, State }
+import ./turns
 
 const events_per_read = 100
 
@@ -58,8 +58,8 @@ pub fn lay_up(edit connection: listener.Connection, ferry: Str) {
   claim before listener.Connection.send(_, bytes) { bytes != "OK\n" or was_saved(ferry) }
 
   // Sentences that have already arrived go first, or they'd put the ferry back where it was.
-  is_saved = feed.in_turn(ferry, max_wait_for_turn, () => save_layup(ferry)) else save_layup(ferry)
-  connection.send(if is_saved { "OK\n" } else { "ERR try later\n" })
+  _turn = turns.sign_in(ferry).wait_for_turn(max_wait_for_turn)
+  connection.send(if save_layup(ferry) { "OK\n" } else { "ERR try later\n" })
 }
 
 fn save_layup(ferry: Str) -> Bool {
