@@ -156,6 +156,23 @@ def call_from_another_address():
             ("Tacoma", "arrival", "Far", "05T03:00:00"))
 
 
+def lay_up_while_others_connect():
+    """The server has a caller to accept before the backlog comes, on a connection that's idle."""
+    with server() as process, socket.create_connection(ADDRESS, timeout=120) as ferry:
+        greeting, backlog = stream("Yakima", "05T00:00:00", (SEA, 60), (PIER, 60)).split("\n", 1)
+        deliver(ferry, f"{greeting}\n")
+        expect_log(12)
+
+        process.send_signal(signal.SIGSTOP)
+        os.waitpid(process.pid, os.WUNTRACED)
+        with socket.create_connection(ADDRESS, timeout=120):
+            deliver(ferry, backlog)
+            assert call_at_once(process, ("127.0.0.2", f"LAYUP {OFFICE} Yakima\n")) == ["OK\n"]
+
+        sail("Yakima", "05T01:00:00", (FAR, 60))
+        expect_log(12, ("Yakima", "arrival", "Pier", "05T00:01:00"))
+
+
 def main():
     with tarfile.open(pathlib.Path(__file__).with_name("data_before_layups.tar.gz")) as archive:
         archive.extractall()
@@ -163,6 +180,7 @@ def main():
     lay_up_known_ferries()
     lay_up_behind_a_backlog()
     call_from_another_address()
+    lay_up_while_others_connect()
 
 
 main()
