@@ -78,6 +78,10 @@ pub fn handle_connection(edit connection: listener.Connection, access: Access, h
     office.lay_up,
   ]
 
+  // A listener that's been held up starts new callers before it reads the open connections. What
+  // those were sent first has to get in line first.
+  _ = tasks.sleep(0s)
+
   connection.mark_idle()  // A shutdown doesn't wait for a caller that hasn't said anything.
   line = tasks.limit_waits(greeting_timeout, () => connection.read_line(max_greeting_size))
   greeting = parse_greeting(line) else return connection.send("ERR bad first line\n")
