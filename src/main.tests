@@ -67,6 +67,18 @@ fn hang_up(socket: net.Conn) -> Text {
   reply.utf8_lossy()
 }
 
+// Has the next sync fail, and no other.
+fn fail_one_sync() {
+  since = checkpoint()
+  set_disk_fault(:error)
+  for _ in 0..100_000 {
+    if since.was_logged("a sync failed") { return set_disk_fault(:ok) }
+    _ = tasks.sleep(100us)
+  }
+
+  panic("nothing was synced")
+}
+
 fn wire(lines: [Text]) -> Text { lines.map(line => "{line}\r\n").join("") }
 
 // Returns the events, with their times as seconds of the track.
@@ -1330,6 +1342,46 @@ fn play_connection_from_afar() {
 
 test "a connection from another address waits for both of a backlog's connections" {
   with_server(play_connection_from_afar)
+}
+
+fn play_layup_behind_failure() {
+  play_connection_from_afar()
+  lines = fifth(:sea, "04:00:00", "04:49:59") + fifth(:north, "04:50:00", "04:50:59")
+  backlog = send_backlog(lines)
+  office = call_from("aboard", "LAYUP {office_token} Tacoma\n")
+  wait(10ms)
+  fail_one_sync()
+  expect (hang_up(backlog), hang_up(office)) == ("ERR try later\n", "ERR try later\n")
+
+  sail(lines)
+  expect lay_up("Tacoma") == "OK\n"
+  sail(fifth(:far, "05:00:00", "05:00:59"))
+  expect events_after(24) == ["departure Far 04:00:00", "arrival Pier 04:50:00"]
+}
+
+test "a layup that's waiting behind a backlog is refused if that can't be saved" {
+  with_server(play_layup_behind_failure)
+}
+
+fn play_connection_behind_failure() {
+  play_layup_behind_failure()
+  lines = fifth(:sea, "06:00:00", "06:49:59") + fifth(:north, "06:50:00", "06:50:59")
+  later = fifth(:far, "07:00:00", "07:00:59")
+  (first, second) = (send_backlog(lines), send_backlog(later))
+  fail_one_sync()
+  expect (hang_up(first), hang_up(second)) == ("ERR try later\n", "ERR try later\n")
+
+  sail(lines + later)
+  expect events_after(26) == [
+    "departure Far 06:00:00",
+    "arrival Pier 06:50:00",
+    "departure Pier 07:00:00",
+    "arrival Far 07:00:00",
+  ]
+}
+
+test "a connection that's waiting behind a backlog is refused if that can't be saved" {
+  with_server(play_connection_behind_failure)
 }
 
 // ## The model
