@@ -999,6 +999,36 @@ test "callers that queue up do what they would one at a time, whatever their add
   })
 }
 
+test "whichever sync fails, the refused callers can call again in order, and nothing is lost" (
+  drawn: Callers,
+  luck: u8,
+) {
+  with_server(() => {
+    callers = behind_backlog(drawn)
+    set_disk_fault(:slow(200ms))
+    sockets = queue_up(callers)
+    wait(200ms * (luck % callers.count(it => it.errand is not :report(_, 0))))
+    fail_one_sync()
+    replies = sockets.map(socket => hang_up(socket))
+    first = replies.find("ERR try later\n") else panic("nobody was refused")
+
+    // A layup that isn't saved leaves no sentences waiting, so the rest are served without it.
+    var served = copy callers
+    if callers[first].errand is :lay_up {
+      expect replies.count(reply => reply == "ERR try later\n") == 1
+      _ = served.remove(first)
+    } else {
+      expect replies[first..].all(reply => reply == "ERR try later\n")
+      for text in requests(callers, "tern", tern_token)[first..] {
+        expect hang_up(call_from("aboard", text)) is "" | "OK\n"
+      }
+    }
+
+    _ = call_one_at_a_time(served)
+    expect log_of("tern") == log_of("gull")
+  })
+}
+
 test "a connection that was idle goes ahead of callers that signed in after it" {
   with_server(() => {
     lines = track([(:north, 12), (:sea, 600), (:south, 12)])
