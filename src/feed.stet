@@ -52,8 +52,16 @@ fn Feed.take_turn(
   first: Fix?,
   harbor: Harbor,
 ) -> Bool {
-  _turn = ticket.wait_for_turn(forever) else return false
-  @save_arrived(edit connection, first, harbor)
+  place = ticket.get_in_line()
+  if not place.wait_for_turn(forever) { return false }
+  is_saved = @save_arrived(edit connection, first, harbor) catch reason {
+    // A connection ends once its input has run out, unless the server cuts it off.
+    if reason is not :full and not tasks.is_canceled() { place.leave() }
+    fail reason
+  }
+
+  if is_saved { place.leave() }
+  is_saved
 }
 
 // Saves `first` and the lines that have arrived since, in batches, so that a backlog doesn't wait

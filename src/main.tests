@@ -1029,6 +1029,41 @@ test "whichever sync fails, the refused callers can call again in order, and not
   })
 }
 
+test "a failed save refuses no idle connection, and nobody who calls afterward" {
+  with_server(() => {
+    stream("idle", "FERRY {tern_token}\n")
+    set_disk_fault(:slow(1s))
+    failing = call_from("aboard", "FERRY {tern_token}\n{wire(track([(:north, 600)]))}")
+    wait(10ms)
+    fail_one_sync()
+    expect hang_up(failing) == "ERR try later\n"
+
+    expect lay_up("tern") == "OK\n"
+    stream("idle", wire(track([(:north, 12), (:sea, 12)], from: 900)))
+    expect read_log() == ["tern departure North 912"]
+  })
+}
+
+test "a layup doesn't go ahead of a backlog that a shutdown cuts off" {
+  with_server(() => {
+    set_disk_fault(:slow(each(700ms, 1s, 1_100ms, 1_600ms, 3s)))
+    backlog = call_from("aboard", "FERRY {tern_token}\n{wire(track([(:north, 1_000)]))}")
+    wait(10ms)
+    office = call_from("ashore", "LAYUP {office_token} tern\n")
+    wait(10ms)
+    send_sigterm()
+    is_laid_up = (office.next() catch _ { none }) == "OK\n"  // A shutdown may reset it.
+    _ = take backlog
+
+    // The resend would undo a layup that had gone ahead of any of it.
+    set_disk_fault(:ok)
+    start([])
+    sail(track([(:north, 1_000)]))
+    sail(track([(:south, 12)], from: 9_000))
+    expect not is_laid_up or read_log().is_empty()
+  })
+}
+
 test "a connection that was idle goes ahead of callers that signed in after it" {
   with_server(() => {
     lines = track([(:north, 12), (:sea, 600), (:south, 12)])
@@ -1397,7 +1432,9 @@ fn play_connection_behind_failure() {
   play_layup_behind_failure()
   lines = fifth(:sea, "06:00:00", "06:49:59") + fifth(:north, "06:50:00", "06:50:59")
   later = fifth(:far, "07:00:00", "07:00:59")
-  (first, second) = (send_backlog(lines), send_backlog(later))
+  first = send_backlog(lines)
+  second = call_from("aboard", from_tacoma(later))
+  wait(10ms)
   fail_one_sync()
   expect (hang_up(first), hang_up(second)) == ("ERR try later\n", "ERR try later\n")
 

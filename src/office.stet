@@ -58,8 +58,12 @@ pub fn lay_up(edit connection: listener.Connection, ferry: Str) {
   claim before listener.Connection.send(_, bytes) { bytes != "OK\n" or was_saved(ferry) }
 
   // Sentences that have already arrived go first, or they'd put the ferry back where it was.
-  _turn = turns.sign_in(ferry).wait_for_turn(max_wait_for_turn)
-  connection.send(if save_layup(ferry) { "OK\n" } else { "ERR try later\n" })
+  place = turns.sign_in(ferry).get_in_line()
+  deadline = Clock.monotonic() + max_wait_for_turn
+  may_go = place.wait_for_turn(max_wait_for_turn) or Clock.monotonic() >= deadline
+  is_saved = may_go and save_layup(ferry)
+  place.leave()
+  connection.send(if is_saved { "OK\n" } else { "ERR try later\n" })
 }
 
 fn save_layup(ferry: Str) -> Bool {

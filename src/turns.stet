@@ -10,17 +10,29 @@ pub type Ticket { ferry: Text, number: Int }
 
 pub fn sign_in(ferry: Str) -> Ticket { Ticket { ferry, number: Lines.next_number() } }
 
-// The turn lasts until this is dropped.
-pub unique type Turn { ferry: Text, number: Int } cleanup Lines.leave(ferry, number)
+// A caller's place in its ferry's line. If it's dropped without a call of `leave`, its sentences
+// may be unsaved, so those behind it are sent away too. A resend couldn't mend what they'd do.
+pub unique type Place { ferry: Text, number: Int } cleanup Lines.send_away(ferry, number)
 
-// Returns none if the wait is cut short.
-pub fn Ticket.wait_for_turn(self, timeout: Duration) -> Turn? {
-  claim if result is not none { last Lines.place_of(@ferry, @number) returned some(0) }
-
+pub fn Ticket.get_in_line(self) -> Place {
   Lines.join(@ferry, @number)
-  turn = Turn { ferry: @ferry, number: @number }
-  _ = moved.derive(@number).wait_until(timeout, () => Lines.place_of(@ferry, @number) == 0)
-  if Lines.place_of(@ferry, @number) == 0 { turn } else { none }
+  Place { ferry: @ferry, number: @number }
+}
+
+// Returns false if the wait is cut short, or the caller is sent away.
+pub fn Place.wait_for_turn(self, timeout: Duration) -> Bool {
+  claim result == last Lines.position(@ferry, @number) returned some(0)
+
+  _ = moved.derive(@number)
+    .wait_until(timeout, () => { Lines.position(@ferry, @number) is none | some(0) })
+
+  Lines.position(@ferry, @number) == 0
+}
+
+// Lets those behind carry on, since this caller has no sentences waiting.
+pub fn Place.leave(take self) {
+  Lines.leave(@ferry, @number)
+  @cancel_cleanup()
 }
 
 // The numbers of the callers who want a turn with one ferry. The first has it.
@@ -44,11 +56,20 @@ fn Line.leave(edit self, number: Int) {
   if @numbers.find(number) is some(place) { _ = @numbers.remove(place) }
 }
 
+// Removes this caller and all behind it, and returns their numbers.
+fn Line.cut_at(edit self, number: Int) -> List<Int> {
+  // **Nobody goes ahead** of a caller that gives up. Only those who were in front of it are left.
+  claim not @numbers.has(number) and @numbers + result == old @numbers
+  claim result.is_empty() or result[0] == number
+
+  @numbers.split_off(@numbers.find(number) else return [])
+}
+
 // ## What the callers share
 
 const moved = tasks.Notify.new()
 
-shared port Lines = AllLines { next_number, join, place_of, leave }
+shared port Lines = AllLines { next_number, join, position, leave, send_away }
 
 default Lines = AllLines {}
 
@@ -66,7 +87,7 @@ fn AllLines.join(edit self, ferry: Str, number: Int) {
   @by_ferry.get_or_insert(ferry, Line {}).join(number)
 }
 
-fn AllLines.place_of(self, ferry: Str, number: Int) -> Int? {
+fn AllLines.position(self, ferry: Str, number: Int) -> Int? {
   (try @by_ferry.get(ferry)).numbers.find(number)
 }
 
@@ -74,4 +95,9 @@ fn AllLines.leave(edit self, ferry: Str, number: Int) {
   edit line = @by_ferry.get(ferry) else return
   line.leave(number)
   if line.numbers.first() is some(next) { moved.derive(next).wake_all() }
+}
+
+fn AllLines.send_away(edit self, ferry: Str, number: Int) {
+  edit line = @by_ferry.get(ferry) else return
+  for refused in line.cut_at(number) { moved.derive(refused).wake_all() }
 }
