@@ -831,6 +831,28 @@ test "a layup doesn't overtake a backlog that the server has received" {
   })
 }
 
+test "a layup whose turn hasn't come in ten seconds is refused, and changes nothing" {
+  with_server(() => {
+    // The backlog is on several connections, so that the server's machine can hold all of it.
+    set_disk_fault(:slow(2s))
+    for number, part in track([(:sea, 3_000), (:north, 60)]).chunks(765) {
+      _ = write_bytes("backlog-{number}", "FERRY {tern_token}\n{wire(part)}", 10ms)
+    }
+
+    asked = checkpoint()
+    expect lay_up_patiently("office", "tern") == "ERR try later\n"
+    expect 10_000 <= checkpoint().at - asked.at < 10_500
+
+    wait(1m)
+    set_disk_fault(:ok)
+    expect read_log() == ["tern arrival North 3000"]
+    asks_again = each(false, true)
+    if asks_again { expect lay_up("tern") == "OK\n" }
+    sail(track([(:south, 12)], from: 9_000))
+    expect read_log().size == if asks_again { 1 } else { 3 }
+  })
+}
+
 test "a ferry that always has more to save doesn't hold off its layup" {
   with_server(() => {
     set_disk_fault(:slow(2s))
