@@ -67,6 +67,8 @@ pub fn lay_up(edit connection: listener.Connection, ferry: Str) {
 }
 
 fn save_layup(ferry: Str) -> Bool {
+  claim before State.lay_up(_, name) { name == ferry }
+
   database.change(rules.no_caller(), (state, _) => state.lay_up(ferry)) catch e {
     Log.line("can't save the layup of {ferry}: {e}")
     return false

@@ -10,6 +10,7 @@ import ./harbor { Harbor }
 import ./office
 import ./span { Span }
 import ./state { State }
+import ./turns
 
 const max_greeting_size = 1_024
 const greeting_timeout = 10s
@@ -54,6 +55,10 @@ pub fn handle_connection(edit connection: listener.Connection, access: Access, h
   claim before office.lay_up(_, _) { has_token_in(access.office) }
   claim before State.lay_up(_, name) { has_token_in(access.office) and was_named(name) }
 
+  // **Nobody jumps the line.** A ferry is moved or laid up only in the caller's turn with it.
+  claim before feed.save(name, _, _) { turns.has_turn_with(name) }
+  claim before office.save_layup(name) { turns.has_turn_with(name) }
+
   // **Only the office's token reads the log.** Anyone else is sent nothing but these fixed lines.
   claim before office.send_log(_, _) { has_token_in(access.office) }
   claim before office.send_trips(_, _) { has_token_in(access.office) }
@@ -75,7 +80,7 @@ pub fn handle_connection(edit connection: listener.Connection, access: Access, h
     feed.save,
     office.send_log,
     office.send_trips,
-    office.lay_up,
+    office.save_layup,
   ]
 
   // A listener that's been held up starts new callers before it reads the open connections. What

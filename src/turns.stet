@@ -101,3 +101,11 @@ fn AllLines.send_away(edit self, ferry: Str, number: Int) {
   edit line = @by_ferry.get(ferry) else return
   for refused in line.cut_at(number) { moved.derive(refused).wake_all() }
 }
+
+// ## Terms for the claims
+
+// The caller's last wait ended at the front of this ferry's line, and it hasn't left since.
+pub spec fn has_turn_with(ferry: Str) -> Bool {
+  (last Place.wait_for_turn(place, _) returned true and place.ferry == ferry)
+    and after Place.leave(_) returned _ { Place.wait_for_turn called }
+}
