@@ -27,7 +27,7 @@
 - A caller has 10 seconds for its first line, and a ferry is disconnected after 10 minutes of silence. A disconnection is never an event.
 - A ferry may have several connections at once. They take turns, and each saves all the lines that it has received before the next one's count. Those that are waiting go in the order that they signed in, whatever their addresses.
 - When a connection's sentences can't be saved, every layup or connection of that ferry that's waiting behind them gets `ERR try later` too, and changes nothing. A layup that can't be saved refuses nobody else.
-- A layup takes its turn after those connections, so the sentences that the server already has count first. It waits up to 10 seconds for that, so a ferry that never pauses can still be laid up.
+- A layup takes its turn after those connections, so the sentences that the server already has count first. If its turn hasn't come within 10 seconds, it gets `ERR try later` and changes nothing, and those behind it carry on.
 - A fix in doubt is judged by the harbor file as it is when the fix counts. Standard error doesn't report one that's dropped.
 - A run that's under way when `confirmation` is edited, or when the server is upgraded, keeps the length that it had.
 - Each terminal is judged by itself, so a ferry can be at two whose circles overlap. If one fix confirms a departure and an arrival, the departure is logged first.

@@ -840,10 +840,13 @@ test "a layup whose turn hasn't come in ten seconds is refused, and changes noth
     }
 
     asked = checkpoint()
-    expect lay_up_patiently("office", "tern") == "ERR try later\n"
+    office = call_from("ashore", "LAYUP {office_token} tern\n")
+    wait(10ms)
+    behind = call_from("aboard", "FERRY {tern_token}\n{wire(track([(:north, 1)], from: 3_060))}")
+    expect hang_up(office) == "ERR try later\n"
     expect 10_000 <= checkpoint().at - asked.at < 10_500
+    expect hang_up(behind) == ""
 
-    wait(1m)
     set_disk_fault(:ok)
     expect read_log() == ["tern arrival North 3000"]
     asks_again = each(false, true)
@@ -853,20 +856,21 @@ test "a layup whose turn hasn't come in ten seconds is refused, and changes noth
   })
 }
 
-test "a ferry that always has more to save doesn't hold off its layup" {
+test "a ferry that reports live can be laid up, unless it always has more to save" {
   with_server(() => {
-    set_disk_fault(:slow(2s))
+    (sync, expected) = each((5ms, "OK\n"), (900ms, "OK\n"), (2s, "ERR try later\n"))
+    set_disk_fault(:slow(sync))
     stream("tern", "FERRY {tern_token}\n")
     var reply = ""
     for second, line in track([(:north, 30)]) {
       stream("tern", wire([line]))
-      if second == 5 { _ = write_bytes("office", "LAYUP {office_token} tern\n", 0s) }
-      if second > 5 and reply.is_empty() {
-        reply = write_bytes("office", "", 1ms).bytes().utf8_lossy()
+      if second >= 5 and reply.is_empty() {
+        request = if second == 5 { "LAYUP {office_token} tern\n" } else { "" }
+        reply = write_bytes("office", request, 1ms).bytes().utf8_lossy()
       }
     }
 
-    expect reply == "OK\n"
+    expect reply == expected
   })
 }
 
@@ -908,10 +912,14 @@ test "a layup survives a power loss just after its OK, however slow the disk is"
   with_server(() => {
     sail(trip()[..12])
 
-    // With the slower disk, an earlier layup is still being saved when this one stops waiting.
-    set_disk_fault(:slow(each(1s, 12s)))
+    // With the slowest disk, an earlier layup is still being saved when this one stops waiting.
+    sync = each(1s, 9s, 12s)
+    set_disk_fault(:slow(sync))
     if each(false, true) {
       _ = write_bytes("earlier", "LAYUP {office_token} tern\n", 10ms)
+      if sync > 10s {
+        expect lay_up_patiently("hasty", "tern") == "ERR try later\n"
+      }
     }
 
     expect lay_up_patiently("office", "tern") == "OK\n"

@@ -12,7 +12,8 @@ import ./turns
 
 const events_per_read = 100
 
-// A ferry keeps its turn for as long as its sentences come faster than they're saved.
+// A ferry keeps its turn for as long as its sentences come faster than they're saved, so a layup
+// may have to be refused.
 const max_wait_for_turn = 10s
 
 // Sends each saved event whose number is above `after`, and then END.
@@ -59,9 +60,7 @@ pub fn lay_up(edit connection: listener.Connection, ferry: Str) {
 
   // Sentences that have already arrived go first, or they'd put the ferry back where it was.
   place = turns.sign_in(ferry).get_in_line()
-  deadline = Clock.monotonic() + max_wait_for_turn
-  may_go = place.wait_for_turn(max_wait_for_turn) or Clock.monotonic() >= deadline
-  is_saved = may_go and save_layup(ferry)
+  is_saved = place.wait_for_turn(max_wait_for_turn) and save_layup(ferry)
   place.leave()
   connection.send(if is_saved { "OK\n" } else { "ERR try later\n" })
 }
