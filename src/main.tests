@@ -1481,6 +1481,49 @@ test "a connection that's waiting behind a backlog is refused if that can't be s
   with_server(play_connection_behind_failure)
 }
 
+// A backlog with a line of zero bytes between its two parts.
+fn damaged(earlier: [Text], later: [Text]) -> List<Text> {
+  earlier + ["\u{0}".repeat(200_000)] + later
+}
+
+fn play_layup_behind_long_line() {
+  play_connection_behind_failure()
+  _backlog = send_backlog(
+    damaged(
+      fifth(:sea, "08:00:00", "13:33:19"),
+      fifth(:sea, "13:33:20", "13:34:19") + fifth(:north, "13:34:20", "13:35:19"),
+    )
+  )
+  expect lay_up_patiently("office", "Tacoma") == "OK\n"
+
+  set_disk_fault(:ok)
+  sail(fifth(:far, "14:00:00", "14:00:59"))
+  expect events_after(30) == ["departure Far 08:00:00", "arrival Pier 13:34:20"]
+}
+
+fn play_connection_behind_long_line() {
+  play_layup_behind_long_line()
+  _backlog = send_backlog(
+    damaged(
+      fifth(:sea, "15:00:00", "20:33:19"),
+      fifth(:sea, "20:33:20", "20:34:19") + fifth(:north, "20:34:20", "20:35:19"),
+    )
+  )
+  expect hang_up(call_from("aboard", from_tacoma(fifth(:far, "21:00:00", "21:00:59")))) == ""
+
+  set_disk_fault(:ok)
+  expect events_after(32) == [
+    "departure Far 15:00:00",
+    "arrival Pier 20:34:20",
+    "departure Pier 21:00:00",
+    "arrival Far 21:00:00",
+  ]
+}
+
+test "a very long line lets neither a layup nor a connection cut into a backlog" {
+  with_server(play_connection_behind_long_line)
+}
+
 // ## The model
 
 type Mishap = nothing_happens | drop | crash

@@ -173,6 +173,39 @@ def lay_up_while_others_connect():
         expect_log(12, ("Yakima", "arrival", "Pier", "05T00:01:00"))
 
 
+def call_behind_long_lines():
+    """A layup or a new connection comes behind a backlog that has a line of zero bytes in it."""
+    def behind_backlog(day, fixes_before, zeros, text):
+        at_sea = stream("Tacoma", f"{day}T08:00:00", (SEA, 20_060), (PIER, 60)).splitlines(True)
+        at_sea.insert(1 + fixes_before, "\0" * zeros + "\n")
+        with socket.create_connection(ADDRESS, timeout=120) as ferry:
+            # The system enlarges the buffer of a busy connection, so that it can hold the backlog.
+            deliver(ferry, at_sea[0] + f"{'x' * 1_000}\n" * 50_000)
+            deliver(ferry, "".join(at_sea[1:]))
+            return call(text)
+
+    shapes = [(20_000, 200_000), (20_000, 1_025), (0, 1_000_000), (20_000, 40_000_000)]
+    with server():
+        for turn, (fixes_before, zeros) in enumerate(shapes):
+            day, logged = 10 + 2 * turn, 13 + 6 * turn
+            assert behind_backlog(day, fixes_before, zeros, f"LAYUP {OFFICE} Tacoma\n") == "OK\n"
+            sail("Tacoma", f"{day}T14:00:00", (FAR, 60))
+            expect_log(
+                logged,
+                ("Tacoma", "departure", "Far", f"{day}T08:00:00"),
+                ("Tacoma", "arrival", "Pier", f"{day}T13:34:20"))
+
+            day += 1
+            later = stream("Tacoma", f"{day}T14:00:00", (FAR, 60))
+            assert behind_backlog(day, fixes_before, zeros, later) == ""
+            expect_log(
+                logged + 2,
+                ("Tacoma", "departure", "Far", f"{day}T08:00:00"),
+                ("Tacoma", "arrival", "Pier", f"{day}T13:34:20"),
+                ("Tacoma", "departure", "Pier", f"{day}T14:00:00"),
+                ("Tacoma", "arrival", "Far", f"{day}T14:00:00"))
+
+
 def main():
     with tarfile.open(pathlib.Path(__file__).with_name("data_before_layups.tar.gz")) as archive:
         archive.extractall()
@@ -181,6 +214,7 @@ def main():
     lay_up_behind_a_backlog()
     call_from_another_address()
     lay_up_while_others_connect()
+    call_behind_long_lines()
 
 
 main()
