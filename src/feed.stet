@@ -29,6 +29,9 @@ table Discard  | reason: Str {
 type Feed { ferry: Text, reported: Set<Discard> = Set() }
 
 pub fn receive(edit connection: listener.Connection, ferry: Str, harbor: Harbor) {
+  // **Sentences keep their place.** No line is read, or skipped, outside the connection's turn.
+  claim before Feed.read_fix(_, _) { turns.has_turn_with(ferry) }
+
   Log.line("{ferry} connected")
   connection.idle_timeout = idle_timeout
   ticket = turns.sign_in(ferry)
@@ -96,6 +99,11 @@ fn Feed.save_arrived(
 
 // Looks in the system's buffer as well as the connection's own, and doesn't wait.
 fn has_line_arrived(edit connection: listener.Connection) -> Bool {
+  // A turn ends only once the system has had no more input to give.
+  claim if succeeds and not result {
+    last listener.Connection.wait_for_more_input_or(_, _, _, _) returned :timed_out | :condition_met
+  }
+
   while not connection.buffered().has('\n') {
     if connection.buffered_size() > max_look_ahead { return false }
     if connection.wait_for_more_input_or(tasks.Notify.new(), 0s, () => false) is not :input {
