@@ -23,7 +23,7 @@
 ## Other rules
 - A fix whose mode is estimated, manual, simulated or not valid is void, even if its status is A. The navigational status is ignored.
 - A two-digit year is from 1980 to 2079. Times are kept to the millisecond, and a leap second's sentence is discarded as malformed.
-- A sentence counts only once its line has ended, on the connection where it began. A line of over 1,024 bytes is discarded, and the connection carries on.
+- A sentence counts only once its line has ended, on the connection where it began. A line of over 1,024 bytes is discarded, whatever its length, and the sentences behind it keep their place.
 - A caller has 10 seconds for its first line, and a ferry is disconnected after 10 minutes of silence. A disconnection is never an event.
 - A ferry may have several connections at once. They take turns, and each saves all the lines that it has received before the next one's count. Those that are waiting go in the order that they signed in, whatever their addresses.
 - When a connection's sentences can't be saved, every layup or connection of that ferry that's waiting behind them gets `ERR try later` too, and changes nothing. A layup that can't be saved refuses nobody else.

@@ -10,7 +10,6 @@ import ./turns
 
 const max_line_size = 1_024  // The standard allows 82 bytes, but precise receivers send more.
 const max_batch_size = 256
-const max_look_ahead = 64 << 10  // How far to search for the end of a line that's too long.
 const idle_timeout = 10m
 
 // Only a later fix counts, so one with a wild date would silence its ferry until that date. This
@@ -35,15 +34,15 @@ pub fn receive(edit connection: listener.Connection, ferry: Str, harbor: Harbor)
   Log.line("{ferry} connected")
   connection.idle_timeout = idle_timeout
   ticket = turns.sign_in(ferry)
-  var feed = Feed { ferry }, first: Fix? = none
+  var feed = Feed { ferry }
   loop {
     // Closing is the only way to tell the equipment that it should send its backlog again.
-    if not feed.take_turn(edit connection, ticket, first, harbor) {
+    if not feed.take_turn(edit connection, ticket, harbor) {
       return connection.send("ERR try later\n")
     }
 
     connection.mark_idle()  // A shutdown doesn't wait for the ferry's next sentence.
-    first = feed.read_fix(edit connection)
+    if not wait_for_input(edit connection, idle_timeout) { fail listener.EndReason.idle }
   }
 }
 
@@ -52,12 +51,11 @@ fn Feed.take_turn(
   edit self,
   edit connection: listener.Connection,
   ticket: turns.Ticket,
-  first: Fix?,
   harbor: Harbor,
 ) -> Bool {
   place = ticket.get_in_line()
   if not place.wait_for_turn(forever) { return false }
-  is_saved = @save_arrived(edit connection, first, harbor) catch reason {
+  is_saved = @save_arrived(edit connection, harbor) catch reason {
     // A connection ends once its input has run out, unless the server cuts it off.
     if reason is not :full and not tasks.is_canceled() { place.leave() }
     fail reason
@@ -67,16 +65,11 @@ fn Feed.take_turn(
   is_saved
 }
 
-// Saves `first` and the lines that have arrived since, in batches, so that a backlog doesn't wait
-// for the disk at every sentence. It never waits for the ferry, since a dead connection would then
-// hold up the next one. Returns false if a batch couldn't be saved.
-fn Feed.save_arrived(
-  edit self,
-  edit connection: listener.Connection,
-  first: Fix?,
-  harbor: Harbor,
-) -> Bool {
-  var fixes: List<Fix> = if first is some(fix) { [fix] } else { [] }
+// Saves the lines that have arrived, in batches, so that a backlog doesn't wait for the disk at
+// every sentence. It never waits for the ferry, since a dead connection would then hold up the next
+// one. Returns false if a batch couldn't be saved.
+fn Feed.save_arrived(edit self, edit connection: listener.Connection, harbor: Harbor) -> Bool {
+  var fixes = List<Fix>()
   loop {
     while fixes.size < max_batch_size and connection.buffered().has('\n') {
       if @read_fix(edit connection) is some(fix) { fixes.push(fix) }
@@ -101,17 +94,26 @@ fn Feed.save_arrived(
 fn has_line_arrived(edit connection: listener.Connection) -> Bool {
   // A turn ends only once the system has had no more input to give.
   claim if succeeds and not result {
-    last listener.Connection.wait_for_more_input_or(_, _, _, _) returned :timed_out | :condition_met
+    last listener.Connection.wait_for_more_input_or(_, _, _, _) returned end and end is not :input
+  }
+
+  // Only part of an unfinished line is dropped, and what's left is still too long to be read.
+  claim before listener.Connection.skip(reader, count) {
+    not reader.buffered().has('\n') and reader.buffered().size - count > max_line_size + 1
   }
 
   while not connection.buffered().has('\n') {
-    if connection.buffered_size() > max_look_ahead { return false }
-    if connection.wait_for_more_input_or(tasks.Notify.new(), 0s, () => false) is not :input {
-      return false
-    }
+    // A line may be longer than the connection's memory. Its last byte may be the CR of its ending.
+    excess = connection.buffered().size - (max_line_size + 2)
+    if excess > 0 { connection.skip(excess) }
+    if not wait_for_input(edit connection, 0s) { return false }
   }
 
   true
+}
+
+fn wait_for_input(edit connection: listener.Connection, timeout: Duration) -> Bool {
+  connection.wait_for_more_input_or(tasks.Notify.new(), timeout, () => false) is :input
 }
 
 fn save(ferry: Str, fixes: [Fix], harbor: Harbor) -> Size {

@@ -331,7 +331,7 @@ test "sentences count the same however they're split across reads" {
 test "a ferry stays connected when its reads end partway through a line for a long time" {
   with_server(() => {
     stream("tern", "FERRY {tern_token}\n")
-    for piece in wire(trip()).bytes.chunks(61) {
+    for piece in wire(trip()).bytes.chunks(each(61, 17)) {
       stream("tern", piece.utf8_lossy())
       wait(5m)
     }
@@ -350,6 +350,22 @@ test "a line of 1,024 bytes counts, and a longer one doesn't" {
 
     stream("tern", "FERRY {tern_token}\n{wire(lines[..22])}{padded}{ending}")
     expect read_log() == trip_events[..if size == 1_024 { 1 } else { 0 }]
+  })
+}
+
+test "the end of a line that's too long is never read as a sentence, wherever a read stops" {
+  with_server(() => {
+    (junk_size, held_back) = (each(0, 1, 2, 3, 100_000), each(1, 2, 1_026))
+    lines = track([(:north, 12), (:sea, 11)])
+    body = lines[22][1..lines[22].size - 3]
+    padded = with_checksum(body + "0".repeat(1_024 - lines[22].size))
+    text = "FERRY {tern_token}\n{wire(lines[..22])}{"x".repeat(junk_size)}{padded}\r\n"
+    stream("tern", text[..text.size - held_back])
+    stream("tern", text[text.size - held_back..])
+    expect read_log() == trip_events[..if junk_size == 0 { 1 } else { 0 }]
+
+    stream("tern", wire(lines[22..]))
+    expect read_log() == trip_events[..1]
   })
 }
 
