@@ -1540,6 +1540,47 @@ test "a very long line lets neither a layup nor a connection cut into a backlog"
   with_server(play_connection_behind_long_line)
 }
 
+const first_after_layup = `{"ferry":"Yakima","departure":null,"arrival":{"number":37,"terminal":"Pier","time":"2027-01-05T22:01:00.000Z","after":"2027-01-05T22:00:59.000Z"},"seconds":null,"silent_seconds":null,"stay_seconds":null}`
+
+fn from_yakima(lines: [Text]) {
+  stream("gull", "FERRY {gull_token}\n{wire(lines)}")
+  close("gull")
+}
+
+fn play_layup_at_sea() {
+  play_connection_behind_long_line()
+  expect lay_up("Yakima") == "OK\n"
+  kill()
+  start([])
+  from_yakima(fifth(:sea, "22:00:00", "22:00:59") + fifth(:north, "22:01:00", "22:01:59"))
+  expect read_trips("2027-01-04T07:00:00Z 2027-01-04T07:00:01Z") == [never_laid_up]
+  expect ask("TRIPS {office_token} 2027-01-05T22:00:00Z 2027-01-06T00:00:00Z\n")
+    == "{first_after_layup}\nEND\n"
+}
+
+test "no trip spans a layup, even after a crash" { with_server(play_layup_at_sea) }
+
+test "no stay spans a layup, and the trips and stays after it are as ever" {
+  with_server(() => {
+    play_layup_at_sea()
+    expect lay_up("Yakima") == "OK\n"
+    from_yakima(
+      fifth(:north, "23:00:00", "23:00:59")
+        + fifth(:sea, "23:01:00", "23:29:59")
+        + fifth(:far, "23:30:00", "23:30:59")
+        + fifth(:sea, "23:31:00", "23:31:59")
+    )
+
+    lines = read_trips("2027-01-05T23:00:00Z 2027-01-06T00:00:00Z")
+    expect trip_numbers(lines) == [(38, 39), (40, 0)]
+    expect events_after(37)
+      == ["departure Pier 23:01:00", "arrival Far 23:30:00", "departure Far 23:31:00"]
+    (crossing, leaving) = (json.decode<Trip>(lines[0]), json.decode<Trip>(lines[1]))
+    expect (crossing.seconds, crossing.silent_seconds, crossing.stay_seconds) == (1_740, 0, none)
+    expect leaving.stay_seconds == 60
+  })
+}
+
 // ## The model
 
 type Mishap = nothing_happens | drop | crash
