@@ -112,6 +112,7 @@ type Model {
   last_judged_by: [[Circle?; 3]; 2] = [[none, none, none], [none, none, none]],
   records: Map<(Boat, Pier), Record> = Map(),
   log: List<Entry> = [],
+  layups: List<(Boat, Size)> = [],  // Each with the size that the log had then.
 }
 
 fn Model.play(edit self, step: Step) -> Action {
@@ -133,6 +134,7 @@ fn Model.play(edit self, step: Step) -> Action {
       @records.retain(((whose, _), _) => whose != boat)
       @in_doubt[boat.index] = none
       @counted_at_layup[boat.index] = @counted[boat.index].size
+      @layups.push((boat, @log.size))
       :lay_up(boat)
     }
   }
@@ -247,6 +249,7 @@ fn Model.trips(self) -> List<Trip> {
         and own.get(i + 1) is some(next)
         and @log[next].is_arrival
         and @log[next].ms >= first.ms
+        and not @was_laid_up(boat, own[i], next)
       line = if first.is_arrival {
         @trip_line(boat, none, none, own[i])
       } else {
@@ -261,6 +264,11 @@ fn Model.trips(self) -> List<Trip> {
   by_first_event.sorted_by(((at, trip)) => (trip.start, at)).map(it => it.1)
 }
 
+// Whether that happened between these two positions in the log.
+fn Model.was_laid_up(self, boat: Boat, earlier: Int, later: Int) -> Bool {
+  @layups.any(((whose, logged)) => whose == boat and earlier < logged <= later)
+}
+
 // These are positions in the log.
 fn Model.trip_line(self, boat: Boat, before: Int?, departure: Int?, arrival: Int?) -> Text {
   var seconds = "null", silent = "null", stay = "null"
@@ -271,7 +279,7 @@ fn Model.trip_line(self, boat: Boat, before: Int?, departure: Int?, arrival: Int
     silent = "{steps.filter(step => step > @settings.max_gap_seconds * 1_000).sum() / 1_000}"
   }
 
-  if departure is some(left) and before is some(came) {
+  if departure is some(left) and before is some(came) and not @was_laid_up(boat, came, left) {
     if @log[came].is_arrival and @log[came].pier == @log[left].pier {
       stay = "{(@log[left].ms - @log[came].ms) / 1_000}"
     }

@@ -390,6 +390,29 @@ test "a trip that spans a layup shows the time out of contact" {
   expect trips.map(it => (it.seconds, it.silent_seconds)) == [(1_039, 1_100)]
 }
 
+// A ferry stays a while at each spot, and may be laid up first.
+type Calls = List<(Bool, Spot)> where it.size <= 20
+
+test "no trip or stay spans a layup, and a layup changes nothing that's listed" (calls: Calls) {
+  var state = State {}, logged_at_layups = List<Int>()
+  for at, (is_laid_up, spot) in calls {
+    if is_laid_up {
+      listed = all_trips(state, whole_listing(state), 100)
+      state.lay_up("tern")
+      expect all_trips(state, whole_listing(state), 100) == listed
+      logged_at_layups.push(state.event_count)
+    }
+
+    _ = record(edit state, "tern", track([(spot, 12)], from: 12 * at))
+  }
+
+  for trip in all_trips(state, whole_listing(state), 100) {
+    departure = trip.departure else continue
+    expect trip.arrival is none or not logged_at_layups.has(departure.number)
+    expect trip.stay_seconds is none or not logged_at_layups.has(departure.number - 1)
+  }
+}
+
 fn track_of(stays: Stays, from: Int) -> List<Text> {
   track(stays.map(((spot, seconds)) => (spot, Int(seconds))), from)
 }
