@@ -1,9 +1,5 @@
 # Notes
 
-## Open questions
-- **Should a layup forget the time of the ferry's latest fix?** The ticket says that its state is forgotten. But equipment resends after a drop, so old sentences would then repeat events, against rules 4 and 8. For now that time is kept, and fixes that are no later are still ignored. So is the ferry's total of silence, for rule 12.
-- **Should a layup end a trip or a stay?** The ticket doesn't change the pairing, so for now it doesn't. A ferry that's laid up after a departure, and is next heard at sea, has its next arrival paired with that departure, and any time unheard shows in `silent_seconds`. `stay_seconds` can span a layup too.
-
 ## Rules that must always hold
 1. A sentence with a bad checksum or a void fix never moves a boat.
 2. A position that wobbles across a terminal's edge adds no events: one real visit gives one arrival and one departure.
@@ -19,6 +15,8 @@
 12. A trip with `silent_seconds` of 0 had no loss of contact, through both of its crossings.
 13. Laying up a ferry logs no event, and affects no other ferry.
 14. Once `OK` has been sent, the layup survives a restart or a crash.
+15. No layup or later connection goes ahead of a ferry's sentences that were already waiting on the server. It waits, or is refused.
+16. No trip or stay spans a layup, even after a restart or a crash, unless that layup was saved by the release whose layups ended nothing.
 
 ## Other rules
 - A fix whose mode is estimated, manual, simulated or not valid is void, even if its status is A. The navigational status is ignored.

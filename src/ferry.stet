@@ -13,6 +13,7 @@ pub type Ferry {
   doubtful: Fix? = none,  // It counts only if the next fix agrees with its time.
   silence: Duration = 0s,  // The sum of its steps that were longer than `max_gap_seconds`.
   is_laid_up: Bool = false,  // Until a fix next counts.
+  pub readonly layups: Int = 0,  // It leaves out those from the release whose layups ended no trip.
 }
 
 pub Ferry is store.Row
@@ -43,6 +44,7 @@ pub fn Ferry.follow(edit self, fix: Fix, harbor: Harbor) -> List<TerminalCrossin
   }
 
   claim if (old self).ignores(fix.time) { identical(self, old self) }
+  claim @layups == old @layups
 
   if @ignores(fix.time) { return [] }
 
@@ -61,12 +63,13 @@ pub fn Ferry.follow(edit self, fix: Fix, harbor: Harbor) -> List<TerminalCrossin
 }
 
 // Forgets where the ferry is, and has its next fix doubted as a first one is. `latest_fix` stays,
-// or resent sentences would repeat events. So does `silence`, since a trip can span a layup.
+// or resent sentences would repeat events. So does `silence`, which is a running total.
 pub fn Ferry.lay_up(edit self) {
   claim identical(@timeline(), (old self).timeline().laid_up())
   claim every name: Text { identical(@watch(name), (old self).watch(name).laid_up()) }
+  claim @layups == old @layups + 1
 
-  self = Ferry { latest_fix: @latest_fix, silence: @silence, is_laid_up: true }
+  self = Ferry { latest_fix: @latest_fix, silence: @silence, is_laid_up: true, layups: @layups + 1 }
 }
 
 // Moves the ferry, and returns the crossings that this fix confirms.
@@ -77,6 +80,7 @@ fn Ferry.count(edit self, fix: Fix, harbor: Harbor) -> List<TerminalCrossing> {
   claim if is_old { result.is_empty() and identical(self, old self) }
   claim if not is_old { @latest_fix == fix.time }
   claim identical(@doubtful, old @doubtful) and @is_laid_up == old @is_laid_up
+  claim @layups == old @layups
 
   // **Every terminal.** Each is judged by the crossing rule, and gives just the crossing that the
   // rule confirms.

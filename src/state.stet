@@ -8,8 +8,8 @@ import ./trip { Logged, Trip }
 import ./visit { Contact, Crossing, Direction }
 import ./watch { is_in_order, keeps_order, keeps_turns, splits_change_nothing, Watch }
 
-// A ferry's `Crossing` at a terminal. The defaults are for events from before silences were
-// counted.
+// A ferry's `Crossing` at a terminal. The defaults are for events from before silences or layups
+// were counted.
 pub data Event {
   time: Moment,
   ferry: Text,
@@ -17,6 +17,7 @@ pub data Event {
   terminal: Text,
   silence: Duration = 0s,
   after: Contact? = none,
+  layups: Int = 0,  // The ferry's count of them when this was logged.
 }
 
 data EventIndexes { time: store.Index<(Moment, Int)>, ferry: store.Index<Text> }
@@ -86,6 +87,10 @@ pub fn State.record(edit self, name: Str, fixes: [Fix], harbor: Harbor) -> Size 
 
   claim identical(@ferry(name).timeline(), timeline.after_all(fixes, harbor.confirmation))
 
+  // **Layups.** Each new event has the ferry's count of them, which only `lay_up` changes.
+  claim @ferry(name).layups == (old self).ferry(name).layups
+  claim @adds_events_with(old self, (old self).ferry(name).layups)
+
   // **No other ferry** is moved or logged.
   claim every other: Text {
     if other != name { identical(@ferries.row(other), (old @ferries).row(other)) }
@@ -143,7 +148,8 @@ pub fn State.record(edit self, name: Str, fixes: [Fix], harbor: Harbor) -> Size 
     }
 
     if ferry.ignores(fix.time) { old_fixes += 1 }
-    @add_events(name, ferry.follow(fix, harbor))
+    found = ferry.follow(fix, harbor)
+    @add_events(name, ferry.layups, found)
   }
 
   if old_fixes < fixes.size { @ferries.put(name, ferry) }
@@ -175,7 +181,7 @@ pub fn State.record(edit self, name: Str, fixes: [Fix], harbor: Harbor) -> Size 
 
 // Has the ferry's next fixes taken as its first. One that has never been heard needs nothing saved.
 pub fn State.lay_up(edit self, name: Str) {
-  // **Forgotten.** Every terminal starts afresh, and no fix is in doubt.
+  // **Forgotten.** Every terminal starts afresh, no fix is in doubt, and the layup is counted.
   claim every terminal: Text {
     identical(@watch(name, terminal), (old self).watch(name, terminal).laid_up())
   }
@@ -184,6 +190,7 @@ pub fn State.lay_up(edit self, name: Str) {
     @ferries.row(name) is none
   } else {
     identical(@ferry(name).timeline(), (old self).ferry(name).timeline().laid_up())
+      and @ferry(name).layups == (old self).ferry(name).layups + 1
   }
 
   // **No event, and no other ferry.**
@@ -198,7 +205,8 @@ pub fn State.lay_up(edit self, name: Str) {
   _ = @ferries.update(name, ferry => ferry.lay_up())
 }
 
-fn State.add_events(edit self, ferry: Str, found: [TerminalCrossing]) {
+fn State.add_events(edit self, ferry: Str, layups: Int, found: [TerminalCrossing]) {
+  claim @adds_events_with(old self, layups)
   claim identical(@ferries, old @ferries) and @keeps_events_of(old self)
   claim if old @is_numbered() { @is_numbered() }
   claim every name: Text, terminal: Text {
@@ -220,11 +228,12 @@ fn State.add_events(edit self, ferry: Str, found: [TerminalCrossing]) {
     }
 
     Crossing { direction, time, silence, after } = crossing
-    @add_event(Event { time, ferry, direction, terminal, silence, after })
+    @add_event(Event { time, ferry, direction, terminal, silence, after, layups })
   }
 }
 
 fn State.add_event(edit self, take event: Event) {
+  claim @adds_events_with(old self, (old event).layups)
   claim identical(@ferries, old @ferries) and @keeps_events_of(old self)
   claim if old @is_numbered() { @is_numbered() }
   claim every ferry: Text, terminal: Text {
@@ -356,6 +365,12 @@ spec fn State.is_numbered(self) -> Bool {
 spec fn State.keeps_events_of(self, earlier: State) -> Bool {
   every number: Int {
     earlier.events.row(number) is none or @events.row(number) == earlier.events.row(number)
+  }
+}
+
+spec fn State.adds_events_with(self, earlier: State, layups: Int) -> Bool {
+  every number: Int {
+    @events.row(number) == earlier.events.row(number) or @events.row(number)?.layups == layups
   }
 }
 

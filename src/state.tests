@@ -381,13 +381,14 @@ test "sentences that are resent after a layup don't repeat an event, or undo the
   expect log_of(state) == ["tern departure North 20", "tern arrival North 40"]
 }
 
-test "a trip that spans a layup shows the time out of contact" {
+test "a departure and an arrival with a layup between them are each a trip by itself" {
   var state = State {}
   _ = record(edit state, "tern", track([(:north, 20)]) + track([(:sea, 20)], from: 119))
   state.lay_up("tern")
   _ = record(edit state, "tern", track([(:sea, 20), (:south, 20)], from: 1_138))
   trips = all_trips(state, whole_listing(state), 100)
-  expect trips.map(it => (it.seconds, it.silent_seconds)) == [(1_039, 1_100)]
+  expect trips.map(it => (it.departure?.number, it.arrival?.number)) == [(1, none), (none, 2)]
+  expect trips.all(it => it.seconds is none and it.silent_seconds is none)
 }
 
 // A ferry stays a while at each spot, and may be laid up first.

@@ -36,6 +36,12 @@ pub fn started_by(first: Logged, previous: Logged?, next: Logged?) -> Trip? {
       }
   }
 
+  // **No trip or stay spans a layup.**
+  claim if result is some(trip) {
+    (trip.departure is none or trip.arrival is none or next?.event.layups == first.event.layups)
+      and (trip.stay_seconds is none or previous?.event.layups == first.event.layups)
+  }
+
   // **Figures.**
   claim if result is some(trip) {
     if next is some(last) and is_pair(first, last) {
@@ -67,7 +73,8 @@ pub fn started_by(first: Logged, previous: Logged?, next: Logged?) -> Trip? {
   var trip = Trip { ferry: event.ferry, departure: first.end() }
   if previous?.event is some(earlier)
       and earlier.direction is :arrival
-      and earlier.terminal == event.terminal {
+      and earlier.terminal == event.terminal
+      and earlier.layups == event.layups {
     trip.stay_seconds = (event.time - earlier.time).seconds()
   }
 
@@ -81,7 +88,10 @@ pub fn started_by(first: Logged, previous: Logged?, next: Logged?) -> Trip? {
 }
 
 fn make_a_trip(event: Event, next: Event) -> Bool {
-  event.direction is :departure and next.direction is :arrival and event.time <= next.time
+  event.direction is :departure
+    and next.direction is :arrival
+    and event.time <= next.time
+    and event.layups == next.layups
 }
 
 fn Logged.end(self) -> End {
@@ -116,10 +126,13 @@ spec fn is_pair(first: Logged?, second: Logged?) -> Bool {
     and second?.event is some(came)
     and (left.direction, came.direction) == (:departure, :arrival)
     and came.time >= left.time
+    and came.layups == left.layups
 }
 
 spec fn is_stay(came: Event, left: Event) -> Bool {
-  (came.direction, left.direction) == (:arrival, :departure) and came.terminal == left.terminal
+  (came.direction, left.direction) == (:arrival, :departure)
+    and came.terminal == left.terminal
+    and came.layups == left.layups
 }
 
 spec fn shows(end: End?, logged: Logged?) -> Bool {
