@@ -1,11 +1,16 @@
 #!/usr/bin/env python3
-"""Lays up ferries in the built server, on a data folder from the release before layups.
+"""Lays up ferries in the built server, behind backlogs and on data folders of earlier releases.
 
 data_before_layups.tar.gz is what that release saved, less its reserved space. Its types are
 saved/0003. The year is 2024, so that the fixes aren't ahead of the clock wherever this runs.
 
     Tacoma and Yakima: on 2 January, sea from 09:19:00, and Pier from 09:20:00 to 09:20:59
     leaving:           on 2 January, Pier from 08:00:00 to 08:00:54, and sea to 08:00:59
+
+data_with_layups.tar.gz is from the release whose layups ended no trip, with the types of saved/0004.
+
+    all three: left Pier on 2 January, and were laid up at sea (events 1 to 3)
+    Tacoma:    reached Far on 5 January, was laid up there, and left an hour later (events 4 and 5)
 """
 import contextlib
 import datetime
@@ -14,6 +19,7 @@ import functools
 import json
 import os
 import pathlib
+import shutil
 import signal
 import socket
 import subprocess
@@ -206,10 +212,32 @@ def call_behind_long_lines():
                 ("Tacoma", "arrival", "Far", f"{day}T14:00:00"))
 
 
-def main():
-    with tarfile.open(pathlib.Path(__file__).with_name("data_before_layups.tar.gz")) as archive:
+def list_trips_across_old_layups():
+    """Only a layup that's made from now on ends a trip or a stay."""
+    with server():
+        lay_up("leaving")
+        for name in ["Yakima", "leaving"]:
+            sail(name, "05T08:00:00", (SEA, 60), (FAR, 60))
+        *lines, _ = call(f"TRIPS {OFFICE} 2024-01-01T00:00:00Z 2024-02-01T00:00:00Z\n").splitlines()
+
+    trips = [(it["departure"] and it["departure"]["number"],
+              it["arrival"] and it["arrival"]["number"], it["seconds"], it["stay_seconds"])
+             for it in map(json.loads, lines)]
+    assert trips == [(1, 4, 259_200, None), (2, 6, 259_200, None), (3, None, None, None),
+                     (None, 7, None, None), (5, None, None, 3_600)], trips
+
+
+def restore(name):
+    with tarfile.open(pathlib.Path(__file__).with_name(name)) as archive:
         archive.extractall()
 
+
+def main():
+    restore("data_with_layups.tar.gz")
+    list_trips_across_old_layups()
+    shutil.rmtree("data")
+
+    restore("data_before_layups.tar.gz")
     lay_up_known_ferries()
     lay_up_behind_a_backlog()
     call_from_another_address()
