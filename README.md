@@ -1,7 +1,7 @@
 # Ferry log
 A TCP server that keeps a harbor office's log of ferry arrivals and departures. Each boat streams NMEA 0183 sentences to it, and the office asks it for the log, or for a day's trips. The office also tells it when a ferry is laid up.
 
-**Only RMC sentences are read,** from any talker (`$GPRMC`, `$GNRMC` and so on). Every other type, such as GGA, VTG or AIS, is skipped.
+**Only RMC sentences are read,** from any talker (`$GPRMC`, `$GNRMC` and so on). Every other type, such as GGA, VTG or AIS, is skipped. A sentence behind a tag block (`\s:GP0001*5F\$GPRMC,…`) isn't read either, and nor are lines that end in CR alone.
 
 ## Running it
 In bash, build it and start it with a token for each ferry and one for the office:
@@ -36,9 +36,11 @@ Lines end in CR LF or LF. A connection's first line says who is calling:
 | `TRIPS token FROM TO` | The server sends each trip that starts in that span as a line of JSON, then `END`, and closes. It takes an office token. |
 | `LAYUP token NAME` | The server forgets where that ferry is, sends `OK` once that's saved, and closes. It takes an office token. |
 
-If something's wrong, the server sends one line and closes: `ERR bad first line`, `ERR wrong token`, `ERR unknown ferry`, `ERR can't read the log`, or `ERR try later` when it's full, stopping or unable to save. A ferry can then reconnect and resend, since a fix counts only if it's later than that ferry's latest one that counted.
+If something's wrong, the server sends one line and closes: `ERR bad first line`, `ERR wrong token`, `ERR unknown ferry`, `ERR can't read the log`, or `ERR try later` when it's full, stopping or unable to save, or a layup's turn hasn't come. A ferry can then reconnect and resend, since a fix counts only if it's later than that ferry's latest one that counted.
 
-**A backlog is ignored once a later fix has counted,** and connections that sign in at almost the same instant may be taken in either order. Nothing is acknowledged, so after a drop, a crash or an `ERR`, the equipment should resend before it sends its live sentences, on the same connection.
+A ferry's connections and layups take turns, in the order that they signed in, whatever their addresses. A connection keeps its turn until it has saved all of its lines that have reached the server's machine. If they can't be saved, it gets `ERR try later`, and so does every layup or connection of that ferry that's waiting behind it, which changes nothing. **A caller that signs in after the failure is served as ever,** and so is a connection that was idle at the time, so either can still get ahead of the resend.
+
+**A backlog is ignored once a later fix has counted,** and callers that sign in at almost the same instant may be taken in either order. Nothing is acknowledged, so after a drop, a crash or an `ERR`, the equipment should resend before it sends its live sentences, on the same connection.
 
 A line is discarded if its checksum is wrong or missing, its fix is void, it's malformed, or it's dated more than five minutes ahead of the server's clock. Standard error reports the first of each kind on a connection.
 
@@ -91,14 +93,15 @@ A trip starts at its departure, or at its arrival if it has no departure. Those 
 | `after` | The time of the ferry's last fix before `time` that was still on the other side: within the radius or the margin for a departure, and outside the radius for an arrival. **The real crossing lies between `after` and `time`.** |
 | `seconds` | From the departure to the arrival. It's null unless the trip has both. |
 | `silent_seconds` | The time out of contact, from the departure's `after` to the arrival's `time`. That's each step from one fix to the next, in full, that was longer than `max_gap_seconds` as it was set when the later fix counted. It's null unless the trip has both ends. |
-| `stay_seconds` | To the departure from the ferry's event just before it, if that's an arrival at the same terminal, even one before FROM. Otherwise it's null. |
+| `stay_seconds` | To the departure from the ferry's event just before it, if that's an arrival at the same terminal, even one before FROM, and the ferry wasn't laid up between them. Otherwise it's null. |
 
 Only fixes that counted are used. Durations are worked out exactly, and then rounded down.
 
-Take one ferry's events in the order of their numbers. A departure and the very next event make one trip if that's an arrival, at any terminal, and is no earlier than the departure. **Any other event is a trip by itself,** with null for its missing `departure` or `arrival`. That happens when:
+Take one ferry's events in the order of their numbers. A departure and the very next event make one trip if that's an arrival, at any terminal, and is no earlier than the departure, and the ferry wasn't laid up after the one was logged and before the other. **Any other event is a trip by itself,** with null for its missing `departure` or `arrival`. That happens when:
 - **The ferry is still under way,** or hasn't been heard from since. Its departure gains the arrival later, with `seconds` and `silent_seconds`. Nothing else about a trip ever changes.
 - **The ferry was first heard at sea,** or left before a full run had confirmed where it was, so its arrival has no departure.
-- **A terminal started afresh, or the ferry was laid up** (see below), so that a crossing wasn't logged. An arrival may then follow an arrival, or a departure a departure.
+- **The ferry was laid up** (see below) after its departure, which then stays by itself for good.
+- **A terminal started afresh,** as they all do in a layup, so that a crossing wasn't logged. An arrival may then follow an arrival, or a departure a departure.
 - **Circles overlap.** A ferry that enters one before it leaves another logs the arrival first, and one that's in two at once logs two arrivals and then two departures. An arrival may also be confirmed after a departure and have an earlier time, if the ferry touched that circle and waited in its margin. The same rule pairs whatever is left, so a departure may go with a later arrival elsewhere.
 
 On a log of a million events, a day's trips took 0.1 seconds, and all of them 30 seconds. Ferries are recorded meanwhile.
@@ -116,9 +119,10 @@ The server forgets the ferry's side of every terminal, any run under way and any
 
 - **Lay it up once its equipment is off.** Any run that comes afterward confirms where it is, even one in a backlog that the server hadn't received.
 - **Old sentences stay old.** A fix that's no later than the latest that counted before the layup is still ignored, so a resend repeats nothing.
-- **Trips are paired as ever,** so a trip or a stay can span a layup. A ferry that's laid up after a departure, and next heard at sea, gives that departure its next arrival, and the time out of contact shows in `silent_seconds`.
+- **It waits for the sentences that the server already has.** If its turn hasn't come within 10 seconds, it gets `ERR try later` and changes nothing. So a ferry that keeps sending faster than its sentences are saved may be refused a layup.
+- **It ends a trip or a stay.** The ferry's events on either side of it never make a trip, and `stay_seconds` doesn't run from one to the other.
 
-A data folder from the release before layups carries on. Going back takes a backup.
+A data folder from an earlier release carries on. A layup that such a release saved ends no trip or stay, so what was listed stays as it is. Going back takes a backup.
 
 ## Editing the harbor file
 A terminal **starts afresh** for a ferry, just as a new one does, if it wasn't in the harbor file when that ferry's previous fix counted, or had another center, radius or margin then. No other edit does this. The ferry's side then takes a full run to confirm, and isn't an event.
@@ -134,6 +138,13 @@ A data folder from the release before this rule carries on. It has no record of 
 - Only whole lines are parsed, and the reader drops a good one only if it's too long or dated over five minutes ahead.
 
 Fixes are saved in batches. That every fix gets into one, and that they're saved in the order that they arrived, is only tested.
+
+**Turns** (src/turns.stet, src/feed.stet and src/talk.stet)
+- A ferry's sentences are read and saved, and its layup is saved, only once the caller has reached the front of that ferry's line, and before it leaves.
+- Those who wait in a line are in the order of their numbers, and one who joins takes nobody's turn. When a caller is sent away, only those in front of it are left.
+- The search for a connection's next line gives up only when the system has no more input, however long the line is.
+
+That numbers follow the order of signing in, that a failed save sends its caller away, and the 10 seconds are only tested. So it's only tested, as a whole, that nobody goes ahead of sentences that were waiting.
 
 **Times** (src/timeline.stet, which writes out the rule for wrong times)
 - When a batch is saved, its ferry is moved by exactly the fixes that the rule counts, and the fix in doubt is saved too. The same fixes count however they're split into batches.
@@ -168,9 +179,10 @@ Finding the events in a span and their neighbors is only tested, and so it's onl
 - A layup starts every terminal afresh for that ferry, and drops its fix in doubt. It logs no event, and changes no other ferry.
 - Afterward, the ferry logs nothing at a terminal until it has been heard both within the radius and beyond the margin, wherever it was before. A backlog that arrives after the layup counts as being heard, so it can still lead to a sailing that nobody ran.
 - Fixes that are later than all that counted before the layup count just as a new ferry's would. Those that counted before it change nothing if they're resent.
+- A layup adds one to the ferry's count of them, and saving fixes leaves it alone. Each event is logged with that count, and two whose counts differ never make a trip or a stay.
 - `OK` is sent only after that ferry has been laid up and the store has reported a save.
 
-That this save holds the layup, so that it survives a restart or a crash, is only tested. So are looking NAME up in `FERRY_TOKENS`, and waiting for the sentences that have already arrived.
+That this save holds the layup, so that it survives a restart or a crash, is only tested. So is looking NAME up in `FERRY_TOKENS`.
 
 **Tokens** (src/talk.stet and src/main.stet)
 - A connection moves a ferry only if the token on its first line was found to be that ferry's, and is sent the log or the trips only if its token was found among the office's.
@@ -184,4 +196,4 @@ The proofs assume that Stet's store and listener work as they're documented, and
 ## What's only tested
 Besides the parts named above, that's timeouts, dropped connections, several connections at once, opening an older data folder, and recovery from a crash, a power loss or a full disk.
 
-src/model.tests is a plain model of a whole harbor, with two ferries, overlapping terminals that get redrawn, several settings, uneven times and layups. It pairs its own log into trips. The real server is compared with it on a simulated network and disk, through drops and power losses. test/fleet.py runs the built server with a fleet on real sockets, and test/upgrade.py, test/upgrade_trips.py and test/layups.py run it on data folders that the three earlier releases wrote. slow/large_log.py lists the trips in a log of a million events. It takes over a minute, so it's run by hand.
+src/model.tests is a plain model of a whole harbor, with two ferries, overlapping terminals that get redrawn, several settings, uneven times and layups. It pairs its own log into trips. The real server is compared with it on a simulated network and disk, through drops and power losses. test/fleet.py runs the built server with a fleet on real sockets, and test/upgrade.py, test/upgrade_trips.py and test/layups.py run it on data folders that the four earlier releases wrote. test/layups.py also has callers at two addresses, and very long lines. slow/large_log.py lists the trips in a log of a million events. It takes over a minute, so it's run by hand.
