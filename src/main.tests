@@ -14,8 +14,8 @@ import ./trip as trips { Trip }
 with scenarios
 
 const office_token = "office-0123456789abcdef"
-const tern_token = "tern-0123456789abcdef"
-const gull_token = "gull-0123456789abcdef"
+const tacoma_token = "tacoma-0123456789abcdef"
+const yakima_token = "yakima-0123456789abcdef"
 
 fn with_server(scenario: fn()) {
   scenarios.run(
@@ -26,7 +26,7 @@ fn with_server(scenario: fn()) {
       "--harbor",
       "harbor.json",
       "OFFICE_TOKENS=desk:{office_token}",
-      "FERRY_TOKENS=tern:{tern_token},gull:{gull_token}",
+      "FERRY_TOKENS=Tacoma:{tacoma_token},Yakima:{yakima_token}",
     ],
     files: [("harbor.json", harbor_json)],
     scenario,
@@ -113,7 +113,7 @@ fn read_trips(span: Str = all_time) -> List<Text> {
 
 fn trip() -> List<Text> { track([(:north, 12), (:sea, 12), (:south, 12)]) }
 
-const trip_events: List<Text> = ["tern departure North 12", "tern arrival South 24"]
+const trip_events: List<Text> = ["Tacoma departure North 12", "Tacoma arrival South 24"]
 
 // ## Callers
 
@@ -149,17 +149,17 @@ test "a ferry is disconnected after ten minutes of silence, which is no event" {
   with_server(() => {
     // It may fall silent between lines, partway through one, or in one that's being skipped.
     unfinished = each("", "$GPRMC,", "x".repeat(2_000))
-    stream("tern", "FERRY {tern_token}\n{wire(trip()[..12])}")
+    stream("Tacoma", "FERRY {tacoma_token}\n{wire(trip()[..12])}")
     wait(9m)
-    stream("tern", "{wire(trip()[12..20])}{unfinished}")
+    stream("Tacoma", "{wire(trip()[12..20])}{unfinished}")
     wait(9m + 55s)
-    stream("tern", "")
+    stream("Tacoma", "")
 
-    goodbye = write_bytes("tern", "", 5s)
+    goodbye = write_bytes("Tacoma", "", 5s)
     expect goodbye.is_closed() and goodbye.bytes().is_empty()
     expect read_log().is_empty()
 
-    stream("again", "FERRY {tern_token}\n{wire(trip()[20..])}")
+    stream("again", "FERRY {tacoma_token}\n{wire(trip()[20..])}")
     expect read_log() == trip_events
   })
 }
@@ -177,9 +177,9 @@ test "a shutdown doesn't wait for a silent caller" {
 test "only a ferry's token moves a ferry, and only the office's reads the log" {
   with_server(() => {
     expect ask("FERRY {office_token}\n{wire(trip())}") == "ERR wrong token\n"
-    expect ask("FERRY tern\n{wire(trip())}") == "ERR wrong token\n"
+    expect ask("FERRY Tacoma\n{wire(trip())}") == "ERR wrong token\n"
     expect ask(wire(trip())) == "ERR bad first line\n"
-    expect ask("LOG {tern_token}\n") == "ERR wrong token\n"
+    expect ask("LOG {tacoma_token}\n") == "ERR wrong token\n"
     expect read_log().is_empty()
   })
 }
@@ -190,12 +190,12 @@ fn near_misses(token: Str) -> List<Text> {
   shortened = List.filled_by(token.size, at => "{token[..at]}{token[at + 1..]}")
   changed
     + shortened
-    + [token.upper_ascii(), "{token}0", "{token}\u{0}", "tern:{token}", "desk:{token}"]
+    + [token.upper_ascii(), "{token}0", "{token}\u{0}", "Tacoma:{token}", "desk:{token}"]
 }
 
 test "a token that's nearly right is refused, and guesses don't lock its owner out" {
   with_server(() => {
-    for guess in near_misses(tern_token) {
+    for guess in near_misses(tacoma_token) {
       expect ask("FERRY {guess}\n{wire(trip())}") == "ERR wrong token\n"
     }
 
@@ -209,32 +209,35 @@ test "a token that's nearly right is refused, and guesses don't lock its owner o
 
 test "a ferry can't become another ferry, or the office, once it has signed in" {
   with_server(() => {
-    stream("gull", "FERRY {gull_token}\nFERRY {tern_token}\n{wire(trip())}LOG {office_token}\n")
-    expect read_log() == trip_events.map(event => event.replace("tern", "gull"))
+    stream(
+      "Yakima",
+      "FERRY {yakima_token}\nFERRY {tacoma_token}\n{wire(trip())}LOG {office_token}\n",
+    )
+    expect read_log() == trip_events.map(event => event.replace("Tacoma", "Yakima"))
   })
 }
 
 test "only the office is sent anything that depends on the log" {
   with_server(() => {
     if each(false, true) { sail(trip()) }
-    token = each(gull_token, tern_token, "desk")
+    token = each(yakima_token, tacoma_token, "desk")
     for after in ["", " 0", " 1", " 2", " 3"] {
       expect ask("LOG {token}{after}\n") == "ERR wrong token\n"
     }
 
     expect ask("TRIPS {token} {all_time}\n") == "ERR wrong token\n"
-    stream("gull", "FERRY {gull_token}\n{wire(trip())}")
+    stream("Yakima", "FERRY {yakima_token}\n{wire(trip())}")
   })
 }
 
 test "a token that's withdrawn stops working at the restart, and its ferry's visits carry on" {
   with_server(() => {
     sail(trip()[..20])
-    start(["FERRY_TOKENS=tern:{gull_token}"])
-    expect ask("FERRY {tern_token}\n{wire(trip())}") == "ERR wrong token\n"
+    start(["FERRY_TOKENS=Tacoma:{yakima_token}"])
+    expect ask("FERRY {tacoma_token}\n{wire(trip())}") == "ERR wrong token\n"
     expect read_log().is_empty()
 
-    stream("tern", "FERRY {gull_token}\n{wire(trip()[20..])}")
+    stream("Tacoma", "FERRY {yakima_token}\n{wire(trip()[20..])}")
     expect read_log() == trip_events
   })
 }
@@ -243,7 +246,7 @@ test "the server won't start if a ferry has the office's token" {
   with_server(() => {
     send_sigterm()
     since = checkpoint()
-    start(["FERRY_TOKENS=tern:{office_token}"])
+    start(["FERRY_TOKENS=Tacoma:{office_token}"])
     expect since.exit_codes() == [2]
   })
 }
@@ -253,9 +256,9 @@ test "the server won't start if a ferry has the office's token" {
 test "a trip is logged with its sentences' own times" {
   with_server(() => {
     lines = track([(:north, 59), (:sea, 12), (:south, 12)])
-    stream("tern", "FERRY {tern_token}\r\n{wire(lines)}")
-    departure = `{"number":1,"time":"1999-12-31T23:59:59.000Z","ferry":"tern","event":"departure","terminal":"North"}`
-    arrival = `{"number":2,"time":"2000-01-01T00:00:11.000Z","ferry":"tern","event":"arrival","terminal":"South"}`
+    stream("Tacoma", "FERRY {tacoma_token}\r\n{wire(lines)}")
+    departure = `{"number":1,"time":"1999-12-31T23:59:59.000Z","ferry":"Tacoma","event":"departure","terminal":"North"}`
+    arrival = `{"number":2,"time":"2000-01-01T00:00:11.000Z","ferry":"Tacoma","event":"arrival","terminal":"South"}`
     expect ask("LOG {office_token}\n") == "{departure}\n{arrival}\nEND\n"
     expect ask("LOG {office_token} 1\n") == "{arrival}\nEND\n"
   })
@@ -265,8 +268,8 @@ test "wobbling across the edge gives one arrival and one departure" {
   with_server(() => {
     wobble = track([(Spot.north_inner, 1), (Spot.north_margin, 2)].repeat(20), from: 12)
     lines = track([(:sea, 12)]) + wobble + track([(:sea, 12)], from: 72)
-    stream("tern", "FERRY {tern_token}\n{wire(lines)}")
-    expect read_log() == ["tern arrival North 12", "tern departure North 72"]
+    stream("Tacoma", "FERRY {tacoma_token}\n{wire(lines)}")
+    expect read_log() == ["Tacoma arrival North 12", "Tacoma departure North 72"]
   })
 }
 
@@ -279,16 +282,16 @@ test "a ferry on the edge is logged even if its fixes within the radius are minu
     spots = [Spot.sea].repeat(12) + wobble + [Spot.sea].repeat(12)
     sail(List.filled_by(spots.size, at => sentence(spots[at], track_time(at * pace))))
     expect read_log()
-      == ["tern arrival North {12 * pace}", "tern departure North {(12 + wobble.size) * pace}"]
+      == ["Tacoma arrival North {12 * pace}", "Tacoma departure North {(12 + wobble.size) * pace}"]
   })
 }
 
 test "bad data doesn't move a ferry, or get in the way of the good data around it" {
   with_server(() => {
-    stream("tern", "FERRY {tern_token}\n")
+    stream("Tacoma", "FERRY {tacoma_token}\n")
     for second, line in trip() {
       later = track_time(100 + second)
-      stream("tern", wire([
+      stream("Tacoma", wire([
         line,
         sentence(:north, later, status: "V"),
         sentence(:north, later).replace(",N,", ",S,"),
@@ -305,7 +308,7 @@ test "bad data doesn't move a ferry, or get in the way of the good data around i
 test "a fix from the future doesn't silence its ferry" {
   with_server(() => {
     wild = sentence(:sea, Clock.now() + each(6m, 50 * 365 * 24h))
-    stream("tern", "FERRY {tern_token}\n{wire([wild])}{wire(trip())}")
+    stream("Tacoma", "FERRY {tacoma_token}\n{wire([wild])}{wire(trip())}")
     expect read_log() == trip_events
   })
 }
@@ -313,15 +316,15 @@ test "a fix from the future doesn't silence its ferry" {
 test "a ferry is followed when the server's clock is a few minutes slow" {
   with_server(() => {
     from = (Clock.now() + 4m - track_time(0)).seconds()
-    stream("tern", "FERRY {tern_token}\n{wire(track([(:sea, 12), (:north, 12)], from))}")
-    expect read_log() == ["tern arrival North {from + 12}"]
+    stream("Tacoma", "FERRY {tacoma_token}\n{wire(track([(:sea, 12), (:north, 12)], from))}")
+    expect read_log() == ["Tacoma arrival North {from + 12}"]
   })
 }
 
 test "sentences count the same however they're split across reads" {
   with_server(() => {
-    for piece in "FERRY {tern_token}\r\n{wire(trip())}".bytes.chunks(each(7, 61)) {
-      stream("tern", piece.utf8_lossy())
+    for piece in "FERRY {tacoma_token}\r\n{wire(trip())}".bytes.chunks(each(7, 61)) {
+      stream("Tacoma", piece.utf8_lossy())
     }
 
     expect read_log() == trip_events
@@ -330,9 +333,9 @@ test "sentences count the same however they're split across reads" {
 
 test "a ferry stays connected when its reads end partway through a line for a long time" {
   with_server(() => {
-    stream("tern", "FERRY {tern_token}\n")
+    stream("Tacoma", "FERRY {tacoma_token}\n")
     for piece in wire(trip()).bytes.chunks(each(61, 17)) {
-      stream("tern", piece.utf8_lossy())
+      stream("Tacoma", piece.utf8_lossy())
       wait(5m)
     }
 
@@ -348,7 +351,7 @@ test "a line of 1,024 bytes counts, and a longer one doesn't" {
     padded = with_checksum(body + "0".repeat(size - lines[22].size))
     expect padded.size == size
 
-    stream("tern", "FERRY {tern_token}\n{wire(lines[..22])}{padded}{ending}")
+    stream("Tacoma", "FERRY {tacoma_token}\n{wire(lines[..22])}{padded}{ending}")
     expect read_log() == trip_events[..if size == 1_024 { 1 } else { 0 }]
   })
 }
@@ -359,12 +362,12 @@ test "the end of a line that's too long is never read as a sentence, wherever a 
     lines = track([(:north, 12), (:sea, 11)])
     body = lines[22][1..lines[22].size - 3]
     padded = with_checksum(body + "0".repeat(1_024 - lines[22].size))
-    text = "FERRY {tern_token}\n{wire(lines[..22])}{"x".repeat(junk_size)}{padded}\r\n"
-    stream("tern", text[..text.size - held_back])
-    stream("tern", text[text.size - held_back..])
+    text = "FERRY {tacoma_token}\n{wire(lines[..22])}{"x".repeat(junk_size)}{padded}\r\n"
+    stream("Tacoma", text[..text.size - held_back])
+    stream("Tacoma", text[text.size - held_back..])
     expect read_log() == trip_events[..if junk_size == 0 { 1 } else { 0 }]
 
-    stream("tern", wire(lines[22..]))
+    stream("Tacoma", wire(lines[22..]))
     expect read_log() == trip_events[..1]
   })
 }
@@ -385,8 +388,8 @@ fn restart_with(terminals: [Text], confirmation: Str = `{}`) {
 }
 
 fn sail(lines: [Text]) {
-  stream("tern", "FERRY {tern_token}\n{wire(lines)}")
-  close("tern")
+  stream("Tacoma", "FERRY {tacoma_token}\n{wire(lines)}")
+  close("Tacoma")
 }
 
 test "each terminal has its own margin" {
@@ -399,7 +402,7 @@ test "each terminal has its own margin" {
 
     sail(track([(:north, 12), (:north_margin, 12), (:sea, 12), (:south, 12)]))
     expect read_log()
-      == ["tern departure Narrow 12", "tern departure Usual 24", "tern departure Wide 36"]
+      == ["Tacoma departure Narrow 12", "Tacoma departure Usual 24", "Tacoma departure Wide 36"]
   })
 }
 
@@ -426,12 +429,12 @@ test "a ferry can be at two terminals whose circles overlap" {
 
     sail(track([(:south, 12), (:sea, 12), (:north, 12), (:sea, 12), (:north, 12), (:south, 12)]))
     expect read_log() == [
-      "tern arrival Roads 12",
-      "tern arrival North 24",
-      "tern departure North 36",
-      "tern arrival North 48",
-      "tern departure North 60",
-      "tern departure Roads 60",
+      "Tacoma arrival Roads 12",
+      "Tacoma arrival North 24",
+      "Tacoma departure North 36",
+      "Tacoma arrival North 48",
+      "Tacoma departure North 60",
+      "Tacoma departure Roads 60",
     ]
   })
 }
@@ -455,7 +458,7 @@ test "a terminal that's moved or resized logs nothing, though its edge passes a 
     }
 
     sail(track([(:sea, 12)], from: second))
-    expect read_log() == ["tern departure North {second}"]
+    expect read_log() == ["Tacoma departure North {second}"]
   })
 }
 
@@ -467,7 +470,7 @@ test "a terminal that's taken out and put back starts afresh" {
     sail(track([(:sea, 12)], from: 24))
     restart_with([north])
     sail(track([(:sea, 12), (:north, 12)], from: 36))
-    expect read_log() == ["tern arrival North 12", "tern arrival North 48"]
+    expect read_log() == ["Tacoma arrival North 12", "Tacoma arrival North 48"]
   })
 }
 
@@ -476,20 +479,20 @@ test "an edit that's undone before a ferry's next fix counts is no fresh start f
     north = terminal("North", 47.6, `"radius_meters":100`)
     berthed = track([(:north, 12)])
     sail(berthed)
-    stream("gull", "FERRY {gull_token}\n{wire(berthed)}")
-    close("gull")
+    stream("Yakima", "FERRY {yakima_token}\n{wire(berthed)}")
+    close("Yakima")
 
-    // Of these fixes, only the gull's counts.
+    // Of these fixes, only Yakima's counts.
     restart_with(if each(false, true) { [] } else { [north.replace("47.6", "47.7")] })
     sail(berthed + track([(:sea, 1)], from: 900))
-    stream("gull", "FERRY {gull_token}\n{wire(track([(:north, 1)], from: 12))}")
-    close("gull")
+    stream("Yakima", "FERRY {yakima_token}\n{wire(track([(:north, 1)], from: 12))}")
+    close("Yakima")
 
     restart_with([north])
     gone = track([(:sea, 12)], from: 901)
     sail(gone)
-    stream("gull", "FERRY {gull_token}\n{wire(gone)}")
-    expect read_log() == ["tern departure North 900"]
+    stream("Yakima", "FERRY {yakima_token}\n{wire(gone)}")
+    expect read_log() == ["Tacoma departure North 900"]
   })
 }
 
@@ -514,8 +517,8 @@ test "a ferry can drop partway through every sentence, and carry on or start ove
     (lines, starts_over) = (trip(), each(false, true))
     for at, line in lines {
       whole = lines[if starts_over { 0 } else { at }..at + 1]
-      stream("tern", "FERRY {tern_token}\n{wire(whole)}{line[..at]}")
-      close("tern")
+      stream("Tacoma", "FERRY {tacoma_token}\n{wire(whole)}{line[..at]}")
+      close("Tacoma")
     }
 
     expect read_log() == trip_events
@@ -527,13 +530,13 @@ test "a sentence that a drop cut off is never finished by the next connection" {
     lines = track([(:north, 12), (:sea, 11)])
     confirming = lines[22]
     cut = each(30, confirming.size)
-    stream("tern", "FERRY {tern_token}\n{wire(lines[..22])}{confirming[..cut]}")
-    close("tern")
-    stream("tern", "FERRY {tern_token}\n{confirming[cut..]}\r\n")
+    stream("Tacoma", "FERRY {tacoma_token}\n{wire(lines[..22])}{confirming[..cut]}")
+    close("Tacoma")
+    stream("Tacoma", "FERRY {tacoma_token}\n{confirming[cut..]}\r\n")
     expect read_log().is_empty()
 
-    stream("tern", wire([confirming]))
-    expect read_log() == ["tern departure North 12"]
+    stream("Tacoma", wire([confirming]))
+    expect read_log() == ["Tacoma departure North 12"]
   })
 }
 
@@ -544,7 +547,7 @@ fn shuttle(round_trips: Size) -> List<Text> {
 
 fn shuttle_events(count: Size) -> List<Text> {
   List.filled_by(count, i => {
-    "tern {if i % 2 == 0 { "departure" } else { "arrival" }} North {11 * (i + 1)}"
+    "Tacoma {if i % 2 == 0 { "departure" } else { "arrival" }} North {11 * (i + 1)}"
   })
 }
 
@@ -552,7 +555,7 @@ test "a long backlog is taken in quickly, even by a slow disk, and is listed who
   with_server(() => {
     set_disk_fault(:slow(200ms))
     lines = shuttle(101)
-    stream("tern", "FERRY {tern_token}\n{wire(lines)}")
+    stream("Tacoma", "FERRY {tacoma_token}\n{wire(lines)}")
     wait(30s)
     expect read_log() == shuttle_events(201)
   })
@@ -570,9 +573,9 @@ test "a backlog isn't overtaken by the ferry's next connection" {
   with_server(() => {
     set_disk_fault(:slow(200ms))
     lines = shuttle(30)
-    _ = write_bytes("backlog", "FERRY {tern_token}\n{wire(lines.first_items(659))}", 10ms)
+    _ = write_bytes("backlog", "FERRY {tacoma_token}\n{wire(lines.first_items(659))}", 10ms)
     close("backlog")
-    stream("live", "FERRY {tern_token}\n{wire(lines[659..])}")
+    stream("live", "FERRY {tacoma_token}\n{wire(lines[659..])}")
     wait(30s)
     expect read_log() == shuttle_events(59)
   })
@@ -605,7 +608,7 @@ test "sentences that arrive in order all count, however they're shared among con
     var sent = 0
     for number, stretch in stretches + [last] {
       name = "link-{number}"
-      greeting = "FERRY {tern_token}\n"
+      greeting = "FERRY {tacoma_token}\n"
       if stretch.starts_idle { _ = write_bytes(name, greeting, 30s) }
 
       junk = "$GPRMC,,V,,,,,,,,,,N*53\r\n".repeat(stretch.junk_lines)
@@ -622,7 +625,7 @@ test "sentences that arrive in order all count, however they're shared among con
 
 test "a restart keeps the log, the ferry's place and a crossing that's half confirmed" {
   with_server(() => {
-    stream("before", "FERRY {tern_token}\n{wire(trip()[..30])}")
+    stream("before", "FERRY {tacoma_token}\n{wire(trip()[..30])}")
     match each("stop", "kill", "power") {
       "stop" => send_sigterm()
       "kill" => kill()
@@ -631,35 +634,35 @@ test "a restart keeps the log, the ferry's place and a crossing that's half conf
 
     start([])
     expect read_log() == trip_events[..1]
-    stream("after", "FERRY {tern_token}\n{wire(trip()[30..])}{wire(trip())}")
+    stream("after", "FERRY {tacoma_token}\n{wire(trip()[30..])}{wire(trip())}")
     expect read_log() == trip_events
   })
 }
 
 test "connections that stream at once, even for the same ferry, log each event once" {
   with_server(() => {
-    tokens: List<Text> = [tern_token, tern_token, gull_token]
+    tokens: List<Text> = [tacoma_token, tacoma_token, yakima_token]
     simulate(only: [], () => {
       _ = tasks.map_index(3, i => stream("boat-{i}", "FERRY {tokens[i]}\n{wire(trip())}"))
     })
 
     log = read_log()
     expect log.size == 4
-    expect log.filter(event => event.starts_with("tern")) == trip_events
-    expect log.map(event => event.replace("gull", "tern")).sorted()
+    expect log.filter(event => event.starts_with("Tacoma")) == trip_events
+    expect log.map(event => event.replace("Yakima", "Tacoma")).sorted()
       == trip_events.repeat(2).sorted()
   })
 }
 
 test "a ferry whose fixes can't be saved is told, and can send them again" {
   with_server(() => {
-    stream("tern", "FERRY {tern_token}\n{wire(trip()[..20])}")
+    stream("Tacoma", "FERRY {tacoma_token}\n{wire(trip()[..20])}")
     set_disk_fault(:full)
-    expect ask("FERRY {tern_token}\n{wire(trip())}") == "ERR try later\n"
+    expect ask("FERRY {tacoma_token}\n{wire(trip())}") == "ERR try later\n"
     expect read_log().is_empty()
 
     set_disk_fault(:ok)
-    stream("tern", wire(trip()))
+    stream("Tacoma", wire(trip()))
     expect read_log() == trip_events
   })
 }
@@ -668,12 +671,12 @@ test "a ferry whose fixes can't be saved is told, and can send them again" {
 // full disk or a failed sync.
 test "whatever fails while a crossing is confirmed, it's logged exactly once" {
   with_server(() => {
-    stream("before", "FERRY {tern_token}\n{wire(trip()[..21])}")
-    simulate(() => _ = write_bytes("during", "FERRY {tern_token}\n{wire(trip()[21..24])}", 1s))
+    stream("before", "FERRY {tacoma_token}\n{wire(trip()[..21])}")
+    simulate(() => _ = write_bytes("during", "FERRY {tacoma_token}\n{wire(trip()[21..24])}", 1s))
     seen = read_log()
     expect seen.is_empty() or seen == trip_events[..1]
 
-    stream("after", "FERRY {tern_token}\n{wire(trip())}")
+    stream("after", "FERRY {tacoma_token}\n{wire(trip())}")
     power_loss()
     start([])
     expect read_log() == trip_events
@@ -684,7 +687,7 @@ test "an event that the office has seen survives a power loss, however slow the 
   with_server(() => {
     sail(trip()[..20])
     set_disk_fault(:slow(3s))
-    _ = write_bytes("before", "FERRY {tern_token}\n{wire(trip()[20..24])}", each(10ms, 2s, 10s))
+    _ = write_bytes("before", "FERRY {tacoma_token}\n{wire(trip()[20..24])}", each(10ms, 2s, 10s))
     seen = write_bytes("office", "LOG {office_token}\n", 500ms).bytes().utf8_lossy()
     power_loss()
     set_disk_fault(:ok)
@@ -714,7 +717,7 @@ test "an arrival that's logged after a departure, but is earlier, is a trip by i
     sail(List.filled_by(13, second => sentence_from("4700.000", track_time(second))))
     sail(track([(:north, 12), (:sea, 1), (:north, 1), (:north_margin, 12), (:sea, 4)], from: 13))
     expect read_log()
-      == ["tern arrival North 13", "tern departure North 27", "tern arrival Edge 25"]
+      == ["Tacoma arrival North 13", "Tacoma departure North 27", "Tacoma arrival Edge 25"]
     expect trip_numbers(read_trips()) == [(0, 1), (0, 3), (2, 0)]
   })
 }
@@ -757,7 +760,7 @@ test "whatever fails during a trip, it ends up with the same figures" {
   with_server(() => {
     lines = track([(:north, 12)]) + track([(:sea, 12), (:south, 12)], from: 100)
     sail(lines[..12])
-    simulate(() => _ = write_bytes("during", "FERRY {tern_token}\n{wire(lines[12..])}", 1s))
+    simulate(() => _ = write_bytes("during", "FERRY {tacoma_token}\n{wire(lines[12..])}", 1s))
     sail(lines)
     power_loss()
     start([])
@@ -773,7 +776,7 @@ test "a trip that the office has seen survives a power loss, however slow the di
     sail(trip()[..30])
     lone = read_trips()
     set_disk_fault(:slow(3s))
-    _ = write_bytes("before", "FERRY {tern_token}\n{wire(trip()[30..])}", each(10ms, 2s, 10s))
+    _ = write_bytes("before", "FERRY {tacoma_token}\n{wire(trip()[30..])}", each(10ms, 2s, 10s))
     seen = read_trips()
     power_loss()
     set_disk_fault(:ok)
@@ -789,16 +792,23 @@ fn lay_up(ferry: Str) -> Text { ask("LAYUP {office_token} {ferry}\n") }
 
 test "a layup's name is the rest of the line, less the spaces around it" {
   with_server(() => {
-    start(["FERRY_TOKENS=Walla Walla:{tern_token},Walla:{gull_token}"])
-    for name in ["Walla  Walla", "Walla\tWalla", "Walla Walla Walla", "Wall", "desk", tern_token] {
+    start(["FERRY_TOKENS=Walla Walla:{tacoma_token},Walla:{yakima_token}"])
+    for name in [
+      "Walla  Walla",
+      "Walla\tWalla",
+      "Walla Walla Walla",
+      "Wall",
+      "desk",
+      tacoma_token,
+    ] {
       expect lay_up(name) == "ERR unknown ferry\n"
     }
 
     sail(trip()[..12])
-    stream("gull", "FERRY {gull_token}\n{wire(trip()[..12])}")
+    stream("Yakima", "FERRY {yakima_token}\n{wire(trip()[..12])}")
     expect ask("  LAYUP   {office_token}  Walla Walla  \r\n") == "OK\n"
     sail(trip()[12..])
-    stream("gull", wire(trip()[12..]))
+    stream("Yakima", wire(trip()[12..]))
     expect read_log()
       == ["Walla Walla arrival South 24", "Walla departure North 12", "Walla arrival South 24"]
   })
@@ -808,20 +818,22 @@ test "a layup's errors are checked in order, and change nothing" {
   with_server(() => {
     sail(trip()[..20])
     for line in ["LAYUP", "LAYUP guess", "LAYUP {office_token}", "LAYUP {office_token}  \r"] {
-      expect ask("{line}\ntern\n") == "ERR bad first line\n"
+      expect ask("{line}\nTacoma\n") == "ERR bad first line\n"
     }
 
-    for guess in near_misses(office_token) + [tern_token, gull_token] {
-      for name in ["tern", "nobody"] { expect ask("LAYUP {guess} {name}\n") == "ERR wrong token\n" }
+    for guess in near_misses(office_token) + [tacoma_token, yakima_token] {
+      for name in ["Tacoma", "nobody"] {
+        expect ask("LAYUP {guess} {name}\n") == "ERR wrong token\n"
+      }
     }
 
-    expect lay_up("Tern") == "ERR unknown ferry\n"
-    stream("gull", "FERRY {gull_token}\nLAYUP {office_token} tern\n")
+    expect lay_up("tacoma") == "ERR unknown ferry\n"
+    stream("Yakima", "FERRY {yakima_token}\nLAYUP {office_token} Tacoma\n")
 
     // A ferry that's been heard is unknown while it has no token.
-    start(["FERRY_TOKENS=gull:{gull_token}"])
-    expect lay_up("tern") == "ERR unknown ferry\n"
-    start(["FERRY_TOKENS=tern:{tern_token}"])
+    start(["FERRY_TOKENS=Yakima:{yakima_token}"])
+    expect lay_up("Tacoma") == "ERR unknown ferry\n"
+    start(["FERRY_TOKENS=Tacoma:{tacoma_token}"])
     sail(trip()[20..])
     expect read_log() == trip_events
   })
@@ -837,10 +849,10 @@ test "a layup doesn't overtake a backlog that the server has received" {
     set_disk_fault(:slow(200ms))
     lines = shuttle(30)
     for number, part in lines.chunks(each(660, 300)) {
-      _ = write_bytes("backlog-{number}", "FERRY {tern_token}\n{wire(part)}", 10ms)
+      _ = write_bytes("backlog-{number}", "FERRY {tacoma_token}\n{wire(part)}", 10ms)
     }
 
-    expect lay_up_patiently("office", "tern") == "OK\n"
+    expect lay_up_patiently("office", "Tacoma") == "OK\n"
     sail(track([(:south, 12)], from: 9_000))
     wait(30s)
     expect read_log() == shuttle_events(59)
@@ -852,21 +864,21 @@ test "a layup whose turn hasn't come in ten seconds is refused, and changes noth
     // The backlog is on several connections, so that the server's machine can hold all of it.
     set_disk_fault(:slow(2s))
     for number, part in track([(:sea, 3_000), (:north, 60)]).chunks(765) {
-      _ = write_bytes("backlog-{number}", "FERRY {tern_token}\n{wire(part)}", 10ms)
+      _ = write_bytes("backlog-{number}", "FERRY {tacoma_token}\n{wire(part)}", 10ms)
     }
 
     asked = checkpoint()
-    office = call_from("ashore", "LAYUP {office_token} tern\n")
+    office = call_from("ashore", "LAYUP {office_token} Tacoma\n")
     wait(10ms)
-    behind = call_from("aboard", "FERRY {tern_token}\n{wire(track([(:north, 1)], from: 3_060))}")
+    behind = call_from("aboard", "FERRY {tacoma_token}\n{wire(track([(:north, 1)], from: 3_060))}")
     expect hang_up(office) == "ERR try later\n"
     expect 10_000 <= checkpoint().at - asked.at < 10_500
     expect hang_up(behind) == ""
 
     set_disk_fault(:ok)
-    expect read_log() == ["tern arrival North 3000"]
+    expect read_log() == ["Tacoma arrival North 3000"]
     asks_again = each(false, true)
-    if asks_again { expect lay_up("tern") == "OK\n" }
+    if asks_again { expect lay_up("Tacoma") == "OK\n" }
     sail(track([(:south, 12)], from: 9_000))
     expect read_log().size == if asks_again { 1 } else { 3 }
   })
@@ -876,12 +888,12 @@ test "a ferry that reports live can be laid up, unless it always has more to sav
   with_server(() => {
     (sync, expected) = each((5ms, "OK\n"), (900ms, "OK\n"), (2s, "ERR try later\n"))
     set_disk_fault(:slow(sync))
-    stream("tern", "FERRY {tern_token}\n")
+    stream("Tacoma", "FERRY {tacoma_token}\n")
     var reply = ""
     for second, line in track([(:north, 30)]) {
-      stream("tern", wire([line]))
+      stream("Tacoma", wire([line]))
       if second >= 5 and reply.is_empty() {
-        request = if second == 5 { "LAYUP {office_token} tern\n" } else { "" }
+        request = if second == 5 { "LAYUP {office_token} Tacoma\n" } else { "" }
         reply = write_bytes("office", request, 1ms).bytes().utf8_lossy()
       }
     }
@@ -894,7 +906,7 @@ test "a ferry that reports live can be laid up, unless it always has more to sav
 fn is_move_logged() -> Bool {
   sail(track([(:south, 12)], from: 900))
   log = read_log()
-  expect log.is_empty() or log == ["tern departure North 900", "tern arrival South 900"]
+  expect log.is_empty() or log == ["Tacoma departure North 900", "Tacoma arrival South 900"]
   not log.is_empty()
 }
 
@@ -902,11 +914,11 @@ test "a layup that can't be saved is refused, and can be asked for again" {
   with_server(() => {
     sail(trip()[..12])
     set_disk_fault(:full)
-    expect lay_up("tern") == "ERR try later\n"
+    expect lay_up("Tacoma") == "ERR try later\n"
 
     set_disk_fault(:ok)
     asks_again = each(false, true)
-    if asks_again { expect lay_up("tern") == "OK\n" }
+    if asks_again { expect lay_up("Tacoma") == "OK\n" }
     expect is_move_logged() != asks_again
   })
 }
@@ -915,7 +927,7 @@ test "whatever fails during a layup, it's kept if the office was sent OK" {
   with_server(() => {
     sail(trip()[..12])
     var reply = ""
-    simulate(() => reply = lay_up_patiently("office", "tern"))
+    simulate(() => reply = lay_up_patiently("office", "Tacoma"))
     expect reply is "OK\n" | "ERR try later\n" | ""
 
     power_loss()
@@ -932,13 +944,13 @@ test "a layup survives a power loss just after its OK, however slow the disk is"
     sync = each(1s, 9s, 12s)
     set_disk_fault(:slow(sync))
     if each(false, true) {
-      _ = write_bytes("earlier", "LAYUP {office_token} tern\n", 10ms)
+      _ = write_bytes("earlier", "LAYUP {office_token} Tacoma\n", 10ms)
       if sync > 10s {
-        expect lay_up_patiently("hasty", "tern") == "ERR try later\n"
+        expect lay_up_patiently("hasty", "Tacoma") == "ERR try later\n"
       }
     }
 
-    expect lay_up_patiently("office", "tern") == "OK\n"
+    expect lay_up_patiently("office", "Tacoma") == "OK\n"
     power_loss()
     set_disk_fault(:ok)
     start([])
@@ -949,8 +961,8 @@ test "a layup survives a power loss just after its OK, however slow the disk is"
 test "a layup that's waiting its turn when the server stops is still saved" {
   with_server(() => {
     set_disk_fault(:slow(200ms))
-    _ = write_bytes("backlog", "FERRY {tern_token}\n{wire(track([(:north, 600)]))}", 10ms)
-    expect write_bytes("office", "LAYUP {office_token} tern\n", 10ms).bytes().is_empty()
+    _ = write_bytes("backlog", "FERRY {tacoma_token}\n{wire(track([(:north, 600)]))}", 10ms)
+    expect write_bytes("office", "LAYUP {office_token} Tacoma\n", 10ms).bytes().is_empty()
     send_sigterm()
     expect write_bytes("office", "", 1s).bytes() == "OK\n"
     set_disk_fault(:ok)
@@ -961,21 +973,21 @@ test "a layup that's waiting its turn when the server stops is still saved" {
 
 test "layups that race with a ferry's streams repeat no event, and spare the other ferry" {
   with_server(() => {
-    tokens: List<Text> = [tern_token, tern_token, gull_token]
+    tokens: List<Text> = [tacoma_token, tacoma_token, yakima_token]
     simulate(only: [], () => {
       _ = tasks.map_index(5, i => {
         if tokens.get(i) is some(token) {
           stream("boat-{i}", "FERRY {token}\n{wire(trip())}")
         } else {
-          expect lay_up_patiently("office-{i}", "tern") == "OK\n"
+          expect lay_up_patiently("office-{i}", "Tacoma") == "OK\n"
         }
       })
     })
 
     log = read_log()
-    expect log.filter(event => event.starts_with("tern")) == trip_events
-    expect log.filter(event => event.starts_with("gull"))
-      == trip_events.map(event => event.replace("tern", "gull"))
+    expect log.filter(event => event.starts_with("Tacoma")) == trip_events
+    expect log.filter(event => event.starts_with("Yakima"))
+      == trip_events.map(event => event.replace("Tacoma", "Yakima"))
   })
 }
 
@@ -1011,10 +1023,10 @@ fn requests(callers: [Caller], ferry: Str, token: Str) -> List<Text> {
   texts
 }
 
-// Has the tern's callers sign in, one just after another.
+// Has Tacoma's callers sign in, one just after another.
 fn queue_up(callers: [Caller]) -> List<net.Conn> {
   var sockets = List<net.Conn>()
-  for at, text in requests(callers, "tern", tern_token) {
+  for at, text in requests(callers, "Tacoma", tacoma_token) {
     sockets.push(call_from(callers[at].machine.name, text))
     wait(10ms)
   }
@@ -1022,9 +1034,9 @@ fn queue_up(callers: [Caller]) -> List<net.Conn> {
   sockets
 }
 
-// Returns the reply that each caller gets when nobody else is calling, which the gull is used for.
+// Returns the reply that each caller gets when nobody else is calling, which Yakima is used for.
 fn call_one_at_a_time(callers: [Caller]) -> List<Text> {
-  requests(callers, "gull", gull_token).map(text => hang_up(call_from("aboard", text)))
+  requests(callers, "Yakima", yakima_token).map(text => hang_up(call_from("aboard", text)))
 }
 
 fn log_of(ferry: Str) -> List<Text> {
@@ -1041,7 +1053,7 @@ test "callers that queue up do what they would one at a time, whatever their add
 
     set_disk_fault(:ok)
     expect replies == call_one_at_a_time(callers)
-    expect log_of("tern") == log_of("gull")
+    expect log_of("Tacoma") == log_of("Yakima")
   })
 }
 
@@ -1065,37 +1077,37 @@ test "whichever sync fails, the refused callers can call again in order, and not
       _ = served.remove(first)
     } else {
       expect replies[first..].all(reply => reply == "ERR try later\n")
-      for text in requests(callers, "tern", tern_token)[first..] {
+      for text in requests(callers, "Tacoma", tacoma_token)[first..] {
         expect hang_up(call_from("aboard", text)) is "" | "OK\n"
       }
     }
 
     _ = call_one_at_a_time(served)
-    expect log_of("tern") == log_of("gull")
+    expect log_of("Tacoma") == log_of("Yakima")
   })
 }
 
 test "a failed save refuses no idle connection, and nobody who calls afterward" {
   with_server(() => {
-    stream("idle", "FERRY {tern_token}\n")
+    stream("idle", "FERRY {tacoma_token}\n")
     set_disk_fault(:slow(1s))
-    failing = call_from("aboard", "FERRY {tern_token}\n{wire(track([(:north, 600)]))}")
+    failing = call_from("aboard", "FERRY {tacoma_token}\n{wire(track([(:north, 600)]))}")
     wait(10ms)
     fail_one_sync()
     expect hang_up(failing) == "ERR try later\n"
 
-    expect lay_up("tern") == "OK\n"
+    expect lay_up("Tacoma") == "OK\n"
     stream("idle", wire(track([(:north, 12), (:sea, 12)], from: 900)))
-    expect read_log() == ["tern departure North 912"]
+    expect read_log() == ["Tacoma departure North 912"]
   })
 }
 
 test "a layup doesn't go ahead of a backlog that a shutdown cuts off" {
   with_server(() => {
     set_disk_fault(:slow(each(700ms, 1s, 1_100ms, 1_600ms, 3s)))
-    backlog = call_from("aboard", "FERRY {tern_token}\n{wire(track([(:north, 1_000)]))}")
+    backlog = call_from("aboard", "FERRY {tacoma_token}\n{wire(track([(:north, 1_000)]))}")
     wait(10ms)
-    office = call_from("ashore", "LAYUP {office_token} tern\n")
+    office = call_from("ashore", "LAYUP {office_token} Tacoma\n")
     wait(10ms)
     send_sigterm()
     is_laid_up = (office.next() catch _ { none }) == "OK\n"  // A shutdown may reset it.
@@ -1113,17 +1125,17 @@ test "a layup doesn't go ahead of a backlog that a shutdown cuts off" {
 test "a connection that was idle goes ahead of callers that signed in after it" {
   with_server(() => {
     lines = track([(:north, 12), (:sea, 600), (:south, 12)])
-    stream("earliest", "FERRY {tern_token}\n")
+    stream("earliest", "FERRY {tacoma_token}\n")
     set_disk_fault(:slow(1s))
-    _ = write_bytes("backlog", "FERRY {tern_token}\n{wire(lines[..612])}", 10ms)
-    office = call_from("ashore", "LAYUP {office_token} tern\n")
+    _ = write_bytes("backlog", "FERRY {tacoma_token}\n{wire(lines[..612])}", 10ms)
+    office = call_from("ashore", "LAYUP {office_token} Tacoma\n")
     wait(10ms)
     _ = write_bytes("earliest", wire(lines[612..]), 10ms)
     expect hang_up(office) == "OK\n"
 
     set_disk_fault(:ok)
     sail(track([(:north, 12)], from: 9_000))
-    expect read_log() == ["tern departure North 12", "tern arrival South 612"]
+    expect read_log() == ["Tacoma departure North 12", "Tacoma arrival South 612"]
   })
 }
 
@@ -1171,7 +1183,6 @@ fn logged_by(lines: [Text]) -> List<Text> {
 
 fn play_outages() {
   move_clock(on_the_day("12:00:00") - Clock.now())
-  start(["FERRY_TOKENS=Tacoma:{tern_token},Yakima:{gull_token}"])
   restart_with([pier_at(47.6), far()])
   expect logged_by(fixes(:home, "08:00:00", "08:00:59") + fixes(:north, "08:01:00", "08:01:02"))
     .is_empty()
@@ -1252,7 +1263,7 @@ fn play_trips() {
   expect read_trips(second_day) == [first_crossing, crossing_back]
 
   lines = fixes(:sea, "08:10:00", "08:10:59", day: 2) + fixes(:far, "08:11:00", "08:11:59", day: 2)
-  stream("Yakima", "FERRY {gull_token}\n{wire(lines)}")
+  from_yakima(lines)
   expect read_trips(second_day) == [first_crossing, newcomer, crossing_back]
 }
 
@@ -1268,7 +1279,7 @@ test "a span lists the trips that start in it, each whole" {
 test "trips are listed though their ferries and terminals are no longer configured" {
   with_server(() => {
     play_trips()
-    start(["FERRY_TOKENS=other:{tern_token}"])
+    start(["FERRY_TOKENS=other:{tacoma_token}"])
     restart_with([])
     expect read_trips(second_day) == [first_crossing, newcomer, crossing_back]
   })
@@ -1319,7 +1330,7 @@ test "outages show in a day's trips, and fresh starts leave arrivals by themselv
 test "trips take the office's token and a good span, and the log is as it was" {
   with_server(() => {
     play_trips()
-    expect ask("TRIPS {tern_token} {second_day}\n") == "ERR wrong token\n"
+    expect ask("TRIPS {tacoma_token} {second_day}\n") == "ERR wrong token\n"
     midnight = "2027-01-02T00:00:00Z"
     for span in ["", midnight, "{midnight} {midnight}", "2027-01-02 2027-01-03", "{second_day} 1"] {
       expect ask("TRIPS {office_token} {span}\n") == "ERR bad first line\n"
@@ -1353,7 +1364,10 @@ fn play_layup() {
   sail(fixes(:sea, "07:01:00", "07:29:59", day: 4) + fixes(:north, "07:30:00", "07:30:59", day: 4))
   expect ask("TRIPS {office_token} {fourth_day}\n") == "{back_in_service}\nEND\n"
 
-  stream("Yakima again", "FERRY {gull_token}\n{wire(fixes(:sea, "07:00:00", "07:00:59", day: 4))}")
+  stream(
+    "Yakima again",
+    "FERRY {yakima_token}\n{wire(fixes(:sea, "07:00:00", "07:00:59", day: 4))}",
+  )
   expect read_trips(fourth_day) == [never_laid_up, back_in_service]
 }
 
@@ -1363,7 +1377,7 @@ test "a ferry that's moved while it's laid up shows no sailing, and the other fe
 
 fn play_layup_under_way() {
   play_layup()
-  stream("Tacoma", "FERRY {tern_token}\n{wire(fixes(:sea, "07:31:00", "07:31:07", day: 4))}")
+  stream("Tacoma", "FERRY {tacoma_token}\n{wire(fixes(:sea, "07:31:00", "07:31:07", day: 4))}")
   for _ in 0..2 { expect lay_up("Tacoma") == "OK\n" }
   stream("Tacoma", wire(fixes(:sea, "07:31:08", "07:31:59", day: 4)))
   expect read_log().size == 16
@@ -1378,7 +1392,7 @@ test "a ferry that's laid up while it's leaving stays connected, and has no depa
 fn play_refused_layups() {
   play_layup_under_way()
   for name in ["Tacoma", "Nobody"] {
-    expect ask("LAYUP {tern_token} {name}\n") == "ERR wrong token\n"
+    expect ask("LAYUP {tacoma_token} {name}\n") == "ERR wrong token\n"
   }
 
   for name in ["Nobody", "tacoma"] { expect lay_up(name) == "ERR unknown ferry\n" }
@@ -1392,7 +1406,7 @@ test "a ferry whose layup is refused departs as usual" { with_server(play_refuse
 fn play_unheard_layup() {
   play_refused_layups()
   token = "walla-0123456789abcdef"
-  start(["FERRY_TOKENS=Tacoma:{tern_token},Yakima:{gull_token},Walla Walla:{token}"])
+  start(["FERRY_TOKENS=Tacoma:{tacoma_token},Yakima:{yakima_token},Walla Walla:{token}"])
   expect lay_up("Walla Walla") == "OK\n"
 
   lines =
@@ -1407,7 +1421,7 @@ test "a ferry can be laid up before it has ever been heard" { with_server(play_u
 
 fn fifth(mooring: Mooring, from: Str, to: Str) -> List<Text> { fixes(mooring, from, to, day: 5) }
 
-fn from_tacoma(lines: [Text]) -> Text { "FERRY {tern_token}\n{wire(lines)}" }
+fn from_tacoma(lines: [Text]) -> Text { "FERRY {tacoma_token}\n{wire(lines)}" }
 
 // Returns once the server's machine has the lines, with the last of them still to be saved. The
 // connection closes when it's dropped.
@@ -1543,8 +1557,8 @@ test "a very long line lets neither a layup nor a connection cut into a backlog"
 const first_after_layup = `{"ferry":"Yakima","departure":null,"arrival":{"number":37,"terminal":"Pier","time":"2027-01-05T22:01:00.000Z","after":"2027-01-05T22:00:59.000Z"},"seconds":null,"silent_seconds":null,"stay_seconds":null}`
 
 fn from_yakima(lines: [Text]) {
-  stream("gull", "FERRY {gull_token}\n{wire(lines)}")
-  close("gull")
+  stream("Yakima", "FERRY {yakima_token}\n{wire(lines)}")
+  close("Yakima")
 }
 
 fn play_layup_at_sea() {
@@ -1590,7 +1604,7 @@ test "the server's log and trips match the model, through drops and crashes" (
   mishaps: List<Mishap>,
 ) {
   with_server(() => {
-    tokens: List<Text> = [tern_token, gull_token]
+    tokens: List<Text> = [tacoma_token, yakima_token]
     var is_connected = [false, false]
     for turn, action in model.script(plan) {
       mishap = mishaps.get(turn) else :nothing_happens
@@ -1612,7 +1626,7 @@ test "the server's log and trips match the model, through drops and crashes" (
           write_file("harbor.json", file)
           start([])
         }
-        :lay_up(boat) => expect lay_up(boat.name) == "OK\n"
+        :lay_up(boat) => expect lay_up(boat.ferry) == "OK\n"
         :send(boat, lines, log, trips) => {
           if not is_connected[boat.index] { stream(boat.name, "FERRY {tokens[boat.index]}\n") }
           is_connected[boat.index] = true

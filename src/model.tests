@@ -5,9 +5,9 @@ import ./helpers { track_time, with_checksum }
 
 // ## What's generated
 
-pub table Boat | index: Size {
-  tern         | 0
-  gull         | 1
+pub table Boat | index: Size | ferry: Str {
+  tacoma       | 0           | "Tacoma"
+  yakima       | 1           | "Yakima"
 }
 
 // Everything is on one meridian, and is given in meters north of 47°. No edge is near a place, so
@@ -80,7 +80,7 @@ pub data Trip { start: Moment, line: Text }
 pub fn script(plan: Plan) -> List<Action> {
   var model = Model { settings: plan.settings }
   var actions: List<Action> = [:use_harbor(model.harbor_json())]
-  opening: List<Step> = [:cross(:tern, plan.start.0), :cross(:gull, plan.start.1)]
+  opening: List<Step> = [:cross(:tacoma, plan.start.0), :cross(:yakima, plan.start.1)]
   for step in opening + plan.steps { actions.push(model.play(step)) }
   actions
 }
@@ -231,7 +231,7 @@ fn Settings.confirmed_since(self, sightings: [Sighting]) -> Int? {
 
 fn Entry.text(self) -> Text {
   direction = if @is_arrival { "arrival" } else { "departure" }
-  event_text(@boat.name, direction, @pier.name, moment(@ms))
+  event_text(@boat.ferry, direction, @pier.name, moment(@ms))
 }
 
 fn moment(ms: Int) -> Moment { track_time(0) + Duration.from_ms(ms) }
@@ -287,7 +287,7 @@ fn Model.trip_line(self, boat: Boat, before: Int?, departure: Int?, arrival: Int
 
   ends = "\"departure\":{@end_json(departure)},\"arrival\":{@end_json(arrival)}"
   figures = "\"seconds\":{seconds},\"silent_seconds\":{silent},\"stay_seconds\":{stay}"
-  "\{\"ferry\":\"{boat.name}\",{ends},{figures}}"
+  "\{\"ferry\":\"{boat.ferry}\",{ends},{figures}}"
 }
 
 fn Model.end_json(self, position: Int?) -> Text {

@@ -15,18 +15,18 @@ fn log_of(state: State) -> List<Text> {
 
 test "each ferry is followed by itself" {
   var state = State {}
-  _ = record(edit state, "tern", track([(:north, 20), (:sea, 20)]))
-  _ = record(edit state, "gull", track([(:sea, 15), (:north, 20)]))
-  _ = record(edit state, "tern", track([(:south, 20)], from: 40))
+  _ = record(edit state, "Tacoma", track([(:north, 20), (:sea, 20)]))
+  _ = record(edit state, "Yakima", track([(:sea, 15), (:north, 20)]))
+  _ = record(edit state, "Tacoma", track([(:south, 20)], from: 40))
   expect log_of(state)
-    == ["tern departure North 20", "gull arrival North 15", "tern arrival South 40"]
+    == ["Tacoma departure North 20", "Yakima arrival North 15", "Tacoma arrival South 40"]
   expect state.events_after(1, 1).map(it => it.0) == [2]
 }
 
 test "a ferry that reappears at another terminal leaves the old one first" {
   var state = State {}
-  _ = record(edit state, "tern", track([(:south, 20)]) + track([(:north, 20)], from: 900))
-  expect log_of(state) == ["tern departure South 900", "tern arrival North 900"]
+  _ = record(edit state, "Tacoma", track([(:south, 20)]) + track([(:north, 20)], from: 900))
+  expect log_of(state) == ["Tacoma departure South 900", "Tacoma arrival North 900"]
 }
 
 // For each event, the ferry's seconds of silence by its `after`, and by its own time.
@@ -36,38 +36,42 @@ fn silences(state: State) -> List<(Int?, Int)> {
 
 test "a step is silence, in full, only if it's longer than max_gap_seconds" {
   var state = State {}
-  _ = record(edit state, "tern", track([(:north, 20)]) + track([(:sea, 20)], from: 79))
-  _ = record(edit state, "tern", track([(:south, 20)], from: 159) + track([(:sea, 20)], from: 300))
+  _ = record(edit state, "Tacoma", track([(:north, 20)]) + track([(:sea, 20)], from: 79))
+  _ = record(
+    edit state,
+    "Tacoma",
+    track([(:south, 20)], from: 159) + track([(:sea, 20)], from: 300),
+  )
   expect silences(state) == [(0, 0), (0, 61), (61, 183)]
 }
 
 test "a step is judged by max_gap_seconds as it is when the later fix counts" {
   patient = harbor_json.replace(`]}`, `],"confirmation":{"max_gap_seconds":100}}`)
   var state = State {}
-  _ = record(edit state, "tern", track([(:north, 20)]) + track([(:sea, 1)], from: 99))
-  _ = record(edit state, "tern", track([(:sea, 20)], from: 100), patient)
-  _ = record(edit state, "tern", track([(:south, 20)], from: 199))
+  _ = record(edit state, "Tacoma", track([(:north, 20)]) + track([(:sea, 1)], from: 99))
+  _ = record(edit state, "Tacoma", track([(:sea, 20)], from: 100), patient)
+  _ = record(edit state, "Tacoma", track([(:south, 20)], from: 199))
   expect silences(state) == [(0, 0), (0, 80)]
 }
 
 test "a resent fix doesn't help to confirm a crossing" {
   var state = State {}
-  _ = record(edit state, "tern", track([(:north, 20), (:sea, 1)]))
-  expect record(edit state, "tern", track([(:sea, 1)], from: 40).repeat(9)) == 8
+  _ = record(edit state, "Tacoma", track([(:north, 20), (:sea, 1)]))
+  expect record(edit state, "Tacoma", track([(:sea, 1)], from: 40).repeat(9)) == 8
   expect log_of(state).is_empty()
 }
 
 test "a fix stays in doubt while it, or older ones, are sent again" {
   var state = State {}
   sent = track([(:north, 20)]) + track([(:sea, 1)], from: 900)
-  expect record(edit state, "tern", sent + sent) == 21
-  _ = record(edit state, "tern", track([(:sea, 10)], from: 901))
-  expect log_of(state) == ["tern departure North 900"]
+  expect record(edit state, "Tacoma", sent + sent) == 21
+  _ = record(edit state, "Tacoma", track([(:sea, 10)], from: 901))
+  expect log_of(state) == ["Tacoma departure North 900"]
 }
 
 test "a ferry's very first fix counts only if the next one bears it out" {
   voyage = track([(:north, 10), (:sea, 11)], from: 100)
-  expect log_after(track([(:north, 1)], from: 40) + voyage) == ["tern departure North 110"]
+  expect log_after(track([(:north, 1)], from: 40) + voyage) == ["Tacoma departure North 110"]
   expect log_after(track([(:north, 1)], from: 39) + voyage).is_empty()
 }
 
@@ -76,15 +80,15 @@ test "two wrong times that agree are believed, unless a real fix comes between t
   wrong = track([(:north, 2)], from: 900)
   expect log_after(voyage[..15] + wrong + voyage[15..]).is_empty()
   expect log_after(voyage[..15] + wrong[..1] + voyage[15..16] + wrong[1..] + voyage[16..])
-    == ["tern departure North 20"]
+    == ["Tacoma departure North 20"]
 }
 
 test "a terminal that's added around a ferry, or taken away from it, makes no event" {
   var state = State {}
-  _ = record(edit state, "tern", track([(:north, 20)]))
+  _ = record(edit state, "Tacoma", track([(:north, 20)]))
   renamed = harbor_json.replace("North", "New")
-  _ = record(edit state, "tern", track([(:north, 20), (:sea, 20)], from: 20), renamed)
-  expect log_of(state) == ["tern departure New 40"]
+  _ = record(edit state, "Tacoma", track([(:north, 20), (:sea, 20)], from: 20), renamed)
+  expect log_of(state) == ["Tacoma departure New 40"]
 }
 
 type Seconds = Int where 1 <= it <= 14
@@ -100,7 +104,7 @@ fn expected_at_north(spots: [Spot], pace: Int = 1) -> List<Text> {
   while at < spots.size {
     run = if is_there { departing_run(spots[at..], pace) } else { arriving_run(spots[at..], pace) }
     if run is some(size) {
-      events.push("tern {if is_there { "departure" } else { "arrival" }} North {at * pace}")
+      events.push("Tacoma {if is_there { "departure" } else { "arrival" }} North {at * pace}")
       is_there = not is_there
     }
 
@@ -135,7 +139,7 @@ test "the log matches a plain model, however much is resent" (stays: Stays, rewi
   var state = State {}
   for at in 0..lines.size by 7 {
     rewind = Int(rewinds.get(at / 7) else 0)
-    _ = record(edit state, "tern", lines[..min(at + 7, lines.size)].last_items(7 + rewind))
+    _ = record(edit state, "Tacoma", lines[..min(at + 7, lines.size)].last_items(7 + rewind))
   }
 
   expect log_of(state).filter(line => line.contains("North")) == expected_at_north(spots)
@@ -163,7 +167,7 @@ type Legs = List<Leg> where it.size <= 8
 
 fn log_after(lines: [Text]) -> List<Text> {
   var state = State {}
-  _ = record(edit state, "tern", lines)
+  _ = record(edit state, "Tacoma", lines)
   log_of(state)
 }
 
@@ -208,11 +212,11 @@ type Period = lies_still(Drawing, Seconds) | moves_unseen(Spot)
 test "any change to a terminal's center, radius or margin starts it afresh" {
   drawing = each(Drawing.all)
   var state = State {}
-  _ = record(edit state, "tern", track([(:north, 12)]), harbor_with(:usual))
+  _ = record(edit state, "Tacoma", track([(:north, 12)]), harbor_with(:usual))
 
   // This is beyond every drawing's margin.
   gone = List.filled_by(12, i => sentence_from("4700.000", track_time(12 + i)))
-  _ = record(edit state, "tern", gone, harbor_with(drawing))
+  _ = record(edit state, "Tacoma", gone, harbor_with(drawing))
   expect log_of(state).size == if drawing is :usual { 1 } else { 0 }
 }
 
@@ -230,7 +234,7 @@ test "no edits of the harbor file log a ferry that no terminal saw move" (
       }
     }
 
-    _ = record(edit state, "tern", track([(spot, seconds)], from), harbor_with(drawing))
+    _ = record(edit state, "Tacoma", track([(spot, seconds)], from), harbor_with(drawing))
     from += seconds
   }
 
@@ -242,9 +246,9 @@ test "a whole harbor's log matches the model, whatever its settings" (plan: mode
   for action in model.script(plan) {
     match action {
       :use_harbor(file) => terminals = file
-      :lay_up(boat) => state.lay_up(boat.name)
+      :lay_up(boat) => state.lay_up(boat.ferry)
       :send(boat, lines, log, _) => {
-        _ = record(edit state, boat.name, lines, terminals)
+        _ = record(edit state, boat.ferry, lines, terminals)
         expect state.events_after(0, 10_000).map(((_, event)) => {
           model.event_text(event.ferry, event.direction.name, event.terminal, event.time)
         }) == log
@@ -278,9 +282,9 @@ fn play(plan: model.Plan, check: fn(State, [model.Trip])) {
   for action in model.script(plan) {
     match action {
       :use_harbor(file) => terminals = file
-      :lay_up(boat) => state.lay_up(boat.name)
+      :lay_up(boat) => state.lay_up(boat.ferry)
       :send(boat, lines, _, trips) => {
-        _ = record(edit state, boat.name, lines, terminals)
+        _ = record(edit state, boat.ferry, lines, terminals)
         check(state, trips)
       }
     }
@@ -338,17 +342,17 @@ test "a listing leaves out what's logged after it began" (plan: model.Plan, size
 
 test "a ferry that's moved while it's laid up logs no crossing, and is followed from there" {
   var state = State {}
-  for name in ["tern", "gull"] { _ = record(edit state, name, track([(:north, 20)])) }
-  state.lay_up("tern")
-  for name in ["tern", "gull"] {
+  for name in ["Tacoma", "Yakima"] { _ = record(edit state, name, track([(:north, 20)])) }
+  state.lay_up("Tacoma")
+  for name in ["Tacoma", "Yakima"] {
     _ = record(edit state, name, track([(:south, 20), (:sea, 20)], from: 900))
   }
 
   expect log_of(state) == [
-    "tern departure South 920",
-    "gull departure North 900",
-    "gull arrival South 900",
-    "gull departure South 920",
+    "Tacoma departure South 920",
+    "Yakima departure North 900",
+    "Yakima arrival South 900",
+    "Yakima departure South 920",
   ]
 }
 
@@ -357,35 +361,35 @@ test "a layup forgets a run that's under way, and a fix that's in doubt" {
   (from, fixes_before) = each((20, 5), (900, 1))
   lines = track([(:north, 20)]) + track([(:sea, 11), (:south, 11)], from)
   var state = State {}
-  _ = record(edit state, "tern", lines[..20 + fixes_before])
-  state.lay_up("tern")
-  _ = record(edit state, "tern", lines[20 + fixes_before..])
+  _ = record(edit state, "Tacoma", lines[..20 + fixes_before])
+  state.lay_up("Tacoma")
+  _ = record(edit state, "Tacoma", lines[20 + fixes_before..])
   expect log_of(state).is_empty()
 }
 
 test "the first fix after a layup is in doubt, however soon it comes" {
   var state = State {}
-  _ = record(edit state, "tern", track([(:north, 20)]))
-  state.lay_up("tern")
+  _ = record(edit state, "Tacoma", track([(:north, 20)]))
+  state.lay_up("Tacoma")
   wrong = track([(:south, 1)], from: 70)
-  _ = record(edit state, "tern", wrong + track([(:south, 11), (:sea, 11)], from: 20))
-  expect log_of(state) == ["tern departure South 31"]
+  _ = record(edit state, "Tacoma", wrong + track([(:south, 11), (:sea, 11)], from: 20))
+  expect log_of(state) == ["Tacoma departure South 31"]
 }
 
 test "sentences that are resent after a layup don't repeat an event, or undo the layup" {
   sent = track([(:north, 20), (:sea, 20), (:north, 20)])
   var state = State {}
-  _ = record(edit state, "tern", sent)
-  state.lay_up("tern")
-  _ = record(edit state, "tern", sent[each(0, 45)..] + track([(:south, 20)], from: 900))
-  expect log_of(state) == ["tern departure North 20", "tern arrival North 40"]
+  _ = record(edit state, "Tacoma", sent)
+  state.lay_up("Tacoma")
+  _ = record(edit state, "Tacoma", sent[each(0, 45)..] + track([(:south, 20)], from: 900))
+  expect log_of(state) == ["Tacoma departure North 20", "Tacoma arrival North 40"]
 }
 
 test "a departure and an arrival with a layup between them are each a trip by itself" {
   var state = State {}
-  _ = record(edit state, "tern", track([(:north, 20)]) + track([(:sea, 20)], from: 119))
-  state.lay_up("tern")
-  _ = record(edit state, "tern", track([(:sea, 20), (:south, 20)], from: 1_138))
+  _ = record(edit state, "Tacoma", track([(:north, 20)]) + track([(:sea, 20)], from: 119))
+  state.lay_up("Tacoma")
+  _ = record(edit state, "Tacoma", track([(:sea, 20), (:south, 20)], from: 1_138))
   trips = all_trips(state, whole_listing(state), 100)
   expect trips.map(it => (it.departure?.number, it.arrival?.number)) == [(1, none), (none, 2)]
   expect trips.all(it => it.seconds is none and it.silent_seconds is none)
@@ -399,12 +403,12 @@ test "no trip or stay spans a layup, and a layup changes nothing that's listed" 
   for at, (is_laid_up, spot) in calls {
     if is_laid_up {
       listed = all_trips(state, whole_listing(state), 100)
-      state.lay_up("tern")
+      state.lay_up("Tacoma")
       expect all_trips(state, whole_listing(state), 100) == listed
       logged_at_layups.push(state.event_count)
     }
 
-    _ = record(edit state, "tern", track([(spot, 12)], from: 12 * at))
+    _ = record(edit state, "Tacoma", track([(spot, 12)], from: 12 * at))
   }
 
   for trip in all_trips(state, whole_listing(state), 100) {
@@ -425,12 +429,12 @@ test "after a layup, later fixes log just what they would for a new ferry" (
 ) {
   var state = State {}
   sent = track_of(before, from: 0)
-  _ = record(edit state, "tern", sent)
+  _ = record(edit state, "Tacoma", sent)
   earlier = log_of(state)
-  state.lay_up("tern")
+  state.lay_up("Tacoma")
 
   lines = track([(:sea, 1)], from: sent.size + first_fix_ahead) + track_of(after, from: sent.size)
-  _ = record(edit state, "tern", lines)
+  _ = record(edit state, "Tacoma", lines)
   expect log_of(state) == earlier + log_after(lines)
 }
 
@@ -439,7 +443,7 @@ test "after a layup, later fixes log just what they would for a new ferry" (
 // Returns whether State.rules allows this edit, once a ferry has departed.
 fn is_allowed(make_edit: fn(edit State)) -> Bool {
   var before = State {}
-  _ = record(edit before, "tern", track([(:north, 20), (:sea, 20)]))
+  _ = record(edit before, "Tacoma", track([(:north, 20), (:sea, 20)]))
 
   var after = copy before, tx = saved_state.fake_tx("", Moment.epoch())
   make_edit(edit after)
@@ -450,10 +454,10 @@ fn is_allowed(make_edit: fn(edit State)) -> Bool {
 test "an event can't be changed or removed" {
   expect is_allowed(_ => {})
   expect not is_allowed(state => state.events.remove(1))
-  expect not is_allowed(state => _ = state.events.update(1, event => { event.ferry = "gull" }))
+  expect not is_allowed(state => _ = state.events.update(1, event => { event.ferry = "Yakima" }))
 }
 
 test "a ferry can't forget its latest fix" {
-  expect not is_allowed(state => state.ferries.remove("tern"))
-  expect not is_allowed(state => state.ferries.put("tern", Ferry.new()))
+  expect not is_allowed(state => state.ferries.remove("Tacoma"))
+  expect not is_allowed(state => state.ferries.put("Tacoma", Ferry.new()))
 }

@@ -4,7 +4,7 @@ import ./visit { Contact, Direction }
 fn logged(number: Int, direction: Direction, terminal: Str, ms: Int, silent_ms: Int = 0) -> Logged {
   silence = Duration.from_ms(silent_ms)
   after = Contact { time: Moment.from_ms(ms - 1), silence }
-  event = Event { time: Moment.from_ms(ms), ferry: "tern", direction, terminal, silence, after }
+  event = Event { time: Moment.from_ms(ms), ferry: "Tacoma", direction, terminal, silence, after }
   Logged { number, event }
 }
 
@@ -19,7 +19,7 @@ test "a departure and the next event are one trip if that's an arrival, and is n
 test "a lone arrival has no figures" {
   arrival = logged(2, :arrival, "A", 5_000)
   expect started_by(arrival, logged(1, :arrival, "A", 0), logged(3, :arrival, "A", 9_000))
-    == Trip { ferry: "tern", arrival: arrival.end() }
+    == Trip { ferry: "Tacoma", arrival: arrival.end() }
 }
 
 test "durations are worked out exactly, and then rounded down" {
