@@ -1,20 +1,22 @@
 // A harbor for tests, and the sentences that a receiver would write in it.
 import time
 
-// Both terminals are on one meridian, where a minute of latitude is 1,853 meters.
+// Everything is on one meridian, where a minute of latitude is 1,853 meters.
 pub const harbor_json = `
   {"terminals":[
-    {"name":"North","latitude":47.6,"longitude":-122.3,"radius_meters":100},
-    {"name":"South","latitude":47.5,"longitude":-122.3,"radius_meters":100}
+    {"name":"Pier","latitude":47.609,"longitude":-122.3,"radius_meters":200},
+    {"name":"Far","latitude":48,"longitude":-122.3,"radius_meters":200}
   ]}
   `
 
+// These are in order from south to north.
 pub table Spot | latitude: Str {
-  north        | "4736.000"
-  north_inner  | "4735.950"  // 93 meters from the center
-  north_margin | "4735.940"  // 111 meters from the center
-  sea          | "4733.000"
-  south        | "4730.000"
+  pier         | "4736.540"
+  pier_inner   | "4736.644"  // 193 meters from Pier's center
+  pier_margin  | "4736.654"  // 211 meters from Pier's center
+  sea          | "4748.000"  // 21,238 meters from Pier's center, and 22,239 from Far's
+  far_margin   | "4759.880"  // 222 meters from Far's center
+  far          | "4800.000"
 }
 
 pub fn with_checksum(body: Str) -> Text {

@@ -7,7 +7,7 @@ import server/scenarios {
   checkpoint, close, move_clock, server_log, kill, power_loss, send_sigterm, set_disk_fault, start,
   wait, write_bytes, write_file,
 }
-import ./helpers { harbor_json, sentence, sentence_from, Spot, track, track_time, with_checksum }
+import ./helpers { harbor_json, sentence, Spot, track, track_time, with_checksum }
 import ./model
 import ./trip as trips { Trip }
 
@@ -111,9 +111,9 @@ fn read_trips(span: Str = all_time) -> List<Text> {
   lines.lines().map(line => "{line}")
 }
 
-fn trip() -> List<Text> { track([(:north, 12), (:sea, 12), (:south, 12)]) }
+fn trip() -> List<Text> { track([(:pier, 12), (:sea, 12), (:far, 12)]) }
 
-const trip_events: List<Text> = ["Tacoma departure North 12", "Tacoma arrival South 24"]
+const trip_events: List<Text> = ["Tacoma departure Pier 12", "Tacoma arrival Far 24"]
 
 // ## Callers
 
@@ -255,10 +255,10 @@ test "the server won't start if a ferry has the office's token" {
 
 test "a trip is logged with its sentences' own times" {
   with_server(() => {
-    lines = track([(:north, 59), (:sea, 12), (:south, 12)])
+    lines = track([(:pier, 59), (:sea, 12), (:far, 12)])
     stream("Tacoma", "FERRY {tacoma_token}\r\n{wire(lines)}")
-    departure = `{"number":1,"time":"1999-12-31T23:59:59.000Z","ferry":"Tacoma","event":"departure","terminal":"North"}`
-    arrival = `{"number":2,"time":"2000-01-01T00:00:11.000Z","ferry":"Tacoma","event":"arrival","terminal":"South"}`
+    departure = `{"number":1,"time":"1999-12-31T23:59:59.000Z","ferry":"Tacoma","event":"departure","terminal":"Pier"}`
+    arrival = `{"number":2,"time":"2000-01-01T00:00:11.000Z","ferry":"Tacoma","event":"arrival","terminal":"Far"}`
     expect ask("LOG {office_token}\n") == "{departure}\n{arrival}\nEND\n"
     expect ask("LOG {office_token} 1\n") == "{arrival}\nEND\n"
   })
@@ -266,10 +266,10 @@ test "a trip is logged with its sentences' own times" {
 
 test "wobbling across the edge gives one arrival and one departure" {
   with_server(() => {
-    wobble = track([(Spot.north_inner, 1), (Spot.north_margin, 2)].repeat(20), from: 12)
+    wobble = track([(Spot.pier_inner, 1), (Spot.pier_margin, 2)].repeat(20), from: 12)
     lines = track([(:sea, 12)]) + wobble + track([(:sea, 12)], from: 72)
     stream("Tacoma", "FERRY {tacoma_token}\n{wire(lines)}")
-    expect read_log() == ["Tacoma arrival North 12", "Tacoma departure North 72"]
+    expect read_log() == ["Tacoma arrival Pier 12", "Tacoma departure Pier 72"]
   })
 }
 
@@ -278,11 +278,11 @@ test "a ferry on the edge is logged even if its fixes within the radius are minu
     // It reports once a minute and every other fix is out, or each second and drifts out for
     // longer.
     (pace, fixes_out) = each((60, 1), (1, 70))
-    wobble = ([Spot.north_inner] + [Spot.north_margin].repeat(fixes_out)).repeat(6)
+    wobble = ([Spot.pier_inner] + [Spot.pier_margin].repeat(fixes_out)).repeat(6)
     spots = [Spot.sea].repeat(12) + wobble + [Spot.sea].repeat(12)
     sail(List.filled_by(spots.size, at => sentence(spots[at], track_time(at * pace))))
     expect read_log()
-      == ["Tacoma arrival North {12 * pace}", "Tacoma departure North {(12 + wobble.size) * pace}"]
+      == ["Tacoma arrival Pier {12 * pace}", "Tacoma departure Pier {(12 + wobble.size) * pace}"]
   })
 }
 
@@ -293,10 +293,10 @@ test "bad data doesn't move a ferry, or get in the way of the good data around i
       later = track_time(100 + second)
       stream("Tacoma", wire([
         line,
-        sentence(:north, later, status: "V"),
-        sentence(:north, later).replace(",N,", ",S,"),
+        sentence(:pier, later, status: "V"),
+        sentence(:pier, later).replace(",N,", ",S,"),
         "$GPGGA,123519,4807.038,N,01131.000,E,1,08,0.9,545.4,M,46.9,M,,*47",
-        "{"x".repeat(1_025)}{sentence(:north, later)}",
+        "{"x".repeat(1_025)}{sentence(:pier, later)}",
         "",
       ]))
     }
@@ -316,8 +316,8 @@ test "a fix from the future doesn't silence its ferry" {
 test "a ferry is followed when the server's clock is a few minutes slow" {
   with_server(() => {
     from = (Clock.now() + 4m - track_time(0)).seconds()
-    stream("Tacoma", "FERRY {tacoma_token}\n{wire(track([(:sea, 12), (:north, 12)], from))}")
-    expect read_log() == ["Tacoma arrival North {from + 12}"]
+    stream("Tacoma", "FERRY {tacoma_token}\n{wire(track([(:sea, 12), (:pier, 12)], from))}")
+    expect read_log() == ["Tacoma arrival Pier {from + 12}"]
   })
 }
 
@@ -346,7 +346,7 @@ test "a ferry stays connected when its reads end partway through a line for a lo
 test "a line of 1,024 bytes counts, and a longer one doesn't" {
   with_server(() => {
     (size, ending) = (each(1_024, 1_025), each("\n", "\r\n"))
-    lines = track([(:north, 12), (:sea, 11)])
+    lines = track([(:pier, 12), (:sea, 11)])
     body = lines[22][1..lines[22].size - 3]
     padded = with_checksum(body + "0".repeat(size - lines[22].size))
     expect padded.size == size
@@ -359,7 +359,7 @@ test "a line of 1,024 bytes counts, and a longer one doesn't" {
 test "the end of a line that's too long is never read as a sentence, wherever a read stops" {
   with_server(() => {
     (junk_size, held_back) = (each(0, 1, 2, 3, 100_000), each(1, 2, 1_026))
-    lines = track([(:north, 12), (:sea, 11)])
+    lines = track([(:pier, 12), (:sea, 11)])
     body = lines[22][1..lines[22].size - 3]
     padded = with_checksum(body + "0".repeat(1_024 - lines[22].size))
     text = "FERRY {tacoma_token}\n{wire(lines[..22])}{"x".repeat(junk_size)}{padded}\r\n"
@@ -395,12 +395,12 @@ fn sail(lines: [Text]) {
 test "each terminal has its own margin" {
   with_server(() => {
     restart_with([
-      terminal("Narrow", 47.6, `"radius_meters":100,"margin_meters":10`),
-      terminal("Usual", 47.6, `"radius_meters":100`),
-      terminal("Wide", 47.6, `"radius_meters":100,"margin_meters":6000`),
+      terminal("Narrow", 47.609, `"radius_meters":200,"margin_meters":10`),
+      terminal("Usual", 47.609, `"radius_meters":200`),
+      terminal("Wide", 47.609, `"radius_meters":200,"margin_meters":22000`),
     ])
 
-    sail(track([(:north, 12), (:north_margin, 12), (:sea, 12), (:south, 12)]))
+    sail(track([(:pier, 12), (:pier_margin, 12), (:sea, 12), (:far, 12)]))
     expect read_log()
       == ["Tacoma departure Narrow 12", "Tacoma departure Usual 24", "Tacoma departure Wide 36"]
   })
@@ -410,10 +410,10 @@ test "a run lasts through a gap of max_gap_seconds, and no longer" {
   with_server(() => {
     (max_gap, extra) = (each(3, 300), each(0, 1))
     restart_with(
-      [terminal("North", 47.6, `"radius_meters":100`)],
+      [terminal("Pier", 47.609, `"radius_meters":200`)],
       "\{\"max_gap_seconds\":{max_gap}}",
     )
-    sail(track([(:north, 12)]))
+    sail(track([(:pier, 12)]))
     sail(List.filled_by(5, i => sentence(:sea, track_time(12 + i * (max_gap + extra)))))
     expect read_log() == trip_events[..if extra == 0 { 1 } else { 0 }]
   })
@@ -421,19 +421,19 @@ test "a run lasts through a gap of max_gap_seconds, and no longer" {
 
 test "a ferry can be at two terminals whose circles overlap" {
   with_server(() => {
-    // The roads reach from the berth out to sea, 5,560 meters to the south.
+    // The roads reach from the berth out to sea.
     restart_with([
-      terminal("North", 47.6, `"radius_meters":100`),
-      terminal("Roads", 47.575, `"radius_meters":3000`),
+      terminal("Pier", 47.609, `"radius_meters":200`),
+      terminal("Roads", 47.7, `"radius_meters":12000`),
     ])
 
-    sail(track([(:south, 12), (:sea, 12), (:north, 12), (:sea, 12), (:north, 12), (:south, 12)]))
+    sail(track([(:far, 12), (:sea, 12), (:pier, 12), (:sea, 12), (:pier, 12), (:far, 12)]))
     expect read_log() == [
       "Tacoma arrival Roads 12",
-      "Tacoma arrival North 24",
-      "Tacoma departure North 36",
-      "Tacoma arrival North 48",
-      "Tacoma departure North 60",
+      "Tacoma arrival Pier 24",
+      "Tacoma departure Pier 36",
+      "Tacoma arrival Pier 48",
+      "Tacoma departure Pier 60",
       "Tacoma departure Roads 60",
     ]
   })
@@ -443,56 +443,56 @@ test "a terminal that's moved or resized logs nothing, though its edge passes a 
   with_server(() => {
     var second = 0
     for (latitude, radius) in [
-      (47.6, 100),
-      (47.6001, 120),
-      (47.6, 20),
-      (47.6, 80),  // The ferry is now in the margin.
-      (47.6, 100),
-      (47.7, 100),
-      (47.599, 100),
+      (47.609, 200),
+      (47.6089, 220),
+      (47.609, 20),
+      (47.609, 180),  // The ferry is now in the margin.
+      (47.609, 200),
+      (47.7, 200),
+      (47.61, 200),
     ] {
-      restart_with([terminal("North", latitude, "\"radius_meters\":{radius}")])
-      sail(track([(:north_inner, 12)], from: second))
+      restart_with([terminal("Pier", latitude, "\"radius_meters\":{radius}")])
+      sail(track([(:pier_inner, 12)], from: second))
       expect read_log().is_empty()
       second += 12
     }
 
     sail(track([(:sea, 12)], from: second))
-    expect read_log() == ["Tacoma departure North {second}"]
+    expect read_log() == ["Tacoma departure Pier {second}"]
   })
 }
 
 test "a terminal that's taken out and put back starts afresh" {
   with_server(() => {
-    north = terminal("North", 47.6, `"radius_meters":100`)
-    sail(track([(:sea, 12), (:north, 12)]))
+    pier = terminal("Pier", 47.609, `"radius_meters":200`)
+    sail(track([(:sea, 12), (:pier, 12)]))
     restart_with([])
     sail(track([(:sea, 12)], from: 24))
-    restart_with([north])
-    sail(track([(:sea, 12), (:north, 12)], from: 36))
-    expect read_log() == ["Tacoma arrival North 12", "Tacoma arrival North 48"]
+    restart_with([pier])
+    sail(track([(:sea, 12), (:pier, 12)], from: 36))
+    expect read_log() == ["Tacoma arrival Pier 12", "Tacoma arrival Pier 48"]
   })
 }
 
 test "an edit that's undone before a ferry's next fix counts is no fresh start for that ferry" {
   with_server(() => {
-    north = terminal("North", 47.6, `"radius_meters":100`)
-    berthed = track([(:north, 12)])
+    pier = terminal("Pier", 47.609, `"radius_meters":200`)
+    berthed = track([(:pier, 12)])
     sail(berthed)
     stream("Yakima", "FERRY {yakima_token}\n{wire(berthed)}")
     close("Yakima")
 
     // Of these fixes, only Yakima's counts.
-    restart_with(if each(false, true) { [] } else { [north.replace("47.6", "47.7")] })
+    restart_with(if each(false, true) { [] } else { [pier.replace("47.609", "47.7")] })
     sail(berthed + track([(:sea, 1)], from: 900))
-    stream("Yakima", "FERRY {yakima_token}\n{wire(track([(:north, 1)], from: 12))}")
+    stream("Yakima", "FERRY {yakima_token}\n{wire(track([(:pier, 1)], from: 12))}")
     close("Yakima")
 
-    restart_with([north])
+    restart_with([pier])
     gone = track([(:sea, 12)], from: 901)
     sail(gone)
     stream("Yakima", "FERRY {yakima_token}\n{wire(gone)}")
-    expect read_log() == ["Tacoma departure North 900"]
+    expect read_log() == ["Tacoma departure Pier 900"]
   })
 }
 
@@ -500,7 +500,7 @@ test "a run carries on when the other terminals or the settings are edited" {
   with_server(() => {
     sail(trip()[..20])
     restart_with(
-      [terminal("New", 47.7, `"radius_meters":9`), terminal("North", 47.6, `"radius_meters":1e2`)],
+      [terminal("New", 47.7, `"radius_meters":9`), terminal("Pier", 47.609, `"radius_meters":2e2`)],
       `{"fixes":4,"seconds":9,"max_gap_seconds":5}`,
     )
     sail(trip()[20..21])
@@ -527,7 +527,7 @@ test "a ferry can drop partway through every sentence, and carry on or start ove
 
 test "a sentence that a drop cut off is never finished by the next connection" {
   with_server(() => {
-    lines = track([(:north, 12), (:sea, 11)])
+    lines = track([(:pier, 12), (:sea, 11)])
     confirming = lines[22]
     cut = each(30, confirming.size)
     stream("Tacoma", "FERRY {tacoma_token}\n{wire(lines[..22])}{confirming[..cut]}")
@@ -536,18 +536,18 @@ test "a sentence that a drop cut off is never finished by the next connection" {
     expect read_log().is_empty()
 
     stream("Tacoma", wire([confirming]))
-    expect read_log() == ["Tacoma departure North 12"]
+    expect read_log() == ["Tacoma departure Pier 12"]
   })
 }
 
 // Each stay, at the terminal or at sea, is eleven fixes, which is just enough to confirm it.
 fn shuttle(round_trips: Size) -> List<Text> {
-  track([(Spot.north, 11), (Spot.sea, 11)].repeat(round_trips))
+  track([(Spot.pier, 11), (Spot.sea, 11)].repeat(round_trips))
 }
 
 fn shuttle_events(count: Size) -> List<Text> {
   List.filled_by(count, i => {
-    "Tacoma {if i % 2 == 0 { "departure" } else { "arrival" }} North {11 * (i + 1)}"
+    "Tacoma {if i % 2 == 0 { "departure" } else { "arrival" }} Pier {11 * (i + 1)}"
   })
 }
 
@@ -708,16 +708,16 @@ fn trip_numbers(trips: [Text]) -> List<(Int, Int)> {
 
 test "an arrival that's logged after a departure, but is earlier, is a trip by itself" {
   with_server(() => {
-    // The ferry touches Edge, and waits in its margin while it leaves North.
+    // The ferry touches Edge, and waits in its margin while it leaves Pier.
     restart_with([
-      terminal("North", 47.6, `"radius_meters":20,"margin_meters":80`),
-      terminal("Edge", 47.55, `"radius_meters":100,"margin_meters":6000`),
+      terminal("Pier", 47.609, `"radius_meters":20,"margin_meters":180`),
+      terminal("Edge", 47.8, `"radius_meters":100,"margin_meters":22000`),
     ])
 
-    sail(List.filled_by(13, second => sentence_from("4700.000", track_time(second))))
-    sail(track([(:north, 12), (:sea, 1), (:north, 1), (:north_margin, 12), (:sea, 4)], from: 13))
+    sail(track([(:far, 13)]))
+    sail(track([(:pier, 12), (:sea, 1), (:pier, 1), (:pier_margin, 12), (:sea, 4)], from: 13))
     expect read_log()
-      == ["Tacoma arrival North 13", "Tacoma departure North 27", "Tacoma arrival Edge 25"]
+      == ["Tacoma arrival Pier 13", "Tacoma departure Pier 27", "Tacoma arrival Edge 25"]
     expect trip_numbers(read_trips()) == [(0, 1), (0, 3), (2, 0)]
   })
 }
@@ -727,11 +727,11 @@ test "a silence among fixes that are already across still shows in the trip" {
     // The ferry is inside Roads from before the silence, and so from before its departure's
     // `after`.
     restart_with([
-      terminal("North", 47.6, `"radius_meters":20,"margin_meters":80`),
-      terminal("Roads", 47.55, `"radius_meters":5500`),
+      terminal("Pier", 47.609, `"radius_meters":20,"margin_meters":180`),
+      terminal("Roads", 47.8, `"radius_meters":21100`),
     ])
 
-    sail(track([(:north, 12), (:north_inner, 3)]) + track([(:sea, 12)], from: 100))
+    sail(track([(:pier, 12), (:pier_inner, 3)]) + track([(:sea, 12)], from: 100))
     [line] = read_trips() else panic("there should be one trip")
     trip = json.decode<Trip>(line)
     expect (trip.departure?.after, trip.arrival?.after) == (track_time(14), track_time(11))
@@ -758,7 +758,7 @@ test "ferries are recorded while the office is slow to read, and its list is of 
 
 test "whatever fails during a trip, it ends up with the same figures" {
   with_server(() => {
-    lines = track([(:north, 12)]) + track([(:sea, 12), (:south, 12)], from: 100)
+    lines = track([(:pier, 12)]) + track([(:sea, 12), (:far, 12)], from: 100)
     sail(lines[..12])
     simulate(() => _ = write_bytes("during", "FERRY {tacoma_token}\n{wire(lines[12..])}", 1s))
     sail(lines)
@@ -810,7 +810,7 @@ test "a layup's name is the rest of the line, less the spaces around it" {
     sail(trip()[12..])
     stream("Yakima", wire(trip()[12..]))
     expect read_log()
-      == ["Walla Walla arrival South 24", "Walla departure North 12", "Walla arrival South 24"]
+      == ["Walla Walla arrival Far 24", "Walla departure Pier 12", "Walla arrival Far 24"]
   })
 }
 
@@ -853,7 +853,7 @@ test "a layup doesn't overtake a backlog that the server has received" {
     }
 
     expect lay_up_patiently("office", "Tacoma") == "OK\n"
-    sail(track([(:south, 12)], from: 9_000))
+    sail(track([(:far, 12)], from: 9_000))
     wait(30s)
     expect read_log() == shuttle_events(59)
   })
@@ -863,23 +863,23 @@ test "a layup whose turn hasn't come in ten seconds is refused, and changes noth
   with_server(() => {
     // The backlog is on several connections, so that the server's machine can hold all of it.
     set_disk_fault(:slow(2s))
-    for number, part in track([(:sea, 3_000), (:north, 60)]).chunks(765) {
+    for number, part in track([(:sea, 3_000), (:pier, 60)]).chunks(765) {
       _ = write_bytes("backlog-{number}", "FERRY {tacoma_token}\n{wire(part)}", 10ms)
     }
 
     asked = checkpoint()
     office = call_from("ashore", "LAYUP {office_token} Tacoma\n")
     wait(10ms)
-    behind = call_from("aboard", "FERRY {tacoma_token}\n{wire(track([(:north, 1)], from: 3_060))}")
+    behind = call_from("aboard", "FERRY {tacoma_token}\n{wire(track([(:pier, 1)], from: 3_060))}")
     expect hang_up(office) == "ERR try later\n"
     expect 10_000 <= checkpoint().at - asked.at < 10_500
     expect hang_up(behind) == ""
 
     set_disk_fault(:ok)
-    expect read_log() == ["Tacoma arrival North 3000"]
+    expect read_log() == ["Tacoma arrival Pier 3000"]
     asks_again = each(false, true)
     if asks_again { expect lay_up("Tacoma") == "OK\n" }
-    sail(track([(:south, 12)], from: 9_000))
+    sail(track([(:far, 12)], from: 9_000))
     expect read_log().size == if asks_again { 1 } else { 3 }
   })
 }
@@ -890,7 +890,7 @@ test "a ferry that reports live can be laid up, unless it always has more to sav
     set_disk_fault(:slow(sync))
     stream("Tacoma", "FERRY {tacoma_token}\n")
     var reply = ""
-    for second, line in track([(:north, 30)]) {
+    for second, line in track([(:pier, 30)]) {
       stream("Tacoma", wire([line]))
       if second >= 5 and reply.is_empty() {
         request = if second == 5 { "LAYUP {office_token} Tacoma\n" } else { "" }
@@ -902,11 +902,11 @@ test "a ferry that reports live can be laid up, unless it always has more to sav
   })
 }
 
-// Has a ferry that was last heard at North reappear at South, and returns whether that's logged.
+// Has a ferry that was last heard at Pier reappear at Far, and returns whether that's logged.
 fn is_move_logged() -> Bool {
-  sail(track([(:south, 12)], from: 900))
+  sail(track([(:far, 12)], from: 900))
   log = read_log()
-  expect log.is_empty() or log == ["Tacoma departure North 900", "Tacoma arrival South 900"]
+  expect log.is_empty() or log == ["Tacoma departure Pier 900", "Tacoma arrival Far 900"]
   not log.is_empty()
 }
 
@@ -961,7 +961,7 @@ test "a layup survives a power loss just after its OK, however slow the disk is"
 test "a layup that's waiting its turn when the server stops is still saved" {
   with_server(() => {
     set_disk_fault(:slow(200ms))
-    _ = write_bytes("backlog", "FERRY {tacoma_token}\n{wire(track([(:north, 600)]))}", 10ms)
+    _ = write_bytes("backlog", "FERRY {tacoma_token}\n{wire(track([(:pier, 600)]))}", 10ms)
     expect write_bytes("office", "LAYUP {office_token} Tacoma\n", 10ms).bytes().is_empty()
     send_sigterm()
     expect write_bytes("office", "", 1s).bytes() == "OK\n"
@@ -1002,9 +1002,9 @@ type Callers = List<Caller> where it.size <= 6
 
 // Puts them behind a backlog, and ahead of a report that shows where the ferry was left.
 fn behind_backlog(callers: Callers) -> List<Caller> {
-  [Caller { machine: :aboard, errand: :report(:north, 330) }].repeat(2)
+  [Caller { machine: :aboard, errand: :report(:pier, 330) }].repeat(2)
     + callers
-    + [Caller { machine: :aboard, errand: :report(:south, 12) }]
+    + [Caller { machine: :aboard, errand: :report(:far, 12) }]
 }
 
 // What each caller sends. Each report takes up where the one before it ended.
@@ -1091,21 +1091,21 @@ test "a failed save refuses no idle connection, and nobody who calls afterward" 
   with_server(() => {
     stream("idle", "FERRY {tacoma_token}\n")
     set_disk_fault(:slow(1s))
-    failing = call_from("aboard", "FERRY {tacoma_token}\n{wire(track([(:north, 600)]))}")
+    failing = call_from("aboard", "FERRY {tacoma_token}\n{wire(track([(:pier, 600)]))}")
     wait(10ms)
     fail_one_sync()
     expect hang_up(failing) == "ERR try later\n"
 
     expect lay_up("Tacoma") == "OK\n"
-    stream("idle", wire(track([(:north, 12), (:sea, 12)], from: 900)))
-    expect read_log() == ["Tacoma departure North 912"]
+    stream("idle", wire(track([(:pier, 12), (:sea, 12)], from: 900)))
+    expect read_log() == ["Tacoma departure Pier 912"]
   })
 }
 
 test "a layup doesn't go ahead of a backlog that a shutdown cuts off" {
   with_server(() => {
     set_disk_fault(:slow(each(700ms, 1s, 1_100ms, 1_600ms, 3s)))
-    backlog = call_from("aboard", "FERRY {tacoma_token}\n{wire(track([(:north, 1_000)]))}")
+    backlog = call_from("aboard", "FERRY {tacoma_token}\n{wire(track([(:pier, 1_000)]))}")
     wait(10ms)
     office = call_from("ashore", "LAYUP {office_token} Tacoma\n")
     wait(10ms)
@@ -1116,15 +1116,15 @@ test "a layup doesn't go ahead of a backlog that a shutdown cuts off" {
     // The resend would undo a layup that had gone ahead of any of it.
     set_disk_fault(:ok)
     start([])
-    sail(track([(:north, 1_000)]))
-    sail(track([(:south, 12)], from: 9_000))
+    sail(track([(:pier, 1_000)]))
+    sail(track([(:far, 12)], from: 9_000))
     expect not is_laid_up or read_log().is_empty()
   })
 }
 
 test "a connection that was idle goes ahead of callers that signed in after it" {
   with_server(() => {
-    lines = track([(:north, 12), (:sea, 600), (:south, 12)])
+    lines = track([(:pier, 12), (:sea, 600), (:far, 12)])
     stream("earliest", "FERRY {tacoma_token}\n")
     set_disk_fault(:slow(1s))
     _ = write_bytes("backlog", "FERRY {tacoma_token}\n{wire(lines[..612])}", 10ms)
@@ -1134,21 +1134,13 @@ test "a connection that was idle goes ahead of callers that signed in after it" 
     expect hang_up(office) == "OK\n"
 
     set_disk_fault(:ok)
-    sail(track([(:north, 12)], from: 9_000))
-    expect read_log() == ["Tacoma departure North 12", "Tacoma arrival South 612"]
+    sail(track([(:pier, 12)], from: 9_000))
+    expect read_log() == ["Tacoma departure Pier 12", "Tacoma arrival Far 612"]
   })
 }
 
 // ## The office's own cases
 // They follow Tacoma from 1 to 5 January 2027, so each group starts where the one before ends.
-
-table Mooring | latitude: Str {
-  home        | "4736.000"
-  north       | "4736.540"  // About 1,000 meters away.
-  sea         | "4748.000"
-  far_margin  | "4759.880"
-  far         | "4800.000"
-}
 
 fn pier_at(latitude: F64, rest: Str = "") -> Text {
   terminal("Pier", latitude, "\"radius_meters\":200{rest}")
@@ -1161,13 +1153,13 @@ fn on_the_day(clock: Str, day: Int = 1) -> Moment {
 }
 
 // A fix each second, including both ends.
-fn fixes(mooring: Mooring, from: Str, to: Str, day: Int = 1) -> List<Text> {
+fn fixes(spot: Spot, from: Str, to: Str, day: Int = 1) -> List<Text> {
   List.filled_by((on_the_day(to) - on_the_day(from)).seconds() + 1, second => {
-    sentence_from(mooring.latitude, on_the_day(from, day) + Duration.from_seconds(second))
+    sentence(spot, on_the_day(from, day) + Duration.from_seconds(second))
   })
 }
 
-fn fix(mooring: Mooring, at: Str) -> List<Text> { fixes(mooring, at, at) }
+fn fix(spot: Spot, at: Str) -> List<Text> { fixes(spot, at, at) }
 
 fn events_after(number: Int) -> List<Text> {
   events = read_events((_, direction, place, at) => "{direction} {place} {time.format(at)[11..19]}")
@@ -1183,18 +1175,18 @@ fn logged_by(lines: [Text]) -> List<Text> {
 
 fn play_outages() {
   move_clock(on_the_day("12:00:00") - Clock.now())
-  restart_with([pier_at(47.6), far()])
-  expect logged_by(fixes(:home, "08:00:00", "08:00:59") + fixes(:north, "08:01:00", "08:01:02"))
+  restart_with([pier_at(47.8), far()])  // Pier is moved to its usual place later in the day.
+  expect logged_by(fixes(:sea, "08:00:00", "08:00:59") + fixes(:pier, "08:01:00", "08:01:02"))
     .is_empty()
-  expect logged_by(fixes(:north, "08:01:23", "08:01:24") + fixes(:home, "08:01:25", "08:01:59"))
+  expect logged_by(fixes(:pier, "08:01:23", "08:01:24") + fixes(:sea, "08:01:25", "08:01:59"))
     .is_empty()
 
   // This run's length is 9.5 seconds.
-  expect logged_by(fixes(:north, "08:02:00", "08:02:02") + fixes(:north, "08:02:23", "08:02:28"))
+  expect logged_by(fixes(:pier, "08:02:00", "08:02:02") + fixes(:pier, "08:02:23", "08:02:28"))
     .is_empty()
-  expect logged_by(fix(:north, "08:02:29")) == ["departure Pier 08:02:00"]
+  expect logged_by(fix(:pier, "08:02:29")) == ["departure Pier 08:02:00"]
 
-  expect logged_by([3, 4, 5, 6, 7].flat_map(minute => fix(:home, "08:0{minute}:00")))
+  expect logged_by([3, 4, 5, 6, 7].flat_map(minute => fix(:sea, "08:0{minute}:00")))
     == ["arrival Pier 08:03:00"]
 }
 
@@ -1203,14 +1195,14 @@ test "an outage among wild fixes is no trip, and hides no real one" { with_serve
 fn play_wrong_times() {
   play_outages()
   expect logged_by(
-    fix(:home, "08:11:00")
-      + fixes(:north, "08:07:01", "08:07:59")
-      + fixes(:home, "08:08:00", "08:08:59")
+    fix(:sea, "08:11:00")
+      + fixes(:pier, "08:07:01", "08:07:59")
+      + fixes(:sea, "08:08:00", "08:08:59")
   ) == ["departure Pier 08:07:01", "arrival Pier 08:08:00"]
 
-  expect logged_by(fix(:north, "09:00:00")).is_empty()
+  expect logged_by(fix(:pier, "09:00:00")).is_empty()
   start([])
-  expect logged_by(fixes(:north, "09:00:01", "09:00:10")) == ["departure Pier 09:00:00"]
+  expect logged_by(fixes(:pier, "09:00:01", "09:00:10")) == ["departure Pier 09:00:00"]
 }
 
 test "one wrong time hides no events, and a real jump in time loses no fix" {
@@ -1219,18 +1211,18 @@ test "one wrong time hides no events, and a real jump in time loses no fix" {
 
 fn play_redraws() {
   play_wrong_times()
-  expect logged_by(fixes(:home, "09:01:00", "09:01:59")) == ["arrival Pier 09:01:00"]
+  expect logged_by(fixes(:sea, "09:01:00", "09:01:59")) == ["arrival Pier 09:01:00"]
   restart_with([pier_at(47.609), far()])
-  expect logged_by(fixes(:home, "09:02:00", "09:02:59")).is_empty()
-  expect logged_by(fixes(:north, "09:03:00", "09:03:59")) == ["arrival Pier 09:03:00"]
+  expect logged_by(fixes(:sea, "09:02:00", "09:02:59")).is_empty()
+  expect logged_by(fixes(:pier, "09:03:00", "09:03:59")) == ["arrival Pier 09:03:00"]
 
   restart_with([far()])
-  expect logged_by(fixes(:home, "09:04:00", "09:04:59")).is_empty()
+  expect logged_by(fixes(:sea, "09:04:00", "09:04:59")).is_empty()
   restart_with([pier_at(47.609), far()])
-  expect logged_by(fixes(:home, "10:00:00", "10:00:59")).is_empty()
+  expect logged_by(fixes(:sea, "10:00:00", "10:00:59")).is_empty()
 
   restart_with([far(), pier_at(47.609, `,"margin_meters":50`)])
-  expect logged_by(fixes(:north, "10:01:00", "10:01:10")) == ["arrival Pier 10:01:00"]
+  expect logged_by(fixes(:pier, "10:01:00", "10:01:10")) == ["arrival Pier 10:01:00"]
 }
 
 test "a terminal that's moved, or taken out and put back, logs no departure" {
@@ -1248,7 +1240,7 @@ fn play_trips() {
   play_redraws()
   move_clock(24h)
   sail(
-    fixes(:north, "08:00:00", "08:00:59", day: 2)
+    fixes(:pier, "08:00:00", "08:00:59", day: 2)
       + fixes(:sea, "08:01:00", "08:29:29", day: 2)
       + fixes(:far_margin, "08:29:30", "08:29:59", day: 2)
       + fixes(:far, "08:30:00", "08:39:59", day: 2)
@@ -1259,7 +1251,7 @@ fn play_trips() {
   expect read_trips(second_day) == [first_crossing, under_way]
 
   start([])
-  sail(fixes(:sea, "09:12:00", "09:12:00", day: 2) + fixes(:north, "09:20:00", "09:20:59", day: 2))
+  sail(fixes(:sea, "09:12:00", "09:12:00", day: 2) + fixes(:pier, "09:20:00", "09:20:59", day: 2))
   expect read_trips(second_day) == [first_crossing, crossing_back]
 
   lines = fixes(:sea, "08:10:00", "08:10:59", day: 2) + fixes(:far, "08:11:00", "08:11:59", day: 2)
@@ -1361,7 +1353,7 @@ fn play_layup() {
   kill()
   start([])
   expect logged_by(fixes(:far, "07:00:00", "07:00:59", day: 4)).is_empty()
-  sail(fixes(:sea, "07:01:00", "07:29:59", day: 4) + fixes(:north, "07:30:00", "07:30:59", day: 4))
+  sail(fixes(:sea, "07:01:00", "07:29:59", day: 4) + fixes(:pier, "07:30:00", "07:30:59", day: 4))
   expect ask("TRIPS {office_token} {fourth_day}\n") == "{back_in_service}\nEND\n"
 
   stream(
@@ -1409,8 +1401,7 @@ fn play_unheard_layup() {
   start(["FERRY_TOKENS=Tacoma:{tacoma_token},Yakima:{yakima_token},Walla Walla:{token}"])
   expect lay_up("Walla Walla") == "OK\n"
 
-  lines =
-    fixes(:north, "08:00:00", "08:00:59", day: 4) + fixes(:sea, "08:01:00", "08:01:59", day: 4)
+  lines = fixes(:pier, "08:00:00", "08:00:59", day: 4) + fixes(:sea, "08:01:00", "08:01:59", day: 4)
   stream("Walla Walla", "FERRY {token}\n{wire(lines)}")
   expect ask("LOG {office_token} 18\n")
     == `{"number":19,"time":"2027-01-04T08:01:00.000Z","ferry":"Walla Walla","event":"departure","terminal":"Pier"}`
@@ -1419,7 +1410,7 @@ fn play_unheard_layup() {
 
 test "a ferry can be laid up before it has ever been heard" { with_server(play_unheard_layup) }
 
-fn fifth(mooring: Mooring, from: Str, to: Str) -> List<Text> { fixes(mooring, from, to, day: 5) }
+fn fifth(spot: Spot, from: Str, to: Str) -> List<Text> { fixes(spot, from, to, day: 5) }
 
 fn from_tacoma(lines: [Text]) -> Text { "FERRY {tacoma_token}\n{wire(lines)}" }
 
@@ -1436,7 +1427,7 @@ fn play_layup_from_afar() {
   play_unheard_layup()
   move_clock(48h)
   _ = send_backlog(fifth(:sea, "00:00:00", "00:09:59"))
-  _ = send_backlog(fifth(:sea, "00:10:00", "00:10:59") + fifth(:north, "00:11:00", "00:11:59"))
+  _ = send_backlog(fifth(:sea, "00:10:00", "00:10:59") + fifth(:pier, "00:11:00", "00:11:59"))
   expect hang_up(call_from("ashore", "LAYUP {office_token} Tacoma\n")) == "OK\n"
 
   set_disk_fault(:ok)
@@ -1453,7 +1444,7 @@ test "a layup from another address waits for both of a backlog's connections" {
 fn play_connection_from_afar() {
   play_layup_from_afar()
   _ = send_backlog(fifth(:sea, "02:00:00", "02:09:59"))
-  _ = send_backlog(fifth(:sea, "02:10:00", "02:10:59") + fifth(:north, "02:11:00", "02:11:59"))
+  _ = send_backlog(fifth(:sea, "02:10:00", "02:10:59") + fifth(:pier, "02:11:00", "02:11:59"))
   expect hang_up(call_from("ashore", from_tacoma(fifth(:far, "03:00:00", "03:00:59")))) == ""
 
   set_disk_fault(:ok)
@@ -1471,7 +1462,7 @@ test "a connection from another address waits for both of a backlog's connection
 
 fn play_layup_behind_failure() {
   play_connection_from_afar()
-  lines = fifth(:sea, "04:00:00", "04:49:59") + fifth(:north, "04:50:00", "04:50:59")
+  lines = fifth(:sea, "04:00:00", "04:49:59") + fifth(:pier, "04:50:00", "04:50:59")
   backlog = send_backlog(lines)
   office = call_from("aboard", "LAYUP {office_token} Tacoma\n")
   wait(10ms)
@@ -1490,7 +1481,7 @@ test "a layup that's waiting behind a backlog is refused if that can't be saved"
 
 fn play_connection_behind_failure() {
   play_layup_behind_failure()
-  lines = fifth(:sea, "06:00:00", "06:49:59") + fifth(:north, "06:50:00", "06:50:59")
+  lines = fifth(:sea, "06:00:00", "06:49:59") + fifth(:pier, "06:50:00", "06:50:59")
   later = fifth(:far, "07:00:00", "07:00:59")
   first = send_backlog(lines)
   second = call_from("aboard", from_tacoma(later))
@@ -1521,7 +1512,7 @@ fn play_layup_behind_long_line() {
   _backlog = send_backlog(
     damaged(
       fifth(:sea, "08:00:00", "13:33:19"),
-      fifth(:sea, "13:33:20", "13:34:19") + fifth(:north, "13:34:20", "13:35:19"),
+      fifth(:sea, "13:33:20", "13:34:19") + fifth(:pier, "13:34:20", "13:35:19"),
     )
   )
   expect lay_up_patiently("office", "Tacoma") == "OK\n"
@@ -1536,7 +1527,7 @@ fn play_connection_behind_long_line() {
   _backlog = send_backlog(
     damaged(
       fifth(:sea, "15:00:00", "20:33:19"),
-      fifth(:sea, "20:33:20", "20:34:19") + fifth(:north, "20:34:20", "20:35:19"),
+      fifth(:sea, "20:33:20", "20:34:19") + fifth(:pier, "20:34:20", "20:35:19"),
     )
   )
   expect hang_up(call_from("aboard", from_tacoma(fifth(:far, "21:00:00", "21:00:59")))) == ""
@@ -1566,7 +1557,7 @@ fn play_layup_at_sea() {
   expect lay_up("Yakima") == "OK\n"
   kill()
   start([])
-  from_yakima(fifth(:sea, "22:00:00", "22:00:59") + fifth(:north, "22:01:00", "22:01:59"))
+  from_yakima(fifth(:sea, "22:00:00", "22:00:59") + fifth(:pier, "22:01:00", "22:01:59"))
   expect read_trips("2027-01-04T07:00:00Z 2027-01-04T07:00:01Z") == [never_laid_up]
   expect ask("TRIPS {office_token} 2027-01-05T22:00:00Z 2027-01-06T00:00:00Z\n")
     == "{first_after_layup}\nEND\n"
@@ -1579,7 +1570,7 @@ test "no stay spans a layup, and the trips and stays after it are as ever" {
     play_layup_at_sea()
     expect lay_up("Yakima") == "OK\n"
     from_yakima(
-      fifth(:north, "23:00:00", "23:00:59")
+      fifth(:pier, "23:00:00", "23:00:59")
         + fifth(:sea, "23:01:00", "23:29:59")
         + fifth(:far, "23:30:00", "23:30:59")
         + fifth(:sea, "23:31:00", "23:31:59")

@@ -15,18 +15,18 @@ fn log_of(state: State) -> List<Text> {
 
 test "each ferry is followed by itself" {
   var state = State {}
-  _ = record(edit state, "Tacoma", track([(:north, 20), (:sea, 20)]))
-  _ = record(edit state, "Yakima", track([(:sea, 15), (:north, 20)]))
-  _ = record(edit state, "Tacoma", track([(:south, 20)], from: 40))
+  _ = record(edit state, "Tacoma", track([(:pier, 20), (:sea, 20)]))
+  _ = record(edit state, "Yakima", track([(:sea, 15), (:pier, 20)]))
+  _ = record(edit state, "Tacoma", track([(:far, 20)], from: 40))
   expect log_of(state)
-    == ["Tacoma departure North 20", "Yakima arrival North 15", "Tacoma arrival South 40"]
+    == ["Tacoma departure Pier 20", "Yakima arrival Pier 15", "Tacoma arrival Far 40"]
   expect state.events_after(1, 1).map(it => it.0) == [2]
 }
 
 test "a ferry that reappears at another terminal leaves the old one first" {
   var state = State {}
-  _ = record(edit state, "Tacoma", track([(:south, 20)]) + track([(:north, 20)], from: 900))
-  expect log_of(state) == ["Tacoma departure South 900", "Tacoma arrival North 900"]
+  _ = record(edit state, "Tacoma", track([(:far, 20)]) + track([(:pier, 20)], from: 900))
+  expect log_of(state) == ["Tacoma departure Far 900", "Tacoma arrival Pier 900"]
 }
 
 // For each event, the ferry's seconds of silence by its `after`, and by its own time.
@@ -36,58 +36,54 @@ fn silences(state: State) -> List<(Int?, Int)> {
 
 test "a step is silence, in full, only if it's longer than max_gap_seconds" {
   var state = State {}
-  _ = record(edit state, "Tacoma", track([(:north, 20)]) + track([(:sea, 20)], from: 79))
-  _ = record(
-    edit state,
-    "Tacoma",
-    track([(:south, 20)], from: 159) + track([(:sea, 20)], from: 300),
-  )
+  _ = record(edit state, "Tacoma", track([(:pier, 20)]) + track([(:sea, 20)], from: 79))
+  _ = record(edit state, "Tacoma", track([(:far, 20)], from: 159) + track([(:sea, 20)], from: 300))
   expect silences(state) == [(0, 0), (0, 61), (61, 183)]
 }
 
 test "a step is judged by max_gap_seconds as it is when the later fix counts" {
   patient = harbor_json.replace(`]}`, `],"confirmation":{"max_gap_seconds":100}}`)
   var state = State {}
-  _ = record(edit state, "Tacoma", track([(:north, 20)]) + track([(:sea, 1)], from: 99))
+  _ = record(edit state, "Tacoma", track([(:pier, 20)]) + track([(:sea, 1)], from: 99))
   _ = record(edit state, "Tacoma", track([(:sea, 20)], from: 100), patient)
-  _ = record(edit state, "Tacoma", track([(:south, 20)], from: 199))
+  _ = record(edit state, "Tacoma", track([(:far, 20)], from: 199))
   expect silences(state) == [(0, 0), (0, 80)]
 }
 
 test "a resent fix doesn't help to confirm a crossing" {
   var state = State {}
-  _ = record(edit state, "Tacoma", track([(:north, 20), (:sea, 1)]))
+  _ = record(edit state, "Tacoma", track([(:pier, 20), (:sea, 1)]))
   expect record(edit state, "Tacoma", track([(:sea, 1)], from: 40).repeat(9)) == 8
   expect log_of(state).is_empty()
 }
 
 test "a fix stays in doubt while it, or older ones, are sent again" {
   var state = State {}
-  sent = track([(:north, 20)]) + track([(:sea, 1)], from: 900)
+  sent = track([(:pier, 20)]) + track([(:sea, 1)], from: 900)
   expect record(edit state, "Tacoma", sent + sent) == 21
   _ = record(edit state, "Tacoma", track([(:sea, 10)], from: 901))
-  expect log_of(state) == ["Tacoma departure North 900"]
+  expect log_of(state) == ["Tacoma departure Pier 900"]
 }
 
 test "a ferry's very first fix counts only if the next one bears it out" {
-  voyage = track([(:north, 10), (:sea, 11)], from: 100)
-  expect log_after(track([(:north, 1)], from: 40) + voyage) == ["Tacoma departure North 110"]
-  expect log_after(track([(:north, 1)], from: 39) + voyage).is_empty()
+  voyage = track([(:pier, 10), (:sea, 11)], from: 100)
+  expect log_after(track([(:pier, 1)], from: 40) + voyage) == ["Tacoma departure Pier 110"]
+  expect log_after(track([(:pier, 1)], from: 39) + voyage).is_empty()
 }
 
 test "two wrong times that agree are believed, unless a real fix comes between them" {
-  voyage = track([(:north, 20), (:sea, 20)])
-  wrong = track([(:north, 2)], from: 900)
+  voyage = track([(:pier, 20), (:sea, 20)])
+  wrong = track([(:pier, 2)], from: 900)
   expect log_after(voyage[..15] + wrong + voyage[15..]).is_empty()
   expect log_after(voyage[..15] + wrong[..1] + voyage[15..16] + wrong[1..] + voyage[16..])
-    == ["Tacoma departure North 20"]
+    == ["Tacoma departure Pier 20"]
 }
 
 test "a terminal that's added around a ferry, or taken away from it, makes no event" {
   var state = State {}
-  _ = record(edit state, "Tacoma", track([(:north, 20)]))
-  renamed = harbor_json.replace("North", "New")
-  _ = record(edit state, "Tacoma", track([(:north, 20), (:sea, 20)], from: 20), renamed)
+  _ = record(edit state, "Tacoma", track([(:pier, 20)]))
+  renamed = harbor_json.replace("Pier", "New")
+  _ = record(edit state, "Tacoma", track([(:pier, 20), (:sea, 20)], from: 20), renamed)
   expect log_of(state) == ["Tacoma departure New 40"]
 }
 
@@ -97,14 +93,14 @@ type Stays = List<(Spot, Seconds)> where it.size <= 20
 // This is README.md's rule for a track with a fix every `pace` seconds, written without any state
 // but the side: look ahead from each fix for a run that confirms the other one. It measures a run
 // from end to end, with no limit on a step and no doubt, since neither may matter at a steady rate.
-fn expected_at_north(spots: [Spot], pace: Int = 1) -> List<Text> {
+fn expected_at_pier(spots: [Spot], pace: Int = 1) -> List<Text> {
   if pace > 60 { return [] }
 
   var events = List<Text>(), is_there = false, at = 0
   while at < spots.size {
     run = if is_there { departing_run(spots[at..], pace) } else { arriving_run(spots[at..], pace) }
     if run is some(size) {
-      events.push("Tacoma {if is_there { "departure" } else { "arrival" }} North {at * pace}")
+      events.push("Tacoma {if is_there { "departure" } else { "arrival" }} Pier {at * pace}")
       is_there = not is_there
     }
 
@@ -116,14 +112,18 @@ fn expected_at_north(spots: [Spot], pace: Int = 1) -> List<Text> {
 
 fn departing_run(spots: [Spot], pace: Int) -> Int? {
   size = max(5, 10.ceil_div(pace) + 1)
-  if spots.first_items(size).count(spot => spot is :sea | :south) == size { size } else { none }
+  if spots.first_items(size).count(spot => spot is :sea | :far_margin | :far) == size {
+    size
+  } else {
+    none
+  }
 }
 
 fn arriving_run(spots: [Spot], pace: Int) -> Int? {
   var inside = List<Int>()
   for at, spot in spots {
-    if spot is :sea | :south { return none }
-    if spot is :north | :north_inner { inside.push(at) }
+    if spot is :sea | :far_margin | :far { return none }
+    if spot is :pier | :pier_inner { inside.push(at) }
     if inside.first() != 0 { return none }
     if inside.size >= 5 and inside[inside.size - 1] * pace >= 10 { return at + 1 }
   }
@@ -142,7 +142,7 @@ test "the log matches a plain model, however much is resent" (stays: Stays, rewi
     _ = record(edit state, "Tacoma", lines[..min(at + 7, lines.size)].last_items(7 + rewind))
   }
 
-  expect log_of(state).filter(line => line.contains("North")) == expected_at_north(spots)
+  expect log_of(state).filter(line => line.contains("Pier")) == expected_at_pier(spots)
 }
 
 test "a ferry that reports at a steady rate has its runs measured from end to end" (stays: Stays) {
@@ -150,7 +150,7 @@ test "a ferry that reports at a steady rate has its runs measured from end to en
   var spots = List.filled(11, Spot.sea)
   for (spot, fixes) in stays { spots.grow_by(fixes, spot) }
   log = log_after(List.filled_by(spots.size, at => sentence(spots[at], track_time(at * pace))))
-  expect log.filter(line => line.contains("North")) == expected_at_north(spots, pace)
+  expect log.filter(line => line.contains("Pier")) == expected_at_pier(spots, pace)
 }
 
 // How far a wrong time is ahead of the fix that follows it.
@@ -191,19 +191,19 @@ test "wherever a lone wrong time falls, it costs no more than a fix that was in 
   }
 }
 
-// Between them, these put each spot near North on either side of an edge.
+// Between them, these put each spot near Pier on either side of an edge.
 table Drawing | fields: Str {
-  usual       | `"latitude":47.6,"longitude":-122.3,"radius_meters":100`
-  smaller     | `"latitude":47.6,"longitude":-122.3,"radius_meters":20`
-  larger      | `"latitude":47.6,"longitude":-122.3,"radius_meters":6000`
-  wider       | `"latitude":47.6,"longitude":-122.3,"radius_meters":100,"margin_meters":6000`
-  moved_south | `"latitude":47.5,"longitude":-122.3,"radius_meters":100`
-  moved_west  | `"latitude":47.6,"longitude":-122.4,"radius_meters":100`
+  usual       | `"latitude":47.609,"longitude":-122.3,"radius_meters":200`
+  smaller     | `"latitude":47.609,"longitude":-122.3,"radius_meters":20`
+  larger      | `"latitude":47.609,"longitude":-122.3,"radius_meters":22000`
+  wider       | `"latitude":47.609,"longitude":-122.3,"radius_meters":200,"margin_meters":22000`
+  moved_north | `"latitude":48,"longitude":-122.3,"radius_meters":200`
+  moved_west  | `"latitude":47.609,"longitude":-122.4,"radius_meters":200`
 }
 
 fn harbor_with(drawing: Drawing?) -> Text {
   fields = drawing?.fields else return `{"terminals":[]}`
-  "\{\"terminals\":[\{\"name\":\"North\",{fields}}]}"
+  "\{\"terminals\":[\{\"name\":\"Pier\",{fields}}]}"
 }
 
 // The ferry moves only while the terminal is out of the harbor file.
@@ -212,7 +212,7 @@ type Period = lies_still(Drawing, Seconds) | moves_unseen(Spot)
 test "any change to a terminal's center, radius or margin starts it afresh" {
   drawing = each(Drawing.all)
   var state = State {}
-  _ = record(edit state, "Tacoma", track([(:north, 12)]), harbor_with(:usual))
+  _ = record(edit state, "Tacoma", track([(:pier, 12)]), harbor_with(:usual))
 
   // This is beyond every drawing's margin.
   gone = List.filled_by(12, i => sentence_from("4700.000", track_time(12 + i)))
@@ -342,24 +342,24 @@ test "a listing leaves out what's logged after it began" (plan: model.Plan, size
 
 test "a ferry that's moved while it's laid up logs no crossing, and is followed from there" {
   var state = State {}
-  for name in ["Tacoma", "Yakima"] { _ = record(edit state, name, track([(:north, 20)])) }
+  for name in ["Tacoma", "Yakima"] { _ = record(edit state, name, track([(:pier, 20)])) }
   state.lay_up("Tacoma")
   for name in ["Tacoma", "Yakima"] {
-    _ = record(edit state, name, track([(:south, 20), (:sea, 20)], from: 900))
+    _ = record(edit state, name, track([(:far, 20), (:sea, 20)], from: 900))
   }
 
   expect log_of(state) == [
-    "Tacoma departure South 920",
-    "Yakima departure North 900",
-    "Yakima arrival South 900",
-    "Yakima departure South 920",
+    "Tacoma departure Far 920",
+    "Yakima departure Pier 900",
+    "Yakima arrival Far 900",
+    "Yakima departure Far 920",
   ]
 }
 
 test "a layup forgets a run that's under way, and a fix that's in doubt" {
   // It takes all eleven fixes to confirm that the ferry is at sea, and so can arrive.
   (from, fixes_before) = each((20, 5), (900, 1))
-  lines = track([(:north, 20)]) + track([(:sea, 11), (:south, 11)], from)
+  lines = track([(:pier, 20)]) + track([(:sea, 11), (:far, 11)], from)
   var state = State {}
   _ = record(edit state, "Tacoma", lines[..20 + fixes_before])
   state.lay_up("Tacoma")
@@ -369,27 +369,27 @@ test "a layup forgets a run that's under way, and a fix that's in doubt" {
 
 test "the first fix after a layup is in doubt, however soon it comes" {
   var state = State {}
-  _ = record(edit state, "Tacoma", track([(:north, 20)]))
+  _ = record(edit state, "Tacoma", track([(:pier, 20)]))
   state.lay_up("Tacoma")
-  wrong = track([(:south, 1)], from: 70)
-  _ = record(edit state, "Tacoma", wrong + track([(:south, 11), (:sea, 11)], from: 20))
-  expect log_of(state) == ["Tacoma departure South 31"]
+  wrong = track([(:far, 1)], from: 70)
+  _ = record(edit state, "Tacoma", wrong + track([(:far, 11), (:sea, 11)], from: 20))
+  expect log_of(state) == ["Tacoma departure Far 31"]
 }
 
 test "sentences that are resent after a layup don't repeat an event, or undo the layup" {
-  sent = track([(:north, 20), (:sea, 20), (:north, 20)])
+  sent = track([(:pier, 20), (:sea, 20), (:pier, 20)])
   var state = State {}
   _ = record(edit state, "Tacoma", sent)
   state.lay_up("Tacoma")
-  _ = record(edit state, "Tacoma", sent[each(0, 45)..] + track([(:south, 20)], from: 900))
-  expect log_of(state) == ["Tacoma departure North 20", "Tacoma arrival North 40"]
+  _ = record(edit state, "Tacoma", sent[each(0, 45)..] + track([(:far, 20)], from: 900))
+  expect log_of(state) == ["Tacoma departure Pier 20", "Tacoma arrival Pier 40"]
 }
 
 test "a departure and an arrival with a layup between them are each a trip by itself" {
   var state = State {}
-  _ = record(edit state, "Tacoma", track([(:north, 20)]) + track([(:sea, 20)], from: 119))
+  _ = record(edit state, "Tacoma", track([(:pier, 20)]) + track([(:sea, 20)], from: 119))
   state.lay_up("Tacoma")
-  _ = record(edit state, "Tacoma", track([(:sea, 20), (:south, 20)], from: 1_138))
+  _ = record(edit state, "Tacoma", track([(:sea, 20), (:far, 20)], from: 1_138))
   trips = all_trips(state, whole_listing(state), 100)
   expect trips.map(it => (it.departure?.number, it.arrival?.number)) == [(1, none), (none, 2)]
   expect trips.all(it => it.seconds is none and it.silent_seconds is none)
@@ -443,7 +443,7 @@ test "after a layup, later fixes log just what they would for a new ferry" (
 // Returns whether State.rules allows this edit, once a ferry has departed.
 fn is_allowed(make_edit: fn(edit State)) -> Bool {
   var before = State {}
-  _ = record(edit before, "Tacoma", track([(:north, 20), (:sea, 20)]))
+  _ = record(edit before, "Tacoma", track([(:pier, 20), (:sea, 20)]))
 
   var after = copy before, tx = saved_state.fake_tx("", Moment.epoch())
   make_edit(edit after)
