@@ -51,3 +51,32 @@ pub fn track(stays: [(Spot, Int)], from: Int = 0) -> List<Text> {
 
   lines
 }
+
+// A track with one trip in it.
+pub fn pier_to_far() -> List<Text> { track([(:pier, 12), (:sea, 12), (:far, 12)]) }
+
+pub fn pier_to_far_events(ferry: Str = "Tacoma") -> List<Text> {
+  ["{ferry} departure Pier 12", "{ferry} arrival Far 24"]
+}
+
+// A track between Pier and the sea. Each stay is eleven fixes, which is just enough to confirm it.
+pub fn shuttle(round_trips: Size) -> List<Text> {
+  track([(Spot.pier, 11), (Spot.sea, 11)].repeat(round_trips))
+}
+
+pub fn shuttle_events(count: Size) -> List<Text> {
+  List.filled_by(count, i => {
+    "Tacoma {if i % 2 == 0 { "departure" } else { "arrival" }} Pier {11 * (i + 1)}"
+  })
+}
+
+// The office gives its cases by the clock, on days in January 2027.
+pub fn clock_time(clock: Str, day: Int = 1) -> Moment {
+  time.parse("2027-01-{day.zero_pad(2)}T{clock}Z") else panic("{clock} is no time of day")
+}
+
+// Returns a sentence for each second between those times, including both ends.
+pub fn fixes(spot: Spot, from: Str, to: Str, day: Int = 1) -> List<Text> {
+  (first, last) = (clock_time(from, day), clock_time(to, day))
+  track([(spot, (last - first).seconds() + 1)], from: (first - track_time(0)).seconds())
+}

@@ -2,124 +2,30 @@
 import json
 import net
 import tasks
-import time
 import server/scenarios {
   checkpoint, close, move_clock, server_log, kill, power_loss, send_sigterm, set_disk_fault, start,
   wait, write_bytes, write_file,
 }
-import ./helpers { harbor_json, sentence, Spot, track, track_time, with_checksum }
+import ./helpers {
+  clock_time, fixes, pier_to_far, pier_to_far_events, sentence, shuttle, shuttle_events, Spot,
+  track, track_time, with_checksum,
+}
+import ./scenes/rig {
+  all_time, ask, call_from, fail_one_sync, ferry_request, fleet, hang_up, lay_up, lay_up_patiently,
+  layup_request, log_request, near_misses, office_token, read_events, read_log, read_log_by_clock,
+  read_trips, restart_with, sail, stream, terminal, token_of, trip_numbers, trips_request, wire,
+  with_server,
+}
 import ./model
-import ./trip as trips { Trip }
+import ./trip { Trip }
 
 with scenarios
-
-const office_token = "office-0123456789abcdef"
-const tacoma_token = "tacoma-0123456789abcdef"
-const yakima_token = "yakima-0123456789abcdef"
-
-fn with_server(scenario: fn()) {
-  scenarios.run(
-    main,
-    settings: [
-      "--listen",
-      "0.0.0.0:8090",
-      "--harbor",
-      "harbor.json",
-      "OFFICE_TOKENS=desk:{office_token}",
-      "FERRY_TOKENS=Tacoma:{tacoma_token},Yakima:{yakima_token}",
-    ],
-    files: [("harbor.json", harbor_json)],
-    scenario,
-  )
-}
-
-// Sends text on a new connection, and returns the reply, after which the server has to close it.
-fn ask(text: Str) -> Text {
-  reply = write_bytes("caller", text, 1s)
-  expect reply.is_closed()
-  close("caller")
-  reply.bytes().utf8_lossy()
-}
-
-// Sends text on a ferry's connection, which has to stay open and silent.
-fn stream(connection: Str, text: Str) {
-  reply = write_bytes(connection, text, 1s)
-  expect reply.bytes().is_empty() and not reply.is_closed()
-}
-
-// Sends text from another machine, and so from another address. It doesn't wait for a reply.
-fn call_from(machine: Str, text: Str) -> net.Conn {
-  scenarios.host(machine).run_function(() => {
-    socket = net.connect("10.0.0.1", 8090)
-    socket.add(text)
-    socket
-  })
-}
-
-// Stops sending, and returns all that the server says before it closes, however long that takes.
-fn hang_up(socket: net.Conn) -> Text {
-  Net.shutdown(socket)
-  var reply = List<u8>()
-  while (socket.next() catch e { panic("the reply was cut off: {e}") }) is some(bytes) {
-    reply += bytes
-  }
-
-  reply.utf8_lossy()
-}
-
-// Has the next sync fail, and no other.
-fn fail_one_sync() {
-  since = checkpoint()
-  set_disk_fault(:error)
-  for _ in 0..100_000 {
-    if since.was_logged("a sync failed") { return set_disk_fault(:ok) }
-    _ = tasks.sleep(100us)
-  }
-
-  panic("nothing was synced")
-}
-
-fn wire(lines: [Text]) -> Text { lines.map(line => "{line}\r\n").join("") }
-
-// Returns the events, with their times as seconds of the track.
-fn read_log() -> List<Text> {
-  read_events((ferry, direction, terminal, at) => {
-    "{ferry} {direction} {terminal} {(at - track_time(0)).seconds()}"
-  })
-}
-
-fn read_events(describe: fn(Str, Str, Str, Moment) -> Text) -> List<Text> {
-  reply = ask("LOG {office_token}\n")
-  lines = reply.strip_suffix("END\n") else panic("the listing was cut short: {reply}")
-  var events = List<Text>()
-  for index, line in lines.lines() {
-    event = json.parse(line)
-    expect event.at("number").int() == index + 1
-    at = time.parse(event.at("time").text()) else panic("an event has no time")
-    words = ["ferry", "event", "terminal"].map(name => "{event.at(name).text()}")
-    events.push(describe(words[0], words[1], words[2], at))
-  }
-
-  events
-}
-
-const all_time = "0000-01-01T00:00:00Z 9999-12-31T23:59:59Z"
-
-fn read_trips(span: Str = all_time) -> List<Text> {
-  reply = ask("TRIPS {office_token} {span}\n")
-  lines = reply.strip_suffix("END\n") else panic("the listing was cut short: {reply}")
-  lines.lines().map(line => "{line}")
-}
-
-fn trip() -> List<Text> { track([(:pier, 12), (:sea, 12), (:far, 12)]) }
-
-const trip_events: List<Text> = ["Tacoma departure Pier 12", "Tacoma arrival Far 24"]
 
 // ## Callers
 
 test "a new log is empty" {
   with_server(() => {
-    expect ask("LOG {office_token}\n") == "END\n"
+    expect ask(log_request()) == "END\n"
     expect ask("LOG {office_token} 9223372036854775807\r\n") == "END\n"
     expect ask("TRIPS {office_token} {all_time}\r\n") == "END\n"
   })
@@ -149,9 +55,9 @@ test "a ferry is disconnected after ten minutes of silence, which is no event" {
   with_server(() => {
     // It may fall silent between lines, partway through one, or in one that's being skipped.
     unfinished = each("", "$GPRMC,", "x".repeat(2_000))
-    stream("Tacoma", "FERRY {tacoma_token}\n{wire(trip()[..12])}")
+    stream("Tacoma", ferry_request(pier_to_far()[..12]))
     wait(9m)
-    stream("Tacoma", "{wire(trip()[12..20])}{unfinished}")
+    stream("Tacoma", "{wire(pier_to_far()[12..20])}{unfinished}")
     wait(9m + 55s)
     stream("Tacoma", "")
 
@@ -159,8 +65,8 @@ test "a ferry is disconnected after ten minutes of silence, which is no event" {
     expect goodbye.is_closed() and goodbye.bytes().is_empty()
     expect read_log().is_empty()
 
-    stream("again", "FERRY {tacoma_token}\n{wire(trip()[20..])}")
-    expect read_log() == trip_events
+    stream("again", ferry_request(pier_to_far()[20..]))
+    expect read_log() == pier_to_far_events()
   })
 }
 
@@ -176,69 +82,57 @@ test "a shutdown doesn't wait for a silent caller" {
 
 test "only a ferry's token moves a ferry, and only the office's reads the log" {
   with_server(() => {
-    expect ask("FERRY {office_token}\n{wire(trip())}") == "ERR wrong token\n"
-    expect ask("FERRY Tacoma\n{wire(trip())}") == "ERR wrong token\n"
-    expect ask(wire(trip())) == "ERR bad first line\n"
-    expect ask("LOG {tacoma_token}\n") == "ERR wrong token\n"
+    expect ask("FERRY {office_token}\n{wire(pier_to_far())}") == "ERR wrong token\n"
+    expect ask("FERRY Tacoma\n{wire(pier_to_far())}") == "ERR wrong token\n"
+    expect ask(wire(pier_to_far())) == "ERR bad first line\n"
+    expect ask("LOG {token_of("Tacoma")}\n") == "ERR wrong token\n"
     expect read_log().is_empty()
   })
 }
 
-// The token with each of its bytes changed or left out, and with more at either end.
-fn near_misses(token: Str) -> List<Text> {
-  changed = List.filled_by(token.size, at => "{token[..at]}_{token[at + 1..]}")
-  shortened = List.filled_by(token.size, at => "{token[..at]}{token[at + 1..]}")
-  changed
-    + shortened
-    + [token.upper_ascii(), "{token}0", "{token}\u{0}", "Tacoma:{token}", "desk:{token}"]
-}
-
 test "a token that's nearly right is refused, and guesses don't lock its owner out" {
   with_server(() => {
-    for guess in near_misses(tacoma_token) {
-      expect ask("FERRY {guess}\n{wire(trip())}") == "ERR wrong token\n"
+    for guess in near_misses(token_of("Tacoma")) {
+      expect ask("FERRY {guess}\n{wire(pier_to_far())}") == "ERR wrong token\n"
     }
 
     expect read_log().is_empty()
-    sail(trip())
+    sail(pier_to_far())
     for guess in near_misses(office_token) { expect ask("LOG {guess}\n") == "ERR wrong token\n" }
-    expect read_log() == trip_events
+    expect read_log() == pier_to_far_events()
     expect not server_log(0).any(line => line.contains("0123456789"))
   })
 }
 
 test "a ferry can't become another ferry, or the office, once it has signed in" {
   with_server(() => {
-    stream(
-      "Yakima",
-      "FERRY {yakima_token}\nFERRY {tacoma_token}\n{wire(trip())}LOG {office_token}\n",
-    )
-    expect read_log() == trip_events.map(event => event.replace("Tacoma", "Yakima"))
+    stream("Yakima", ferry_request(ferry: "Yakima") + ferry_request(pier_to_far()) + log_request())
+    expect read_log() == pier_to_far_events("Yakima")
   })
 }
 
 test "only the office is sent anything that depends on the log" {
   with_server(() => {
-    if each(false, true) { sail(trip()) }
-    token = each(yakima_token, tacoma_token, "desk")
+    if each(false, true) { sail(pier_to_far()) }
+    token = each(token_of("Yakima"), token_of("Tacoma"), "desk")
     for after in ["", " 0", " 1", " 2", " 3"] {
       expect ask("LOG {token}{after}\n") == "ERR wrong token\n"
     }
 
     expect ask("TRIPS {token} {all_time}\n") == "ERR wrong token\n"
-    stream("Yakima", "FERRY {yakima_token}\n{wire(trip())}")
+    stream("Yakima", ferry_request(pier_to_far(), "Yakima"))
   })
 }
 
 test "a token that's withdrawn stops working at the restart, and its ferry's visits carry on" {
   with_server(() => {
-    sail(trip()[..20])
-    start(["FERRY_TOKENS=Tacoma:{yakima_token}"])
-    expect ask("FERRY {tacoma_token}\n{wire(trip())}") == "ERR wrong token\n"
+    sail(pier_to_far()[..20])
+    start(["FERRY_TOKENS=Tacoma:{token_of("spare")}"])
+    expect ask(ferry_request(pier_to_far())) == "ERR wrong token\n"
     expect read_log().is_empty()
 
-    stream("Tacoma", "FERRY {yakima_token}\n{wire(trip()[20..])}")
-    expect read_log() == trip_events
+    stream("Tacoma", "FERRY {token_of("spare")}\n{wire(pier_to_far()[20..])}")
+    expect read_log() == pier_to_far_events()
   })
 }
 
@@ -256,10 +150,10 @@ test "the server won't start if a ferry has the office's token" {
 test "a trip is logged with its sentences' own times" {
   with_server(() => {
     lines = track([(:pier, 59), (:sea, 12), (:far, 12)])
-    stream("Tacoma", "FERRY {tacoma_token}\r\n{wire(lines)}")
+    stream("Tacoma", "FERRY {token_of("Tacoma")}\r\n{wire(lines)}")
     departure = `{"number":1,"time":"1999-12-31T23:59:59.000Z","ferry":"Tacoma","event":"departure","terminal":"Pier"}`
     arrival = `{"number":2,"time":"2000-01-01T00:00:11.000Z","ferry":"Tacoma","event":"arrival","terminal":"Far"}`
-    expect ask("LOG {office_token}\n") == "{departure}\n{arrival}\nEND\n"
+    expect ask(log_request()) == "{departure}\n{arrival}\nEND\n"
     expect ask("LOG {office_token} 1\n") == "{arrival}\nEND\n"
   })
 }
@@ -268,7 +162,7 @@ test "wobbling across the edge gives one arrival and one departure" {
   with_server(() => {
     wobble = track([(Spot.pier_inner, 1), (Spot.pier_margin, 2)].repeat(20), from: 12)
     lines = track([(:sea, 12)]) + wobble + track([(:sea, 12)], from: 72)
-    stream("Tacoma", "FERRY {tacoma_token}\n{wire(lines)}")
+    stream("Tacoma", ferry_request(lines))
     expect read_log() == ["Tacoma arrival Pier 12", "Tacoma departure Pier 72"]
   })
 }
@@ -288,8 +182,8 @@ test "a ferry on the edge is logged even if its fixes within the radius are minu
 
 test "bad data doesn't move a ferry, or get in the way of the good data around it" {
   with_server(() => {
-    stream("Tacoma", "FERRY {tacoma_token}\n")
-    for second, line in trip() {
+    stream("Tacoma", ferry_request())
+    for second, line in pier_to_far() {
       later = track_time(100 + second)
       stream("Tacoma", wire([
         line,
@@ -301,45 +195,45 @@ test "bad data doesn't move a ferry, or get in the way of the good data around i
       ]))
     }
 
-    expect read_log() == trip_events
+    expect read_log() == pier_to_far_events()
   })
 }
 
 test "a fix from the future doesn't silence its ferry" {
   with_server(() => {
     wild = sentence(:sea, Clock.now() + each(6m, 50 * 365 * 24h))
-    stream("Tacoma", "FERRY {tacoma_token}\n{wire([wild])}{wire(trip())}")
-    expect read_log() == trip_events
+    stream("Tacoma", ferry_request([wild] + pier_to_far()))
+    expect read_log() == pier_to_far_events()
   })
 }
 
 test "a ferry is followed when the server's clock is a few minutes slow" {
   with_server(() => {
     from = (Clock.now() + 4m - track_time(0)).seconds()
-    stream("Tacoma", "FERRY {tacoma_token}\n{wire(track([(:sea, 12), (:pier, 12)], from))}")
+    stream("Tacoma", ferry_request(track([(:sea, 12), (:pier, 12)], from)))
     expect read_log() == ["Tacoma arrival Pier {from + 12}"]
   })
 }
 
 test "sentences count the same however they're split across reads" {
   with_server(() => {
-    for piece in "FERRY {tacoma_token}\r\n{wire(trip())}".bytes.chunks(each(7, 61)) {
+    for piece in "FERRY {token_of("Tacoma")}\r\n{wire(pier_to_far())}".bytes.chunks(each(7, 61)) {
       stream("Tacoma", piece.utf8_lossy())
     }
 
-    expect read_log() == trip_events
+    expect read_log() == pier_to_far_events()
   })
 }
 
 test "a ferry stays connected when its reads end partway through a line for a long time" {
   with_server(() => {
-    stream("Tacoma", "FERRY {tacoma_token}\n")
-    for piece in wire(trip()).bytes.chunks(each(61, 17)) {
+    stream("Tacoma", ferry_request())
+    for piece in wire(pier_to_far()).bytes.chunks(each(61, 17)) {
       stream("Tacoma", piece.utf8_lossy())
       wait(5m)
     }
 
-    expect read_log() == trip_events
+    expect read_log() == pier_to_far_events()
   })
 }
 
@@ -351,8 +245,8 @@ test "a line of 1,024 bytes counts, and a longer one doesn't" {
     padded = with_checksum(body + "0".repeat(size - lines[22].size))
     expect padded.size == size
 
-    stream("Tacoma", "FERRY {tacoma_token}\n{wire(lines[..22])}{padded}{ending}")
-    expect read_log() == trip_events[..if size == 1_024 { 1 } else { 0 }]
+    stream("Tacoma", "{ferry_request(lines[..22])}{padded}{ending}")
+    expect read_log() == pier_to_far_events()[..if size == 1_024 { 1 } else { 0 }]
   })
 }
 
@@ -362,41 +256,23 @@ test "the end of a line that's too long is never read as a sentence, wherever a 
     lines = track([(:pier, 12), (:sea, 11)])
     body = lines[22][1..lines[22].size - 3]
     padded = with_checksum(body + "0".repeat(1_024 - lines[22].size))
-    text = "FERRY {tacoma_token}\n{wire(lines[..22])}{"x".repeat(junk_size)}{padded}\r\n"
+    text = "{ferry_request(lines[..22])}{"x".repeat(junk_size)}{padded}\r\n"
     stream("Tacoma", text[..text.size - held_back])
     stream("Tacoma", text[text.size - held_back..])
-    expect read_log() == trip_events[..if junk_size == 0 { 1 } else { 0 }]
+    expect read_log() == pier_to_far_events()[..if junk_size == 0 { 1 } else { 0 }]
 
     stream("Tacoma", wire(lines[22..]))
-    expect read_log() == trip_events[..1]
+    expect read_log() == pier_to_far_events()[..1]
   })
 }
 
 // ## The harbor file
 
-// A terminal on the tests' meridian, with the rest of its fields.
-fn terminal(name: Str, latitude: F64, rest: Str) -> Text {
-  "\{\"name\":\"{name}\",\"latitude\":{latitude},\"longitude\":-122.3,{rest}}"
-}
-
-fn restart_with(terminals: [Text], confirmation: Str = `{}`) {
-  write_file(
-    "harbor.json",
-    "\{\"terminals\":[{terminals.join(",")}],\"confirmation\":{confirmation}}",
-  )
-  start([])
-}
-
-fn sail(lines: [Text]) {
-  stream("Tacoma", "FERRY {tacoma_token}\n{wire(lines)}")
-  close("Tacoma")
-}
-
 test "each terminal has its own margin" {
   with_server(() => {
     restart_with([
       terminal("Narrow", 47.609, `"radius_meters":200,"margin_meters":10`),
-      terminal("Usual", 47.609, `"radius_meters":200`),
+      terminal("Usual", 47.609),
       terminal("Wide", 47.609, `"radius_meters":200,"margin_meters":22000`),
     ])
 
@@ -409,23 +285,17 @@ test "each terminal has its own margin" {
 test "a run lasts through a gap of max_gap_seconds, and no longer" {
   with_server(() => {
     (max_gap, extra) = (each(3, 300), each(0, 1))
-    restart_with(
-      [terminal("Pier", 47.609, `"radius_meters":200`)],
-      "\{\"max_gap_seconds\":{max_gap}}",
-    )
+    restart_with([terminal("Pier", 47.609)], "\{\"max_gap_seconds\":{max_gap}}")
     sail(track([(:pier, 12)]))
     sail(List.filled_by(5, i => sentence(:sea, track_time(12 + i * (max_gap + extra)))))
-    expect read_log() == trip_events[..if extra == 0 { 1 } else { 0 }]
+    expect read_log() == pier_to_far_events()[..if extra == 0 { 1 } else { 0 }]
   })
 }
 
 test "a ferry can be at two terminals whose circles overlap" {
   with_server(() => {
     // The roads reach from the berth out to sea.
-    restart_with([
-      terminal("Pier", 47.609, `"radius_meters":200`),
-      terminal("Roads", 47.7, `"radius_meters":12000`),
-    ])
+    restart_with([terminal("Pier", 47.609), terminal("Roads", 47.7, `"radius_meters":12000`)])
 
     sail(track([(:far, 12), (:sea, 12), (:pier, 12), (:sea, 12), (:pier, 12), (:far, 12)]))
     expect read_log() == [
@@ -464,7 +334,7 @@ test "a terminal that's moved or resized logs nothing, though its edge passes a 
 
 test "a terminal that's taken out and put back starts afresh" {
   with_server(() => {
-    pier = terminal("Pier", 47.609, `"radius_meters":200`)
+    pier = terminal("Pier", 47.609)
     sail(track([(:sea, 12), (:pier, 12)]))
     restart_with([])
     sail(track([(:sea, 12)], from: 24))
@@ -476,37 +346,35 @@ test "a terminal that's taken out and put back starts afresh" {
 
 test "an edit that's undone before a ferry's next fix counts is no fresh start for that ferry" {
   with_server(() => {
-    pier = terminal("Pier", 47.609, `"radius_meters":200`)
+    pier = terminal("Pier", 47.609)
     berthed = track([(:pier, 12)])
     sail(berthed)
-    stream("Yakima", "FERRY {yakima_token}\n{wire(berthed)}")
-    close("Yakima")
+    sail(berthed, "Yakima")
 
     // Of these fixes, only Yakima's counts.
     restart_with(if each(false, true) { [] } else { [pier.replace("47.609", "47.7")] })
     sail(berthed + track([(:sea, 1)], from: 900))
-    stream("Yakima", "FERRY {yakima_token}\n{wire(track([(:pier, 1)], from: 12))}")
-    close("Yakima")
+    sail(track([(:pier, 1)], from: 12), "Yakima")
 
     restart_with([pier])
     gone = track([(:sea, 12)], from: 901)
     sail(gone)
-    stream("Yakima", "FERRY {yakima_token}\n{wire(gone)}")
+    stream("Yakima", ferry_request(gone, "Yakima"))
     expect read_log() == ["Tacoma departure Pier 900"]
   })
 }
 
 test "a run carries on when the other terminals or the settings are edited" {
   with_server(() => {
-    sail(trip()[..20])
+    sail(pier_to_far()[..20])
     restart_with(
       [terminal("New", 47.7, `"radius_meters":9`), terminal("Pier", 47.609, `"radius_meters":2e2`)],
       `{"fixes":4,"seconds":9,"max_gap_seconds":5}`,
     )
-    sail(trip()[20..21])
+    sail(pier_to_far()[20..21])
     expect read_log().is_empty()
-    sail(trip()[21..22])
-    expect read_log() == trip_events[..1]
+    sail(pier_to_far()[21..22])
+    expect read_log() == pier_to_far_events()[..1]
   })
 }
 
@@ -514,14 +382,14 @@ test "a run carries on when the other terminals or the settings are edited" {
 
 test "a ferry can drop partway through every sentence, and carry on or start over" {
   with_server(() => {
-    (lines, starts_over) = (trip(), each(false, true))
+    (lines, starts_over) = (pier_to_far(), each(false, true))
     for at, line in lines {
       whole = lines[if starts_over { 0 } else { at }..at + 1]
-      stream("Tacoma", "FERRY {tacoma_token}\n{wire(whole)}{line[..at]}")
+      stream("Tacoma", "{ferry_request(whole)}{line[..at]}")
       close("Tacoma")
     }
 
-    expect read_log() == trip_events
+    expect read_log() == pier_to_far_events()
   })
 }
 
@@ -530,9 +398,9 @@ test "a sentence that a drop cut off is never finished by the next connection" {
     lines = track([(:pier, 12), (:sea, 11)])
     confirming = lines[22]
     cut = each(30, confirming.size)
-    stream("Tacoma", "FERRY {tacoma_token}\n{wire(lines[..22])}{confirming[..cut]}")
+    stream("Tacoma", "{ferry_request(lines[..22])}{confirming[..cut]}")
     close("Tacoma")
-    stream("Tacoma", "FERRY {tacoma_token}\n{confirming[cut..]}\r\n")
+    stream("Tacoma", "{ferry_request()}{confirming[cut..]}\r\n")
     expect read_log().is_empty()
 
     stream("Tacoma", wire([confirming]))
@@ -540,22 +408,11 @@ test "a sentence that a drop cut off is never finished by the next connection" {
   })
 }
 
-// Each stay, at the terminal or at sea, is eleven fixes, which is just enough to confirm it.
-fn shuttle(round_trips: Size) -> List<Text> {
-  track([(Spot.pier, 11), (Spot.sea, 11)].repeat(round_trips))
-}
-
-fn shuttle_events(count: Size) -> List<Text> {
-  List.filled_by(count, i => {
-    "Tacoma {if i % 2 == 0 { "departure" } else { "arrival" }} Pier {11 * (i + 1)}"
-  })
-}
-
 test "a long backlog is taken in quickly, even by a slow disk, and is listed whole" {
   with_server(() => {
     set_disk_fault(:slow(200ms))
     lines = shuttle(101)
-    stream("Tacoma", "FERRY {tacoma_token}\n{wire(lines)}")
+    stream("Tacoma", ferry_request(lines))
     wait(30s)
     expect read_log() == shuttle_events(201)
   })
@@ -573,9 +430,9 @@ test "a backlog isn't overtaken by the ferry's next connection" {
   with_server(() => {
     set_disk_fault(:slow(200ms))
     lines = shuttle(30)
-    _ = write_bytes("backlog", "FERRY {tacoma_token}\n{wire(lines.first_items(659))}", 10ms)
+    _ = write_bytes("backlog", ferry_request(lines.first_items(659)), 10ms)
     close("backlog")
-    stream("live", "FERRY {tacoma_token}\n{wire(lines[659..])}")
+    stream("live", ferry_request(lines[659..]))
     wait(30s)
     expect read_log() == shuttle_events(59)
   })
@@ -608,7 +465,7 @@ test "sentences that arrive in order all count, however they're shared among con
     var sent = 0
     for number, stretch in stretches + [last] {
       name = "link-{number}"
-      greeting = "FERRY {tacoma_token}\n"
+      greeting = ferry_request()
       if stretch.starts_idle { _ = write_bytes(name, greeting, 30s) }
 
       junk = "$GPRMC,,V,,,,,,,,,,N*53\r\n".repeat(stretch.junk_lines)
@@ -625,7 +482,7 @@ test "sentences that arrive in order all count, however they're shared among con
 
 test "a restart keeps the log, the ferry's place and a crossing that's half confirmed" {
   with_server(() => {
-    stream("before", "FERRY {tacoma_token}\n{wire(trip()[..30])}")
+    stream("before", ferry_request(pier_to_far()[..30]))
     match each("stop", "kill", "power") {
       "stop" => send_sigterm()
       "kill" => kill()
@@ -633,37 +490,37 @@ test "a restart keeps the log, the ferry's place and a crossing that's half conf
     }
 
     start([])
-    expect read_log() == trip_events[..1]
-    stream("after", "FERRY {tacoma_token}\n{wire(trip()[30..])}{wire(trip())}")
-    expect read_log() == trip_events
+    expect read_log() == pier_to_far_events()[..1]
+    stream("after", ferry_request(pier_to_far()[30..] + pier_to_far()))
+    expect read_log() == pier_to_far_events()
   })
 }
 
 test "connections that stream at once, even for the same ferry, log each event once" {
   with_server(() => {
-    tokens: List<Text> = [tacoma_token, tacoma_token, yakima_token]
+    ferries = ["Tacoma", "Tacoma", "Yakima"]
     simulate(only: [], () => {
-      _ = tasks.map_index(3, i => stream("boat-{i}", "FERRY {tokens[i]}\n{wire(trip())}"))
+      _ = tasks.map_index(3, i => stream("boat-{i}", ferry_request(pier_to_far(), ferries[i])))
     })
 
     log = read_log()
     expect log.size == 4
-    expect log.filter(event => event.starts_with("Tacoma")) == trip_events
+    expect log.filter(event => event.starts_with("Tacoma")) == pier_to_far_events()
     expect log.map(event => event.replace("Yakima", "Tacoma")).sorted()
-      == trip_events.repeat(2).sorted()
+      == pier_to_far_events().repeat(2).sorted()
   })
 }
 
 test "a ferry whose fixes can't be saved is told, and can send them again" {
   with_server(() => {
-    stream("Tacoma", "FERRY {tacoma_token}\n{wire(trip()[..20])}")
+    stream("Tacoma", ferry_request(pier_to_far()[..20]))
     set_disk_fault(:full)
-    expect ask("FERRY {tacoma_token}\n{wire(trip())}") == "ERR try later\n"
+    expect ask(ferry_request(pier_to_far())) == "ERR try later\n"
     expect read_log().is_empty()
 
     set_disk_fault(:ok)
-    stream("Tacoma", wire(trip()))
-    expect read_log() == trip_events
+    stream("Tacoma", wire(pier_to_far()))
+    expect read_log() == pier_to_far_events()
   })
 }
 
@@ -671,40 +528,32 @@ test "a ferry whose fixes can't be saved is told, and can send them again" {
 // full disk or a failed sync.
 test "whatever fails while a crossing is confirmed, it's logged exactly once" {
   with_server(() => {
-    stream("before", "FERRY {tacoma_token}\n{wire(trip()[..21])}")
-    simulate(() => _ = write_bytes("during", "FERRY {tacoma_token}\n{wire(trip()[21..24])}", 1s))
+    stream("before", ferry_request(pier_to_far()[..21]))
+    simulate(() => _ = write_bytes("during", ferry_request(pier_to_far()[21..24]), 1s))
     seen = read_log()
-    expect seen.is_empty() or seen == trip_events[..1]
+    expect seen.is_empty() or seen == pier_to_far_events()[..1]
 
-    stream("after", "FERRY {tacoma_token}\n{wire(trip())}")
+    stream("after", ferry_request(pier_to_far()))
     power_loss()
     start([])
-    expect read_log() == trip_events
+    expect read_log() == pier_to_far_events()
   })
 }
 
 test "an event that the office has seen survives a power loss, however slow the disk is" {
   with_server(() => {
-    sail(trip()[..20])
+    sail(pier_to_far()[..20])
     set_disk_fault(:slow(3s))
-    _ = write_bytes("before", "FERRY {tacoma_token}\n{wire(trip()[20..24])}", each(10ms, 2s, 10s))
-    seen = write_bytes("office", "LOG {office_token}\n", 500ms).bytes().utf8_lossy()
+    _ = write_bytes("before", ferry_request(pier_to_far()[20..24]), each(10ms, 2s, 10s))
+    seen = write_bytes("office", log_request(), 500ms).bytes().utf8_lossy()
     power_loss()
     set_disk_fault(:ok)
     start([])
-    expect ask("LOG {office_token}\n").starts_with(seen.trim_suffix("END\n"))
+    expect ask(log_request()).starts_with(seen.trim_suffix("END\n"))
   })
 }
 
 // ## Trips
-
-// Each trip as the numbers of its events, with 0 for one that's missing.
-fn trip_numbers(trips: [Text]) -> List<(Int, Int)> {
-  trips.map(line => {
-    trip = json.decode<Trip>(line)
-    (trip.departure?.number else 0, trip.arrival?.number else 0)
-  })
-}
 
 test "an arrival that's logged after a departure, but is earlier, is a trip by itself" {
   with_server(() => {
@@ -744,10 +593,10 @@ test "ferries are recorded while the office is slow to read, and its list is of 
     lines = shuttle(700)
     sail(lines[..22 * 690])
     wait(30s)
-    before = ask("TRIPS {office_token} {all_time}\n")
+    before = ask(trips_request())
     expect before.lines().size == 691
 
-    begun = write_bytes("slow", "TRIPS {office_token} {all_time}\n", 0s).bytes()
+    begun = write_bytes("slow", trips_request(), 0s).bytes()
     wait(1s)
     expect begun.size + (64 << 10) < before.size
     sail(lines[22 * 690..])
@@ -760,7 +609,7 @@ test "whatever fails during a trip, it ends up with the same figures" {
   with_server(() => {
     lines = track([(:pier, 12)]) + track([(:sea, 12), (:far, 12)], from: 100)
     sail(lines[..12])
-    simulate(() => _ = write_bytes("during", "FERRY {tacoma_token}\n{wire(lines[12..])}", 1s))
+    simulate(() => _ = write_bytes("during", ferry_request(lines[12..]), 1s))
     sail(lines)
     power_loss()
     start([])
@@ -773,10 +622,10 @@ test "whatever fails during a trip, it ends up with the same figures" {
 
 test "a trip that the office has seen survives a power loss, however slow the disk is" {
   with_server(() => {
-    sail(trip()[..30])
+    sail(pier_to_far()[..30])
     lone = read_trips()
     set_disk_fault(:slow(3s))
-    _ = write_bytes("before", "FERRY {tacoma_token}\n{wire(trip()[30..])}", each(10ms, 2s, 10s))
+    _ = write_bytes("before", ferry_request(pier_to_far()[30..]), each(10ms, 2s, 10s))
     seen = read_trips()
     power_loss()
     set_disk_fault(:ok)
@@ -788,27 +637,25 @@ test "a trip that the office has seen survives a power loss, however slow the di
 
 // ## Layups
 
-fn lay_up(ferry: Str) -> Text { ask("LAYUP {office_token} {ferry}\n") }
-
 test "a layup's name is the rest of the line, less the spaces around it" {
   with_server(() => {
-    start(["FERRY_TOKENS=Walla Walla:{tacoma_token},Walla:{yakima_token}"])
+    start([fleet(["Walla Walla", "Walla"])])
     for name in [
       "Walla  Walla",
       "Walla\tWalla",
       "Walla Walla Walla",
       "Wall",
       "desk",
-      tacoma_token,
+      token_of("Walla Walla"),
     ] {
       expect lay_up(name) == "ERR unknown ferry\n"
     }
 
-    sail(trip()[..12])
-    stream("Yakima", "FERRY {yakima_token}\n{wire(trip()[..12])}")
+    sail(pier_to_far()[..12], "Walla Walla")
+    stream("Walla", ferry_request(pier_to_far()[..12], "Walla"))
     expect ask("  LAYUP   {office_token}  Walla Walla  \r\n") == "OK\n"
-    sail(trip()[12..])
-    stream("Yakima", wire(trip()[12..]))
+    sail(pier_to_far()[12..], "Walla Walla")
+    stream("Walla", wire(pier_to_far()[12..]))
     expect read_log()
       == ["Walla Walla arrival Far 24", "Walla departure Pier 12", "Walla arrival Far 24"]
   })
@@ -816,32 +663,27 @@ test "a layup's name is the rest of the line, less the spaces around it" {
 
 test "a layup's errors are checked in order, and change nothing" {
   with_server(() => {
-    sail(trip()[..20])
+    sail(pier_to_far()[..20])
     for line in ["LAYUP", "LAYUP guess", "LAYUP {office_token}", "LAYUP {office_token}  \r"] {
       expect ask("{line}\nTacoma\n") == "ERR bad first line\n"
     }
 
-    for guess in near_misses(office_token) + [tacoma_token, yakima_token] {
+    for guess in near_misses(office_token) + [token_of("Tacoma"), token_of("Yakima")] {
       for name in ["Tacoma", "nobody"] {
         expect ask("LAYUP {guess} {name}\n") == "ERR wrong token\n"
       }
     }
 
     expect lay_up("tacoma") == "ERR unknown ferry\n"
-    stream("Yakima", "FERRY {yakima_token}\nLAYUP {office_token} Tacoma\n")
+    stream("Yakima", ferry_request(ferry: "Yakima") + layup_request())
 
     // A ferry that's been heard is unknown while it has no token.
-    start(["FERRY_TOKENS=Yakima:{yakima_token}"])
-    expect lay_up("Tacoma") == "ERR unknown ferry\n"
-    start(["FERRY_TOKENS=Tacoma:{tacoma_token}"])
-    sail(trip()[20..])
-    expect read_log() == trip_events
+    start([fleet(["Yakima"])])
+    expect lay_up() == "ERR unknown ferry\n"
+    start([fleet(["Tacoma"])])
+    sail(pier_to_far()[20..])
+    expect read_log() == pier_to_far_events()
   })
-}
-
-// Waits for the reply, however long it takes.
-fn lay_up_patiently(connection: Str, ferry: Str) -> Text {
-  write_bytes(connection, "LAYUP {office_token} {ferry}\n", 1m).bytes().utf8_lossy()
 }
 
 test "a layup doesn't overtake a backlog that the server has received" {
@@ -849,10 +691,10 @@ test "a layup doesn't overtake a backlog that the server has received" {
     set_disk_fault(:slow(200ms))
     lines = shuttle(30)
     for number, part in lines.chunks(each(660, 300)) {
-      _ = write_bytes("backlog-{number}", "FERRY {tacoma_token}\n{wire(part)}", 10ms)
+      _ = write_bytes("backlog-{number}", ferry_request(part), 10ms)
     }
 
-    expect lay_up_patiently("office", "Tacoma") == "OK\n"
+    expect lay_up_patiently() == "OK\n"
     sail(track([(:far, 12)], from: 9_000))
     wait(30s)
     expect read_log() == shuttle_events(59)
@@ -864,13 +706,12 @@ test "a layup whose turn hasn't come in ten seconds is refused, and changes noth
     // The backlog is on several connections, so that the server's machine can hold all of it.
     set_disk_fault(:slow(2s))
     for number, part in track([(:sea, 3_000), (:pier, 60)]).chunks(765) {
-      _ = write_bytes("backlog-{number}", "FERRY {tacoma_token}\n{wire(part)}", 10ms)
+      _ = write_bytes("backlog-{number}", ferry_request(part), 10ms)
     }
 
     asked = checkpoint()
-    office = call_from("ashore", "LAYUP {office_token} Tacoma\n")
-    wait(10ms)
-    behind = call_from("aboard", "FERRY {tacoma_token}\n{wire(track([(:pier, 1)], from: 3_060))}")
+    office = call_from("ashore", layup_request())
+    behind = call_from("aboard", ferry_request(track([(:pier, 1)], from: 3_060)))
     expect hang_up(office) == "ERR try later\n"
     expect 10_000 <= checkpoint().at - asked.at < 10_500
     expect hang_up(behind) == ""
@@ -878,7 +719,7 @@ test "a layup whose turn hasn't come in ten seconds is refused, and changes noth
     set_disk_fault(:ok)
     expect read_log() == ["Tacoma arrival Pier 3000"]
     asks_again = each(false, true)
-    if asks_again { expect lay_up("Tacoma") == "OK\n" }
+    if asks_again { expect lay_up() == "OK\n" }
     sail(track([(:far, 12)], from: 9_000))
     expect read_log().size == if asks_again { 1 } else { 3 }
   })
@@ -888,12 +729,12 @@ test "a ferry that reports live can be laid up, unless it always has more to sav
   with_server(() => {
     (sync, expected) = each((5ms, "OK\n"), (900ms, "OK\n"), (2s, "ERR try later\n"))
     set_disk_fault(:slow(sync))
-    stream("Tacoma", "FERRY {tacoma_token}\n")
+    stream("Tacoma", ferry_request())
     var reply = ""
     for second, line in track([(:pier, 30)]) {
       stream("Tacoma", wire([line]))
       if second >= 5 and reply.is_empty() {
-        request = if second == 5 { "LAYUP {office_token} Tacoma\n" } else { "" }
+        request = if second == 5 { layup_request() } else { "" }
         reply = write_bytes("office", request, 1ms).bytes().utf8_lossy()
       }
     }
@@ -912,22 +753,22 @@ fn is_move_logged() -> Bool {
 
 test "a layup that can't be saved is refused, and can be asked for again" {
   with_server(() => {
-    sail(trip()[..12])
+    sail(pier_to_far()[..12])
     set_disk_fault(:full)
-    expect lay_up("Tacoma") == "ERR try later\n"
+    expect lay_up() == "ERR try later\n"
 
     set_disk_fault(:ok)
     asks_again = each(false, true)
-    if asks_again { expect lay_up("Tacoma") == "OK\n" }
+    if asks_again { expect lay_up() == "OK\n" }
     expect is_move_logged() != asks_again
   })
 }
 
 test "whatever fails during a layup, it's kept if the office was sent OK" {
   with_server(() => {
-    sail(trip()[..12])
+    sail(pier_to_far()[..12])
     var reply = ""
-    simulate(() => reply = lay_up_patiently("office", "Tacoma"))
+    simulate(() => reply = lay_up_patiently())
     expect reply is "OK\n" | "ERR try later\n" | ""
 
     power_loss()
@@ -938,19 +779,17 @@ test "whatever fails during a layup, it's kept if the office was sent OK" {
 
 test "a layup survives a power loss just after its OK, however slow the disk is" {
   with_server(() => {
-    sail(trip()[..12])
+    sail(pier_to_far()[..12])
 
     // With the slowest disk, an earlier layup is still being saved when this one stops waiting.
     sync = each(1s, 9s, 12s)
     set_disk_fault(:slow(sync))
     if each(false, true) {
-      _ = write_bytes("earlier", "LAYUP {office_token} Tacoma\n", 10ms)
-      if sync > 10s {
-        expect lay_up_patiently("hasty", "Tacoma") == "ERR try later\n"
-      }
+      _ = write_bytes("earlier", layup_request(), 10ms)
+      if sync > 10s { expect lay_up_patiently("hasty") == "ERR try later\n" }
     }
 
-    expect lay_up_patiently("office", "Tacoma") == "OK\n"
+    expect lay_up_patiently() == "OK\n"
     power_loss()
     set_disk_fault(:ok)
     start([])
@@ -961,8 +800,8 @@ test "a layup survives a power loss just after its OK, however slow the disk is"
 test "a layup that's waiting its turn when the server stops is still saved" {
   with_server(() => {
     set_disk_fault(:slow(200ms))
-    _ = write_bytes("backlog", "FERRY {tacoma_token}\n{wire(track([(:pier, 600)]))}", 10ms)
-    expect write_bytes("office", "LAYUP {office_token} Tacoma\n", 10ms).bytes().is_empty()
+    _ = write_bytes("backlog", ferry_request(track([(:pier, 600)])), 10ms)
+    expect write_bytes("office", layup_request(), 10ms).bytes().is_empty()
     send_sigterm()
     expect write_bytes("office", "", 1s).bytes() == "OK\n"
     set_disk_fault(:ok)
@@ -973,21 +812,20 @@ test "a layup that's waiting its turn when the server stops is still saved" {
 
 test "layups that race with a ferry's streams repeat no event, and spare the other ferry" {
   with_server(() => {
-    tokens: List<Text> = [tacoma_token, tacoma_token, yakima_token]
+    ferries = ["Tacoma", "Tacoma", "Yakima"]
     simulate(only: [], () => {
       _ = tasks.map_index(5, i => {
-        if tokens.get(i) is some(token) {
-          stream("boat-{i}", "FERRY {token}\n{wire(trip())}")
+        if ferries.get(i) is some(ferry) {
+          stream("boat-{i}", ferry_request(pier_to_far(), ferry))
         } else {
-          expect lay_up_patiently("office-{i}", "Tacoma") == "OK\n"
+          expect lay_up_patiently("office-{i}") == "OK\n"
         }
       })
     })
 
     log = read_log()
-    expect log.filter(event => event.starts_with("Tacoma")) == trip_events
-    expect log.filter(event => event.starts_with("Yakima"))
-      == trip_events.map(event => event.replace("Tacoma", "Yakima"))
+    expect log.filter(event => event.starts_with("Tacoma")) == pier_to_far_events()
+    expect log.filter(event => event.starts_with("Yakima")) == pier_to_far_events("Yakima")
   })
 }
 
@@ -1008,15 +846,15 @@ fn behind_backlog(callers: Callers) -> List<Caller> {
 }
 
 // What each caller sends. Each report takes up where the one before it ended.
-fn requests(callers: [Caller], ferry: Str, token: Str) -> List<Text> {
+fn requests(callers: [Caller], ferry: Str) -> List<Text> {
   var texts = List<Text>(), second = 0
   for caller in callers {
     match caller.errand {
       :report(spot, count) => {
-        texts.push("FERRY {token}\n{wire(track([(spot, count)], from: second))}")
+        texts.push(ferry_request(track([(spot, count)], from: second), ferry))
         second += count
       }
-      :lay_up => texts.push("LAYUP {office_token} {ferry}\n")
+      :lay_up => texts.push(layup_request(ferry))
     }
   }
 
@@ -1026,9 +864,8 @@ fn requests(callers: [Caller], ferry: Str, token: Str) -> List<Text> {
 // Has Tacoma's callers sign in, one just after another.
 fn queue_up(callers: [Caller]) -> List<net.Conn> {
   var sockets = List<net.Conn>()
-  for at, text in requests(callers, "Tacoma", tacoma_token) {
+  for at, text in requests(callers, "Tacoma") {
     sockets.push(call_from(callers[at].machine.name, text))
-    wait(10ms)
   }
 
   sockets
@@ -1036,7 +873,7 @@ fn queue_up(callers: [Caller]) -> List<net.Conn> {
 
 // Returns the reply that each caller gets when nobody else is calling, which Yakima is used for.
 fn call_one_at_a_time(callers: [Caller]) -> List<Text> {
-  requests(callers, "Yakima", yakima_token).map(text => hang_up(call_from("aboard", text)))
+  requests(callers, "Yakima").map(text => hang_up(call_from("aboard", text)))
 }
 
 fn log_of(ferry: Str) -> List<Text> {
@@ -1077,7 +914,7 @@ test "whichever sync fails, the refused callers can call again in order, and not
       _ = served.remove(first)
     } else {
       expect replies[first..].all(reply => reply == "ERR try later\n")
-      for text in requests(callers, "Tacoma", tacoma_token)[first..] {
+      for text in requests(callers, "Tacoma")[first..] {
         expect hang_up(call_from("aboard", text)) is "" | "OK\n"
       }
     }
@@ -1089,14 +926,13 @@ test "whichever sync fails, the refused callers can call again in order, and not
 
 test "a failed save refuses no idle connection, and nobody who calls afterward" {
   with_server(() => {
-    stream("idle", "FERRY {tacoma_token}\n")
+    stream("idle", ferry_request())
     set_disk_fault(:slow(1s))
-    failing = call_from("aboard", "FERRY {tacoma_token}\n{wire(track([(:pier, 600)]))}")
-    wait(10ms)
+    failing = call_from("aboard", ferry_request(track([(:pier, 600)])))
     fail_one_sync()
     expect hang_up(failing) == "ERR try later\n"
 
-    expect lay_up("Tacoma") == "OK\n"
+    expect lay_up() == "OK\n"
     stream("idle", wire(track([(:pier, 12), (:sea, 12)], from: 900)))
     expect read_log() == ["Tacoma departure Pier 912"]
   })
@@ -1105,10 +941,8 @@ test "a failed save refuses no idle connection, and nobody who calls afterward" 
 test "a layup doesn't go ahead of a backlog that a shutdown cuts off" {
   with_server(() => {
     set_disk_fault(:slow(each(700ms, 1s, 1_100ms, 1_600ms, 3s)))
-    backlog = call_from("aboard", "FERRY {tacoma_token}\n{wire(track([(:pier, 1_000)]))}")
-    wait(10ms)
-    office = call_from("ashore", "LAYUP {office_token} Tacoma\n")
-    wait(10ms)
+    backlog = call_from("aboard", ferry_request(track([(:pier, 1_000)])))
+    office = call_from("ashore", layup_request())
     send_sigterm()
     is_laid_up = (office.next() catch _ { none }) == "OK\n"  // A shutdown may reset it.
     _ = take backlog
@@ -1125,11 +959,10 @@ test "a layup doesn't go ahead of a backlog that a shutdown cuts off" {
 test "a connection that was idle goes ahead of callers that signed in after it" {
   with_server(() => {
     lines = track([(:pier, 12), (:sea, 600), (:far, 12)])
-    stream("earliest", "FERRY {tacoma_token}\n")
+    stream("earliest", ferry_request())
     set_disk_fault(:slow(1s))
-    _ = write_bytes("backlog", "FERRY {tacoma_token}\n{wire(lines[..612])}", 10ms)
-    office = call_from("ashore", "LAYUP {office_token} Tacoma\n")
-    wait(10ms)
+    _ = write_bytes("backlog", ferry_request(lines[..612]), 10ms)
+    office = call_from("ashore", layup_request())
     _ = write_bytes("earliest", wire(lines[612..]), 10ms)
     expect hang_up(office) == "OK\n"
 
@@ -1146,35 +979,17 @@ fn pier_at(latitude: F64, rest: Str = "") -> Text {
   terminal("Pier", latitude, "\"radius_meters\":200{rest}")
 }
 
-fn far() -> Text { terminal("Far", 48.0, `"radius_meters":200`) }
-
-fn on_the_day(clock: Str, day: Int = 1) -> Moment {
-  time.parse("2027-01-0{day}T{clock}Z") else panic("{clock} is no time of day")
-}
-
-// A fix each second, including both ends.
-fn fixes(spot: Spot, from: Str, to: Str, day: Int = 1) -> List<Text> {
-  List.filled_by((on_the_day(to) - on_the_day(from)).seconds() + 1, second => {
-    sentence(spot, on_the_day(from, day) + Duration.from_seconds(second))
-  })
-}
-
-fn fix(spot: Spot, at: Str) -> List<Text> { fixes(spot, at, at) }
-
-fn events_after(number: Int) -> List<Text> {
-  events = read_events((_, direction, place, at) => "{direction} {place} {time.format(at)[11..19]}")
-  copy events[number..]
-}
+fn far() -> Text { terminal("Far", 48.0) }
 
 // Sends the lines on a new connection, and returns the events that the log gains.
 fn logged_by(lines: [Text]) -> List<Text> {
   earlier = read_log().size
   sail(lines)
-  events_after(earlier)
+  read_log_by_clock(earlier)
 }
 
 fn play_outages() {
-  move_clock(on_the_day("12:00:00") - Clock.now())
+  move_clock(clock_time("12:00:00") - Clock.now())
   restart_with([pier_at(47.8), far()])  // Pier is moved to its usual place later in the day.
   expect logged_by(fixes(:sea, "08:00:00", "08:00:59") + fixes(:pier, "08:01:00", "08:01:02"))
     .is_empty()
@@ -1184,10 +999,11 @@ fn play_outages() {
   // This run's length is 9.5 seconds.
   expect logged_by(fixes(:pier, "08:02:00", "08:02:02") + fixes(:pier, "08:02:23", "08:02:28"))
     .is_empty()
-  expect logged_by(fix(:pier, "08:02:29")) == ["departure Pier 08:02:00"]
+  expect logged_by(fixes(:pier, "08:02:29", "08:02:29")) == ["Tacoma departure Pier 08:02:00"]
 
-  expect logged_by([3, 4, 5, 6, 7].flat_map(minute => fix(:sea, "08:0{minute}:00")))
-    == ["arrival Pier 08:03:00"]
+  expect logged_by(
+    [3, 4, 5, 6, 7].flat_map(minute => fixes(:sea, "08:0{minute}:00", "08:0{minute}:00"))
+  ) == ["Tacoma arrival Pier 08:03:00"]
 }
 
 test "an outage among wild fixes is no trip, and hides no real one" { with_server(play_outages) }
@@ -1195,14 +1011,14 @@ test "an outage among wild fixes is no trip, and hides no real one" { with_serve
 fn play_wrong_times() {
   play_outages()
   expect logged_by(
-    fix(:sea, "08:11:00")
+    fixes(:sea, "08:11:00", "08:11:00")
       + fixes(:pier, "08:07:01", "08:07:59")
       + fixes(:sea, "08:08:00", "08:08:59")
-  ) == ["departure Pier 08:07:01", "arrival Pier 08:08:00"]
+  ) == ["Tacoma departure Pier 08:07:01", "Tacoma arrival Pier 08:08:00"]
 
-  expect logged_by(fix(:pier, "09:00:00")).is_empty()
+  expect logged_by(fixes(:pier, "09:00:00", "09:00:00")).is_empty()
   start([])
-  expect logged_by(fixes(:pier, "09:00:01", "09:00:10")) == ["departure Pier 09:00:00"]
+  expect logged_by(fixes(:pier, "09:00:01", "09:00:10")) == ["Tacoma departure Pier 09:00:00"]
 }
 
 test "one wrong time hides no events, and a real jump in time loses no fix" {
@@ -1211,10 +1027,10 @@ test "one wrong time hides no events, and a real jump in time loses no fix" {
 
 fn play_redraws() {
   play_wrong_times()
-  expect logged_by(fixes(:sea, "09:01:00", "09:01:59")) == ["arrival Pier 09:01:00"]
+  expect logged_by(fixes(:sea, "09:01:00", "09:01:59")) == ["Tacoma arrival Pier 09:01:00"]
   restart_with([pier_at(47.609), far()])
   expect logged_by(fixes(:sea, "09:02:00", "09:02:59")).is_empty()
-  expect logged_by(fixes(:pier, "09:03:00", "09:03:59")) == ["arrival Pier 09:03:00"]
+  expect logged_by(fixes(:pier, "09:03:00", "09:03:59")) == ["Tacoma arrival Pier 09:03:00"]
 
   restart_with([far()])
   expect logged_by(fixes(:sea, "09:04:00", "09:04:59")).is_empty()
@@ -1222,7 +1038,7 @@ fn play_redraws() {
   expect logged_by(fixes(:sea, "10:00:00", "10:00:59")).is_empty()
 
   restart_with([far(), pier_at(47.609, `,"margin_meters":50`)])
-  expect logged_by(fixes(:pier, "10:01:00", "10:01:10")) == ["arrival Pier 10:01:00"]
+  expect logged_by(fixes(:pier, "10:01:00", "10:01:10")) == ["Tacoma arrival Pier 10:01:00"]
 }
 
 test "a terminal that's moved, or taken out and put back, logs no departure" {
@@ -1245,7 +1061,7 @@ fn play_trips() {
       + fixes(:far_margin, "08:29:30", "08:29:59", day: 2)
       + fixes(:far, "08:30:00", "08:39:59", day: 2)
   )
-  expect ask("TRIPS {office_token} {second_day}\n") == "{first_crossing}\nEND\n"
+  expect ask(trips_request(second_day)) == "{first_crossing}\nEND\n"
 
   sail(fixes(:sea, "08:55:00", "08:55:01", day: 2) + fixes(:sea, "09:00:00", "09:09:59", day: 2))
   expect read_trips(second_day) == [first_crossing, under_way]
@@ -1255,7 +1071,7 @@ fn play_trips() {
   expect read_trips(second_day) == [first_crossing, crossing_back]
 
   lines = fixes(:sea, "08:10:00", "08:10:59", day: 2) + fixes(:far, "08:11:00", "08:11:59", day: 2)
-  from_yakima(lines)
+  sail(lines, "Yakima")
   expect read_trips(second_day) == [first_crossing, newcomer, crossing_back]
 }
 
@@ -1271,7 +1087,7 @@ test "a span lists the trips that start in it, each whole" {
 test "trips are listed though their ferries and terminals are no longer configured" {
   with_server(() => {
     play_trips()
-    start(["FERRY_TOKENS=other:{tacoma_token}"])
+    start([fleet(["other"])])
     restart_with([])
     expect read_trips(second_day) == [first_crossing, newcomer, crossing_back]
   })
@@ -1279,7 +1095,7 @@ test "trips are listed though their ferries and terminals are no longer configur
 
 // One of Tacoma's departures or arrivals at Pier on 1 January.
 fn at_pier(number: Int, at: Str, after: Str) -> Text {
-  times = "\"time\":\"{on_the_day(at)}\",\"after\":\"{on_the_day(after)}\""
+  times = "\"time\":\"{clock_time(at)}\",\"after\":\"{clock_time(after)}\""
   "\{\"number\":{number},\"terminal\":\"Pier\",{times}}"
 }
 
@@ -1322,10 +1138,10 @@ test "outages show in a day's trips, and fresh starts leave arrivals by themselv
 test "trips take the office's token and a good span, and the log is as it was" {
   with_server(() => {
     play_trips()
-    expect ask("TRIPS {tacoma_token} {second_day}\n") == "ERR wrong token\n"
+    expect ask("TRIPS {token_of("Tacoma")} {second_day}\n") == "ERR wrong token\n"
     midnight = "2027-01-02T00:00:00Z"
     for span in ["", midnight, "{midnight} {midnight}", "2027-01-02 2027-01-03", "{second_day} 1"] {
-      expect ask("TRIPS {office_token} {span}\n") == "ERR bad first line\n"
+      expect ask(trips_request(span)) == "ERR bad first line\n"
     }
 
     expect read_log().size == 13
@@ -1345,21 +1161,18 @@ const found_at_sea = `{"ferry":"Tacoma","departure":null,"arrival":{"number":17,
 fn play_layup() {
   play_trips()
   move_clock(48h)
-  (log, trips) = (ask("LOG {office_token}\n"), read_trips(both_days))
-  expect lay_up("Tacoma") == "OK\n"
-  expect ask("LOG {office_token}\n") == log and read_log().size == 13
+  (log, trips) = (ask(log_request()), read_trips(both_days))
+  expect lay_up() == "OK\n"
+  expect ask(log_request()) == log and read_log().size == 13
   expect read_trips(both_days) == trips
 
   kill()
   start([])
   expect logged_by(fixes(:far, "07:00:00", "07:00:59", day: 4)).is_empty()
   sail(fixes(:sea, "07:01:00", "07:29:59", day: 4) + fixes(:pier, "07:30:00", "07:30:59", day: 4))
-  expect ask("TRIPS {office_token} {fourth_day}\n") == "{back_in_service}\nEND\n"
+  expect ask(trips_request(fourth_day)) == "{back_in_service}\nEND\n"
 
-  stream(
-    "Yakima again",
-    "FERRY {yakima_token}\n{wire(fixes(:sea, "07:00:00", "07:00:59", day: 4))}",
-  )
+  stream("Yakima again", ferry_request(fixes(:sea, "07:00:00", "07:00:59", day: 4), "Yakima"))
   expect read_trips(fourth_day) == [never_laid_up, back_in_service]
 }
 
@@ -1369,8 +1182,8 @@ test "a ferry that's moved while it's laid up shows no sailing, and the other fe
 
 fn play_layup_under_way() {
   play_layup()
-  stream("Tacoma", "FERRY {tacoma_token}\n{wire(fixes(:sea, "07:31:00", "07:31:07", day: 4))}")
-  for _ in 0..2 { expect lay_up("Tacoma") == "OK\n" }
+  stream("Tacoma", ferry_request(fixes(:sea, "07:31:00", "07:31:07", day: 4)))
+  for _ in 0..2 { expect lay_up() == "OK\n" }
   stream("Tacoma", wire(fixes(:sea, "07:31:08", "07:31:59", day: 4)))
   expect read_log().size == 16
   stream("Tacoma", wire(fixes(:far, "07:32:00", "07:32:59", day: 4)))
@@ -1384,12 +1197,12 @@ test "a ferry that's laid up while it's leaving stays connected, and has no depa
 fn play_refused_layups() {
   play_layup_under_way()
   for name in ["Tacoma", "Nobody"] {
-    expect ask("LAYUP {tacoma_token} {name}\n") == "ERR wrong token\n"
+    expect ask("LAYUP {token_of("Tacoma")} {name}\n") == "ERR wrong token\n"
   }
 
   for name in ["Nobody", "tacoma"] { expect lay_up(name) == "ERR unknown ferry\n" }
   expect ask("LAYUP {office_token}\n") == "ERR bad first line\n"
-  expect logged_by(fixes(:sea, "07:33:00", "07:33:59", day: 4)) == ["departure Far 07:33:00"]
+  expect logged_by(fixes(:sea, "07:33:00", "07:33:59", day: 4)) == ["Tacoma departure Far 07:33:00"]
   expect read_log().size == 18
 }
 
@@ -1397,12 +1210,10 @@ test "a ferry whose layup is refused departs as usual" { with_server(play_refuse
 
 fn play_unheard_layup() {
   play_refused_layups()
-  token = "walla-0123456789abcdef"
-  start(["FERRY_TOKENS=Tacoma:{tacoma_token},Yakima:{yakima_token},Walla Walla:{token}"])
   expect lay_up("Walla Walla") == "OK\n"
 
   lines = fixes(:pier, "08:00:00", "08:00:59", day: 4) + fixes(:sea, "08:01:00", "08:01:59", day: 4)
-  stream("Walla Walla", "FERRY {token}\n{wire(lines)}")
+  sail(lines, "Walla Walla")
   expect ask("LOG {office_token} 18\n")
     == `{"number":19,"time":"2027-01-04T08:01:00.000Z","ferry":"Walla Walla","event":"departure","terminal":"Pier"}`
       + "\nEND\n"
@@ -1410,29 +1221,26 @@ fn play_unheard_layup() {
 
 test "a ferry can be laid up before it has ever been heard" { with_server(play_unheard_layup) }
 
-fn fifth(spot: Spot, from: Str, to: Str) -> List<Text> { fixes(spot, from, to, day: 5) }
-
-fn from_tacoma(lines: [Text]) -> Text { "FERRY {tacoma_token}\n{wire(lines)}" }
-
 // Returns once the server's machine has the lines, with the last of them still to be saved. The
 // connection closes when it's dropped.
 fn send_backlog(lines: [Text]) -> net.Conn {
   set_disk_fault(:slow(1s))
-  socket = call_from("aboard", from_tacoma(lines))
-  wait(10ms)
+  socket = call_from("aboard", ferry_request(lines))
   socket
 }
 
 fn play_layup_from_afar() {
   play_unheard_layup()
   move_clock(48h)
-  _ = send_backlog(fifth(:sea, "00:00:00", "00:09:59"))
-  _ = send_backlog(fifth(:sea, "00:10:00", "00:10:59") + fifth(:pier, "00:11:00", "00:11:59"))
-  expect hang_up(call_from("ashore", "LAYUP {office_token} Tacoma\n")) == "OK\n"
+  _ = send_backlog(fixes(:sea, "00:00:00", "00:09:59", day: 5))
+  _ = send_backlog(
+    fixes(:sea, "00:10:00", "00:10:59", day: 5) + fixes(:pier, "00:11:00", "00:11:59", day: 5)
+  )
+  expect hang_up(call_from("ashore", layup_request())) == "OK\n"
 
   set_disk_fault(:ok)
-  sail(fifth(:far, "01:00:00", "01:00:59"))
-  expect events_after(19) == ["arrival Pier 00:11:00"]
+  sail(fixes(:far, "01:00:00", "01:00:59", day: 5))
+  expect read_log_by_clock(19) == ["Tacoma arrival Pier 00:11:00"]
   trips = read_trips("2027-01-04T07:33:00Z 2027-01-04T07:33:01Z")
   expect trip_numbers(trips) == [(18, 20)] and json.decode<Trip>(trips[0]).seconds == 59_880
 }
@@ -1443,16 +1251,19 @@ test "a layup from another address waits for both of a backlog's connections" {
 
 fn play_connection_from_afar() {
   play_layup_from_afar()
-  _ = send_backlog(fifth(:sea, "02:00:00", "02:09:59"))
-  _ = send_backlog(fifth(:sea, "02:10:00", "02:10:59") + fifth(:pier, "02:11:00", "02:11:59"))
-  expect hang_up(call_from("ashore", from_tacoma(fifth(:far, "03:00:00", "03:00:59")))) == ""
+  _ = send_backlog(fixes(:sea, "02:00:00", "02:09:59", day: 5))
+  _ = send_backlog(
+    fixes(:sea, "02:10:00", "02:10:59", day: 5) + fixes(:pier, "02:11:00", "02:11:59", day: 5)
+  )
+  expect hang_up(call_from("ashore", ferry_request(fixes(:far, "03:00:00", "03:00:59", day: 5))))
+    == ""
 
   set_disk_fault(:ok)
-  expect events_after(20) == [
-    "departure Far 02:00:00",
-    "arrival Pier 02:11:00",
-    "departure Pier 03:00:00",
-    "arrival Far 03:00:00",
+  expect read_log_by_clock(20) == [
+    "Tacoma departure Far 02:00:00",
+    "Tacoma arrival Pier 02:11:00",
+    "Tacoma departure Pier 03:00:00",
+    "Tacoma arrival Far 03:00:00",
   ]
 }
 
@@ -1462,17 +1273,16 @@ test "a connection from another address waits for both of a backlog's connection
 
 fn play_layup_behind_failure() {
   play_connection_from_afar()
-  lines = fifth(:sea, "04:00:00", "04:49:59") + fifth(:pier, "04:50:00", "04:50:59")
+  lines = fixes(:sea, "04:00:00", "04:49:59", day: 5) + fixes(:pier, "04:50:00", "04:50:59", day: 5)
   backlog = send_backlog(lines)
-  office = call_from("aboard", "LAYUP {office_token} Tacoma\n")
-  wait(10ms)
+  office = call_from("aboard", layup_request())
   fail_one_sync()
   expect (hang_up(backlog), hang_up(office)) == ("ERR try later\n", "ERR try later\n")
 
   sail(lines)
-  expect lay_up("Tacoma") == "OK\n"
-  sail(fifth(:far, "05:00:00", "05:00:59"))
-  expect events_after(24) == ["departure Far 04:00:00", "arrival Pier 04:50:00"]
+  expect lay_up() == "OK\n"
+  sail(fixes(:far, "05:00:00", "05:00:59", day: 5))
+  expect read_log_by_clock(24) == ["Tacoma departure Far 04:00:00", "Tacoma arrival Pier 04:50:00"]
 }
 
 test "a layup that's waiting behind a backlog is refused if that can't be saved" {
@@ -1481,20 +1291,19 @@ test "a layup that's waiting behind a backlog is refused if that can't be saved"
 
 fn play_connection_behind_failure() {
   play_layup_behind_failure()
-  lines = fifth(:sea, "06:00:00", "06:49:59") + fifth(:pier, "06:50:00", "06:50:59")
-  later = fifth(:far, "07:00:00", "07:00:59")
+  lines = fixes(:sea, "06:00:00", "06:49:59", day: 5) + fixes(:pier, "06:50:00", "06:50:59", day: 5)
+  later = fixes(:far, "07:00:00", "07:00:59", day: 5)
   first = send_backlog(lines)
-  second = call_from("aboard", from_tacoma(later))
-  wait(10ms)
+  second = call_from("aboard", ferry_request(later))
   fail_one_sync()
   expect (hang_up(first), hang_up(second)) == ("ERR try later\n", "ERR try later\n")
 
   sail(lines + later)
-  expect events_after(26) == [
-    "departure Far 06:00:00",
-    "arrival Pier 06:50:00",
-    "departure Pier 07:00:00",
-    "arrival Far 07:00:00",
+  expect read_log_by_clock(26) == [
+    "Tacoma departure Far 06:00:00",
+    "Tacoma arrival Pier 06:50:00",
+    "Tacoma departure Pier 07:00:00",
+    "Tacoma arrival Far 07:00:00",
   ]
 }
 
@@ -1511,33 +1320,34 @@ fn play_layup_behind_long_line() {
   play_connection_behind_failure()
   _backlog = send_backlog(
     damaged(
-      fifth(:sea, "08:00:00", "13:33:19"),
-      fifth(:sea, "13:33:20", "13:34:19") + fifth(:pier, "13:34:20", "13:35:19"),
+      fixes(:sea, "08:00:00", "13:33:19", day: 5),
+      fixes(:sea, "13:33:20", "13:34:19", day: 5) + fixes(:pier, "13:34:20", "13:35:19", day: 5),
     )
   )
-  expect lay_up_patiently("office", "Tacoma") == "OK\n"
+  expect lay_up_patiently() == "OK\n"
 
   set_disk_fault(:ok)
-  sail(fifth(:far, "14:00:00", "14:00:59"))
-  expect events_after(30) == ["departure Far 08:00:00", "arrival Pier 13:34:20"]
+  sail(fixes(:far, "14:00:00", "14:00:59", day: 5))
+  expect read_log_by_clock(30) == ["Tacoma departure Far 08:00:00", "Tacoma arrival Pier 13:34:20"]
 }
 
 fn play_connection_behind_long_line() {
   play_layup_behind_long_line()
   _backlog = send_backlog(
     damaged(
-      fifth(:sea, "15:00:00", "20:33:19"),
-      fifth(:sea, "20:33:20", "20:34:19") + fifth(:pier, "20:34:20", "20:35:19"),
+      fixes(:sea, "15:00:00", "20:33:19", day: 5),
+      fixes(:sea, "20:33:20", "20:34:19", day: 5) + fixes(:pier, "20:34:20", "20:35:19", day: 5),
     )
   )
-  expect hang_up(call_from("aboard", from_tacoma(fifth(:far, "21:00:00", "21:00:59")))) == ""
+  expect hang_up(call_from("aboard", ferry_request(fixes(:far, "21:00:00", "21:00:59", day: 5))))
+    == ""
 
   set_disk_fault(:ok)
-  expect events_after(32) == [
-    "departure Far 15:00:00",
-    "arrival Pier 20:34:20",
-    "departure Pier 21:00:00",
-    "arrival Far 21:00:00",
+  expect read_log_by_clock(32) == [
+    "Tacoma departure Far 15:00:00",
+    "Tacoma arrival Pier 20:34:20",
+    "Tacoma departure Pier 21:00:00",
+    "Tacoma arrival Far 21:00:00",
   ]
 }
 
@@ -1547,19 +1357,17 @@ test "a very long line lets neither a layup nor a connection cut into a backlog"
 
 const first_after_layup = `{"ferry":"Yakima","departure":null,"arrival":{"number":37,"terminal":"Pier","time":"2027-01-05T22:01:00.000Z","after":"2027-01-05T22:00:59.000Z"},"seconds":null,"silent_seconds":null,"stay_seconds":null}`
 
-fn from_yakima(lines: [Text]) {
-  stream("Yakima", "FERRY {yakima_token}\n{wire(lines)}")
-  close("Yakima")
-}
-
 fn play_layup_at_sea() {
   play_connection_behind_long_line()
   expect lay_up("Yakima") == "OK\n"
   kill()
   start([])
-  from_yakima(fifth(:sea, "22:00:00", "22:00:59") + fifth(:pier, "22:01:00", "22:01:59"))
+  sail(
+    fixes(:sea, "22:00:00", "22:00:59", day: 5) + fixes(:pier, "22:01:00", "22:01:59", day: 5),
+    "Yakima",
+  )
   expect read_trips("2027-01-04T07:00:00Z 2027-01-04T07:00:01Z") == [never_laid_up]
-  expect ask("TRIPS {office_token} 2027-01-05T22:00:00Z 2027-01-06T00:00:00Z\n")
+  expect ask(trips_request("2027-01-05T22:00:00Z 2027-01-06T00:00:00Z"))
     == "{first_after_layup}\nEND\n"
 }
 
@@ -1569,17 +1377,21 @@ test "no stay spans a layup, and the trips and stays after it are as ever" {
   with_server(() => {
     play_layup_at_sea()
     expect lay_up("Yakima") == "OK\n"
-    from_yakima(
-      fifth(:pier, "23:00:00", "23:00:59")
-        + fifth(:sea, "23:01:00", "23:29:59")
-        + fifth(:far, "23:30:00", "23:30:59")
-        + fifth(:sea, "23:31:00", "23:31:59")
+    sail(
+      fixes(:pier, "23:00:00", "23:00:59", day: 5)
+        + fixes(:sea, "23:01:00", "23:29:59", day: 5)
+        + fixes(:far, "23:30:00", "23:30:59", day: 5)
+        + fixes(:sea, "23:31:00", "23:31:59", day: 5),
+      "Yakima",
     )
 
     lines = read_trips("2027-01-05T23:00:00Z 2027-01-06T00:00:00Z")
     expect trip_numbers(lines) == [(38, 39), (40, 0)]
-    expect events_after(37)
-      == ["departure Pier 23:01:00", "arrival Far 23:30:00", "departure Far 23:31:00"]
+    expect read_log_by_clock(37) == [
+      "Yakima departure Pier 23:01:00",
+      "Yakima arrival Far 23:30:00",
+      "Yakima departure Far 23:31:00",
+    ]
     (crossing, leaving) = (json.decode<Trip>(lines[0]), json.decode<Trip>(lines[1]))
     expect (crossing.seconds, crossing.silent_seconds, crossing.stay_seconds) == (1_740, 0, none)
     expect leaving.stay_seconds == 60
@@ -1595,7 +1407,6 @@ test "the server's log and trips match the model, through drops and crashes" (
   mishaps: List<Mishap>,
 ) {
   with_server(() => {
-    tokens: List<Text> = [tacoma_token, yakima_token]
     var is_connected = [false, false]
     for turn, action in model.script(plan) {
       mishap = mishaps.get(turn) else :nothing_happens
@@ -1619,7 +1430,7 @@ test "the server's log and trips match the model, through drops and crashes" (
         }
         :lay_up(boat) => expect lay_up(boat.ferry) == "OK\n"
         :send(boat, lines, log, trips) => {
-          if not is_connected[boat.index] { stream(boat.name, "FERRY {tokens[boat.index]}\n") }
+          if not is_connected[boat.index] { stream(boat.name, ferry_request(ferry: boat.ferry)) }
           is_connected[boat.index] = true
           stream(boat.name, wire(lines))
           expect read_events(model.event_text) == log
