@@ -1221,177 +1221,146 @@ fn play_unheard_layup() {
 
 test "a ferry can be laid up before it has ever been heard" { with_server(play_unheard_layup) }
 
-// Returns once the server's machine has the lines, with the last of them still to be saved. The
-// connection closes when it's dropped.
+// Has Tacoma send the lines to a slow disk, and returns while the last are still to be saved.
 fn send_backlog(lines: [Text]) -> net.Conn {
   set_disk_fault(:slow(1s))
-  socket = call_from("aboard", ferry_request(lines))
-  socket
-}
-
-fn play_layup_from_afar() {
-  play_unheard_layup()
-  move_clock(48h)
-  _ = send_backlog(fixes(:sea, "00:00:00", "00:09:59", day: 5))
-  _ = send_backlog(
-    fixes(:sea, "00:10:00", "00:10:59", day: 5) + fixes(:pier, "00:11:00", "00:11:59", day: 5)
-  )
-  expect hang_up(call_from("ashore", layup_request())) == "OK\n"
-
-  set_disk_fault(:ok)
-  sail(fixes(:far, "01:00:00", "01:00:59", day: 5))
-  expect read_log_by_clock(19) == ["Tacoma arrival Pier 00:11:00"]
-  trips = read_trips("2027-01-04T07:33:00Z 2027-01-04T07:33:01Z")
-  expect trip_numbers(trips) == [(18, 20)] and json.decode<Trip>(trips[0]).seconds == 59_880
+  call_from("aboard", ferry_request(lines))
 }
 
 test "a layup from another address waits for both of a backlog's connections" {
-  with_server(play_layup_from_afar)
-}
+  with_server(() => {
+    sail(fixes(:far, "07:32:00", "07:32:59") + fixes(:sea, "07:33:00", "07:33:59"))
+    _ = send_backlog(fixes(:sea, "00:00:00", "00:09:59", day: 2))
+    _ = send_backlog(
+      fixes(:sea, "00:10:00", "00:10:59", day: 2) + fixes(:pier, "00:11:00", "00:11:59", day: 2)
+    )
+    expect hang_up(call_from("ashore", layup_request())) == "OK\n"
 
-fn play_connection_from_afar() {
-  play_layup_from_afar()
-  _ = send_backlog(fixes(:sea, "02:00:00", "02:09:59", day: 5))
-  _ = send_backlog(
-    fixes(:sea, "02:10:00", "02:10:59", day: 5) + fixes(:pier, "02:11:00", "02:11:59", day: 5)
-  )
-  expect hang_up(call_from("ashore", ferry_request(fixes(:far, "03:00:00", "03:00:59", day: 5))))
-    == ""
-
-  set_disk_fault(:ok)
-  expect read_log_by_clock(20) == [
-    "Tacoma departure Far 02:00:00",
-    "Tacoma arrival Pier 02:11:00",
-    "Tacoma departure Pier 03:00:00",
-    "Tacoma arrival Far 03:00:00",
-  ]
+    set_disk_fault(:ok)
+    sail(fixes(:far, "01:00:00", "01:00:59", day: 2))
+    expect read_log_by_clock() == ["Tacoma departure Far 07:33:00", "Tacoma arrival Pier 00:11:00"]
+    trips = read_trips("2027-01-01T07:33:00Z 2027-01-01T07:33:01Z")
+    expect trip_numbers(trips) == [(1, 2)] and json.decode<Trip>(trips[0]).seconds == 59_880
+  })
 }
 
 test "a connection from another address waits for both of a backlog's connections" {
-  with_server(play_connection_from_afar)
-}
+  with_server(() => {
+    sail(fixes(:far, "01:00:00", "01:00:59"))
+    _ = send_backlog(fixes(:sea, "02:00:00", "02:09:59"))
+    _ = send_backlog(fixes(:sea, "02:10:00", "02:10:59") + fixes(:pier, "02:11:00", "02:11:59"))
+    expect hang_up(call_from("ashore", ferry_request(fixes(:far, "03:00:00", "03:00:59")))) == ""
 
-fn play_layup_behind_failure() {
-  play_connection_from_afar()
-  lines = fixes(:sea, "04:00:00", "04:49:59", day: 5) + fixes(:pier, "04:50:00", "04:50:59", day: 5)
-  backlog = send_backlog(lines)
-  office = call_from("aboard", layup_request())
-  fail_one_sync()
-  expect (hang_up(backlog), hang_up(office)) == ("ERR try later\n", "ERR try later\n")
-
-  sail(lines)
-  expect lay_up() == "OK\n"
-  sail(fixes(:far, "05:00:00", "05:00:59", day: 5))
-  expect read_log_by_clock(24) == ["Tacoma departure Far 04:00:00", "Tacoma arrival Pier 04:50:00"]
+    set_disk_fault(:ok)
+    expect read_log_by_clock() == [
+      "Tacoma departure Far 02:00:00",
+      "Tacoma arrival Pier 02:11:00",
+      "Tacoma departure Pier 03:00:00",
+      "Tacoma arrival Far 03:00:00",
+    ]
+  })
 }
 
 test "a layup that's waiting behind a backlog is refused if that can't be saved" {
-  with_server(play_layup_behind_failure)
-}
+  with_server(() => {
+    sail(fixes(:far, "03:00:00", "03:00:59"))
+    lines = fixes(:sea, "04:00:00", "04:49:59") + fixes(:pier, "04:50:00", "04:50:59")
+    backlog = send_backlog(lines)
+    office = call_from("aboard", layup_request())
+    fail_one_sync()
+    expect (hang_up(backlog), hang_up(office)) == ("ERR try later\n", "ERR try later\n")
 
-fn play_connection_behind_failure() {
-  play_layup_behind_failure()
-  lines = fixes(:sea, "06:00:00", "06:49:59", day: 5) + fixes(:pier, "06:50:00", "06:50:59", day: 5)
-  later = fixes(:far, "07:00:00", "07:00:59", day: 5)
-  first = send_backlog(lines)
-  second = call_from("aboard", ferry_request(later))
-  fail_one_sync()
-  expect (hang_up(first), hang_up(second)) == ("ERR try later\n", "ERR try later\n")
-
-  sail(lines + later)
-  expect read_log_by_clock(26) == [
-    "Tacoma departure Far 06:00:00",
-    "Tacoma arrival Pier 06:50:00",
-    "Tacoma departure Pier 07:00:00",
-    "Tacoma arrival Far 07:00:00",
-  ]
+    sail(lines)
+    expect lay_up() == "OK\n"
+    sail(fixes(:far, "05:00:00", "05:00:59"))
+    expect read_log_by_clock() == ["Tacoma departure Far 04:00:00", "Tacoma arrival Pier 04:50:00"]
+  })
 }
 
 test "a connection that's waiting behind a backlog is refused if that can't be saved" {
-  with_server(play_connection_behind_failure)
-}
+  with_server(() => {
+    sail(fixes(:far, "05:00:00", "05:00:59"))
+    lines = fixes(:sea, "06:00:00", "06:49:59") + fixes(:pier, "06:50:00", "06:50:59")
+    later = fixes(:far, "07:00:00", "07:00:59")
+    first = send_backlog(lines)
+    second = call_from("aboard", ferry_request(later))
+    fail_one_sync()
+    expect (hang_up(first), hang_up(second)) == ("ERR try later\n", "ERR try later\n")
 
-// A backlog with a line of zero bytes between its two parts.
-fn damaged(earlier: [Text], later: [Text]) -> List<Text> {
-  earlier + ["\u{0}".repeat(200_000)] + later
-}
-
-fn play_layup_behind_long_line() {
-  play_connection_behind_failure()
-  _backlog = send_backlog(
-    damaged(
-      fixes(:sea, "08:00:00", "13:33:19", day: 5),
-      fixes(:sea, "13:33:20", "13:34:19", day: 5) + fixes(:pier, "13:34:20", "13:35:19", day: 5),
-    )
-  )
-  expect lay_up_patiently() == "OK\n"
-
-  set_disk_fault(:ok)
-  sail(fixes(:far, "14:00:00", "14:00:59", day: 5))
-  expect read_log_by_clock(30) == ["Tacoma departure Far 08:00:00", "Tacoma arrival Pier 13:34:20"]
-}
-
-fn play_connection_behind_long_line() {
-  play_layup_behind_long_line()
-  _backlog = send_backlog(
-    damaged(
-      fixes(:sea, "15:00:00", "20:33:19", day: 5),
-      fixes(:sea, "20:33:20", "20:34:19", day: 5) + fixes(:pier, "20:34:20", "20:35:19", day: 5),
-    )
-  )
-  expect hang_up(call_from("aboard", ferry_request(fixes(:far, "21:00:00", "21:00:59", day: 5))))
-    == ""
-
-  set_disk_fault(:ok)
-  expect read_log_by_clock(32) == [
-    "Tacoma departure Far 15:00:00",
-    "Tacoma arrival Pier 20:34:20",
-    "Tacoma departure Pier 21:00:00",
-    "Tacoma arrival Far 21:00:00",
-  ]
+    sail(lines + later)
+    expect read_log_by_clock() == [
+      "Tacoma departure Far 06:00:00",
+      "Tacoma arrival Pier 06:50:00",
+      "Tacoma departure Pier 07:00:00",
+      "Tacoma arrival Far 07:00:00",
+    ]
+  })
 }
 
 test "a very long line lets neither a layup nor a connection cut into a backlog" {
-  with_server(play_connection_behind_long_line)
+  with_server(() => {
+    sail(fixes(:far, "07:00:00", "07:00:59"))
+    _backlog = send_backlog(
+      fixes(:sea, "08:00:00", "13:33:19")
+        + ["\u{0}".repeat(200_000)]
+        + fixes(:sea, "13:33:20", "13:34:19")
+        + fixes(:pier, "13:34:20", "13:35:19")
+    )
+
+    later = fixes(:far, "14:00:00", "14:00:59")
+    var expected: List<Text> = ["Tacoma departure Far 08:00:00", "Tacoma arrival Pier 13:34:20"]
+    if each("layup", "connection") == "layup" {
+      expect lay_up_patiently() == "OK\n"
+      set_disk_fault(:ok)
+      sail(later)
+    } else {
+      expect hang_up(call_from("aboard", ferry_request(later))) == ""
+      set_disk_fault(:ok)
+      expected += ["Tacoma departure Pier 14:00:00", "Tacoma arrival Far 14:00:00"]
+    }
+
+    expect read_log_by_clock() == expected
+  })
 }
 
-const first_after_layup = `{"ferry":"Yakima","departure":null,"arrival":{"number":37,"terminal":"Pier","time":"2027-01-05T22:01:00.000Z","after":"2027-01-05T22:00:59.000Z"},"seconds":null,"silent_seconds":null,"stay_seconds":null}`
+test "no trip spans a layup, even after a crash" {
+  with_server(() => {
+    sail(fixes(:sea, "08:10:00", "08:10:59", day: 2) + fixes(:far, "08:11:00", "08:11:59", day: 2))
+    sail(fixes(:sea, "07:00:00", "07:00:59", day: 4))
+    expect lay_up() == "OK\n"
+    kill()
+    start([])
 
-fn play_layup_at_sea() {
-  play_connection_behind_long_line()
-  expect lay_up("Yakima") == "OK\n"
-  kill()
-  start([])
-  sail(
-    fixes(:sea, "22:00:00", "22:00:59", day: 5) + fixes(:pier, "22:01:00", "22:01:59", day: 5),
-    "Yakima",
-  )
-  expect read_trips("2027-01-04T07:00:00Z 2027-01-04T07:00:01Z") == [never_laid_up]
-  expect ask(trips_request("2027-01-05T22:00:00Z 2027-01-06T00:00:00Z"))
-    == "{first_after_layup}\nEND\n"
+    sail(fixes(:sea, "22:00:00", "22:00:59", day: 5) + fixes(:pier, "22:01:00", "22:01:59", day: 5))
+    expect read_trips("2027-01-04T07:00:00Z 2027-01-04T07:00:01Z") == [
+      `{"ferry":"Tacoma","departure":{"number":2,"terminal":"Far","time":"2027-01-04T07:00:00.000Z","after":"2027-01-02T08:11:59.000Z"},"arrival":null,"seconds":null,"silent_seconds":null,"stay_seconds":168540}`,
+    ]
+    expect read_trips("2027-01-05T22:00:00Z 2027-01-06T00:00:00Z") == [
+      `{"ferry":"Tacoma","departure":null,"arrival":{"number":3,"terminal":"Pier","time":"2027-01-05T22:01:00.000Z","after":"2027-01-05T22:00:59.000Z"},"seconds":null,"silent_seconds":null,"stay_seconds":null}`,
+    ]
+  })
 }
-
-test "no trip spans a layup, even after a crash" { with_server(play_layup_at_sea) }
 
 test "no stay spans a layup, and the trips and stays after it are as ever" {
   with_server(() => {
-    play_layup_at_sea()
-    expect lay_up("Yakima") == "OK\n"
+    sail(fixes(:sea, "22:00:00", "22:00:59") + fixes(:pier, "22:01:00", "22:01:59"))
+    expect lay_up() == "OK\n"
     sail(
-      fixes(:pier, "23:00:00", "23:00:59", day: 5)
-        + fixes(:sea, "23:01:00", "23:29:59", day: 5)
-        + fixes(:far, "23:30:00", "23:30:59", day: 5)
-        + fixes(:sea, "23:31:00", "23:31:59", day: 5),
-      "Yakima",
+      fixes(:pier, "23:00:00", "23:00:59")
+        + fixes(:sea, "23:01:00", "23:29:59")
+        + fixes(:far, "23:30:00", "23:30:59")
+        + fixes(:sea, "23:31:00", "23:31:59")
     )
 
-    lines = read_trips("2027-01-05T23:00:00Z 2027-01-06T00:00:00Z")
-    expect trip_numbers(lines) == [(38, 39), (40, 0)]
-    expect read_log_by_clock(37) == [
-      "Yakima departure Pier 23:01:00",
-      "Yakima arrival Far 23:30:00",
-      "Yakima departure Far 23:31:00",
+    expect read_log_by_clock() == [
+      "Tacoma arrival Pier 22:01:00",
+      "Tacoma departure Pier 23:01:00",
+      "Tacoma arrival Far 23:30:00",
+      "Tacoma departure Far 23:31:00",
     ]
+
+    lines = read_trips("2027-01-01T23:00:00Z 2027-01-02T00:00:00Z")
+    expect trip_numbers(lines) == [(2, 3), (4, 0)]
     (crossing, leaving) = (json.decode<Trip>(lines[0]), json.decode<Trip>(lines[1]))
     expect (crossing.seconds, crossing.silent_seconds, crossing.stay_seconds) == (1_740, 0, none)
     expect leaving.stay_seconds == 60
