@@ -1151,75 +1151,77 @@ test "trips take the office's token and a good span, and the log is as it was" {
   })
 }
 
-const both_days = "2027-01-01T00:00:00Z 2027-01-03T00:00:00Z"
-const fourth_day = "2027-01-04T00:00:00Z 2027-01-05T00:00:00Z"
-
-const back_in_service = `{"ferry":"Tacoma","departure":{"number":14,"terminal":"Far","time":"2027-01-04T07:01:00.000Z","after":"2027-01-04T07:00:59.000Z"},"arrival":{"number":15,"terminal":"Pier","time":"2027-01-04T07:30:00.000Z","after":"2027-01-04T07:29:59.000Z"},"seconds":1740,"silent_seconds":0,"stay_seconds":null}`
-const never_laid_up = `{"ferry":"Yakima","departure":{"number":16,"terminal":"Far","time":"2027-01-04T07:00:00.000Z","after":"2027-01-02T08:11:59.000Z"},"arrival":null,"seconds":null,"silent_seconds":null,"stay_seconds":168540}`
-const found_at_sea = `{"ferry":"Tacoma","departure":null,"arrival":{"number":17,"terminal":"Far","time":"2027-01-04T07:32:00.000Z","after":"2027-01-04T07:31:59.000Z"},"seconds":null,"silent_seconds":null,"stay_seconds":null}`
-
-fn play_layup() {
-  play_trips()
-  move_clock(48h)
-  (log, trips) = (ask(log_request()), read_trips(both_days))
-  expect lay_up() == "OK\n"
-  expect ask(log_request()) == log and read_log().size == 13
-  expect read_trips(both_days) == trips
-
-  kill()
-  start([])
-  expect logged_by(fixes(:far, "07:00:00", "07:00:59", day: 4)).is_empty()
-  sail(fixes(:sea, "07:01:00", "07:29:59", day: 4) + fixes(:pier, "07:30:00", "07:30:59", day: 4))
-  expect ask(trips_request(fourth_day)) == "{back_in_service}\nEND\n"
-
-  stream("Yakima again", ferry_request(fixes(:sea, "07:00:00", "07:00:59", day: 4), "Yakima"))
-  expect read_trips(fourth_day) == [never_laid_up, back_in_service]
-}
-
 test "a ferry that's moved while it's laid up shows no sailing, and the other ferry does" {
-  with_server(play_layup)
-}
+  with_server(() => {
+    sail(
+      fixes(:far, "08:39:00", "08:39:59", day: 2)
+        + fixes(:sea, "09:00:00", "09:09:59", day: 2)
+        + fixes(:pier, "09:20:00", "09:20:59", day: 2)
+    )
+    sail(
+      fixes(:sea, "08:10:00", "08:10:59", day: 2) + fixes(:far, "08:11:00", "08:11:59", day: 2),
+      "Yakima",
+    )
 
-fn play_layup_under_way() {
-  play_layup()
-  stream("Tacoma", ferry_request(fixes(:sea, "07:31:00", "07:31:07", day: 4)))
-  for _ in 0..2 { expect lay_up() == "OK\n" }
-  stream("Tacoma", wire(fixes(:sea, "07:31:08", "07:31:59", day: 4)))
-  expect read_log().size == 16
-  stream("Tacoma", wire(fixes(:far, "07:32:00", "07:32:59", day: 4)))
-  expect read_trips(fourth_day) == [never_laid_up, back_in_service, found_at_sea]
+    (log, trips) = (ask(log_request()), read_trips())
+    expect trip_numbers(trips) == [(0, 3), (1, 2)]
+    expect lay_up("Tacoma") == "OK\n"
+    expect ask(log_request()) == log and read_trips() == trips
+
+    kill()
+    start([])
+    sail(fixes(:far, "07:00:00", "07:00:59", day: 4))
+    expect ask(log_request()) == log
+
+    fourth_day = "2027-01-04T00:00:00Z 2027-01-05T00:00:00Z"
+    back_in_service = `{"ferry":"Tacoma","departure":{"number":4,"terminal":"Far","time":"2027-01-04T07:01:00.000Z","after":"2027-01-04T07:00:59.000Z"},"arrival":{"number":5,"terminal":"Pier","time":"2027-01-04T07:30:00.000Z","after":"2027-01-04T07:29:59.000Z"},"seconds":1740,"silent_seconds":0,"stay_seconds":null}`
+    sail(fixes(:sea, "07:01:00", "07:29:59", day: 4) + fixes(:pier, "07:30:00", "07:30:59", day: 4))
+    expect read_trips(fourth_day) == [back_in_service]
+
+    never_laid_up = `{"ferry":"Yakima","departure":{"number":6,"terminal":"Far","time":"2027-01-04T07:00:00.000Z","after":"2027-01-02T08:11:59.000Z"},"arrival":null,"seconds":null,"silent_seconds":null,"stay_seconds":168540}`
+    sail(fixes(:sea, "07:00:00", "07:00:59", day: 4), "Yakima")
+    expect read_trips(fourth_day) == [never_laid_up, back_in_service]
+  })
 }
 
 test "a ferry that's laid up while it's leaving stays connected, and has no departure" {
-  with_server(play_layup_under_way)
+  with_server(() => {
+    sail(fixes(:pier, "07:30:00", "07:30:59"))
+    stream("Tacoma", ferry_request(fixes(:sea, "07:31:00", "07:31:07")))
+    for _ in 0..2 { expect lay_up() == "OK\n" }
+    stream("Tacoma", wire(fixes(:sea, "07:31:08", "07:31:59")))
+    expect read_log().is_empty()
+
+    stream("Tacoma", wire(fixes(:far, "07:32:00", "07:32:59")))
+    expect read_trips() == [
+      `{"ferry":"Tacoma","departure":null,"arrival":{"number":1,"terminal":"Far","time":"2027-01-01T07:32:00.000Z","after":"2027-01-01T07:31:59.000Z"},"seconds":null,"silent_seconds":null,"stay_seconds":null}`,
+    ]
+  })
 }
 
-fn play_refused_layups() {
-  play_layup_under_way()
-  for name in ["Tacoma", "Nobody"] {
-    expect ask("LAYUP {token_of("Tacoma")} {name}\n") == "ERR wrong token\n"
-  }
+test "a ferry whose layup is refused departs as usual" {
+  with_server(() => {
+    sail(fixes(:far, "07:32:00", "07:32:59"))
+    for name in ["Tacoma", "Nobody"] {
+      expect ask("LAYUP {token_of("Tacoma")} {name}\n") == "ERR wrong token\n"
+    }
 
-  for name in ["Nobody", "tacoma"] { expect lay_up(name) == "ERR unknown ferry\n" }
-  expect ask("LAYUP {office_token}\n") == "ERR bad first line\n"
-  expect logged_by(fixes(:sea, "07:33:00", "07:33:59", day: 4)) == ["Tacoma departure Far 07:33:00"]
-  expect read_log().size == 18
+    for name in ["Nobody", "tacoma"] { expect lay_up(name) == "ERR unknown ferry\n" }
+    expect ask("LAYUP {office_token}\n") == "ERR bad first line\n"
+    sail(fixes(:sea, "07:33:00", "07:33:59"))
+    expect read_log_by_clock() == ["Tacoma departure Far 07:33:00"]
+  })
 }
 
-test "a ferry whose layup is refused departs as usual" { with_server(play_refused_layups) }
-
-fn play_unheard_layup() {
-  play_refused_layups()
-  expect lay_up("Walla Walla") == "OK\n"
-
-  lines = fixes(:pier, "08:00:00", "08:00:59", day: 4) + fixes(:sea, "08:01:00", "08:01:59", day: 4)
-  sail(lines, "Walla Walla")
-  expect ask("LOG {office_token} 18\n")
-    == `{"number":19,"time":"2027-01-04T08:01:00.000Z","ferry":"Walla Walla","event":"departure","terminal":"Pier"}`
-      + "\nEND\n"
+test "a ferry can be laid up before it has ever been heard" {
+  with_server(() => {
+    expect lay_up("Walla Walla") == "OK\n"
+    sail(fixes(:pier, "08:00:00", "08:00:59") + fixes(:sea, "08:01:00", "08:01:59"), "Walla Walla")
+    expect ask(log_request())
+      == `{"number":1,"time":"2027-01-01T08:01:00.000Z","ferry":"Walla Walla","event":"departure","terminal":"Pier"}`
+        + "\nEND\n"
+  })
 }
-
-test "a ferry can be laid up before it has ever been heard" { with_server(play_unheard_layup) }
 
 // Has Tacoma send the lines to a slow disk, and returns while the last are still to be saved.
 fn send_backlog(lines: [Text]) -> net.Conn {
