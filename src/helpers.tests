@@ -71,12 +71,12 @@ pub fn shuttle_events(count: Size) -> List<Text> {
 }
 
 // The office gives its cases by the clock, on days in January 2027.
-pub fn clock_time(clock: Str, day: Int = 1) -> Moment {
+fn clock_time(clock: Str, day: Int = 1) -> Moment {
   time.parse("2027-01-{day.zero_pad(2)}T{clock}Z") else panic("{clock} is no time of day")
 }
 
-// Returns a sentence for each second between those times, including both ends.
-pub fn fixes(spot: Spot, from: Str, to: Str, day: Int = 1) -> List<Text> {
-  (first, last) = (clock_time(from, day), clock_time(to, day))
+// Returns a sentence for each second between those times, including both ends, or just the one.
+pub fn fixes(spot: Spot, from: Str, to: Str? = none, day: Int = 1) -> List<Text> {
+  (first, last) = (clock_time(from, day), clock_time(to else from, day))
   track([(spot, (last - first).seconds() + 1)], from: (first - track_time(0)).seconds())
 }

@@ -7,8 +7,8 @@ import server/scenarios {
   wait, write_bytes, write_file,
 }
 import ./helpers {
-  clock_time, fixes, pier_to_far, pier_to_far_events, sentence, shuttle, shuttle_events, Spot,
-  track, track_time, with_checksum,
+  fixes, pier_to_far, pier_to_far_events, sentence, shuttle, shuttle_events, Spot, track,
+  track_time, with_checksum,
 }
 import ./scenes/rig {
   all_time, ask, call_from, fail_one_sync, ferry_request, fleet, hang_up, lay_up, lay_up_patiently,
@@ -973,112 +973,135 @@ test "a connection that was idle goes ahead of callers that signed in after it" 
 }
 
 // ## The office's own cases
-// They follow Tacoma from 1 to 5 January 2027, so each group starts where the one before ends.
 
-fn pier_at(latitude: F64, rest: Str = "") -> Text {
-  terminal("Pier", latitude, "\"radius_meters\":200{rest}")
-}
+test "an outage among wild fixes is no trip, and hides no real one" {
+  with_server(() => {
+    sail(fixes(:pier, "08:00:00", "08:00:59") + fixes(:sea, "08:01:00", "08:01:02"))
+    sail(fixes(:sea, "08:01:23", "08:01:24") + fixes(:pier, "08:01:25", "08:01:59"))
+    expect read_log().is_empty()
 
-fn far() -> Text { terminal("Far", 48.0) }
+    // This run's length is 9.5 seconds.
+    sail(fixes(:sea, "08:02:00", "08:02:02") + fixes(:sea, "08:02:23", "08:02:28"))
+    expect read_log().is_empty()
+    sail(fixes(:sea, "08:02:29"))
+    expect read_log_by_clock() == ["Tacoma departure Pier 08:02:00"]
 
-// Sends the lines on a new connection, and returns the events that the log gains.
-fn logged_by(lines: [Text]) -> List<Text> {
-  earlier = read_log().size
-  sail(lines)
-  read_log_by_clock(earlier)
-}
-
-fn play_outages() {
-  move_clock(clock_time("12:00:00") - Clock.now())
-  restart_with([pier_at(47.8), far()])  // Pier is moved to its usual place later in the day.
-  expect logged_by(fixes(:sea, "08:00:00", "08:00:59") + fixes(:pier, "08:01:00", "08:01:02"))
-    .is_empty()
-  expect logged_by(fixes(:pier, "08:01:23", "08:01:24") + fixes(:sea, "08:01:25", "08:01:59"))
-    .is_empty()
-
-  // This run's length is 9.5 seconds.
-  expect logged_by(fixes(:pier, "08:02:00", "08:02:02") + fixes(:pier, "08:02:23", "08:02:28"))
-    .is_empty()
-  expect logged_by(fixes(:pier, "08:02:29", "08:02:29")) == ["Tacoma departure Pier 08:02:00"]
-
-  expect logged_by(
-    [3, 4, 5, 6, 7].flat_map(minute => fixes(:sea, "08:0{minute}:00", "08:0{minute}:00"))
-  ) == ["Tacoma arrival Pier 08:03:00"]
-}
-
-test "an outage among wild fixes is no trip, and hides no real one" { with_server(play_outages) }
-
-fn play_wrong_times() {
-  play_outages()
-  expect logged_by(
-    fixes(:sea, "08:11:00", "08:11:00")
-      + fixes(:pier, "08:07:01", "08:07:59")
-      + fixes(:sea, "08:08:00", "08:08:59")
-  ) == ["Tacoma departure Pier 08:07:01", "Tacoma arrival Pier 08:08:00"]
-
-  expect logged_by(fixes(:pier, "09:00:00", "09:00:00")).is_empty()
-  start([])
-  expect logged_by(fixes(:pier, "09:00:01", "09:00:10")) == ["Tacoma departure Pier 09:00:00"]
+    sail([3, 4, 5, 6, 7].flat_map(minute => fixes(:pier, "08:0{minute}:00")))
+    expect read_log_by_clock(after: 1) == ["Tacoma arrival Pier 08:03:00"]
+  })
 }
 
 test "one wrong time hides no events, and a real jump in time loses no fix" {
-  with_server(play_wrong_times)
-}
+  with_server(() => {
+    sail(fixes(:pier, "08:06:00", "08:07:00"))
+    sail(
+      fixes(:pier, "08:11:00")
+        + fixes(:sea, "08:07:01", "08:07:59")
+        + fixes(:pier, "08:08:00", "08:08:59")
+    )
+    expect read_log_by_clock() == ["Tacoma departure Pier 08:07:01", "Tacoma arrival Pier 08:08:00"]
 
-fn play_redraws() {
-  play_wrong_times()
-  expect logged_by(fixes(:sea, "09:01:00", "09:01:59")) == ["Tacoma arrival Pier 09:01:00"]
-  restart_with([pier_at(47.609), far()])
-  expect logged_by(fixes(:sea, "09:02:00", "09:02:59")).is_empty()
-  expect logged_by(fixes(:pier, "09:03:00", "09:03:59")) == ["Tacoma arrival Pier 09:03:00"]
-
-  restart_with([far()])
-  expect logged_by(fixes(:sea, "09:04:00", "09:04:59")).is_empty()
-  restart_with([pier_at(47.609), far()])
-  expect logged_by(fixes(:sea, "10:00:00", "10:00:59")).is_empty()
-
-  restart_with([far(), pier_at(47.609, `,"margin_meters":50`)])
-  expect logged_by(fixes(:pier, "10:01:00", "10:01:10")) == ["Tacoma arrival Pier 10:01:00"]
+    sail(fixes(:sea, "09:00:00"))
+    expect read_log().size == 2
+    start([])
+    sail(fixes(:sea, "09:00:01", "09:00:10"))
+    expect read_log_by_clock(after: 2) == ["Tacoma departure Pier 09:00:00"]
+  })
 }
 
 test "a terminal that's moved, or taken out and put back, logs no departure" {
-  with_server(play_redraws)
+  with_server(() => {
+    sail(fixes(:sea, "09:00:00", "09:00:10") + fixes(:pier, "09:01:00", "09:01:59"))
+    expect read_log_by_clock() == ["Tacoma arrival Pier 09:01:00"]
+
+    // Pier is moved out to sea, and the ferry follows it a minute later.
+    (moved, far) = (terminal("Pier", 47.8), terminal("Far", 48.0))
+    restart_with([moved, far])
+    sail(fixes(:pier, "09:02:00", "09:02:59"))
+    expect read_log().size == 1
+    sail(fixes(:sea, "09:03:00", "09:03:59"))
+    expect read_log_by_clock(after: 1) == ["Tacoma arrival Pier 09:03:00"]
+
+    restart_with([far])
+    sail(fixes(:pier, "09:04:00", "09:04:59"))
+    restart_with([moved, far])
+    sail(fixes(:pier, "10:00:00", "10:00:59"))
+    expect read_log().size == 2
+
+    // Neither another order nor writing out the usual margin is a fresh start.
+    restart_with([far, terminal("Pier", 47.8, `"radius_meters":200,"margin_meters":50`)])
+    sail(fixes(:sea, "10:01:00", "10:01:10"))
+    expect read_log_by_clock(after: 2) == ["Tacoma arrival Pier 10:01:00"]
+  })
+}
+
+test "outages show in a day's trips, and fresh starts leave arrivals by themselves" {
+  with_server(() => {
+    sail(
+      fixes(:pier, "08:01:00", "08:01:59")
+        + fixes(:sea, "08:02:00", "08:02:02")
+        + fixes(:sea, "08:02:23", "08:02:29")
+        + [3, 4, 5, 6, 7].flat_map(minute => fixes(:pier, "08:0{minute}:00"))
+        + fixes(:pier, "08:11:00")  // This time is wrong, so it's no `after` and no silence.
+        + fixes(:sea, "08:07:01", "08:07:59")
+        + fixes(:pier, "08:08:00", "08:08:59")
+        + fixes(:sea, "09:00:00")
+    )
+    start([])
+    sail(fixes(:sea, "09:00:01", "09:00:10") + fixes(:pier, "09:01:00", "09:01:59"))
+
+    // Pier is moved out to sea, and then taken out and put back.
+    moved = terminal("Pier", 47.8)
+    restart_with([moved])
+    sail(fixes(:pier, "09:02:00", "09:02:59") + fixes(:sea, "09:03:00", "09:03:59"))
+    restart_with([])
+    sail(fixes(:pier, "09:04:00", "09:04:59"))
+    restart_with([moved])
+    sail(fixes(:pier, "10:00:00", "10:00:59") + fixes(:sea, "10:01:00", "10:01:10"))
+
+    // This is the next day's, so it isn't listed.
+    sail(fixes(:pier, "00:00:00", "00:00:59", day: 2))
+    expect read_trips("2027-01-01T00:00:00Z 2027-01-02T00:00:00Z") == [
+      `{"ferry":"Tacoma","departure":{"number":1,"terminal":"Pier","time":"2027-01-01T08:02:00.000Z","after":"2027-01-01T08:01:59.000Z"},"arrival":{"number":2,"terminal":"Pier","time":"2027-01-01T08:03:00.000Z","after":"2027-01-01T08:02:29.000Z"},"seconds":60,"silent_seconds":0,"stay_seconds":null}`,
+      `{"ferry":"Tacoma","departure":{"number":3,"terminal":"Pier","time":"2027-01-01T08:07:01.000Z","after":"2027-01-01T08:07:00.000Z"},"arrival":{"number":4,"terminal":"Pier","time":"2027-01-01T08:08:00.000Z","after":"2027-01-01T08:07:59.000Z"},"seconds":59,"silent_seconds":0,"stay_seconds":241}`,
+      `{"ferry":"Tacoma","departure":{"number":5,"terminal":"Pier","time":"2027-01-01T09:00:00.000Z","after":"2027-01-01T08:08:59.000Z"},"arrival":{"number":6,"terminal":"Pier","time":"2027-01-01T09:01:00.000Z","after":"2027-01-01T09:00:10.000Z"},"seconds":60,"silent_seconds":3061,"stay_seconds":3120}`,
+      `{"ferry":"Tacoma","departure":null,"arrival":{"number":7,"terminal":"Pier","time":"2027-01-01T09:03:00.000Z","after":"2027-01-01T09:02:59.000Z"},"seconds":null,"silent_seconds":null,"stay_seconds":null}`,
+      `{"ferry":"Tacoma","departure":null,"arrival":{"number":8,"terminal":"Pier","time":"2027-01-01T10:01:00.000Z","after":"2027-01-01T10:00:59.000Z"},"seconds":null,"silent_seconds":null,"stay_seconds":null}`,
+    ]
+  })
 }
 
 const second_day = "2027-01-02T00:00:00Z 2027-01-03T00:00:00Z"
 
-const first_crossing = `{"ferry":"Tacoma","departure":{"number":9,"terminal":"Pier","time":"2027-01-02T08:01:00.000Z","after":"2027-01-02T08:00:59.000Z"},"arrival":{"number":10,"terminal":"Far","time":"2027-01-02T08:30:00.000Z","after":"2027-01-02T08:29:59.000Z"},"seconds":1740,"silent_seconds":0,"stay_seconds":79200}`
-const under_way = `{"ferry":"Tacoma","departure":{"number":11,"terminal":"Far","time":"2027-01-02T09:00:00.000Z","after":"2027-01-02T08:39:59.000Z"},"arrival":null,"seconds":null,"silent_seconds":null,"stay_seconds":1800}`
-const crossing_back = `{"ferry":"Tacoma","departure":{"number":11,"terminal":"Far","time":"2027-01-02T09:00:00.000Z","after":"2027-01-02T08:39:59.000Z"},"arrival":{"number":12,"terminal":"Pier","time":"2027-01-02T09:20:00.000Z","after":"2027-01-02T09:09:59.000Z"},"seconds":1200,"silent_seconds":1801,"stay_seconds":1800}`
-const newcomer = `{"ferry":"Yakima","departure":null,"arrival":{"number":13,"terminal":"Far","time":"2027-01-02T08:11:00.000Z","after":"2027-01-02T08:10:59.000Z"},"seconds":null,"silent_seconds":null,"stay_seconds":null}`
-
-fn play_trips() {
-  play_redraws()
-  move_clock(24h)
-  sail(
-    fixes(:pier, "08:00:00", "08:00:59", day: 2)
-      + fixes(:sea, "08:01:00", "08:29:29", day: 2)
-      + fixes(:far_margin, "08:29:30", "08:29:59", day: 2)
-      + fixes(:far, "08:30:00", "08:39:59", day: 2)
-  )
-  expect ask(trips_request(second_day)) == "{first_crossing}\nEND\n"
-
-  sail(fixes(:sea, "08:55:00", "08:55:01", day: 2) + fixes(:sea, "09:00:00", "09:09:59", day: 2))
-  expect read_trips(second_day) == [first_crossing, under_way]
-
-  start([])
-  sail(fixes(:sea, "09:12:00", "09:12:00", day: 2) + fixes(:pier, "09:20:00", "09:20:59", day: 2))
-  expect read_trips(second_day) == [first_crossing, crossing_back]
-
-  lines = fixes(:sea, "08:10:00", "08:10:59", day: 2) + fixes(:far, "08:11:00", "08:11:59", day: 2)
-  sail(lines, "Yakima")
-  expect read_trips(second_day) == [first_crossing, newcomer, crossing_back]
-}
+const crossing_out = `{"ferry":"Tacoma","departure":{"number":2,"terminal":"Pier","time":"2027-01-02T08:01:00.000Z","after":"2027-01-02T08:00:59.000Z"},"arrival":{"number":3,"terminal":"Far","time":"2027-01-02T08:30:00.000Z","after":"2027-01-02T08:29:59.000Z"},"seconds":1740,"silent_seconds":0,"stay_seconds":79200}`
+const under_way = `{"ferry":"Tacoma","departure":{"number":4,"terminal":"Far","time":"2027-01-02T09:00:00.000Z","after":"2027-01-02T08:39:59.000Z"},"arrival":null,"seconds":null,"silent_seconds":null,"stay_seconds":1800}`
+const crossing_back = `{"ferry":"Tacoma","departure":{"number":4,"terminal":"Far","time":"2027-01-02T09:00:00.000Z","after":"2027-01-02T08:39:59.000Z"},"arrival":{"number":5,"terminal":"Pier","time":"2027-01-02T09:20:00.000Z","after":"2027-01-02T09:09:59.000Z"},"seconds":1200,"silent_seconds":1801,"stay_seconds":1800}`
+const newcomer = `{"ferry":"Yakima","departure":null,"arrival":{"number":6,"terminal":"Far","time":"2027-01-02T08:11:00.000Z","after":"2027-01-02T08:10:59.000Z"},"seconds":null,"silent_seconds":null,"stay_seconds":null}`
 
 test "a span lists the trips that start in it, each whole" {
   with_server(() => {
-    play_trips()
-    expect read_trips("2027-01-02T00:01:00-08:00 2027-01-02T00:11:00-08:00") == [first_crossing]
+    sail(fixes(:sea, "10:00:00", "10:00:59") + fixes(:pier, "10:01:00", "10:01:10"))
+    sail(
+      fixes(:pier, "08:00:00", "08:00:59", day: 2)
+        + fixes(:sea, "08:01:00", "08:29:29", day: 2)
+        + fixes(:far_margin, "08:29:30", "08:29:59", day: 2)
+        + fixes(:far, "08:30:00", "08:39:59", day: 2)
+    )
+    expect ask(trips_request(second_day)) == "{crossing_out}\nEND\n"
+
+    sail(fixes(:sea, "08:55:00", "08:55:01", day: 2) + fixes(:sea, "09:00:00", "09:09:59", day: 2))
+    expect read_trips(second_day) == [crossing_out, under_way]
+
+    start([])
+    sail(fixes(:sea, "09:12:00", day: 2) + fixes(:pier, "09:20:00", "09:20:59", day: 2))
+    expect read_trips(second_day) == [crossing_out, crossing_back]
+
+    sail(
+      fixes(:sea, "08:10:00", "08:10:59", day: 2) + fixes(:far, "08:11:00", "08:11:59", day: 2),
+      "Yakima",
+    )
+    expect read_trips(second_day) == [crossing_out, newcomer, crossing_back]
+    expect read_trips("2027-01-02T00:01:00-08:00 2027-01-02T00:11:00-08:00") == [crossing_out]
     expect read_trips("2027-01-02T08:11:00Z 2027-01-02T09:00:00Z") == [newcomer]
     expect read_trips("2027-01-02T08:20:00Z 2027-01-02T08:40:00Z").is_empty()
   })
@@ -1086,67 +1109,32 @@ test "a span lists the trips that start in it, each whole" {
 
 test "trips are listed though their ferries and terminals are no longer configured" {
   with_server(() => {
-    play_trips()
+    sail(pier_to_far() + track([(:sea, 12), (:pier, 12)], from: 900))
+    sail(pier_to_far()[12..], "Yakima")
+    trips = read_trips()
+    expect trip_numbers(trips) == [(1, 2), (0, 5), (3, 4)]
+
     start([fleet(["other"])])
     restart_with([])
-    expect read_trips(second_day) == [first_crossing, newcomer, crossing_back]
-  })
-}
-
-// One of Tacoma's departures or arrivals at Pier on 1 January.
-fn at_pier(number: Int, at: Str, after: Str) -> Text {
-  times = "\"time\":\"{clock_time(at)}\",\"after\":\"{clock_time(after)}\""
-  "\{\"number\":{number},\"terminal\":\"Pier\",{times}}"
-}
-
-fn tacoma_trip(departure: Str, arrival: Str, seconds: Str, silent: Str, stay: Str) -> Text {
-  figures = "\"seconds\":{seconds},\"silent_seconds\":{silent},\"stay_seconds\":{stay}"
-  "\{\"ferry\":\"Tacoma\",\"departure\":{departure},\"arrival\":{arrival},{figures}}"
-}
-
-test "outages show in a day's trips, and fresh starts leave arrivals by themselves" {
-  with_server(() => {
-    play_trips()
-    expect read_trips("2027-01-01T00:00:00Z 2027-01-02T00:00:00Z") == [
-      tacoma_trip(
-        at_pier(1, "08:02:00", "08:01:59"),
-        at_pier(2, "08:03:00", "08:02:29"),
-        "60",
-        "0",
-        "null",
-      ),
-      tacoma_trip(
-        at_pier(3, "08:07:01", "08:07:00"),
-        at_pier(4, "08:08:00", "08:07:59"),
-        "59",
-        "0",
-        "241",
-      ),
-      tacoma_trip(
-        at_pier(5, "09:00:00", "08:08:59"),
-        at_pier(6, "09:01:00", "09:00:10"),
-        "60",
-        "3061",
-        "3120",
-      ),
-      tacoma_trip("null", at_pier(7, "09:03:00", "09:02:59"), "null", "null", "null"),
-      tacoma_trip("null", at_pier(8, "10:01:00", "10:00:59"), "null", "null", "null"),
-    ]
+    expect read_trips() == trips
   })
 }
 
 test "trips take the office's token and a good span, and the log is as it was" {
   with_server(() => {
-    play_trips()
+    sail(pier_to_far())
+    sail(fixes(:sea, "08:10:00", "08:10:59") + fixes(:far, "08:11:00", "08:11:59"), "Yakima")
+    expect trip_numbers(read_trips()) == [(1, 2), (0, 3)]
+
     expect ask("TRIPS {token_of("Tacoma")} {second_day}\n") == "ERR wrong token\n"
     midnight = "2027-01-02T00:00:00Z"
     for span in ["", midnight, "{midnight} {midnight}", "2027-01-02 2027-01-03", "{second_day} 1"] {
       expect ask(trips_request(span)) == "ERR bad first line\n"
     }
 
-    expect read_log().size == 13
-    expect ask("LOG {office_token} 12\n")
-      == `{"number":13,"time":"2027-01-02T08:11:00.000Z","ferry":"Yakima","event":"arrival","terminal":"Far"}`
+    expect read_log().size == 3
+    expect ask("LOG {office_token} 2\n")
+      == `{"number":3,"time":"2027-01-01T08:11:00.000Z","ferry":"Yakima","event":"arrival","terminal":"Far"}`
         + "\nEND\n"
   })
 }
