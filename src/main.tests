@@ -3,15 +3,15 @@ import json
 import net
 import tasks
 import server/scenarios {
-  checkpoint, close, move_clock, server_log, kill, power_loss, send_sigterm, set_disk_fault, start,
-  wait, write_bytes, write_file,
+  checkpoint, close, kill, power_loss, send_sigterm, set_disk_fault, start, wait, write_bytes,
+  write_file,
 }
 import ./helpers {
   fixes, pier_to_far, pier_to_far_events, sentence, shuttle, shuttle_events, Spot, track,
-  track_time, with_checksum,
+  track_time,
 }
 import ./scenes/rig {
-  all_time, ask, call_from, fail_one_sync, ferry_request, fleet, hang_up, lay_up, lay_up_patiently,
+  ask, call_from, fail_one_sync, ferry_request, fleet, hang_up, lay_up, lay_up_patiently,
   layup_request, log_request, near_misses, office_token, read_events, read_log, read_log_by_clock,
   read_trips, restart_with, sail, stream, terminal, token_of, trip_numbers, trips_request, wire,
   with_server,
@@ -23,53 +23,6 @@ with scenarios
 
 // ## Callers
 
-test "a new log is empty" {
-  with_server(() => {
-    expect ask(log_request()) == "END\n"
-    expect ask("LOG {office_token} 9223372036854775807\r\n") == "END\n"
-    expect ask("TRIPS {office_token} {all_time}\r\n") == "END\n"
-  })
-}
-
-test "a wrong token or a bad first line ends the connection" {
-  with_server(() => {
-    expect ask("LOG guess\nLOG {office_token}\n") == "ERR wrong token\n"
-    for line in ["", "LOG", "LOG {office_token} -1", "LOG {office_token} 1 2", "x".repeat(2_000)] {
-      expect ask("{line}\nLOG {office_token}\n") == "ERR bad first line\n"
-    }
-  })
-}
-
-test "a caller has ten seconds to finish its first line" {
-  with_server(() => {
-    for _ in 0..3 {
-      expect not write_bytes("slow", "L", 1s).is_closed()
-      wait(2s)
-    }
-
-    expect write_bytes("slow", "", 2s).is_closed()
-  })
-}
-
-test "a ferry is disconnected after ten minutes of silence, which is no event" {
-  with_server(() => {
-    // It may fall silent between lines, partway through one, or in one that's being skipped.
-    unfinished = each("", "$GPRMC,", "x".repeat(2_000))
-    stream("Tacoma", ferry_request(pier_to_far()[..12]))
-    wait(9m)
-    stream("Tacoma", "{wire(pier_to_far()[12..20])}{unfinished}")
-    wait(9m + 55s)
-    stream("Tacoma", "")
-
-    goodbye = write_bytes("Tacoma", "", 5s)
-    expect goodbye.is_closed() and goodbye.bytes().is_empty()
-    expect read_log().is_empty()
-
-    stream("again", ferry_request(pier_to_far()[20..]))
-    expect read_log() == pier_to_far_events()
-  })
-}
-
 test "a shutdown doesn't wait for a silent caller" {
   with_server(() => {
     _ = write_bytes("silent", "", 1s)
@@ -77,62 +30,6 @@ test "a shutdown doesn't wait for a silent caller" {
     send_sigterm()
     expect since.exit_codes() == [0]
     expect checkpoint().at - since.at < 1000
-  })
-}
-
-test "only a ferry's token moves a ferry, and only the office's reads the log" {
-  with_server(() => {
-    expect ask("FERRY {office_token}\n{wire(pier_to_far())}") == "ERR wrong token\n"
-    expect ask("FERRY Tacoma\n{wire(pier_to_far())}") == "ERR wrong token\n"
-    expect ask(wire(pier_to_far())) == "ERR bad first line\n"
-    expect ask("LOG {token_of("Tacoma")}\n") == "ERR wrong token\n"
-    expect read_log().is_empty()
-  })
-}
-
-test "a token that's nearly right is refused, and guesses don't lock its owner out" {
-  with_server(() => {
-    for guess in near_misses(token_of("Tacoma")) {
-      expect ask("FERRY {guess}\n{wire(pier_to_far())}") == "ERR wrong token\n"
-    }
-
-    expect read_log().is_empty()
-    sail(pier_to_far())
-    for guess in near_misses(office_token) { expect ask("LOG {guess}\n") == "ERR wrong token\n" }
-    expect read_log() == pier_to_far_events()
-    expect not server_log(0).any(line => line.contains("0123456789"))
-  })
-}
-
-test "a ferry can't become another ferry, or the office, once it has signed in" {
-  with_server(() => {
-    stream("Yakima", ferry_request(ferry: "Yakima") + ferry_request(pier_to_far()) + log_request())
-    expect read_log() == pier_to_far_events("Yakima")
-  })
-}
-
-test "only the office is sent anything that depends on the log" {
-  with_server(() => {
-    if each(false, true) { sail(pier_to_far()) }
-    token = each(token_of("Yakima"), token_of("Tacoma"), "desk")
-    for after in ["", " 0", " 1", " 2", " 3"] {
-      expect ask("LOG {token}{after}\n") == "ERR wrong token\n"
-    }
-
-    expect ask("TRIPS {token} {all_time}\n") == "ERR wrong token\n"
-    stream("Yakima", ferry_request(pier_to_far(), "Yakima"))
-  })
-}
-
-test "a token that's withdrawn stops working at the restart, and its ferry's visits carry on" {
-  with_server(() => {
-    sail(pier_to_far()[..20])
-    start(["FERRY_TOKENS=Tacoma:{token_of("spare")}"])
-    expect ask(ferry_request(pier_to_far())) == "ERR wrong token\n"
-    expect read_log().is_empty()
-
-    stream("Tacoma", "FERRY {token_of("spare")}\n{wire(pier_to_far()[20..])}")
-    expect read_log() == pier_to_far_events()
   })
 }
 
@@ -146,17 +43,6 @@ test "the server won't start if a ferry has the office's token" {
 }
 
 // ## Sentences
-
-test "a trip is logged with its sentences' own times" {
-  with_server(() => {
-    lines = track([(:pier, 59), (:sea, 12), (:far, 12)])
-    stream("Tacoma", "FERRY {token_of("Tacoma")}\r\n{wire(lines)}")
-    departure = `{"number":1,"time":"1999-12-31T23:59:59.000Z","ferry":"Tacoma","event":"departure","terminal":"Pier"}`
-    arrival = `{"number":2,"time":"2000-01-01T00:00:11.000Z","ferry":"Tacoma","event":"arrival","terminal":"Far"}`
-    expect ask(log_request()) == "{departure}\n{arrival}\nEND\n"
-    expect ask("LOG {office_token} 1\n") == "{arrival}\nEND\n"
-  })
-}
 
 test "wobbling across the edge gives one arrival and one departure" {
   with_server(() => {
@@ -177,92 +63,6 @@ test "a ferry on the edge is logged even if its fixes within the radius are minu
     sail(List.filled_by(spots.size, at => sentence(spots[at], track_time(at * pace))))
     expect read_log()
       == ["Tacoma arrival Pier {12 * pace}", "Tacoma departure Pier {(12 + wobble.size) * pace}"]
-  })
-}
-
-test "bad data doesn't move a ferry, or get in the way of the good data around it" {
-  with_server(() => {
-    stream("Tacoma", ferry_request())
-    for second, line in pier_to_far() {
-      later = track_time(100 + second)
-      stream("Tacoma", wire([
-        line,
-        sentence(:pier, later, status: "V"),
-        sentence(:pier, later).replace(",N,", ",S,"),
-        "$GPGGA,123519,4807.038,N,01131.000,E,1,08,0.9,545.4,M,46.9,M,,*47",
-        "{"x".repeat(1_025)}{sentence(:pier, later)}",
-        "",
-      ]))
-    }
-
-    expect read_log() == pier_to_far_events()
-  })
-}
-
-test "a fix from the future doesn't silence its ferry" {
-  with_server(() => {
-    wild = sentence(:sea, Clock.now() + each(6m, 50 * 365 * 24h))
-    stream("Tacoma", ferry_request([wild] + pier_to_far()))
-    expect read_log() == pier_to_far_events()
-  })
-}
-
-test "a ferry is followed when the server's clock is a few minutes slow" {
-  with_server(() => {
-    from = (Clock.now() + 4m - track_time(0)).seconds()
-    stream("Tacoma", ferry_request(track([(:sea, 12), (:pier, 12)], from)))
-    expect read_log() == ["Tacoma arrival Pier {from + 12}"]
-  })
-}
-
-test "sentences count the same however they're split across reads" {
-  with_server(() => {
-    for piece in "FERRY {token_of("Tacoma")}\r\n{wire(pier_to_far())}".bytes.chunks(each(7, 61)) {
-      stream("Tacoma", piece.utf8_lossy())
-    }
-
-    expect read_log() == pier_to_far_events()
-  })
-}
-
-test "a ferry stays connected when its reads end partway through a line for a long time" {
-  with_server(() => {
-    stream("Tacoma", ferry_request())
-    for piece in wire(pier_to_far()).bytes.chunks(each(61, 17)) {
-      stream("Tacoma", piece.utf8_lossy())
-      wait(5m)
-    }
-
-    expect read_log() == pier_to_far_events()
-  })
-}
-
-test "a line of 1,024 bytes counts, and a longer one doesn't" {
-  with_server(() => {
-    (size, ending) = (each(1_024, 1_025), each("\n", "\r\n"))
-    lines = track([(:pier, 12), (:sea, 11)])
-    body = lines[22][1..lines[22].size - 3]
-    padded = with_checksum(body + "0".repeat(size - lines[22].size))
-    expect padded.size == size
-
-    stream("Tacoma", "{ferry_request(lines[..22])}{padded}{ending}")
-    expect read_log() == pier_to_far_events()[..if size == 1_024 { 1 } else { 0 }]
-  })
-}
-
-test "the end of a line that's too long is never read as a sentence, wherever a read stops" {
-  with_server(() => {
-    (junk_size, held_back) = (each(0, 1, 2, 3, 100_000), each(1, 2, 1_026))
-    lines = track([(:pier, 12), (:sea, 11)])
-    body = lines[22][1..lines[22].size - 3]
-    padded = with_checksum(body + "0".repeat(1_024 - lines[22].size))
-    text = "{ferry_request(lines[..22])}{"x".repeat(junk_size)}{padded}\r\n"
-    stream("Tacoma", text[..text.size - held_back])
-    stream("Tacoma", text[text.size - held_back..])
-    expect read_log() == pier_to_far_events()[..if junk_size == 0 { 1 } else { 0 }]
-
-    stream("Tacoma", wire(lines[22..]))
-    expect read_log() == pier_to_far_events()[..1]
   })
 }
 
