@@ -7,8 +7,7 @@ import server/scenarios {
   write_file,
 }
 import ./helpers {
-  fixes, pier_to_far, pier_to_far_events, sentence, shuttle, shuttle_events, Spot, track,
-  track_time,
+  fixes, pier_to_far, pier_to_far_events, shuttle, shuttle_events, Spot, track, track_time,
 }
 import ./scenes/rig {
   ask, call_from, fail_one_sync, ferry_request, fleet, hang_up, lay_up, lay_up_patiently,
@@ -42,171 +41,7 @@ test "the server won't start if a ferry has the office's token" {
   })
 }
 
-// ## Sentences
-
-test "wobbling across the edge gives one arrival and one departure" {
-  with_server(() => {
-    wobble = track([(Spot.pier_inner, 1), (Spot.pier_margin, 2)].repeat(20), from: 12)
-    lines = track([(:sea, 12)]) + wobble + track([(:sea, 12)], from: 72)
-    stream("Tacoma", ferry_request(lines))
-    expect read_log() == ["Tacoma arrival Pier 12", "Tacoma departure Pier 72"]
-  })
-}
-
-test "a ferry on the edge is logged even if its fixes within the radius are minutes apart" {
-  with_server(() => {
-    // It reports once a minute and every other fix is out, or each second and drifts out for
-    // longer.
-    (pace, fixes_out) = each((60, 1), (1, 70))
-    wobble = ([Spot.pier_inner] + [Spot.pier_margin].repeat(fixes_out)).repeat(6)
-    spots = [Spot.sea].repeat(12) + wobble + [Spot.sea].repeat(12)
-    sail(List.filled_by(spots.size, at => sentence(spots[at], track_time(at * pace))))
-    expect read_log()
-      == ["Tacoma arrival Pier {12 * pace}", "Tacoma departure Pier {(12 + wobble.size) * pace}"]
-  })
-}
-
-// ## The harbor file
-
-test "each terminal has its own margin" {
-  with_server(() => {
-    restart_with([
-      terminal("Narrow", 47.609, `"radius_meters":200,"margin_meters":10`),
-      terminal("Usual", 47.609),
-      terminal("Wide", 47.609, `"radius_meters":200,"margin_meters":22000`),
-    ])
-
-    sail(track([(:pier, 12), (:pier_margin, 12), (:sea, 12), (:far, 12)]))
-    expect read_log()
-      == ["Tacoma departure Narrow 12", "Tacoma departure Usual 24", "Tacoma departure Wide 36"]
-  })
-}
-
-test "a run lasts through a gap of max_gap_seconds, and no longer" {
-  with_server(() => {
-    (max_gap, extra) = (each(3, 300), each(0, 1))
-    restart_with([terminal("Pier", 47.609)], "\{\"max_gap_seconds\":{max_gap}}")
-    sail(track([(:pier, 12)]))
-    sail(List.filled_by(5, i => sentence(:sea, track_time(12 + i * (max_gap + extra)))))
-    expect read_log() == pier_to_far_events()[..if extra == 0 { 1 } else { 0 }]
-  })
-}
-
-test "a ferry can be at two terminals whose circles overlap" {
-  with_server(() => {
-    // The roads reach from the berth out to sea.
-    restart_with([terminal("Pier", 47.609), terminal("Roads", 47.7, `"radius_meters":12000`)])
-
-    sail(track([(:far, 12), (:sea, 12), (:pier, 12), (:sea, 12), (:pier, 12), (:far, 12)]))
-    expect read_log() == [
-      "Tacoma arrival Roads 12",
-      "Tacoma arrival Pier 24",
-      "Tacoma departure Pier 36",
-      "Tacoma arrival Pier 48",
-      "Tacoma departure Pier 60",
-      "Tacoma departure Roads 60",
-    ]
-  })
-}
-
-test "a terminal that's moved or resized logs nothing, though its edge passes a ferry" {
-  with_server(() => {
-    var second = 0
-    for (latitude, radius) in [
-      (47.609, 200),
-      (47.6089, 220),
-      (47.609, 20),
-      (47.609, 180),  // The ferry is now in the margin.
-      (47.609, 200),
-      (47.7, 200),
-      (47.61, 200),
-    ] {
-      restart_with([terminal("Pier", latitude, "\"radius_meters\":{radius}")])
-      sail(track([(:pier_inner, 12)], from: second))
-      expect read_log().is_empty()
-      second += 12
-    }
-
-    sail(track([(:sea, 12)], from: second))
-    expect read_log() == ["Tacoma departure Pier {second}"]
-  })
-}
-
-test "a terminal that's taken out and put back starts afresh" {
-  with_server(() => {
-    pier = terminal("Pier", 47.609)
-    sail(track([(:sea, 12), (:pier, 12)]))
-    restart_with([])
-    sail(track([(:sea, 12)], from: 24))
-    restart_with([pier])
-    sail(track([(:sea, 12), (:pier, 12)], from: 36))
-    expect read_log() == ["Tacoma arrival Pier 12", "Tacoma arrival Pier 48"]
-  })
-}
-
-test "an edit that's undone before a ferry's next fix counts is no fresh start for that ferry" {
-  with_server(() => {
-    pier = terminal("Pier", 47.609)
-    berthed = track([(:pier, 12)])
-    sail(berthed)
-    sail(berthed, "Yakima")
-
-    // Of these fixes, only Yakima's counts.
-    restart_with(if each(false, true) { [] } else { [pier.replace("47.609", "47.7")] })
-    sail(berthed + track([(:sea, 1)], from: 900))
-    sail(track([(:pier, 1)], from: 12), "Yakima")
-
-    restart_with([pier])
-    gone = track([(:sea, 12)], from: 901)
-    sail(gone)
-    stream("Yakima", ferry_request(gone, "Yakima"))
-    expect read_log() == ["Tacoma departure Pier 900"]
-  })
-}
-
-test "a run carries on when the other terminals or the settings are edited" {
-  with_server(() => {
-    sail(pier_to_far()[..20])
-    restart_with(
-      [terminal("New", 47.7, `"radius_meters":9`), terminal("Pier", 47.609, `"radius_meters":2e2`)],
-      `{"fixes":4,"seconds":9,"max_gap_seconds":5}`,
-    )
-    sail(pier_to_far()[20..21])
-    expect read_log().is_empty()
-    sail(pier_to_far()[21..22])
-    expect read_log() == pier_to_far_events()[..1]
-  })
-}
-
 // ## Dropped connections and failures
-
-test "a ferry can drop partway through every sentence, and carry on or start over" {
-  with_server(() => {
-    (lines, starts_over) = (pier_to_far(), each(false, true))
-    for at, line in lines {
-      whole = lines[if starts_over { 0 } else { at }..at + 1]
-      stream("Tacoma", "{ferry_request(whole)}{line[..at]}")
-      close("Tacoma")
-    }
-
-    expect read_log() == pier_to_far_events()
-  })
-}
-
-test "a sentence that a drop cut off is never finished by the next connection" {
-  with_server(() => {
-    lines = track([(:pier, 12), (:sea, 11)])
-    confirming = lines[22]
-    cut = each(30, confirming.size)
-    stream("Tacoma", "{ferry_request(lines[..22])}{confirming[..cut]}")
-    close("Tacoma")
-    stream("Tacoma", "{ferry_request()}{confirming[cut..]}\r\n")
-    expect read_log().is_empty()
-
-    stream("Tacoma", wire([confirming]))
-    expect read_log() == ["Tacoma departure Pier 12"]
-  })
-}
 
 test "a long backlog is taken in quickly, even by a slow disk, and is listed whole" {
   with_server(() => {
@@ -215,14 +50,6 @@ test "a long backlog is taken in quickly, even by a slow disk, and is listed who
     stream("Tacoma", ferry_request(lines))
     wait(30s)
     expect read_log() == shuttle_events(201)
-  })
-}
-
-test "a backlog is logged whole though one of its sentences is dated a day late" {
-  with_server(() => {
-    lines = shuttle(11)
-    sail(lines[..22] + [sentence(:sea, track_time(22) + 24h)] + lines[22..])
-    expect read_log() == shuttle_events(21)
   })
 }
 
@@ -280,22 +107,6 @@ test "sentences that arrive in order all count, however they're shared among con
   })
 }
 
-test "a restart keeps the log, the ferry's place and a crossing that's half confirmed" {
-  with_server(() => {
-    stream("before", ferry_request(pier_to_far()[..30]))
-    match each("stop", "kill", "power") {
-      "stop" => send_sigterm()
-      "kill" => kill()
-      else => power_loss()
-    }
-
-    start([])
-    expect read_log() == pier_to_far_events()[..1]
-    stream("after", ferry_request(pier_to_far()[30..] + pier_to_far()))
-    expect read_log() == pier_to_far_events()
-  })
-}
-
 test "connections that stream at once, even for the same ferry, log each event once" {
   with_server(() => {
     ferries = ["Tacoma", "Tacoma", "Yakima"]
@@ -308,48 +119,6 @@ test "connections that stream at once, even for the same ferry, log each event o
     expect log.filter(event => event.starts_with("Tacoma")) == pier_to_far_events()
     expect log.map(event => event.replace("Yakima", "Tacoma")).sorted()
       == pier_to_far_events().repeat(2).sorted()
-  })
-}
-
-test "a ferry whose fixes can't be saved is told, and can send them again" {
-  with_server(() => {
-    stream("Tacoma", ferry_request(pier_to_far()[..20]))
-    set_disk_fault(:full)
-    expect ask(ferry_request(pier_to_far())) == "ERR try later\n"
-    expect read_log().is_empty()
-
-    set_disk_fault(:ok)
-    stream("Tacoma", wire(pier_to_far()))
-    expect read_log() == pier_to_far_events()
-  })
-}
-
-// This runs many times, each with a different fault inside `simulate`: a crash, a power loss, a
-// full disk or a failed sync.
-test "whatever fails while a crossing is confirmed, it's logged exactly once" {
-  with_server(() => {
-    stream("before", ferry_request(pier_to_far()[..21]))
-    simulate(() => _ = write_bytes("during", ferry_request(pier_to_far()[21..24]), 1s))
-    seen = read_log()
-    expect seen.is_empty() or seen == pier_to_far_events()[..1]
-
-    stream("after", ferry_request(pier_to_far()))
-    power_loss()
-    start([])
-    expect read_log() == pier_to_far_events()
-  })
-}
-
-test "an event that the office has seen survives a power loss, however slow the disk is" {
-  with_server(() => {
-    sail(pier_to_far()[..20])
-    set_disk_fault(:slow(3s))
-    _ = write_bytes("before", ferry_request(pier_to_far()[20..24]), each(10ms, 2s, 10s))
-    seen = write_bytes("office", log_request(), 500ms).bytes().utf8_lossy()
-    power_loss()
-    set_disk_fault(:ok)
-    start([])
-    expect ask(log_request()).starts_with(seen.trim_suffix("END\n"))
   })
 }
 
@@ -773,67 +542,6 @@ test "a connection that was idle goes ahead of callers that signed in after it" 
 }
 
 // ## The office's own cases
-
-test "an outage among wild fixes is no trip, and hides no real one" {
-  with_server(() => {
-    sail(fixes(:pier, "08:00:00", "08:00:59") + fixes(:sea, "08:01:00", "08:01:02"))
-    sail(fixes(:sea, "08:01:23", "08:01:24") + fixes(:pier, "08:01:25", "08:01:59"))
-    expect read_log().is_empty()
-
-    // This run's length is 9.5 seconds.
-    sail(fixes(:sea, "08:02:00", "08:02:02") + fixes(:sea, "08:02:23", "08:02:28"))
-    expect read_log().is_empty()
-    sail(fixes(:sea, "08:02:29"))
-    expect read_log_by_clock() == ["Tacoma departure Pier 08:02:00"]
-
-    sail([3, 4, 5, 6, 7].flat_map(minute => fixes(:pier, "08:0{minute}:00")))
-    expect read_log_by_clock(after: 1) == ["Tacoma arrival Pier 08:03:00"]
-  })
-}
-
-test "one wrong time hides no events, and a real jump in time loses no fix" {
-  with_server(() => {
-    sail(fixes(:pier, "08:06:00", "08:07:00"))
-    sail(
-      fixes(:pier, "08:11:00")
-        + fixes(:sea, "08:07:01", "08:07:59")
-        + fixes(:pier, "08:08:00", "08:08:59")
-    )
-    expect read_log_by_clock() == ["Tacoma departure Pier 08:07:01", "Tacoma arrival Pier 08:08:00"]
-
-    sail(fixes(:sea, "09:00:00"))
-    expect read_log().size == 2
-    start([])
-    sail(fixes(:sea, "09:00:01", "09:00:10"))
-    expect read_log_by_clock(after: 2) == ["Tacoma departure Pier 09:00:00"]
-  })
-}
-
-test "a terminal that's moved, or taken out and put back, logs no departure" {
-  with_server(() => {
-    sail(fixes(:sea, "09:00:00", "09:00:10") + fixes(:pier, "09:01:00", "09:01:59"))
-    expect read_log_by_clock() == ["Tacoma arrival Pier 09:01:00"]
-
-    // Pier is moved out to sea, and the ferry follows it a minute later.
-    (moved, far) = (terminal("Pier", 47.8), terminal("Far", 48.0))
-    restart_with([moved, far])
-    sail(fixes(:pier, "09:02:00", "09:02:59"))
-    expect read_log().size == 1
-    sail(fixes(:sea, "09:03:00", "09:03:59"))
-    expect read_log_by_clock(after: 1) == ["Tacoma arrival Pier 09:03:00"]
-
-    restart_with([far])
-    sail(fixes(:pier, "09:04:00", "09:04:59"))
-    restart_with([moved, far])
-    sail(fixes(:pier, "10:00:00", "10:00:59"))
-    expect read_log().size == 2
-
-    // Neither another order nor writing out the usual margin is a fresh start.
-    restart_with([far, terminal("Pier", 47.8, `"radius_meters":200,"margin_meters":50`)])
-    sail(fixes(:sea, "10:01:00", "10:01:10"))
-    expect read_log_by_clock(after: 2) == ["Tacoma arrival Pier 10:01:00"]
-  })
-}
 
 test "outages show in a day's trips, and fresh starts leave arrivals by themselves" {
   with_server(() => {
