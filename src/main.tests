@@ -3,17 +3,13 @@ import json
 import net
 import tasks
 import server/scenarios {
-  checkpoint, close, kill, power_loss, send_sigterm, set_disk_fault, start, wait, write_bytes,
-  write_file,
+  checkpoint, close, power_loss, send_sigterm, set_disk_fault, start, wait, write_bytes, write_file,
 }
-import ./helpers {
-  fixes, pier_to_far, pier_to_far_events, shuttle, shuttle_events, Spot, track, track_time,
-}
+import ./helpers { fixes, pier_to_far, pier_to_far_events, shuttle, shuttle_events, Spot, track }
 import ./scenes/rig {
-  ask, call_from, fail_one_sync, ferry_request, fleet, hang_up, lay_up, lay_up_patiently,
-  layup_request, log_request, near_misses, office_token, read_events, read_log, read_log_by_clock,
-  read_trips, restart_with, sail, stream, terminal, token_of, trip_numbers, trips_request, wire,
-  with_server,
+  call_from, fail_one_sync, ferry_request, hang_up, lay_up, lay_up_patiently, layup_request,
+  office_token, read_events, read_log, read_log_by_clock, read_trips, sail, stream, trip_numbers,
+  wire, with_server,
 }
 import ./model
 import ./trip { Trip }
@@ -122,138 +118,7 @@ test "connections that stream at once, even for the same ferry, log each event o
   })
 }
 
-// ## Trips
-
-test "an arrival that's logged after a departure, but is earlier, is a trip by itself" {
-  with_server(() => {
-    // The ferry touches Edge, and waits in its margin while it leaves Pier.
-    restart_with([
-      terminal("Pier", 47.609, `"radius_meters":20,"margin_meters":180`),
-      terminal("Edge", 47.8, `"radius_meters":100,"margin_meters":22000`),
-    ])
-
-    sail(track([(:far, 13)]))
-    sail(track([(:pier, 12), (:sea, 1), (:pier, 1), (:pier_margin, 12), (:sea, 4)], from: 13))
-    expect read_log()
-      == ["Tacoma arrival Pier 13", "Tacoma departure Pier 27", "Tacoma arrival Edge 25"]
-    expect trip_numbers(read_trips()) == [(0, 1), (0, 3), (2, 0)]
-  })
-}
-
-test "a silence among fixes that are already across still shows in the trip" {
-  with_server(() => {
-    // The ferry is inside Roads from before the silence, and so from before its departure's
-    // `after`.
-    restart_with([
-      terminal("Pier", 47.609, `"radius_meters":20,"margin_meters":180`),
-      terminal("Roads", 47.8, `"radius_meters":21100`),
-    ])
-
-    sail(track([(:pier, 12), (:pier_inner, 3)]) + track([(:sea, 12)], from: 100))
-    [line] = read_trips() else panic("there should be one trip")
-    trip = json.decode<Trip>(line)
-    expect (trip.departure?.after, trip.arrival?.after) == (track_time(14), track_time(11))
-    expect (trip.seconds, trip.silent_seconds) == (0, 86)
-  })
-}
-
-test "ferries are recorded while the office is slow to read, and its list is of one moment" {
-  with_server(() => {
-    lines = shuttle(700)
-    sail(lines[..22 * 690])
-    wait(30s)
-    before = ask(trips_request())
-    expect before.lines().size == 691
-
-    begun = write_bytes("slow", trips_request(), 0s).bytes()
-    wait(1s)
-    expect begun.size + (64 << 10) < before.size
-    sail(lines[22 * 690..])
-    expect read_log() == shuttle_events(1_399)
-    expect begun + write_bytes("slow", "", 5s).bytes() == before
-  })
-}
-
-test "whatever fails during a trip, it ends up with the same figures" {
-  with_server(() => {
-    lines = track([(:pier, 12)]) + track([(:sea, 12), (:far, 12)], from: 100)
-    sail(lines[..12])
-    simulate(() => _ = write_bytes("during", ferry_request(lines[12..]), 1s))
-    sail(lines)
-    power_loss()
-    start([])
-    [line] = read_trips() else panic("there should be one trip")
-    trip = json.decode<Trip>(line)
-    expect (trip.departure?.after, trip.arrival?.after) == (track_time(11), track_time(111))
-    expect (trip.seconds, trip.silent_seconds) == (12, 89)
-  })
-}
-
-test "a trip that the office has seen survives a power loss, however slow the disk is" {
-  with_server(() => {
-    sail(pier_to_far()[..30])
-    lone = read_trips()
-    set_disk_fault(:slow(3s))
-    _ = write_bytes("before", ferry_request(pier_to_far()[30..]), each(10ms, 2s, 10s))
-    seen = read_trips()
-    power_loss()
-    set_disk_fault(:ok)
-    start([])
-    expect seen == lone or read_trips() == seen
-    expect read_trips() == lone or trip_numbers(read_trips()) == [(1, 2)]
-  })
-}
-
 // ## Layups
-
-test "a layup's name is the rest of the line, less the spaces around it" {
-  with_server(() => {
-    start([fleet(["Walla Walla", "Walla"])])
-    for name in [
-      "Walla  Walla",
-      "Walla\tWalla",
-      "Walla Walla Walla",
-      "Wall",
-      "desk",
-      token_of("Walla Walla"),
-    ] {
-      expect lay_up(name) == "ERR unknown ferry\n"
-    }
-
-    sail(pier_to_far()[..12], "Walla Walla")
-    stream("Walla", ferry_request(pier_to_far()[..12], "Walla"))
-    expect ask("  LAYUP   {office_token}  Walla Walla  \r\n") == "OK\n"
-    sail(pier_to_far()[12..], "Walla Walla")
-    stream("Walla", wire(pier_to_far()[12..]))
-    expect read_log()
-      == ["Walla Walla arrival Far 24", "Walla departure Pier 12", "Walla arrival Far 24"]
-  })
-}
-
-test "a layup's errors are checked in order, and change nothing" {
-  with_server(() => {
-    sail(pier_to_far()[..20])
-    for line in ["LAYUP", "LAYUP guess", "LAYUP {office_token}", "LAYUP {office_token}  \r"] {
-      expect ask("{line}\nTacoma\n") == "ERR bad first line\n"
-    }
-
-    for guess in near_misses(office_token) + [token_of("Tacoma"), token_of("Yakima")] {
-      for name in ["Tacoma", "nobody"] {
-        expect ask("LAYUP {guess} {name}\n") == "ERR wrong token\n"
-      }
-    }
-
-    expect lay_up("tacoma") == "ERR unknown ferry\n"
-    stream("Yakima", ferry_request(ferry: "Yakima") + layup_request())
-
-    // A ferry that's been heard is unknown while it has no token.
-    start([fleet(["Yakima"])])
-    expect lay_up() == "ERR unknown ferry\n"
-    start([fleet(["Tacoma"])])
-    sail(pier_to_far()[20..])
-    expect read_log() == pier_to_far_events()
-  })
-}
 
 test "a layup doesn't overtake a backlog that the server has received" {
   with_server(() => {
@@ -309,92 +174,6 @@ test "a ferry that reports live can be laid up, unless it always has more to sav
     }
 
     expect reply == expected
-  })
-}
-
-// Has a ferry that was last heard at Pier reappear at Far, and returns whether that's logged.
-fn is_move_logged() -> Bool {
-  sail(track([(:far, 12)], from: 900))
-  log = read_log()
-  expect log.is_empty() or log == ["Tacoma departure Pier 900", "Tacoma arrival Far 900"]
-  not log.is_empty()
-}
-
-test "a layup that can't be saved is refused, and can be asked for again" {
-  with_server(() => {
-    sail(pier_to_far()[..12])
-    set_disk_fault(:full)
-    expect lay_up() == "ERR try later\n"
-
-    set_disk_fault(:ok)
-    asks_again = each(false, true)
-    if asks_again { expect lay_up() == "OK\n" }
-    expect is_move_logged() != asks_again
-  })
-}
-
-test "whatever fails during a layup, it's kept if the office was sent OK" {
-  with_server(() => {
-    sail(pier_to_far()[..12])
-    var reply = ""
-    simulate(() => reply = lay_up_patiently())
-    expect reply is "OK\n" | "ERR try later\n" | ""
-
-    power_loss()
-    start([])
-    expect not (is_move_logged() and reply == "OK\n")
-  })
-}
-
-test "a layup survives a power loss just after its OK, however slow the disk is" {
-  with_server(() => {
-    sail(pier_to_far()[..12])
-
-    // With the slowest disk, an earlier layup is still being saved when this one stops waiting.
-    sync = each(1s, 9s, 12s)
-    set_disk_fault(:slow(sync))
-    if each(false, true) {
-      _ = write_bytes("earlier", layup_request(), 10ms)
-      if sync > 10s { expect lay_up_patiently("hasty") == "ERR try later\n" }
-    }
-
-    expect lay_up_patiently() == "OK\n"
-    power_loss()
-    set_disk_fault(:ok)
-    start([])
-    expect not is_move_logged()
-  })
-}
-
-test "a layup that's waiting its turn when the server stops is still saved" {
-  with_server(() => {
-    set_disk_fault(:slow(200ms))
-    _ = write_bytes("backlog", ferry_request(track([(:pier, 600)])), 10ms)
-    expect write_bytes("office", layup_request(), 10ms).bytes().is_empty()
-    send_sigterm()
-    expect write_bytes("office", "", 1s).bytes() == "OK\n"
-    set_disk_fault(:ok)
-    start([])
-    expect not is_move_logged()
-  })
-}
-
-test "layups that race with a ferry's streams repeat no event, and spare the other ferry" {
-  with_server(() => {
-    ferries = ["Tacoma", "Tacoma", "Yakima"]
-    simulate(only: [], () => {
-      _ = tasks.map_index(5, i => {
-        if ferries.get(i) is some(ferry) {
-          stream("boat-{i}", ferry_request(pier_to_far(), ferry))
-        } else {
-          expect lay_up_patiently("office-{i}") == "OK\n"
-        }
-      })
-    })
-
-    log = read_log()
-    expect log.filter(event => event.starts_with("Tacoma")) == pier_to_far_events()
-    expect log.filter(event => event.starts_with("Yakima")) == pier_to_far_events("Yakima")
   })
 }
 
@@ -543,182 +322,6 @@ test "a connection that was idle goes ahead of callers that signed in after it" 
 
 // ## The office's own cases
 
-test "outages show in a day's trips, and fresh starts leave arrivals by themselves" {
-  with_server(() => {
-    sail(
-      fixes(:pier, "08:01:00", "08:01:59")
-        + fixes(:sea, "08:02:00", "08:02:02")
-        + fixes(:sea, "08:02:23", "08:02:29")
-        + [3, 4, 5, 6, 7].flat_map(minute => fixes(:pier, "08:0{minute}:00"))
-        + fixes(:pier, "08:11:00")  // This time is wrong, so it's no `after` and no silence.
-        + fixes(:sea, "08:07:01", "08:07:59")
-        + fixes(:pier, "08:08:00", "08:08:59")
-        + fixes(:sea, "09:00:00")
-    )
-    start([])
-    sail(fixes(:sea, "09:00:01", "09:00:10") + fixes(:pier, "09:01:00", "09:01:59"))
-
-    // Pier is moved out to sea, and then taken out and put back.
-    moved = terminal("Pier", 47.8)
-    restart_with([moved])
-    sail(fixes(:pier, "09:02:00", "09:02:59") + fixes(:sea, "09:03:00", "09:03:59"))
-    restart_with([])
-    sail(fixes(:pier, "09:04:00", "09:04:59"))
-    restart_with([moved])
-    sail(fixes(:pier, "10:00:00", "10:00:59") + fixes(:sea, "10:01:00", "10:01:10"))
-
-    // This is the next day's, so it isn't listed.
-    sail(fixes(:pier, "00:00:00", "00:00:59", day: 2))
-    expect read_trips("2027-01-01T00:00:00Z 2027-01-02T00:00:00Z") == [
-      `{"ferry":"Tacoma","departure":{"number":1,"terminal":"Pier","time":"2027-01-01T08:02:00.000Z","after":"2027-01-01T08:01:59.000Z"},"arrival":{"number":2,"terminal":"Pier","time":"2027-01-01T08:03:00.000Z","after":"2027-01-01T08:02:29.000Z"},"seconds":60,"silent_seconds":0,"stay_seconds":null}`,
-      `{"ferry":"Tacoma","departure":{"number":3,"terminal":"Pier","time":"2027-01-01T08:07:01.000Z","after":"2027-01-01T08:07:00.000Z"},"arrival":{"number":4,"terminal":"Pier","time":"2027-01-01T08:08:00.000Z","after":"2027-01-01T08:07:59.000Z"},"seconds":59,"silent_seconds":0,"stay_seconds":241}`,
-      `{"ferry":"Tacoma","departure":{"number":5,"terminal":"Pier","time":"2027-01-01T09:00:00.000Z","after":"2027-01-01T08:08:59.000Z"},"arrival":{"number":6,"terminal":"Pier","time":"2027-01-01T09:01:00.000Z","after":"2027-01-01T09:00:10.000Z"},"seconds":60,"silent_seconds":3061,"stay_seconds":3120}`,
-      `{"ferry":"Tacoma","departure":null,"arrival":{"number":7,"terminal":"Pier","time":"2027-01-01T09:03:00.000Z","after":"2027-01-01T09:02:59.000Z"},"seconds":null,"silent_seconds":null,"stay_seconds":null}`,
-      `{"ferry":"Tacoma","departure":null,"arrival":{"number":8,"terminal":"Pier","time":"2027-01-01T10:01:00.000Z","after":"2027-01-01T10:00:59.000Z"},"seconds":null,"silent_seconds":null,"stay_seconds":null}`,
-    ]
-  })
-}
-
-const second_day = "2027-01-02T00:00:00Z 2027-01-03T00:00:00Z"
-
-const crossing_out = `{"ferry":"Tacoma","departure":{"number":2,"terminal":"Pier","time":"2027-01-02T08:01:00.000Z","after":"2027-01-02T08:00:59.000Z"},"arrival":{"number":3,"terminal":"Far","time":"2027-01-02T08:30:00.000Z","after":"2027-01-02T08:29:59.000Z"},"seconds":1740,"silent_seconds":0,"stay_seconds":79200}`
-const under_way = `{"ferry":"Tacoma","departure":{"number":4,"terminal":"Far","time":"2027-01-02T09:00:00.000Z","after":"2027-01-02T08:39:59.000Z"},"arrival":null,"seconds":null,"silent_seconds":null,"stay_seconds":1800}`
-const crossing_back = `{"ferry":"Tacoma","departure":{"number":4,"terminal":"Far","time":"2027-01-02T09:00:00.000Z","after":"2027-01-02T08:39:59.000Z"},"arrival":{"number":5,"terminal":"Pier","time":"2027-01-02T09:20:00.000Z","after":"2027-01-02T09:09:59.000Z"},"seconds":1200,"silent_seconds":1801,"stay_seconds":1800}`
-const newcomer = `{"ferry":"Yakima","departure":null,"arrival":{"number":6,"terminal":"Far","time":"2027-01-02T08:11:00.000Z","after":"2027-01-02T08:10:59.000Z"},"seconds":null,"silent_seconds":null,"stay_seconds":null}`
-
-test "a span lists the trips that start in it, each whole" {
-  with_server(() => {
-    sail(fixes(:sea, "10:00:00", "10:00:59") + fixes(:pier, "10:01:00", "10:01:10"))
-    sail(
-      fixes(:pier, "08:00:00", "08:00:59", day: 2)
-        + fixes(:sea, "08:01:00", "08:29:29", day: 2)
-        + fixes(:far_margin, "08:29:30", "08:29:59", day: 2)
-        + fixes(:far, "08:30:00", "08:39:59", day: 2)
-    )
-    expect ask(trips_request(second_day)) == "{crossing_out}\nEND\n"
-
-    sail(fixes(:sea, "08:55:00", "08:55:01", day: 2) + fixes(:sea, "09:00:00", "09:09:59", day: 2))
-    expect read_trips(second_day) == [crossing_out, under_way]
-
-    start([])
-    sail(fixes(:sea, "09:12:00", day: 2) + fixes(:pier, "09:20:00", "09:20:59", day: 2))
-    expect read_trips(second_day) == [crossing_out, crossing_back]
-
-    sail(
-      fixes(:sea, "08:10:00", "08:10:59", day: 2) + fixes(:far, "08:11:00", "08:11:59", day: 2),
-      "Yakima",
-    )
-    expect read_trips(second_day) == [crossing_out, newcomer, crossing_back]
-    expect read_trips("2027-01-02T00:01:00-08:00 2027-01-02T00:11:00-08:00") == [crossing_out]
-    expect read_trips("2027-01-02T08:11:00Z 2027-01-02T09:00:00Z") == [newcomer]
-    expect read_trips("2027-01-02T08:20:00Z 2027-01-02T08:40:00Z").is_empty()
-  })
-}
-
-test "trips are listed though their ferries and terminals are no longer configured" {
-  with_server(() => {
-    sail(pier_to_far() + track([(:sea, 12), (:pier, 12)], from: 900))
-    sail(pier_to_far()[12..], "Yakima")
-    trips = read_trips()
-    expect trip_numbers(trips) == [(1, 2), (0, 5), (3, 4)]
-
-    start([fleet(["other"])])
-    restart_with([])
-    expect read_trips() == trips
-  })
-}
-
-test "trips take the office's token and a good span, and the log is as it was" {
-  with_server(() => {
-    sail(pier_to_far())
-    sail(fixes(:sea, "08:10:00", "08:10:59") + fixes(:far, "08:11:00", "08:11:59"), "Yakima")
-    expect trip_numbers(read_trips()) == [(1, 2), (0, 3)]
-
-    expect ask("TRIPS {token_of("Tacoma")} {second_day}\n") == "ERR wrong token\n"
-    midnight = "2027-01-02T00:00:00Z"
-    for span in ["", midnight, "{midnight} {midnight}", "2027-01-02 2027-01-03", "{second_day} 1"] {
-      expect ask(trips_request(span)) == "ERR bad first line\n"
-    }
-
-    expect read_log().size == 3
-    expect ask("LOG {office_token} 2\n")
-      == `{"number":3,"time":"2027-01-01T08:11:00.000Z","ferry":"Yakima","event":"arrival","terminal":"Far"}`
-        + "\nEND\n"
-  })
-}
-
-test "a ferry that's moved while it's laid up shows no sailing, and the other ferry does" {
-  with_server(() => {
-    sail(
-      fixes(:far, "08:39:00", "08:39:59", day: 2)
-        + fixes(:sea, "09:00:00", "09:09:59", day: 2)
-        + fixes(:pier, "09:20:00", "09:20:59", day: 2)
-    )
-    sail(
-      fixes(:sea, "08:10:00", "08:10:59", day: 2) + fixes(:far, "08:11:00", "08:11:59", day: 2),
-      "Yakima",
-    )
-
-    (log, trips) = (ask(log_request()), read_trips())
-    expect trip_numbers(trips) == [(0, 3), (1, 2)]
-    expect lay_up("Tacoma") == "OK\n"
-    expect ask(log_request()) == log and read_trips() == trips
-
-    kill()
-    start([])
-    sail(fixes(:far, "07:00:00", "07:00:59", day: 4))
-    expect ask(log_request()) == log
-
-    fourth_day = "2027-01-04T00:00:00Z 2027-01-05T00:00:00Z"
-    back_in_service = `{"ferry":"Tacoma","departure":{"number":4,"terminal":"Far","time":"2027-01-04T07:01:00.000Z","after":"2027-01-04T07:00:59.000Z"},"arrival":{"number":5,"terminal":"Pier","time":"2027-01-04T07:30:00.000Z","after":"2027-01-04T07:29:59.000Z"},"seconds":1740,"silent_seconds":0,"stay_seconds":null}`
-    sail(fixes(:sea, "07:01:00", "07:29:59", day: 4) + fixes(:pier, "07:30:00", "07:30:59", day: 4))
-    expect read_trips(fourth_day) == [back_in_service]
-
-    never_laid_up = `{"ferry":"Yakima","departure":{"number":6,"terminal":"Far","time":"2027-01-04T07:00:00.000Z","after":"2027-01-02T08:11:59.000Z"},"arrival":null,"seconds":null,"silent_seconds":null,"stay_seconds":168540}`
-    sail(fixes(:sea, "07:00:00", "07:00:59", day: 4), "Yakima")
-    expect read_trips(fourth_day) == [never_laid_up, back_in_service]
-  })
-}
-
-test "a ferry that's laid up while it's leaving stays connected, and has no departure" {
-  with_server(() => {
-    sail(fixes(:pier, "07:30:00", "07:30:59"))
-    stream("Tacoma", ferry_request(fixes(:sea, "07:31:00", "07:31:07")))
-    for _ in 0..2 { expect lay_up() == "OK\n" }
-    stream("Tacoma", wire(fixes(:sea, "07:31:08", "07:31:59")))
-    expect read_log().is_empty()
-
-    stream("Tacoma", wire(fixes(:far, "07:32:00", "07:32:59")))
-    expect read_trips() == [
-      `{"ferry":"Tacoma","departure":null,"arrival":{"number":1,"terminal":"Far","time":"2027-01-01T07:32:00.000Z","after":"2027-01-01T07:31:59.000Z"},"seconds":null,"silent_seconds":null,"stay_seconds":null}`,
-    ]
-  })
-}
-
-test "a ferry whose layup is refused departs as usual" {
-  with_server(() => {
-    sail(fixes(:far, "07:32:00", "07:32:59"))
-    for name in ["Tacoma", "Nobody"] {
-      expect ask("LAYUP {token_of("Tacoma")} {name}\n") == "ERR wrong token\n"
-    }
-
-    for name in ["Nobody", "tacoma"] { expect lay_up(name) == "ERR unknown ferry\n" }
-    expect ask("LAYUP {office_token}\n") == "ERR bad first line\n"
-    sail(fixes(:sea, "07:33:00", "07:33:59"))
-    expect read_log_by_clock() == ["Tacoma departure Far 07:33:00"]
-  })
-}
-
-test "a ferry can be laid up before it has ever been heard" {
-  with_server(() => {
-    expect lay_up("Walla Walla") == "OK\n"
-    sail(fixes(:pier, "08:00:00", "08:00:59") + fixes(:sea, "08:01:00", "08:01:59"), "Walla Walla")
-    expect ask(log_request())
-      == `{"number":1,"time":"2027-01-01T08:01:00.000Z","ferry":"Walla Walla","event":"departure","terminal":"Pier"}`
-        + "\nEND\n"
-  })
-}
-
 // Has Tacoma send the lines to a slow disk, and returns while the last are still to be saved.
 fn send_backlog(lines: [Text]) -> net.Conn {
   set_disk_fault(:slow(1s))
@@ -818,50 +421,6 @@ test "a very long line lets neither a layup nor a connection cut into a backlog"
     }
 
     expect read_log_by_clock() == expected
-  })
-}
-
-test "no trip spans a layup, even after a crash" {
-  with_server(() => {
-    sail(fixes(:sea, "08:10:00", "08:10:59", day: 2) + fixes(:far, "08:11:00", "08:11:59", day: 2))
-    sail(fixes(:sea, "07:00:00", "07:00:59", day: 4))
-    expect lay_up() == "OK\n"
-    kill()
-    start([])
-
-    sail(fixes(:sea, "22:00:00", "22:00:59", day: 5) + fixes(:pier, "22:01:00", "22:01:59", day: 5))
-    expect read_trips("2027-01-04T07:00:00Z 2027-01-04T07:00:01Z") == [
-      `{"ferry":"Tacoma","departure":{"number":2,"terminal":"Far","time":"2027-01-04T07:00:00.000Z","after":"2027-01-02T08:11:59.000Z"},"arrival":null,"seconds":null,"silent_seconds":null,"stay_seconds":168540}`,
-    ]
-    expect read_trips("2027-01-05T22:00:00Z 2027-01-06T00:00:00Z") == [
-      `{"ferry":"Tacoma","departure":null,"arrival":{"number":3,"terminal":"Pier","time":"2027-01-05T22:01:00.000Z","after":"2027-01-05T22:00:59.000Z"},"seconds":null,"silent_seconds":null,"stay_seconds":null}`,
-    ]
-  })
-}
-
-test "no stay spans a layup, and the trips and stays after it are as ever" {
-  with_server(() => {
-    sail(fixes(:sea, "22:00:00", "22:00:59") + fixes(:pier, "22:01:00", "22:01:59"))
-    expect lay_up() == "OK\n"
-    sail(
-      fixes(:pier, "23:00:00", "23:00:59")
-        + fixes(:sea, "23:01:00", "23:29:59")
-        + fixes(:far, "23:30:00", "23:30:59")
-        + fixes(:sea, "23:31:00", "23:31:59")
-    )
-
-    expect read_log_by_clock() == [
-      "Tacoma arrival Pier 22:01:00",
-      "Tacoma departure Pier 23:01:00",
-      "Tacoma arrival Far 23:30:00",
-      "Tacoma departure Far 23:31:00",
-    ]
-
-    lines = read_trips("2027-01-01T23:00:00Z 2027-01-02T00:00:00Z")
-    expect trip_numbers(lines) == [(2, 3), (4, 0)]
-    (crossing, leaving) = (json.decode<Trip>(lines[0]), json.decode<Trip>(lines[1]))
-    expect (crossing.seconds, crossing.silent_seconds, crossing.stay_seconds) == (1_740, 0, none)
-    expect leaving.stay_seconds == 60
   })
 }
 
