@@ -1,22 +1,13 @@
-// These tests run the real main on a simulated network, disk and clock.
-import json
-import net
-import tasks
+// Starting and stopping, and the whole server against the model. The other scenes are in scenes/.
 import server/scenarios {
-  checkpoint, close, power_loss, send_sigterm, set_disk_fault, start, wait, write_bytes, write_file,
+  checkpoint, close, power_loss, send_sigterm, start, write_bytes, write_file,
 }
-import ./helpers { fixes, pier_to_far, pier_to_far_events, shuttle, shuttle_events, Spot, track }
 import ./scenes/rig {
-  call_from, fail_one_sync, ferry_request, hang_up, lay_up, lay_up_patiently, layup_request,
-  office_token, read_events, read_log, read_log_by_clock, read_trips, sail, stream, trip_numbers,
-  wire, with_server,
+  ferry_request, lay_up, office_token, read_events, read_trips, stream, wire, with_server,
 }
 import ./model
-import ./trip { Trip }
 
 with scenarios
-
-// ## Callers
 
 test "a shutdown doesn't wait for a silent caller" {
   with_server(() => {
@@ -34,393 +25,6 @@ test "the server won't start if a ferry has the office's token" {
     since = checkpoint()
     start(["FERRY_TOKENS=Tacoma:{office_token}"])
     expect since.exit_codes() == [2]
-  })
-}
-
-// ## Dropped connections and failures
-
-test "a long backlog is taken in quickly, even by a slow disk, and is listed whole" {
-  with_server(() => {
-    set_disk_fault(:slow(200ms))
-    lines = shuttle(101)
-    stream("Tacoma", ferry_request(lines))
-    wait(30s)
-    expect read_log() == shuttle_events(201)
-  })
-}
-
-test "a backlog isn't overtaken by the ferry's next connection" {
-  with_server(() => {
-    set_disk_fault(:slow(200ms))
-    lines = shuttle(30)
-    _ = write_bytes("backlog", ferry_request(lines.first_items(659)), 10ms)
-    close("backlog")
-    stream("live", ferry_request(lines[659..]))
-    wait(30s)
-    expect read_log() == shuttle_events(59)
-  })
-}
-
-// How a connection is left when the ferry moves on to its next one.
-table Parting     | unfinished: Text  | is_closed: Bool {
-  closed          | ""                | true
-  cut_off         | "$GPRMC,"         | true
-  silent          | ""                | false
-  stalled         | "$GPRMC,"         | false
-  stalled_in_junk | "x".repeat(2_000) | false
-}
-
-type LineCount = Int where 0 <= it <= 330
-
-// One connection's share of a voyage. Lines that give no fix come before its fixes.
-data Stretch { starts_idle: Bool, junk_lines: LineCount, fixes: LineCount, parting: Parting }
-
-type Stretches = List<Stretch> where it.size <= 4
-
-test "sentences that arrive in order all count, however they're shared among connections" (
-  stretches: Stretches,
-  is_disk_slow: Bool,
-) {
-  with_server(() => {
-    if is_disk_slow { set_disk_fault(:slow(200ms)) }
-    last = Stretch { starts_idle: false, junk_lines: 0, fixes: 11, parting: :silent }
-    lines = shuttle(61)
-    var sent = 0
-    for number, stretch in stretches + [last] {
-      name = "link-{number}"
-      greeting = ferry_request()
-      if stretch.starts_idle { _ = write_bytes(name, greeting, 30s) }
-
-      junk = "$GPRMC,,V,,,,,,,,,,N*53\r\n".repeat(stretch.junk_lines)
-      text = "{junk}{wire(lines[sent..sent + stretch.fixes])}{stretch.parting.unfinished}"
-      _ = write_bytes(name, if stretch.starts_idle { text } else { greeting + text }, 10ms)
-      if stretch.parting.is_closed { close(name) }
-      sent += stretch.fixes
-    }
-
-    wait(30s)
-    expect read_log() == shuttle_events(sent / 11 - 1)
-  })
-}
-
-test "connections that stream at once, even for the same ferry, log each event once" {
-  with_server(() => {
-    ferries = ["Tacoma", "Tacoma", "Yakima"]
-    simulate(only: [], () => {
-      _ = tasks.map_index(3, i => stream("boat-{i}", ferry_request(pier_to_far(), ferries[i])))
-    })
-
-    log = read_log()
-    expect log.size == 4
-    expect log.filter(event => event.starts_with("Tacoma")) == pier_to_far_events()
-    expect log.map(event => event.replace("Yakima", "Tacoma")).sorted()
-      == pier_to_far_events().repeat(2).sorted()
-  })
-}
-
-// ## Layups
-
-test "a layup doesn't overtake a backlog that the server has received" {
-  with_server(() => {
-    set_disk_fault(:slow(200ms))
-    lines = shuttle(30)
-    for number, part in lines.chunks(each(660, 300)) {
-      _ = write_bytes("backlog-{number}", ferry_request(part), 10ms)
-    }
-
-    expect lay_up_patiently() == "OK\n"
-    sail(track([(:far, 12)], from: 9_000))
-    wait(30s)
-    expect read_log() == shuttle_events(59)
-  })
-}
-
-test "a layup whose turn hasn't come in ten seconds is refused, and changes nothing" {
-  with_server(() => {
-    // The backlog is on several connections, so that the server's machine can hold all of it.
-    set_disk_fault(:slow(2s))
-    for number, part in track([(:sea, 3_000), (:pier, 60)]).chunks(765) {
-      _ = write_bytes("backlog-{number}", ferry_request(part), 10ms)
-    }
-
-    asked = checkpoint()
-    office = call_from("ashore", layup_request())
-    behind = call_from("aboard", ferry_request(track([(:pier, 1)], from: 3_060)))
-    expect hang_up(office) == "ERR try later\n"
-    expect 10_000 <= checkpoint().at - asked.at < 10_500
-    expect hang_up(behind) == ""
-
-    set_disk_fault(:ok)
-    expect read_log() == ["Tacoma arrival Pier 3000"]
-    asks_again = each(false, true)
-    if asks_again { expect lay_up() == "OK\n" }
-    sail(track([(:far, 12)], from: 9_000))
-    expect read_log().size == if asks_again { 1 } else { 3 }
-  })
-}
-
-test "a ferry that reports live can be laid up, unless it always has more to save" {
-  with_server(() => {
-    (sync, expected) = each((5ms, "OK\n"), (900ms, "OK\n"), (2s, "ERR try later\n"))
-    set_disk_fault(:slow(sync))
-    stream("Tacoma", ferry_request())
-    var reply = ""
-    for second, line in track([(:pier, 30)]) {
-      stream("Tacoma", wire([line]))
-      if second >= 5 and reply.is_empty() {
-        request = if second == 5 { layup_request() } else { "" }
-        reply = write_bytes("office", request, 1ms).bytes().utf8_lossy()
-      }
-    }
-
-    expect reply == expected
-  })
-}
-
-// ## Callers that queue up
-
-type Machine = aboard | ashore | abroad
-type Errand = report(Spot, LineCount) | lay_up
-
-data Caller { machine: Machine, errand: Errand }
-
-type Callers = List<Caller> where it.size <= 6
-
-// Puts them behind a backlog, and ahead of a report that shows where the ferry was left.
-fn behind_backlog(callers: Callers) -> List<Caller> {
-  [Caller { machine: :aboard, errand: :report(:pier, 330) }].repeat(2)
-    + callers
-    + [Caller { machine: :aboard, errand: :report(:far, 12) }]
-}
-
-// What each caller sends. Each report takes up where the one before it ended.
-fn requests(callers: [Caller], ferry: Str) -> List<Text> {
-  var texts = List<Text>(), second = 0
-  for caller in callers {
-    match caller.errand {
-      :report(spot, count) => {
-        texts.push(ferry_request(track([(spot, count)], from: second), ferry))
-        second += count
-      }
-      :lay_up => texts.push(layup_request(ferry))
-    }
-  }
-
-  texts
-}
-
-// Has Tacoma's callers sign in, one just after another.
-fn queue_up(callers: [Caller]) -> List<net.Conn> {
-  var sockets = List<net.Conn>()
-  for at, text in requests(callers, "Tacoma") {
-    sockets.push(call_from(callers[at].machine.name, text))
-  }
-
-  sockets
-}
-
-// Returns the reply that each caller gets when nobody else is calling, which Yakima is used for.
-fn call_one_at_a_time(callers: [Caller]) -> List<Text> {
-  requests(callers, "Yakima").map(text => hang_up(call_from("aboard", text)))
-}
-
-fn log_of(ferry: Str) -> List<Text> {
-  read_log().filter_map(event => event.strip_prefix(ferry).map(rest => "{rest}"))
-}
-
-test "callers that queue up do what they would one at a time, whatever their addresses" (
-  drawn: Callers,
-) {
-  with_server(() => {
-    callers = behind_backlog(drawn)
-    set_disk_fault(:slow(200ms))
-    replies = queue_up(callers).map(socket => hang_up(socket))
-
-    set_disk_fault(:ok)
-    expect replies == call_one_at_a_time(callers)
-    expect log_of("Tacoma") == log_of("Yakima")
-  })
-}
-
-test "whichever sync fails, the refused callers can call again in order, and nothing is lost" (
-  drawn: Callers,
-  luck: u8,
-) {
-  with_server(() => {
-    callers = behind_backlog(drawn)
-    set_disk_fault(:slow(200ms))
-    sockets = queue_up(callers)
-    wait(200ms * (luck % callers.count(it => it.errand is not :report(_, 0))))
-    fail_one_sync()
-    replies = sockets.map(socket => hang_up(socket))
-    first = replies.find("ERR try later\n") else panic("nobody was refused")
-
-    // A layup that isn't saved leaves no sentences waiting, so the rest are served without it.
-    var served = copy callers
-    if callers[first].errand is :lay_up {
-      expect replies.count(reply => reply == "ERR try later\n") == 1
-      _ = served.remove(first)
-    } else {
-      expect replies[first..].all(reply => reply == "ERR try later\n")
-      for text in requests(callers, "Tacoma")[first..] {
-        expect hang_up(call_from("aboard", text)) is "" | "OK\n"
-      }
-    }
-
-    _ = call_one_at_a_time(served)
-    expect log_of("Tacoma") == log_of("Yakima")
-  })
-}
-
-test "a failed save refuses no idle connection, and nobody who calls afterward" {
-  with_server(() => {
-    stream("idle", ferry_request())
-    set_disk_fault(:slow(1s))
-    failing = call_from("aboard", ferry_request(track([(:pier, 600)])))
-    fail_one_sync()
-    expect hang_up(failing) == "ERR try later\n"
-
-    expect lay_up() == "OK\n"
-    stream("idle", wire(track([(:pier, 12), (:sea, 12)], from: 900)))
-    expect read_log() == ["Tacoma departure Pier 912"]
-  })
-}
-
-test "a layup doesn't go ahead of a backlog that a shutdown cuts off" {
-  with_server(() => {
-    set_disk_fault(:slow(each(700ms, 1s, 1_100ms, 1_600ms, 3s)))
-    backlog = call_from("aboard", ferry_request(track([(:pier, 1_000)])))
-    office = call_from("ashore", layup_request())
-    send_sigterm()
-    is_laid_up = (office.next() catch _ { none }) == "OK\n"  // A shutdown may reset it.
-    _ = take backlog
-
-    // The resend would undo a layup that had gone ahead of any of it.
-    set_disk_fault(:ok)
-    start([])
-    sail(track([(:pier, 1_000)]))
-    sail(track([(:far, 12)], from: 9_000))
-    expect not is_laid_up or read_log().is_empty()
-  })
-}
-
-test "a connection that was idle goes ahead of callers that signed in after it" {
-  with_server(() => {
-    lines = track([(:pier, 12), (:sea, 600), (:far, 12)])
-    stream("earliest", ferry_request())
-    set_disk_fault(:slow(1s))
-    _ = write_bytes("backlog", ferry_request(lines[..612]), 10ms)
-    office = call_from("ashore", layup_request())
-    _ = write_bytes("earliest", wire(lines[612..]), 10ms)
-    expect hang_up(office) == "OK\n"
-
-    set_disk_fault(:ok)
-    sail(track([(:pier, 12)], from: 9_000))
-    expect read_log() == ["Tacoma departure Pier 12", "Tacoma arrival Far 612"]
-  })
-}
-
-// ## The office's own cases
-
-// Has Tacoma send the lines to a slow disk, and returns while the last are still to be saved.
-fn send_backlog(lines: [Text]) -> net.Conn {
-  set_disk_fault(:slow(1s))
-  call_from("aboard", ferry_request(lines))
-}
-
-test "a layup from another address waits for both of a backlog's connections" {
-  with_server(() => {
-    sail(fixes(:far, "07:32:00", "07:32:59") + fixes(:sea, "07:33:00", "07:33:59"))
-    _ = send_backlog(fixes(:sea, "00:00:00", "00:09:59", day: 2))
-    _ = send_backlog(
-      fixes(:sea, "00:10:00", "00:10:59", day: 2) + fixes(:pier, "00:11:00", "00:11:59", day: 2)
-    )
-    expect hang_up(call_from("ashore", layup_request())) == "OK\n"
-
-    set_disk_fault(:ok)
-    sail(fixes(:far, "01:00:00", "01:00:59", day: 2))
-    expect read_log_by_clock() == ["Tacoma departure Far 07:33:00", "Tacoma arrival Pier 00:11:00"]
-    trips = read_trips("2027-01-01T07:33:00Z 2027-01-01T07:33:01Z")
-    expect trip_numbers(trips) == [(1, 2)] and json.decode<Trip>(trips[0]).seconds == 59_880
-  })
-}
-
-test "a connection from another address waits for both of a backlog's connections" {
-  with_server(() => {
-    sail(fixes(:far, "01:00:00", "01:00:59"))
-    _ = send_backlog(fixes(:sea, "02:00:00", "02:09:59"))
-    _ = send_backlog(fixes(:sea, "02:10:00", "02:10:59") + fixes(:pier, "02:11:00", "02:11:59"))
-    expect hang_up(call_from("ashore", ferry_request(fixes(:far, "03:00:00", "03:00:59")))) == ""
-
-    set_disk_fault(:ok)
-    expect read_log_by_clock() == [
-      "Tacoma departure Far 02:00:00",
-      "Tacoma arrival Pier 02:11:00",
-      "Tacoma departure Pier 03:00:00",
-      "Tacoma arrival Far 03:00:00",
-    ]
-  })
-}
-
-test "a layup that's waiting behind a backlog is refused if that can't be saved" {
-  with_server(() => {
-    sail(fixes(:far, "03:00:00", "03:00:59"))
-    lines = fixes(:sea, "04:00:00", "04:49:59") + fixes(:pier, "04:50:00", "04:50:59")
-    backlog = send_backlog(lines)
-    office = call_from("aboard", layup_request())
-    fail_one_sync()
-    expect (hang_up(backlog), hang_up(office)) == ("ERR try later\n", "ERR try later\n")
-
-    sail(lines)
-    expect lay_up() == "OK\n"
-    sail(fixes(:far, "05:00:00", "05:00:59"))
-    expect read_log_by_clock() == ["Tacoma departure Far 04:00:00", "Tacoma arrival Pier 04:50:00"]
-  })
-}
-
-test "a connection that's waiting behind a backlog is refused if that can't be saved" {
-  with_server(() => {
-    sail(fixes(:far, "05:00:00", "05:00:59"))
-    lines = fixes(:sea, "06:00:00", "06:49:59") + fixes(:pier, "06:50:00", "06:50:59")
-    later = fixes(:far, "07:00:00", "07:00:59")
-    first = send_backlog(lines)
-    second = call_from("aboard", ferry_request(later))
-    fail_one_sync()
-    expect (hang_up(first), hang_up(second)) == ("ERR try later\n", "ERR try later\n")
-
-    sail(lines + later)
-    expect read_log_by_clock() == [
-      "Tacoma departure Far 06:00:00",
-      "Tacoma arrival Pier 06:50:00",
-      "Tacoma departure Pier 07:00:00",
-      "Tacoma arrival Far 07:00:00",
-    ]
-  })
-}
-
-test "a very long line lets neither a layup nor a connection cut into a backlog" {
-  with_server(() => {
-    sail(fixes(:far, "07:00:00", "07:00:59"))
-    _backlog = send_backlog(
-      fixes(:sea, "08:00:00", "13:33:19")
-        + ["\u{0}".repeat(200_000)]
-        + fixes(:sea, "13:33:20", "13:34:19")
-        + fixes(:pier, "13:34:20", "13:35:19")
-    )
-
-    later = fixes(:far, "14:00:00", "14:00:59")
-    var expected: List<Text> = ["Tacoma departure Far 08:00:00", "Tacoma arrival Pier 13:34:20"]
-    if each("layup", "connection") == "layup" {
-      expect lay_up_patiently() == "OK\n"
-      set_disk_fault(:ok)
-      sail(later)
-    } else {
-      expect hang_up(call_from("aboard", ferry_request(later))) == ""
-      set_disk_fault(:ok)
-      expected += ["Tacoma departure Pier 14:00:00", "Tacoma arrival Far 14:00:00"]
-    }
-
-    expect read_log_by_clock() == expected
   })
 }
 
