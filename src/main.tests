@@ -1,9 +1,11 @@
 // Starting and stopping, and the whole server against the model. The other scenes are in scenes/.
 import server/scenarios {
-  checkpoint, close, power_loss, send_sigterm, start, write_bytes, write_file,
+  checkpoint, close, power_loss, run_command, send_sigterm, start, write_bytes, write_file,
 }
+import ./helpers { pier_to_far, pier_to_far_events }
 import ./scenes/rig {
-  ferry_request, lay_up, office_token, read_events, read_trips, stream, wire, with_server,
+  ferry_request, lay_up, office_token, read_events, read_log, read_trips, restart_with, sail,
+  stream, terminal, wire, with_server,
 }
 import ./model
 
@@ -25,6 +27,29 @@ test "the server won't start if a ferry has the office's token" {
     since = checkpoint()
     start(["FERRY_TOKENS=Tacoma:{office_token}"])
     expect since.exit_codes() == [2]
+  })
+}
+
+test "a second server on the same data folder exits with 3, and the first carries on" {
+  with_server(() => {
+    sail(pier_to_far())
+    second = run_command("--listen 0.0.0.0:8091 --harbor harbor.json")
+    expect (second.exit_code, second.stdout) == (3, "")
+    expect read_log() == pier_to_far_events()
+  })
+}
+
+test "a bad harbor file exits with 2 and names the field, and the log is kept" {
+  with_server(() => {
+    sail(pier_to_far())
+    send_sigterm()
+    since = checkpoint()
+    restart_with([terminal("Pier", 47.609, `"radius_meters":0`)])
+    expect (since.exit_codes(), since.output()) == ([2], "")
+    expect since.was_logged("radius_meters")
+
+    restart_with([terminal("Pier", 47.609)])
+    expect read_log() == pier_to_far_events()
   })
 }
 

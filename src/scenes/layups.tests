@@ -148,6 +148,15 @@ test "a layup's name is the rest of the line, less the spaces around it" {
   })
 }
 
+test "tabs can stand on each side of a layup's name" {
+  with_server(() => {
+    sail(fixes(:sea, "00:00:00", "00:00:59"), "Walla Walla")
+    expect ask("LAYUP {office_token}\tWalla Walla\t\n") == "OK\n"
+    sail(fixes(:far, "00:10:00", "00:10:59"), "Walla Walla")
+    expect read_log().is_empty()
+  })
+}
+
 test "a layup's errors are checked in order, and change nothing" {
   with_server(() => {
     sail(pier_to_far()[..20])

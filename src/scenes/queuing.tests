@@ -20,6 +20,15 @@ fn send_backlog(lines: [Text]) -> net.Conn {
   call_from("aboard", ferry_request(lines))
 }
 
+// Has Tacoma send the lines to a disk whose syncs take two seconds. They go on several connections,
+// so that the server's machine can hold all of them at once.
+fn send_whole_backlog(lines: [Text]) {
+  set_disk_fault(:slow(2s))
+  for number, part in lines.chunks(765) {
+    _ = write_bytes("backlog-{number}", ferry_request(part), 10ms)
+  }
+}
+
 test "a long backlog is taken in quickly, even by a slow disk, and is listed whole" {
   with_server(() => {
     set_disk_fault(:slow(200ms))
@@ -154,12 +163,7 @@ test "a very long line lets neither a layup nor a connection cut into a backlog"
 
 test "a layup whose turn hasn't come in ten seconds is refused, and changes nothing" {
   with_server(() => {
-    // The backlog is on several connections, so that the server's machine can hold all of it.
-    set_disk_fault(:slow(2s))
-    for number, part in track([(:sea, 3_000), (:pier, 60)]).chunks(765) {
-      _ = write_bytes("backlog-{number}", ferry_request(part), 10ms)
-    }
-
+    send_whole_backlog(track([(:sea, 3_000), (:pier, 60)]))
     asked = checkpoint()
     office = call_from("ashore", layup_request())
     behind = call_from("aboard", ferry_request(track([(:pier, 1)], from: 3_060)))
@@ -173,6 +177,30 @@ test "a layup whose turn hasn't come in ten seconds is refused, and changes noth
     if asks_again { expect lay_up() == "OK\n" }
     sail(track([(:far, 12)], from: 9_000))
     expect read_log().size == if asks_again { 1 } else { 3 }
+  })
+}
+
+test "a layup doesn't wait for another ferry's backlog, and one that's refused ends no trip" {
+  with_server(() => {
+    sail(fixes(:sea, "20:59:00", "20:59:59", day: 5) + fixes(:far, "21:00:00", "21:00:59", day: 5))
+    sail(fixes(:sea, "00:00:00", "00:00:59", day: 6))
+    sail(fixes(:sea, "00:00:00", "00:00:59", day: 6), "Yakima")
+
+    send_whole_backlog(
+      fixes(:sea, "00:01:00", "00:50:59", day: 6) + fixes(:pier, "00:51:00", "00:51:59", day: 6)
+    )
+    asked = checkpoint()
+    for_tacoma = call_from("ashore", layup_request("Tacoma"))
+    expect hang_up(call_from("ashore", layup_request("Yakima"))) == "OK\n"
+    expect checkpoint().at - asked.at < 10_000
+    expect hang_up(for_tacoma) == "ERR try later\n"
+    expect 10_000 <= checkpoint().at - asked.at < 10_500
+
+    set_disk_fault(:ok)
+    wait(5s)
+    expect read_trips("2027-01-06T00:00:00Z 2027-01-07T00:00:00Z") == [
+      `{"ferry":"Tacoma","departure":{"number":2,"terminal":"Far","time":"2027-01-06T00:00:00.000Z","after":"2027-01-05T21:00:59.000Z"},"arrival":{"number":3,"terminal":"Pier","time":"2027-01-06T00:51:00.000Z","after":"2027-01-06T00:50:59.000Z"},"seconds":3060,"silent_seconds":10741,"stay_seconds":10800}`,
+    ]
   })
 }
 
