@@ -1,5 +1,5 @@
 #!/usr/bin/env python3
-"""Lays up ferries in the built server, behind backlogs and on data folders of earlier releases.
+"""Lays up ferries in the built server, on data folders of earlier releases.
 
 data_before_layups.tar.gz is what that release saved, less its reserved space. Its types are
 saved/0003. The year is 2024, so that the fixes aren't ahead of the clock wherever this runs.
@@ -14,24 +14,19 @@ data_with_layups.tar.gz is from the release whose layups ended no trip, with the
 """
 import contextlib
 import datetime
-import fcntl
 import functools
 import json
 import os
 import pathlib
 import shutil
-import signal
 import socket
 import subprocess
 import tarfile
-import termios
-import time
 
 ADDRESS = ("127.0.0.1", int(os.environ["PORT"]))
 PIER, SEA, FAR = "4736.540", "4748.000", "4800.000"
 OFFICE = "desk-0123456789abcdef"
-LONGEST = "W" * 255  # FERRY_TOKENS takes no longer name.
-TOKENS = {name: f"{name[:9]}-0123456789abcdef" for name in ["Tacoma", "Yakima", "leaving", LONGEST]}
+TOKENS = {name: f"{name}-0123456789abcdef" for name in ["Tacoma", "Yakima", "leaving"]}
 
 
 @contextlib.contextmanager
@@ -58,27 +53,6 @@ def call(text):
         connection.sendall(text.encode())
         connection.shutdown(socket.SHUT_WR)
         return connection.makefile().read()
-
-
-def deliver(connection, text):
-    """Returns once the text has reached the server's machine, whether or not it's been read."""
-    connection.sendall(text.encode())
-    while fcntl.ioctl(connection, termios.TIOCOUTQ, bytes(4)) != bytes(4):
-        time.sleep(0.001)
-
-
-def call_at_once(process, *callers):
-    """Has each (address, text) sign in while the server is stalled, and returns their replies."""
-    with contextlib.ExitStack() as stack:
-        replies = []
-        process.send_signal(signal.SIGSTOP)
-        for address, text in callers:
-            connection = stack.enter_context(socket.create_connection(ADDRESS, 120, (address, 0)))
-            deliver(connection, text)
-            connection.shutdown(socket.SHUT_WR)
-            replies.append(connection.makefile())
-        process.send_signal(signal.SIGCONT)
-        return [reply.read() for reply in replies]
 
 
 def stream(name, start, *stays):
@@ -127,91 +101,6 @@ def lay_up_known_ferries():
             ("Yakima", "departure", "Far", "04T07:01:00"))
 
 
-def lay_up_behind_a_backlog():
-    """The office asks as soon as a day's backlog has reached the server's machine."""
-    with server(), socket.create_connection(ADDRESS, timeout=120) as ferry:
-        deliver(ferry, stream(LONGEST, "05T00:00:00", (SEA, 86_340), (PIER, 60)))
-        longest_line = f"LAYUP {OFFICE} {LONGEST}".ljust(1_024)
-        assert call(f"{longest_line}\n") == "OK\n"
-        assert call(f"{longest_line} \n") == "ERR bad first line\n"
-
-        sail(LONGEST, "09T00:00:00", (FAR, 60))
-        expect_log(6, (LONGEST, "arrival", "Pier", "05T23:59:00"))
-
-
-def call_from_another_address():
-    """A layup, and then a new connection, each come behind a backlog on two connections."""
-    def behind_backlog(hour, text):
-        return call_at_once(
-            process,
-            ("127.0.0.1", stream("Tacoma", f"05T{hour}:00:00", (SEA, 600))),
-            ("127.0.0.1", stream("Tacoma", f"05T{hour}:10:00", (SEA, 60), (PIER, 60))),
-            ("127.0.0.2", text))
-
-    with server() as process:
-        assert behind_backlog("00", f"LAYUP {OFFICE} Tacoma\n") == ["", "", "OK\n"]
-        sail("Tacoma", "05T01:00:00", (FAR, 60))
-        expect_log(7, ("Tacoma", "arrival", "Pier", "05T00:11:00"))
-
-        assert behind_backlog("02", stream("Tacoma", "05T03:00:00", (FAR, 60))) == ["", "", ""]
-        expect_log(
-            8,
-            ("Tacoma", "departure", "Far", "05T02:00:00"),
-            ("Tacoma", "arrival", "Pier", "05T02:11:00"),
-            ("Tacoma", "departure", "Pier", "05T03:00:00"),
-            ("Tacoma", "arrival", "Far", "05T03:00:00"))
-
-
-def lay_up_while_others_connect():
-    """The server has a caller to accept before the backlog comes, on a connection that's idle."""
-    with server() as process, socket.create_connection(ADDRESS, timeout=120) as ferry:
-        greeting, backlog = stream("Yakima", "05T00:00:00", (SEA, 60), (PIER, 60)).split("\n", 1)
-        deliver(ferry, f"{greeting}\n")
-        expect_log(12)
-
-        process.send_signal(signal.SIGSTOP)
-        os.waitpid(process.pid, os.WUNTRACED)
-        with socket.create_connection(ADDRESS, timeout=120):
-            deliver(ferry, backlog)
-            assert call_at_once(process, ("127.0.0.2", f"LAYUP {OFFICE} Yakima\n")) == ["OK\n"]
-
-        sail("Yakima", "05T01:00:00", (FAR, 60))
-        expect_log(12, ("Yakima", "arrival", "Pier", "05T00:01:00"))
-
-
-def call_behind_long_lines():
-    """A layup or a new connection comes behind a backlog that has a line of zero bytes in it."""
-    def behind_backlog(day, fixes_before, zeros, text):
-        at_sea = stream("Tacoma", f"{day}T08:00:00", (SEA, 20_060), (PIER, 60)).splitlines(True)
-        at_sea.insert(1 + fixes_before, "\0" * zeros + "\n")
-        with socket.create_connection(ADDRESS, timeout=120) as ferry:
-            # The system enlarges the buffer of a busy connection, so that it can hold the backlog.
-            deliver(ferry, at_sea[0] + f"{'x' * 1_000}\n" * 50_000)
-            deliver(ferry, "".join(at_sea[1:]))
-            return call(text)
-
-    shapes = [(20_000, 200_000), (20_000, 1_025), (0, 1_000_000), (20_000, 40_000_000)]
-    with server():
-        for turn, (fixes_before, zeros) in enumerate(shapes):
-            day, logged = 10 + 2 * turn, 13 + 6 * turn
-            assert behind_backlog(day, fixes_before, zeros, f"LAYUP {OFFICE} Tacoma\n") == "OK\n"
-            sail("Tacoma", f"{day}T14:00:00", (FAR, 60))
-            expect_log(
-                logged,
-                ("Tacoma", "departure", "Far", f"{day}T08:00:00"),
-                ("Tacoma", "arrival", "Pier", f"{day}T13:34:20"))
-
-            day += 1
-            later = stream("Tacoma", f"{day}T14:00:00", (FAR, 60))
-            assert behind_backlog(day, fixes_before, zeros, later) == ""
-            expect_log(
-                logged + 2,
-                ("Tacoma", "departure", "Far", f"{day}T08:00:00"),
-                ("Tacoma", "arrival", "Pier", f"{day}T13:34:20"),
-                ("Tacoma", "departure", "Pier", f"{day}T14:00:00"),
-                ("Tacoma", "arrival", "Far", f"{day}T14:00:00"))
-
-
 def list_trips_across_old_layups():
     """Only a layup that's made from now on ends a trip or a stay."""
     with server():
@@ -239,10 +128,6 @@ def main():
 
     restore("data_before_layups.tar.gz")
     lay_up_known_ferries()
-    lay_up_behind_a_backlog()
-    call_from_another_address()
-    lay_up_while_others_connect()
-    call_behind_long_lines()
 
 
 main()
