@@ -91,7 +91,8 @@ def sail_in_haste(process, name, text):
 
 def main():
     random.seed(1)
-    terminals = [terminal(name, 47 + center / METERS_PER_DEGREE, RADIUS) for name, center in CENTERS]
+    terminals = [terminal(name, 47 + center / METERS_PER_DEGREE, RADIUS)
+                 for name, center in CENTERS]
     voyages = {f"ferry{number}": voyage(number) for number in range(FERRIES)}
     voyages["hasty"] = voyage(FERRIES)
 
