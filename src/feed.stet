@@ -33,7 +33,7 @@ pub fn receive(edit connection: listener.Connection, ferry: Str, harbor: Harbor)
 
   Log.line("{ferry} connected")
   connection.idle_timeout = idle_timeout
-  ticket = turns.sign_in(ferry)
+  ticket = turns.take_ticket(ferry)
   var feed = Feed { ferry }
   loop {
     // Closing is the only way to tell the equipment that it should send its backlog again.
@@ -53,7 +53,7 @@ fn Feed.take_turn(
   ticket: turns.Ticket,
   harbor: Harbor,
 ) -> Bool {
-  place = ticket.get_in_line()
+  place = ticket.join_queue()
   if not place.wait_for_turn(forever) { return false }
   is_saved = @save_arrived(edit connection, harbor) catch reason {
     // A connection ends once its input has run out, unless the server cuts it off.

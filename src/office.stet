@@ -59,7 +59,7 @@ pub fn lay_up(edit connection: listener.Connection, ferry: Str) {
   claim before listener.Connection.send(_, bytes) { bytes != "OK\n" or was_saved(ferry) }
 
   // Sentences that have already arrived go first, or they'd put the ferry back where it was.
-  place = turns.sign_in(ferry).get_in_line()
+  place = turns.take_ticket(ferry).join_queue()
   is_saved = place.wait_for_turn(max_wait_for_turn) and save_layup(ferry)
   place.leave()
   connection.send(if is_saved { "OK\n" } else { "ERR try later\n" })

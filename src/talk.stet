@@ -55,7 +55,7 @@ pub fn handle_connection(edit connection: listener.Connection, access: Access, h
   claim before office.lay_up(_, _) { has_token_in(access.office) }
   claim before State.lay_up(_, name) { has_token_in(access.office) and was_named(name) }
 
-  // **Nobody jumps the line.** A ferry is moved or laid up only in the caller's turn with it.
+  // **Nobody jumps the queue.** A ferry is moved or laid up only in the caller's turn with it.
   claim before feed.save(name, _, _) { turns.has_turn_with(name) }
   claim before office.save_layup(name) { turns.has_turn_with(name) }
 
@@ -83,36 +83,40 @@ pub fn handle_connection(edit connection: listener.Connection, access: Access, h
     office.save_layup,
   ]
 
-  // A listener that's been held up starts new callers before it reads the open connections. What
-  // those were sent first has to get in line first.
-  _ = tasks.sleep(0s)
-
+  let_open_connections_go_first()
   connection.mark_idle()  // A shutdown doesn't wait for a caller that hasn't said anything.
   line = tasks.limit_waits(greeting_timeout, () => connection.read_line(max_greeting_size))
   greeting = parse_greeting(line) else return connection.send("ERR bad first line\n")
   match greeting {
     :ferry(token) => {
-      ferry = sign_in(edit connection, token, access.ferries) else return
+      ferry = check_token(edit connection, token, access.ferries) else return
       feed.receive(edit connection, ferry, harbor)
     }
     :log(token, after) => {
-      if sign_in(edit connection, token, access.office) is none { return }
+      if check_token(edit connection, token, access.office) is none { return }
       office.send_log(edit connection, after)
     }
     :trips(token, asked) => {
-      if sign_in(edit connection, token, access.office) is none { return }
+      if check_token(edit connection, token, access.office) is none { return }
       office.send_trips(edit connection, asked)
     }
     :layup(token, ferry) => {
-      if sign_in(edit connection, token, access.office) is none { return }
+      if check_token(edit connection, token, access.office) is none { return }
       if not access.ferries.has(ferry) { return connection.send("ERR unknown ferry\n") }
       office.lay_up(edit connection, ferry)
     }
   }
 }
 
+// A listener that's been held up accepts its new callers before it hears what the open connections
+// were sent meanwhile. A caller whose first line is already here would then never wait, and would
+// join the queue ahead of a backlog that came before it. Any sleep, even of no time, is a wait, in
+// which the server polls its sockets and runs the connections that have input. `tasks.yield_now`
+// won't do, since it waits only once a task has run for a millisecond. test/queuing.py checks this.
+fn let_open_connections_go_first() { _ = tasks.sleep(0s) }
+
 // Returns the name of the token's owner, or none after telling the caller that it's refused.
-fn sign_in(edit connection: listener.Connection, token: Str, tokens: config.Tokens) -> Text? {
+fn check_token(edit connection: listener.Connection, token: Str, tokens: config.Tokens) -> Text? {
   match auth_throttle.verify_token_text(connection.socket, token, tokens) {
     :valid(name) => return name
     :invalid => connection.send("ERR wrong token\n")
