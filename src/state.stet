@@ -6,7 +6,7 @@ import ./harbor { Harbor }
 import ./nmea { Fix }
 import ./trip { Logged, Trip }
 import ./visit { Contact, Crossing, Direction }
-import ./watch { is_in_order, keeps_order, keeps_turns, splits_change_nothing, Watch }
+import ./watch { is_in_order, keeps_order, keeps_alternation, splits_change_nothing, Watch }
 
 // A ferry's `Crossing` at a terminal. The defaults are for events from before silences or layups
 // were counted.
@@ -57,9 +57,12 @@ pub State is saved_state.Stored {
     kept_fixes = tx.keeps_rule("a ferry's time never goes back", fixes_are_remembered)
     proved require kept_fixes
 
-    // **Order and turns.** This reads the whole log, so it's proved of every change and never run.
+    // **Order and alternation.** This reads the whole log, so it's proved of every change and never
+    // run.
     if not tx.skips_proof {
-      proved require if before.is_valid() { after.is_valid() and after.keeps_turns_of(before) }
+      proved require if before.is_valid() {
+        after.is_valid() and after.keeps_alternation_of(before)
+      }
     }
   }
 }
@@ -107,7 +110,7 @@ pub fn State.record(edit self, name: Str, fixes: [Fix], harbor: Harbor) -> Size 
   claim @keeps_events_of(old self)
 
   // `rules` relies on these.
-  claim if old @is_valid() { @is_valid() and @keeps_turns_of(old self) }
+  claim if old @is_valid() { @is_valid() and @keeps_alternation_of(old self) }
   claim if (old self).ferry(name).latest_fix is some(latest) { @ferry(name).has_passed(latest) }
 
   var ferry = @ferries.get(name) else Ferry.new(), old_fixes: Size = 0
@@ -165,9 +168,9 @@ pub fn State.record(edit self, name: Str, fixes: [Fix], harbor: Harbor) -> Size 
   }
 
   prove every terminal: Text, start: Int {
-    if old @is_numbered() { @keeps_turns_at(old self, name, terminal, start) }
+    if old @is_numbered() { @keeps_alternation_at(old self, name, terminal, start) }
   } by {
-    keeps_turns(
+    keeps_alternation(
       (old self).watch(name, terminal),
       (old self).logged(name, terminal),
       start,
@@ -200,7 +203,7 @@ pub fn State.lay_up(edit self, name: Str) {
   }
 
   // `rules` relies on this.
-  claim if old @is_valid() { @is_valid() and @keeps_turns_of(old self) }
+  claim if old @is_valid() { @is_valid() and @keeps_alternation_of(old self) }
 
   _ = @ferries.update(name, ferry => ferry.lay_up())
 }
@@ -323,14 +326,16 @@ spec fn State.is_valid(self) -> Bool {
 
 pub proof fn new_state_is_valid() { claim State {}.is_valid() }
 
-// **Turns.** Nothing records where a terminal last started afresh for a ferry, so this is said of
-// each change. Turns that had been kept since any `start` are still kept, unless the terminal
-// starts afresh, as they all do in a layup, and then they're kept from here.
-spec fn State.keeps_turns_of(self, earlier: State) -> Bool {
-  every ferry: Text, terminal: Text, start: Int { @keeps_turns_at(earlier, ferry, terminal, start) }
+// **Alternation.** Nothing records where a terminal last started afresh for a ferry, so this is
+// said of each change. Arrivals and departures that had alternated since any `start` still do,
+// unless the terminal starts afresh, as they all do in a layup, and then they alternate from here.
+spec fn State.keeps_alternation_of(self, earlier: State) -> Bool {
+  every ferry: Text, terminal: Text, start: Int {
+    @keeps_alternation_at(earlier, ferry, terminal, start)
+  }
 }
 
-spec fn State.keeps_turns_at(
+spec fn State.keeps_alternation_at(
   self,
   earlier: State,
   ferry: Text,
@@ -339,8 +344,8 @@ spec fn State.keeps_turns_at(
 ) -> Bool {
   (was, now) = (earlier.watch(ferry, terminal), @watch(ferry, terminal))
   log = earlier.logged(ferry, terminal)
-  not was.is_in_turn(log, start)
-    or now.is_in_turn(
+  not was.alternates_from(log, start)
+    or now.alternates_from(
       @logged(ferry, terminal),
       if was.restarted_by(now) { log.size } else { start },
     )

@@ -83,7 +83,7 @@ pub fn Visit.observe(edit self, zone: Zone, heard: Contact, needed: Confirmation
   spec time = heard.time
 
   // **One arrival and one departure.** Each change of side is reported, and nothing else is, so
-  // arrivals and departures take turns.
+  // arrivals and departures alternate.
   claim (result?.direction == :arrival) == (old @side == :away and @side == :at_terminal)
   claim (result?.direction == :departure) == (old @side == :at_terminal and @side == :away)
   claim if old @side is not none { @side is not none }

@@ -190,7 +190,7 @@ pub proof fn keeps_order(watch: Watch, log: [Crossing], fixes: [Fix], harbor: Ha
 
 // Arrivals and departures alternate in `log` from `start` on, and the ferry is on the side where
 // the last of those left it.
-pub spec fn Watch.is_in_turn(self, log: [Crossing], start: Int) -> Bool {
+pub spec fn Watch.alternates_from(self, log: [Crossing], start: Int) -> Bool {
   if not (0 <= start < log.size) { return start == log.size }
   side: Side = if log[log.size - 1].direction is :arrival { :at_terminal } else { :away }
   @standing.side == side
@@ -202,19 +202,25 @@ pub spec fn Watch.restarted_by(self, later: Watch) -> Bool {
   later.latest_fix != @latest_fix and @starts_afresh(later.circle)
 }
 
-// **Turns.** Only a fresh start breaks the turns, and they begin again from there.
-pub proof fn keeps_turns(watch: Watch, log: [Crossing], start: Int, fixes: [Fix], harbor: Harbor) {
+// **Alternation.** Only a fresh start breaks it, and it begins again from there.
+pub proof fn keeps_alternation(
+  watch: Watch,
+  log: [Crossing],
+  start: Int,
+  fixes: [Fix],
+  harbor: Harbor,
+) {
   spec later = watch.after_all(fixes, harbor)
 
-  claim if watch.is_in_turn(log, start) {
-    later.is_in_turn(
+  claim if watch.alternates_from(log, start) {
+    later.alternates_from(
       log + watch.all_confirmed(fixes, harbor),
       if watch.restarted_by(later) { log.size } else { start },
     )
   }
 
   if fixes.size > 0 {
-    keeps_turns(watch, log, start, fixes[..fixes.size - 1], harbor)
+    keeps_alternation(watch, log, start, fixes[..fixes.size - 1], harbor)
     circle_is_the_latest(watch, fixes[..fixes.size - 1], harbor)
   }
 }
