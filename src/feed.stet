@@ -46,7 +46,8 @@ pub fn receive(edit connection: listener.Connection, ferry: Str, harbor: Harbor)
   }
 }
 
-// Returns whether all that has arrived was saved.
+// Returns whether all that has arrived was saved. If it wasn't, those who are waiting behind this
+// connection are refused too.
 fn Feed.take_turn(
   edit self,
   edit connection: listener.Connection,
@@ -54,16 +55,20 @@ fn Feed.take_turn(
   harbor: Harbor,
 ) -> Bool {
   place = ticket.join_queue()
-  if not place.wait_for_turn(forever) { return false }
-  is_saved = @save_arrived(edit connection, harbor) catch reason {
-    // A connection ends once its input has run out, unless the server cuts it off.
-    if reason is not :full and not tasks.is_canceled() { place.leave() }
+  is_saved = (place.wait_for_turn(forever)
+      and @save_arrived(edit connection, harbor)) catch reason {
+    if was_cut_off(reason) { place.refuse_those_behind() } else { place.leave() }
     fail reason
   }
 
-  if is_saved { place.leave() }
+  if is_saved { place.leave() } else { place.refuse_those_behind() }
   is_saved
 }
+
+// Whether the server ended a connection that may still have had sentences to read. It does that
+// when it's short of memory, and by canceling the task when a shutdown runs out of time. Otherwise
+// a connection ends only once its input has run out, and by then all of that has been saved.
+fn was_cut_off(reason: listener.EndReason) -> Bool { reason is :full or tasks.is_canceled() }
 
 // Saves the lines that have arrived, in batches, so that a backlog doesn't wait for the disk at
 // every sentence. It never waits for the ferry, since a dead connection would then hold up the next

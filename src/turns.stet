@@ -11,8 +11,9 @@ pub type Ticket { ferry: Text, number: Int }
 
 pub fn take_ticket(ferry: Str) -> Ticket { Ticket { ferry, number: Queues.next_number() } }
 
-// A caller's place in its ferry's queue. If it's dropped without a call of `leave`, its sentences
-// may be unsaved, so those behind it are sent away too. A resend couldn't mend what they'd do.
+// A caller's place in its ferry's queue. It's given up by `leave` or by `refuse_those_behind`. One
+// that's only dropped, as in a panic, also refuses those behind, since its sentences may be
+// unsaved.
 pub unique type Place { ferry: Text, number: Int } cleanup Queues.send_away(ferry, number)
 
 pub fn Ticket.join_queue(self) -> Place {
@@ -33,6 +34,13 @@ pub fn Place.wait_for_turn(self, timeout: Duration) -> Bool {
 // Lets those behind carry on, since this caller has no sentences waiting.
 pub fn Place.leave(take self) {
   Queues.leave(@ferry, @number)
+  @cancel_cleanup()
+}
+
+// Sends away those behind too, since this caller's sentences may be unsaved. A resend couldn't mend
+// what they'd do if they went ahead.
+pub fn Place.refuse_those_behind(take self) {
+  Queues.send_away(@ferry, @number)
   @cancel_cleanup()
 }
 
@@ -108,5 +116,6 @@ fn AllQueues.send_away(edit self, ferry: Str, number: Int) {
 // The caller's last wait ended at the front of this ferry's queue, and it hasn't left since.
 pub spec fn has_turn_with(ferry: Str) -> Bool {
   (last Place.wait_for_turn(place, _) returned true and place.ferry == ferry)
-    and after Place.leave(_) returned _ { Place.wait_for_turn called }
+    and (after Place.leave(_) returned _ { Place.wait_for_turn called })
+    and after Place.refuse_those_behind(_) returned _ { Place.wait_for_turn called }
 }
