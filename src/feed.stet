@@ -4,11 +4,11 @@ import tasks
 import server/listener
 import server/rules
 import ./harbor { Harbor }
+import ./lines
 import ./nmea { Fix }
 import ./state { database, State }
 import ./turns
 
-const max_line_size = 1_024  // The standard allows 82 bytes, but precise receivers send more.
 const max_batch_size = 256
 const idle_timeout = 10m
 
@@ -42,7 +42,7 @@ pub fn receive(edit connection: listener.Connection, ferry: Str, harbor: Harbor)
     }
 
     connection.mark_idle()  // A shutdown doesn't wait for the ferry's next sentence.
-    if not wait_for_input(edit connection, idle_timeout) { fail listener.EndReason.idle }
+    if not lines.wait_for_input(edit connection, idle_timeout) { fail listener.EndReason.idle }
   }
 }
 
@@ -76,7 +76,7 @@ fn was_cut_off(reason: listener.EndReason) -> Bool { reason is :full or tasks.is
 fn Feed.save_arrived(edit self, edit connection: listener.Connection, harbor: Harbor) -> Bool {
   var fixes = List<Fix>()
   loop {
-    while fixes.size < max_batch_size and connection.buffered().has('\n') {
+    while fixes.size < max_batch_size and lines.is_buffered(connection) {
       if @read_fix(edit connection) is some(fix) { fixes.push(fix) }
     }
 
@@ -90,35 +90,9 @@ fn Feed.save_arrived(edit self, edit connection: listener.Connection, harbor: Ha
       fixes.clear()
     }
 
-    if not has_line_arrived(edit connection) { return true }
+    if not lines.buffer_next(edit connection) { return true }
     connection.mark_idle()
   }
-}
-
-// Looks in the system's buffer as well as the connection's own, and doesn't wait.
-fn has_line_arrived(edit connection: listener.Connection) -> Bool {
-  // A turn ends only once the system has had no more input to give.
-  claim if succeeds and not result {
-    last listener.Connection.wait_for_more_input_or(_, _, _, _) returned end and end is not :input
-  }
-
-  // Only part of an unfinished line is dropped, and what's left is still too long to be read.
-  claim before listener.Connection.skip(reader, count) {
-    not reader.buffered().has('\n') and reader.buffered().size - count > max_line_size + 1
-  }
-
-  while not connection.buffered().has('\n') {
-    // A line may be longer than the connection's memory. Its last byte may be the CR of its ending.
-    excess = connection.buffered().size - (max_line_size + 2)
-    if excess > 0 { connection.skip(excess) }
-    if not wait_for_input(edit connection, 0s) { return false }
-  }
-
-  true
-}
-
-fn wait_for_input(edit connection: listener.Connection, timeout: Duration) -> Bool {
-  connection.wait_for_more_input_or(tasks.Notify.new(), timeout, () => false) is :input
 }
 
 fn save(ferry: Str, fixes: [Fix], harbor: Harbor) -> Size {
@@ -149,8 +123,7 @@ fn Feed.read_fix(edit self, edit connection: listener.Connection) -> Fix? {
     }
   }
 
-  line = connection.read_line(max_line_size) catch :too_long {
-    connection.skip_line()
+  line = lines.read(edit connection) else {
     @report(:malformed)
     return none
   }
