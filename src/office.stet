@@ -8,6 +8,7 @@ import server/saved_state
 import server/store
 import ./span { Span }
 import ./state { database, Event, State }
+import ./trip { Listing }
 import ./turns
 
 const events_per_read = 100
@@ -39,12 +40,12 @@ pub fn send_log(edit connection: listener.Connection, after: Int) {
 
 // Sends each trip that starts in the span, and then END.
 pub fn send_trips(edit connection: listener.Connection, span: Span) {
-  var left = database.state().list_trips(span.from, span.to)
+  var left = Listing.new(database.state(), span)
   loop {
     listing = left
     (trips, rest) = store.read_state(
       database.state(),
-      state => state.next_trips(listing, events_per_read),
+      state => listing.next_page(state, events_per_read),
     ) catch e {
       return report_unread(edit connection, e)
     }

@@ -1,10 +1,11 @@
 // The stored data, and the rules that every change to it has to follow.
+part state/reading
+
 import server/saved_state
 import server/store
 import ./ferry { crossings_at, Ferry, TerminalCrossing }
 import ./harbor { Harbor }
 import ./nmea { Fix }
-import ./trip { Logged, Trip }
 import ./visit { Contact, Crossing, Direction }
 import ./watch { is_in_order, keeps_order, keeps_alternation, splits_change_nothing, Watch }
 
@@ -248,72 +249,6 @@ fn State.add_event(edit self, take event: Event) {
 
   @event_count += 1
   @events.insert(@event_count, event)
-}
-
-// Returns the first `limit` events whose numbers are above `number`, each with its own number.
-pub fn State.events_after(self, number: Int, limit: Size) -> List<(Int, Event)> {
-  claim every (listed, event) in result { listed > number and @events.row(listed) == event }
-  claim every i in 1..result.size { result[i - 1].0 < result[i].0 }
-  claim result.size <= limit
-
-  // None is skipped.
-  claim every later: Int {
-    if later > number
-        and @events.row(later) is not none
-        and (result.size < limit or (any it in result { it.0 > later })) {
-      any it in result { it.0 == later }
-    }
-  }
-
-  @events.all().after(number).limit(limit).to_list()
-}
-
-// What's left of a list of trips: those that start after this time and number, and before `to`.
-// It leaves out events above `event_count`, so that all of its pages show the log as it stood at
-// one moment. Holding on to a State would do that too, but a slow reader could then block saves.
-pub type Listing { after: (Moment, Int), to: Moment, event_count: Int }
-
-pub fn State.list_trips(self, from: Moment, to: Moment) -> Listing {
-  Listing { after: (from, 0), to, event_count: @event_count }
-}
-
-// Returns the trips that the listing's next `limit` events start, and what's left of it, if any.
-pub fn State.next_trips(self, listing: Listing, limit: Size) -> (List<Trip>, Listing?) {
-  require limit > 0
-
-  events =
-    @events.all_by(it => it.time).after(listing.after).before(listing.to).limit(limit).to_list()
-
-  // Finding an event's neighbors takes most of the time, so those that can't matter are left alone.
-  var trips = List<Trip>(), paired = Set<Int>()
-  for (number, event) in events {
-    if number > listing.event_count or paired.has(number) { continue }
-    previous = @event_before(event.ferry, number)
-    next = if event.direction is :arrival {
-      none
-    } else {
-      @event_after(event.ferry, number, listing)
-    }
-
-    found = trip.started_by(Logged { number, event }, previous, next) else continue
-    if found.arrival is some(arrival) { _ = paired.add(arrival.number) }
-    trips.push(found)
-  }
-
-  (number, event) = events.get(limit - 1) else return (trips, none)
-  (trips, Listing { ..listing, after: (event.time, number) })
-}
-
-fn State.event_before(self, ferry: Text, later: Int) -> Logged? {
-  earlier = @events.all_with_key(it => it.ferry, ferry).before(later).reversed()
-  (number, event) = try earlier.limit(1).to_list().first()
-  Logged { number, event }
-}
-
-fn State.event_after(self, ferry: Text, earlier: Int, listing: Listing) -> Logged? {
-  later = @events.all_with_key(it => it.ferry, ferry).after(earlier).through(listing.event_count)
-  (number, event) = try later.limit(1).to_list().first()
-  Logged { number, event }
 }
 
 // ## Terms for the claims

@@ -3,7 +3,9 @@ import ./helpers { harbor_json, sentence, sentence_from, Spot, track, track_time
 import ./model
 import ./nmea
 
-fn record(edit state: State, name: Str, lines: [Text], terminals: Str = harbor_json) -> Size {
+pub fn new_state() -> State { State {} }
+
+pub fn record(edit state: State, name: Str, lines: [Text], terminals: Str = harbor_json) -> Size {
   state.record(name, lines.map(line => nmea.parse(line)), json.decode<Harbor>(terminals))
 }
 
@@ -12,6 +14,29 @@ fn log_of(state: State) -> List<Text> {
     "{event.ferry} {event.direction.name} {event.terminal} {(event.time - track_time(0)).seconds()}"
   })
 }
+
+fn log_after(lines: [Text]) -> List<Text> {
+  var state = State {}
+  _ = record(edit state, "Tacoma", lines)
+  log_of(state)
+}
+
+// Calls `check` after each of the plan's sends, with the log and the trips that the model expects.
+pub fn play(plan: model.Plan, check: fn(State, [Text], [model.Trip])) {
+  var state = State {}, terminals = ""
+  for action in model.script(plan) {
+    match action {
+      :use_harbor(file) => terminals = file
+      :lay_up(boat) => state.lay_up(boat.ferry)
+      :send(boat, lines, log, trips) => {
+        _ = record(edit state, boat.ferry, lines, terminals)
+        check(state, log, trips)
+      }
+    }
+  }
+}
+
+// ## Recording
 
 test "each ferry is followed by itself" {
   var state = State {}
@@ -50,6 +75,8 @@ test "a step is judged by max_gap_seconds as it is when the later fix counts" {
   expect silences(state) == [(0, 0), (0, 80)]
 }
 
+// ## Resends and wrong times
+
 test "a resent fix doesn't help to confirm a crossing" {
   var state = State {}
   _ = record(edit state, "Tacoma", track([(:pier, 20), (:sea, 1)]))
@@ -79,13 +106,7 @@ test "two wrong times that agree are believed, unless a real fix comes between t
     == ["Tacoma departure Pier 20"]
 }
 
-test "a terminal that's added around a ferry, or taken away from it, makes no event" {
-  var state = State {}
-  _ = record(edit state, "Tacoma", track([(:pier, 20)]))
-  renamed = harbor_json.replace("Pier", "New")
-  _ = record(edit state, "Tacoma", track([(:pier, 20), (:sea, 20)], from: 20), renamed)
-  expect log_of(state) == ["Tacoma departure New 40"]
-}
+// ## Generated tracks
 
 type Seconds = Int where 1 <= it <= 14
 type Stays = List<(Spot, Seconds)> where it.size <= 20
@@ -165,12 +186,6 @@ data Leg { spot: Spot, fixes: Seconds, follows_silence: Bool }
 
 type Legs = List<Leg> where it.size <= 8
 
-fn log_after(lines: [Text]) -> List<Text> {
-  var state = State {}
-  _ = record(edit state, "Tacoma", lines)
-  log_of(state)
-}
-
 test "wherever a lone wrong time falls, it costs no more than a fix that was in doubt" (
   legs: Legs,
   slip: Slip,
@@ -189,6 +204,16 @@ test "wherever a lone wrong time falls, it costs no more than a fix that was in 
     spared = lines[..if follows_doubt { at - 1 } else { at }]
     expect log_after(lines[..at] + [wrong] + lines[at..]) == log_after(spared + lines[at..])
   }
+}
+
+// ## The harbor file
+
+test "a terminal that's added around a ferry, or taken away from it, makes no event" {
+  var state = State {}
+  _ = record(edit state, "Tacoma", track([(:pier, 20)]))
+  renamed = harbor_json.replace("Pier", "New")
+  _ = record(edit state, "Tacoma", track([(:pier, 20), (:sea, 20)], from: 20), renamed)
+  expect log_of(state) == ["Tacoma departure New 40"]
 }
 
 // Between them, these put each spot near Pier on either side of an edge.
@@ -242,99 +267,10 @@ test "no edits of the harbor file log a ferry that no terminal saw move" (
 }
 
 test "a whole harbor's log matches the model, whatever its settings" (plan: model.Plan) {
-  var state = State {}, terminals = ""
-  for action in model.script(plan) {
-    match action {
-      :use_harbor(file) => terminals = file
-      :lay_up(boat) => state.lay_up(boat.ferry)
-      :send(boat, lines, log, _) => {
-        _ = record(edit state, boat.ferry, lines, terminals)
-        expect state.events_after(0, 10_000).map(((_, event)) => {
-          model.event_text(event.ferry, event.direction.name, event.terminal, event.time)
-        }) == log
-      }
-    }
-  }
-}
-
-// ## Trips
-
-fn all_trips(state: State, take listing: Listing, page_size: Size) -> List<Trip> {
-  var trips = List<Trip>()
-  loop {
-    (page, rest) = state.next_trips(listing, page_size)
-    trips += page
-    listing = rest else return trips
-  }
-}
-
-fn trips_between(state: State, from: Moment, to: Moment, page_size: Size = 100) -> List<Trip> {
-  all_trips(state, state.list_trips(from, to), page_size)
-}
-
-fn whole_listing(state: State) -> Listing {
-  state.list_trips(track_time(-86_400), track_time(86_400))
-}
-
-// Calls `check` after each of the plan's sends, with the trips that the model expects.
-fn play(plan: model.Plan, check: fn(State, [model.Trip])) {
-  var state = State {}, terminals = ""
-  for action in model.script(plan) {
-    match action {
-      :use_harbor(file) => terminals = file
-      :lay_up(boat) => state.lay_up(boat.ferry)
-      :send(boat, lines, _, trips) => {
-        _ = record(edit state, boat.ferry, lines, terminals)
-        check(state, trips)
-      }
-    }
-  }
-}
-
-type PageSize = Int where 1 <= it <= 5
-
-test "the trips match the model, whatever the size of a page" (plan: model.Plan, size: PageSize) {
-  play(plan, (state, expected) => {
-    trips = all_trips(state, whole_listing(state), size)
-    expect trips.map(it => json.encode(it)) == expected.map(it => it.line)
-  })
-}
-
-test "every event is in one trip, and spans that adjoin list what one span would" (
-  plan: model.Plan,
-) {
-  var last = State {}
-  play(plan, (state, _) => last = copy state)
-  trips = all_trips(last, whole_listing(last), 100)
-  numbers = trips.flat_map(it => [it.departure?.number, it.arrival?.number].filter_map(n => n))
-  expect numbers.sorted() == List.filled_by(last.event_count, i => i + 1)
-
-  for (_, event) in last.events_after(0, 20) {
-    for cut in [event.time, event.time + 1us] {
-      early = trips_between(last, track_time(-86_400), cut)
-      expect early + trips_between(last, cut, track_time(86_400)) == trips
-      expect early.size
-        == trips.count(it => (it.departure else it.arrival) is some(end) and end.time < cut)
-    }
-  }
-}
-
-test "a trip never changes, except that a lone departure may gain its arrival" (plan: model.Plan) {
-  var seen = List<Trip>()
-  play(plan, (state, _) => {
-    trips = all_trips(state, whole_listing(state), 100)
-    as_lone = trips.map(it => Trip { ..it, arrival: none, seconds: none, silent_seconds: none })
-    expect seen.all(it => trips.has(it) or as_lone.has(it))
-    seen = trips
-  })
-}
-
-test "a listing leaves out what's logged after it began" (plan: model.Plan, size: PageSize) {
-  var earlier = whole_listing(State {}), lines = List<Text>()
-  play(plan, (state, expected) => {
-    expect all_trips(state, earlier, size).map(it => json.encode(it)) == lines
-    earlier = whole_listing(state)
-    lines = expected.map(it => it.line)
+  play(plan, (state, expected, _) => {
+    expect state.events_after(0, 10_000).map(((_, event)) => {
+      model.event_text(event.ferry, event.direction.name, event.terminal, event.time)
+    }) == expected
   })
 }
 
@@ -383,39 +319,6 @@ test "sentences that are resent after a layup don't repeat an event, or undo the
   state.lay_up("Tacoma")
   _ = record(edit state, "Tacoma", sent[each(0, 45)..] + track([(:far, 20)], from: 900))
   expect log_of(state) == ["Tacoma departure Pier 20", "Tacoma arrival Pier 40"]
-}
-
-test "a departure and an arrival with a layup between them are each a trip by itself" {
-  var state = State {}
-  _ = record(edit state, "Tacoma", track([(:pier, 20)]) + track([(:sea, 20)], from: 119))
-  state.lay_up("Tacoma")
-  _ = record(edit state, "Tacoma", track([(:sea, 20), (:far, 20)], from: 1_138))
-  trips = all_trips(state, whole_listing(state), 100)
-  expect trips.map(it => (it.departure?.number, it.arrival?.number)) == [(1, none), (none, 2)]
-  expect trips.all(it => it.seconds is none and it.silent_seconds is none)
-}
-
-// A ferry stays a while at each spot, and may be laid up first.
-type Calls = List<(Bool, Spot)> where it.size <= 20
-
-test "no trip or stay spans a layup, and a layup changes nothing that's listed" (calls: Calls) {
-  var state = State {}, logged_at_layups = List<Int>()
-  for at, (is_laid_up, spot) in calls {
-    if is_laid_up {
-      listed = all_trips(state, whole_listing(state), 100)
-      state.lay_up("Tacoma")
-      expect all_trips(state, whole_listing(state), 100) == listed
-      logged_at_layups.push(state.event_count)
-    }
-
-    _ = record(edit state, "Tacoma", track([(spot, 12)], from: 12 * at))
-  }
-
-  for trip in all_trips(state, whole_listing(state), 100) {
-    departure = trip.departure else continue
-    expect trip.arrival is none or not logged_at_layups.has(departure.number)
-    expect trip.stay_seconds is none or not logged_at_layups.has(departure.number - 1)
-  }
 }
 
 fn track_of(stays: Stays, from: Int) -> List<Text> {

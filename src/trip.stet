@@ -1,7 +1,9 @@
-// Pairs a ferry's events into trips, and works out their figures. Trips aren't saved: each follows
-// from an event and the same ferry's events on either side of it, which never change.
+// Pairs a ferry's events into trips, works out their figures, and lists those in a span. Trips
+// aren't saved: each follows from an event and the same ferry's events on either side of it, which
+// never change.
 import json { Json }
-import ./state { Event }
+import ./span { Span }
+import ./state { Event, State }
 
 pub data Logged { number: Int, event: Event }
 
@@ -96,6 +98,48 @@ fn make_a_trip(event: Event, next: Event) -> Bool {
 
 fn Logged.end(self) -> End {
   End { number: @number, terminal: @event.terminal, time: @event.time, after: @event.after?.time }
+}
+
+// ## Listing a span, a page at a time
+
+// What's left of a list of trips: those that start after this time and number, and before `to`.
+// It leaves out events above `event_count`, so that all of its pages show the log as it stood at
+// one moment. Holding on to a State would do that too, but a slow reader could then block saves.
+pub type Listing { after: (Moment, Int), to: Moment, event_count: Int }
+
+pub fn Listing.new(state: State, span: Span) -> Listing {
+  Listing { after: (span.from, 0), to: span.to, event_count: state.last_event_number() }
+}
+
+// Returns the trips that the next `limit` events start, and what's left of the listing, if any.
+pub fn Listing.next_page(self, state: State, limit: Size) -> (List<Trip>, Listing?) {
+  require limit > 0
+
+  events = state.events_by_time(@after, @to, limit)
+
+  // Finding an event's neighbors takes most of the time, so those that can't matter are left alone.
+  var trips = List<Trip>(), paired = Set<Int>()
+  for (number, event) in events {
+    if number > @event_count or paired.has(number) { continue }
+    previous = as_logged(state.previous_event(event.ferry, number))
+    next = if event.direction is :arrival {
+      none
+    } else {
+      as_logged(state.next_event(event.ferry, number, through: @event_count))
+    }
+
+    found = started_by(Logged { number, event }, previous, next) else continue
+    if found.arrival is some(arrival) { _ = paired.add(arrival.number) }
+    trips.push(found)
+  }
+
+  (number, event) = events.get(limit - 1) else return (trips, none)
+  (trips, Listing { ..self, after: (event.time, number) })
+}
+
+fn as_logged(take found: (Int, Event)?) -> Logged? {
+  (number, event) = try found
+  Logged { number, event }
 }
 
 // ## What the pairing guarantees
