@@ -1,6 +1,6 @@
 // The stored data, and the rules that every change to it has to follow. The only two changes are
 // `State.record` and `State.lay_up`.
-part state/recording, state/layups, state/reading, state/terms
+part state/recording, state/layups, state/reading, state/terms, state/lemmas
 
 import server/saved_state
 import server/store

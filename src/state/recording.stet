@@ -49,40 +49,10 @@ pub fn State.record(edit self, name: Str, fixes: [Fix], harbor: Harbor) -> Size 
 
   var ferry = @ferries.get(name) else Ferry.new(), old_fixes: Size = 0
   for at, fix in fixes {
-    invariant if old @is_numbered() { @is_numbered() }
-    invariant if (old self).ferry(name).latest_fix is some(latest) { ferry.has_passed(latest) }
-    invariant identical(ferry.timeline(), timeline.after_all(fixes[..at], harbor.confirmation))
+    invariant @is_partway(old self, name, ferry, fixes[..at], harbor)
     invariant if old_fixes == at { identical(ferry, (old self).ferry(name)) }
-    invariant every terminal: Text {
-      identical(
-        ferry.watch(terminal),
-        (old self).watch(name, terminal)
-          .after_all(timeline.all_counted(fixes[..at], harbor.confirmation), harbor),
-      )
-    }
 
-    invariant every terminal: Text {
-      if old @is_numbered() {
-        @logged(name, terminal)
-          == (old self).logged(name, terminal) + (old self).watch(name, terminal)
-            .all_confirmed(timeline.all_counted(fixes[..at], harbor.confirmation), harbor)
-      }
-    }
-
-    spec earlier = timeline.all_counted(fixes[..at], harbor.confirmation)
-    spec more = ferry.timeline().counted(fix, harbor.confirmation)
-    prove every terminal: Text {
-      spec start = (old self).watch(name, terminal)
-      identical(
-        start.after_all(earlier + more, harbor),
-        ferry.watch(terminal).after_all(more, harbor),
-      )
-        and start.all_confirmed(earlier + more, harbor)
-          == start.all_confirmed(earlier, harbor)
-            + ferry.watch(terminal).all_confirmed(more, harbor)
-    } by {
-      splits_change_nothing((old self).watch(name, terminal), earlier, more, harbor)
-    }
+    proof one_more_fix(old self, name, fixes[..at], fix, harbor)
 
     if ferry.ignores(fix.time) { old_fixes += 1 }
     found = ferry.follow(fix, harbor)
@@ -90,29 +60,7 @@ pub fn State.record(edit self, name: Str, fixes: [Fix], harbor: Harbor) -> Size 
   }
 
   if old_fixes < fixes.size { @ferries.put(name, ferry) }
-  prove every terminal: Text {
-    if old @is_valid() { @watch(name, terminal).fits(@logged(name, terminal)) }
-  } by {
-    keeps_order(
-      (old self).watch(name, terminal),
-      (old self).logged(name, terminal),
-      counted,
-      harbor,
-    )
-  }
-
-  prove every terminal: Text, start: Int {
-    if old @is_numbered() { @keeps_alternation_at(old self, name, terminal, start) }
-  } by {
-    keeps_alternation(
-      (old self).watch(name, terminal),
-      (old self).logged(name, terminal),
-      start,
-      counted,
-      harbor,
-    )
-  }
-
+  proof rule_keeps_order(old self, self, name, counted, harbor)
   old_fixes
 }
 
