@@ -80,7 +80,13 @@ pub fn Visit.use_circle(edit self, circle: Circle) {
 
 // Takes the ferry's next fix, and returns the crossing that it confirms, if any.
 pub fn Visit.observe(edit self, zone: Zone, heard: Contact, needed: Confirmation) -> Crossing? {
-  spec time = heard.time
+  // **The whole rule,** as watch.stet gives it. This settles the result, the side and the run.
+  claim @standing() == (old self).standing().after(zone, heard, needed)
+  claim result == (old self).standing().crossing(zone, heard, needed)
+
+  // The rest follow from those two, but only while the rule itself is right. They say what the
+  // office relies on without using it, so a slip that's made both here and in watch.stet still
+  // fails.
 
   // **One arrival and one departure.** Each change of side is reported, and nothing else is, so
   // arrivals and departures alternate.
@@ -94,39 +100,8 @@ pub fn Visit.observe(edit self, zone: Zone, heard: Contact, needed: Confirmation
   claim if zone is not :beyond { @run?.side != :away }
   claim if result?.direction == :arrival { zone is :inside }
 
-  // **Confirmation.** The side changes exactly when a run is long enough.
-  claim (@side != old @side)
-    == (old @run is some(run) and old @side != run.side and completes(run, zone, time, needed))
-
   // **Own time.** A crossing has the time of its run's first fix.
   claim if result is some(crossing) { crossing.time == (old @run)?.first }
-
-  // **Runs.** Each fix that shows the other side begins a run or adds one to it, unless it confirms
-  // that side. The margin keeps an arrival's run going, and no run outlasts a long silence.
-  spec live = if old @run is some(run) and is_recent(run, time, needed) { old @run } else { none }
-
-  claim if zone is :margin {
-    @run
-      == if live is some(run) and run.side is :at_terminal {
-        Run { ..run, last: time, length: run.length.plus(time - run.last, needed) }
-      } else {
-        none
-      }
-  }
-
-  claim every side: Side {
-    if shows(zone, side) {
-      if @side == side {
-        @run is none
-      } else {
-        @run is some(run) and follows(run, live, side, time, needed)
-      }
-    }
-  }
-
-  // **The whole rule,** in the form that the log's claims use.
-  claim @standing() == (old self).standing().after(zone, heard, needed)
-  claim result == (old self).standing().crossing(zone, heard, needed)
 
   if @run is some(run) and heard.time - run.last > Duration.from_seconds(needed.max_gap_seconds) {
     @run = none
@@ -193,32 +168,4 @@ pub spec fn Visit.standing(self) -> Standing {
   settled = Standing { side: @side, last_on_side: @last_on_side }
   Run { side, first, last, fixes, length, silence, after } = @run else return settled
   Standing { ..settled, streak: Streak { side, first, last, fixes, length, silence, after } }
-}
-
-spec fn shows(zone: Zone, side: Side) -> Bool {
-  (zone is :inside and side is :at_terminal) or (zone is :beyond and side is :away)
-}
-
-spec fn is_recent(run: Run, time: Moment, needed: Confirmation) -> Bool {
-  time - run.last <= Duration.from_seconds(needed.max_gap_seconds)
-}
-
-// Whether one more fix makes this run long enough.
-spec fn completes(run: Run, zone: Zone, time: Moment, needed: Confirmation) -> Bool {
-  shows(zone, run.side)
-    and is_recent(run, time, needed)
-    and run.fixes + 1 >= needed.fixes
-    and run.length.plus(time - run.last, needed).whole >= Duration.from_seconds(needed.seconds)
-}
-
-// Whether `run` is what a fix on `side` makes of `earlier`.
-spec fn follows(run: Run, earlier: Run?, side: Side, time: Moment, needed: Confirmation) -> Bool {
-  if run.side != side or run.last != time { return false }
-  if earlier is some(before) and before.side == side {
-    run.first == before.first
-      and run.fixes == before.fixes + 1
-      and run.length == before.length.plus(time - before.last, needed)
-  } else {
-    run.first == time and run.fixes == 1 and run.length == Length {}
-  }
 }
