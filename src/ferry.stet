@@ -43,8 +43,10 @@ pub fn Ferry.follow(edit self, fix: Fix, harbor: Harbor) -> List<TerminalCrossin
     crossings_at(result, name) == (old self).watch(name).all_confirmed(counted, harbor)
   }
 
-  claim if (old self).ignores(fix.time) { identical(self, old self) }
   claim @layups == old @layups
+
+  // `State.record` relies on this, since it doesn't save a ferry whose fixes were all ignored.
+  claim if (old self).ignores(fix.time) { identical(self, old self) }
 
   if @ignores(fix.time) { return [] }
 
@@ -74,11 +76,12 @@ pub fn Ferry.lay_up(edit self) {
 
 // Moves the ferry, and returns the crossings that this fix confirms.
 fn Ferry.count(edit self, fix: Fix, harbor: Harbor) -> List<TerminalCrossing> {
-  // **No repeats.** A fix counts only if it's later than every fix before it.
-  spec is_old = old @latest_fix is some(latest) and fix.time <= latest
+  // `follow` has turned old fixes away. A fix in doubt was new when it was saved, and nothing
+  // counts without clearing it, but no claim says so of every saved Ferry. So this is tested as it
+  // runs.
+  require not @has_passed(fix.time)
 
-  claim if is_old { result.is_empty() and identical(self, old self) }
-  claim if not is_old { @latest_fix == fix.time }
+  claim @latest_fix == fix.time
   claim identical(@doubtful, old @doubtful) and @is_laid_up == old @is_laid_up
   claim @layups == old @layups
 
@@ -99,7 +102,6 @@ fn Ferry.count(edit self, fix: Fix, harbor: Harbor) -> List<TerminalCrossing> {
     }
   }
 
-  if @has_passed(fix.time) { return [] }
   max_gap = Duration.from_seconds(harbor.confirmation.max_gap_seconds)
   if @latest_fix is some(latest) and fix.time - latest > max_gap { @silence += fix.time - latest }
   @latest_fix = fix.time

@@ -100,6 +100,8 @@ pub spec data Watch {
   standing: Standing = Standing {},
 }
 
+// Only new fixes count, so the code never asks this here. It lets the lemmas below hold of any list
+// of fixes, in any order.
 spec fn Watch.is_news(self, fix: Fix) -> Bool {
   latest = @latest_fix else return true
   fix.time > latest
