@@ -55,8 +55,12 @@ fn Feed.take_turn(
   harbor: Harbor,
 ) -> Bool {
   place = ticket.join_queue()
-  is_saved = (place.wait_for_turn(forever)
-      and @save_arrived(edit connection, harbor)) catch reason {
+  if not place.wait_for_turn(forever) {
+    place.refuse_those_behind()
+    return false
+  }
+
+  is_saved = @save_arrived(edit connection, harbor) catch reason {
     if was_cut_off(reason) { place.refuse_those_behind() } else { place.leave() }
     fail reason
   }

@@ -8,7 +8,7 @@ import ./ferry { crossings_at, Ferry, TerminalCrossing }
 import ./harbor { Harbor }
 import ./nmea { Fix }
 import ./visit { Contact, Crossing, Direction }
-import ./watch { is_in_order, keeps_order, keeps_alternation, splits_change_nothing, Watch }
+import ./watch { is_in_order, keeps_alternation, keeps_order, splits_change_nothing, Watch }
 
 // A ferry's `Crossing` at a terminal. The defaults are for events from before silences or layups
 // were counted.
