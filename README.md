@@ -101,7 +101,7 @@ A ferry may have several connections at once. They and its layups take turns in 
 - A layup whose turn hasn't come within 10 seconds gets `ERR try later` and changes nothing, so a ferry that keeps sending faster than its sentences are saved may be refused a layup. Those behind a layup carry on, even if it's refused or can't be saved.
 
 ### What counts as a crossing
-The harbor file is read at startup. It lists each terminal's `name`, its center as `latitude` and `longitude` in degrees, and its `radius_meters`. Outside the radius is a margin, which is 50 meters wide unless the terminal sets `margin_meters`.
+The harbor file is read at startup. It lists each terminal's `name`, its center as `latitude` and `longitude` in degrees, and its `radius_meters`. Outside the radius is a margin, which is 50 meters wide unless the terminal sets `margin_meters`. Each terminal is judged by itself, so a ferry can be at two whose circles overlap.
 
 A crossing is confirmed by a run of **at least 5 fixes over at least 10 seconds**, during which the ferry never goes more than 60 seconds without a fix. The event has the time of the run's first fix.
 - For an **arrival**, those fixes are within the radius. A fix in the margin doesn't count, but keeps the run going, so a ferry that berths right on the edge still arrives. A fix beyond the margin ends it.

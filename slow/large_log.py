@@ -4,7 +4,7 @@
 Twenty ferries keep the same timetable for most of a year, so every start is a tie among them. One
 more ferry reports while the longest span is being sent.
 
-It takes over a minute, so the gate leaves it out. Run it in an empty folder, with the built
+It can take over a minute, so the gate leaves it out. Run it in an empty folder, with the built
 program's path in PROGRAM and a free port in PORT.
 """
 import datetime

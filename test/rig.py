@@ -1,7 +1,7 @@
 """What the scripts here and in slow/ share: running the built server, and calling it.
 
 A script runs in an empty folder, with the built program's path in PROGRAM and a free port in PORT.
-The harbor and the names of the helpers are those of src/helpers.tests and src/scenes/rig.tests.
+The usual harbor is that of src/helpers.tests.
 """
 import contextlib
 import datetime
